@@ -1,0 +1,22 @@
+// The routes for fixtures, which are the lights that have an hour meter.
+import error
+import json { Json }
+import server/http { Created, Reply, Request, Response }
+import server/verbs { Verbs }
+import ./access { Worker }
+import ./state { database, Fixture, Label, Tag }
+
+pub fn add_routes(edit router: http.Router<Text>) { router.write("POST /fixtures", add) }
+
+data FixtureJson is Json { id: Tag, model: Label }
+
+fn add(caller: Worker, request: Request, new: FixtureJson) -> Response {
+  database.write(request, caller, (state, _) => {
+    if state.fixtures.has(new.id) {
+      fail error.conflict("another fixture has that id", code: "id_taken")
+    }
+
+    state.fixtures.insert(new.id, Fixture { model: new.model })
+    Created(new).respond()
+  })
+}

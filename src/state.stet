@@ -1,0 +1,34 @@
+// The stored data, and the rules that every change to it has to pass.
+import server/saved_state { Tx }
+import server/store
+
+// The company's own name for a fixture, a part or a rental, such as the one on its barcode.
+pub type Tag = Text where is_tag(it), "must be 1 to 64 letters, digits, - or _"
+
+const tag_characters = ascii_set_where(c => c is 'a'..='z' | 'A'..='Z' | '0'..='9' | '-' | '_')
+
+fn is_tag(text: Str) -> Bool {
+  1 <= text.size <= 64 and text.bytes.all(c => tag_characters.has(c))
+}
+
+pub type Label = Text where 1 <= it.size <= 200, "must have 1 to 200 bytes"
+
+pub data Fixture { model: Label }
+
+pub type State { pub fixtures: store.Table<Text, Fixture> = store.Table() }
+pub State is store.Tables
+
+pub const database = saved_state.Database<State>.new()
+
+pub State is saved_state.Stored {
+  keeps_members = true
+
+  // The routes refuse these cases themselves, with a reason. This is for the day that one forgets.
+  fn rules(before: State, after: State, edit tx: Tx) {
+    // A new table won't compile until it's listed here.
+    State { fixtures } = after
+
+    fixtures_stay = fixtures.all_changes(before.fixtures, (_, _, fixture) => fixture is not none)
+    tx.guard_rule("a fixture is never removed", fixtures_stay)
+  }
+}
