@@ -1,6 +1,7 @@
 // These tests run the real server on a simulated network, disk and clock, which starts at 09:00 on
 // 2027-03-01.
-import server/scenarios { TestClient, anonymous, as_user, kill, start }
+import json
+import server/scenarios { Reply, TestClient, anonymous, as_user, kill, start }
 
 with scenarios
 
@@ -11,6 +12,46 @@ fn with_server(scene: fn()) {
 fn log_in(name: Str) -> TestClient {
   as_user(name)
     .with_login(anonymous().post("/login", "name={name}&password={name}+password", :form))
+}
+
+fn add_person(by: TestClient, name: Str, role: Str) -> Reply {
+  person = json.object().put("name", name).put("password", "{name} password").put("role", role)
+  by.post("/people", person.finish())
+}
+
+// Adds a person in this role, and logs them in.
+fn hire(name: Str, role: Str) -> TestClient {
+  expect add_person(log_in("ada"), name, role).status() == 201
+  log_in(name)
+}
+
+test "managers add and remove the people below them" {
+  with_server(() => {
+    (mo, wes) = (hire("mo", "manager"), hire("wes", "warehouse"))
+    expect add_person(wes, "wil", "warehouse").status() == 403
+    expect add_person(mo, "al", "admin").status() == 403
+    expect wes.get("/people").status() == 403
+    expect mo.get("/people").int_at("items.size") == 3
+    cursor = mo.get("/people?limit=2").text_at("next")
+    expect mo.get("/people?from={cursor}").int_at("items.size") == 1
+
+    peer = add_person(mo, "mia", "manager").text_at("id")
+    expect mo.delete("/people/{peer}").status() == 403
+
+    id = add_person(mo, "wil", "warehouse").text_at("id")
+    wil = log_in("wil")
+    expect mo.delete("/people/{id}").status() == 204
+    expect wil.post("/fixtures", `{"id":"F1","model":"Spot 700"}`).status() == 401
+  })
+}
+
+test "a new password replaces the one that the manager chose" {
+  with_server(() => {
+    change = `{"old_password":"wes password","new_password":"only wes knows"}`
+    expect hire("wes", "warehouse").put("/password", change).status() == 200
+    expect anonymous().post("/login", `{"name":"wes","password":"wes password"}`).status() == 401
+    expect anonymous().post("/login", `{"name":"wes","password":"only wes knows"}`).status() == 200
+  })
 }
 
 test "a fixture survives a crash, and its id can't be used again" {
