@@ -12,11 +12,13 @@ import server/saved_state
 import ./access { Role }
 import ./accounts
 import ./fixtures
+import ./readings
 import ./state { database }
 
 fn add_routes(edit router: http.Router<Text>) {
   accounts.add_routes(edit router)
   fixtures.add_routes(edit router)
+  readings.add_routes(edit router)
   router.health("/healthz", () => true)
 }
 
@@ -34,7 +36,7 @@ fn main() {
   http_config = http.Config {
     max_body: 131_072,
     staff_role: Role.manager.rank,
-    logged_params: ["id"],  // The log shows each write's :id, so it mustn't be a secret.
+    logged_params: ["id", "at"],  // so that the log shows which entry was withdrawn
   }
 
   // Check the settings first, since opening the data may upgrade it, and that can't be undone.

@@ -67,3 +67,72 @@ test "a fixture survives a crash, and its id can't be used again" {
     expect ada.post("/fixtures", fixture).text_at("error") == "id_taken"
   })
 }
+
+// Midnight at the start of this day of February 2027.
+fn feb(day: Int) -> Text { "2027-02-{day.zero_pad(2)}T00:00:00Z" }
+
+// Lets a test write JSON with single quotes, and with < and > for braces.
+fn body(text: Str) -> Text { text.replace("'", "\"").replace("<", "\{").replace(">", "}") }
+
+fn add_fixture(by: TestClient, id: Str) {
+  expect by.post("/fixtures", body("<'id':'{id}','model':'Spot 700'>")).status() == 201
+}
+
+fn read_meter(by: TestClient, fixture: Str, day: Int, hours: Int) -> Reply {
+  by.post("/fixtures/{fixture}/readings", body("<'at':'{feb(day)}','hours':{hours}>"))
+}
+
+fn replace_meter(by: TestClient, fixture: Str, day: Int, old_hours: Int, new_hours: Int) -> Reply {
+  change = body("<'at':'{feb(day)}','old_hours':{old_hours},'new_hours':{new_hours}>")
+  by.post("/fixtures/{fixture}/meter-replacements", change)
+}
+
+test "a late reading has to agree with those on both sides of it" {
+  with_server(() => {
+    wes = hire("wes", "warehouse")
+    add_fixture(wes, "F1")
+    expect read_meter(wes, "F1", 1, 100).status() == 201
+    expect read_meter(wes, "F1", 5, 160).status() == 201
+
+    expect read_meter(wes, "F1", 3, 99).text_at("error") == "meter_runs_backward"
+    expect read_meter(wes, "F1", 3, 149).text_at("error") == "meter_outruns_clock"
+    expect read_meter(wes, "F1", 4, 161).text_at("error") == "meter_runs_backward"
+    expect read_meter(wes, "F1", 3, 111).text_at("error") == "meter_outruns_clock"
+    expect read_meter(wes, "F1", 5, 160).text_at("error") == "already_recorded"
+    expect read_meter(wes, "F1", 3, 130).status() == 201
+
+    listed = wes.get("/fixtures/F1/readings")
+    expect listed.int_at("items.size") == 3
+    expect listed.json_at("items.1") == `{"at":"2027-02-03T00:00:00.000Z","hours":130.00}`
+  })
+}
+
+test "a reading needs a known fixture, a past time and hours that a meter could show" {
+  with_server(() => {
+    ada = log_in("ada")
+    add_fixture(ada, "F1")
+    expect read_meter(ada, "F2", 1, 100).text_at("error") == "unknown_fixture"
+    expect ada.get("/fixtures/F2/readings").status() == 404
+    expect read_meter(ada, "F1", 1, -1).status() == 400
+    for at in ["2027-03-02T00:00:00Z", "1969-12-31T23:59:59Z", "yesterday"] {
+      expect ada.post("/fixtures/F1/readings", body("<'at':'{at}','hours':1>")).status() == 400
+    }
+  })
+}
+
+test "an entry can be withdrawn, unless the readings around it depend on it" {
+  with_server(() => {
+    wes = hire("wes", "warehouse")
+    add_fixture(wes, "F1")
+    expect read_meter(wes, "F1", 1, 100).status() == 201
+    expect read_meter(wes, "F1", 5, 10).status() == 409
+    expect replace_meter(wes, "F1", 3, 120, 0).status() == 201
+    expect read_meter(wes, "F1", 5, 10).status() == 201
+
+    expect wes.delete("/fixtures/F1/readings/{feb(3)}").text_at("error") == "meter_runs_backward"
+    expect wes.delete("/fixtures/F1/readings/{feb(5)}").status() == 204
+    expect wes.delete("/fixtures/F1/readings/{feb(3)}").status() == 204
+    expect wes.delete("/fixtures/F1/readings/{feb(3)}").status() == 404
+    expect wes.get("/fixtures/F1/readings").int_at("items.size") == 1
+  })
+}

@@ -1,6 +1,10 @@
 // The stored data, and the rules that every change to it has to pass.
+import error
 import server/saved_state { Tx }
 import server/store
+import ./meter
+import ./readings
+import ./timeline { Instant }
 
 // The company's own name for a fixture, a part or a rental, such as the one on its barcode.
 pub type Tag = Text where is_tag(it), "must be 1 to 64 letters, digits, - or _"
@@ -15,10 +19,18 @@ pub type Label = Text where 1 <= it.size <= 200, "must have 1 to 200 bytes"
 
 pub data Fixture { model: Label }
 
-pub type State { pub fixtures: store.Table<Text, Fixture> = store.Table() }
+pub type State {
+  pub fixtures: store.Table<Text, Fixture> = store.Table(),
+  pub readings: store.Table<(Text, Instant), meter.Entry> = store.Table(),  // by fixture and time
+}
+
 pub State is store.Tables
 
 pub const database = saved_state.Database<State>.new()
+
+pub fn State.fixture(self, id: Str) -> Fixture {
+  @fixtures.get(id) else fail error.new(404, "no fixture has that id", code: "unknown_fixture")
+}
 
 pub State is saved_state.Stored {
   keeps_members = true
@@ -26,9 +38,15 @@ pub State is saved_state.Stored {
   // The routes refuse these cases themselves, with a reason. This is for the day that one forgets.
   fn rules(before: State, after: State, edit tx: Tx) {
     // A new table won't compile until it's listed here.
-    State { fixtures } = after
+    State { fixtures, readings: entries } = after
 
     fixtures_stay = fixtures.all_changes(before.fixtures, (_, _, fixture) => fixture is not none)
     tx.guard_rule("a fixture is never removed", fixtures_stay)
+
+    readings_agree = entries.all_changes(before.readings, ((fixture, at), _, _) => {
+      fixtures.has(fixture) and readings.disagreement(after, fixture, at) is none
+    })
+
+    tx.guard_rule("a fixture's readings agree with each other", readings_agree)
   }
 }

@@ -1,4 +1,5 @@
 // Times and stretches of time. They're kept as whole milliseconds, so that sums of them are exact.
+import error
 
 // Later than any time that can be posted. Whatever hasn't ended yet lasts until then.
 pub const end_of_time = 1 << 48
@@ -12,4 +13,17 @@ pub data Span { from: Instant, to: Instant } where from <= to
 // How much of this span is between two times.
 pub fn Span.time_between(self, from: Instant, to: Instant) -> Int {
   max(min(@to, to) - max(@from, from), 0)
+}
+
+pub fn instant(moment: Moment) -> Instant? { Instant.of(moment.ms()) }
+
+pub fn moment(at: Instant) -> Moment { Moment.from_ms(at) }
+
+// Converts the server's own clock.
+pub fn present(now: Moment) -> Instant { instant(now) else panic("the clock is set after 1970") }
+
+// Converts the time that's given for an entry, which has to have happened already.
+pub fn posted(at: Moment, now: Moment) -> Instant {
+  when = if at.ms() <= now.ms() { instant(at) } else { none }
+  error.check_field("at", when, "must be between 1970 and now")
 }

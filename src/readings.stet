@@ -1,0 +1,138 @@
+// Meter readings and meter replacements. They're kept in the order of when they happened, whenever
+// they were posted.
+import error
+import json { Json }
+import server/http { Created, Reply, Request, Response }
+import server/verbs { Verbs }
+import ./access { Worker }
+import ./hours { Hours }
+import ./meter { Entry, Mark, Replacement }
+import ./paging { Page, Wanted }
+import ./state { database, State }
+import ./timeline { Instant }
+
+pub fn add_routes(edit router: http.Router<Text>) {
+  router.write("POST /fixtures/:id/readings", post_reading)
+  router.write("POST /fixtures/:id/meter-replacements", post_replacement)
+  router.read("GET /fixtures/:id/readings", list)
+  router.write("DELETE /fixtures/:id/readings/:at", delete)
+}
+
+// Returns the marks that bear on the time between `from` and `to`, in order. Those are the ones in
+// it, and the nearest on each side.
+pub fn marks_around(state: State, fixture: Str, from: Instant, to: Instant) -> List<Mark> {
+  var marks = List<Mark>()
+  for row in state.readings.all().under(fixture).before((fixture, from)).reversed().limit(1) {
+    marks.push(Mark { at: row.key().1, entry: row.value() })
+  }
+
+  for row in state.readings.all().under(fixture).from((fixture, from)) {
+    (_, at) = row.key()
+    marks.push(Mark { at, entry: row.value() })
+    if at > to { break }
+  }
+
+  marks
+}
+
+pub data Disagreement { earlier: Instant, later: Instant, fault: meter.Fault }
+
+// Looks for two marks that can't both be true, after one at this time was added or removed.
+pub fn disagreement(state: State, fixture: Str, at: Instant) -> Disagreement? {
+  marks = marks_around(state, fixture, at, at)
+  for i in 1..marks.size {
+    fault = meter.fault(marks[i - 1], marks[i]) else continue
+    return Disagreement { earlier: marks[i - 1].at, later: marks[i].at, fault }
+  }
+
+  none
+}
+
+fn check_agreement(state: State, fixture: Str, at: Instant) {
+  found = disagreement(state, fixture, at) else return
+  (from, to) = (timeline.moment(found.earlier), timeline.moment(found.later))
+  match found.fault {
+    :runs_backward => fail error.conflict(
+      "the meter would run backward from {from} to {to}, so if it was replaced, post that first",
+      code: "meter_runs_backward",
+    )
+    :outruns_clock => fail error.conflict(
+      "the meter would gain more hours than passed from {from} to {to}",
+      code: "meter_outruns_clock",
+    )
+  }
+}
+
+pub fn record(edit state: State, fixture: Str, mark: Mark) {
+  _ = state.fixture(fixture)
+  if state.readings.has((fixture, mark.at)) {
+    fail error.conflict("the meter already has an entry at that time", code: "already_recorded")
+  }
+
+  state.readings.insert((fixture, mark.at), mark.entry)
+  check_agreement(state, fixture, mark.at)
+}
+
+pub fn withdraw(edit state: State, fixture: Str, at: Instant) {
+  if not state.readings.has((fixture, at)) { fail error.not_found() }
+  state.readings.remove((fixture, at))
+  check_agreement(state, fixture, at)
+}
+
+// A reading has `hours`. A replacement has `new_hours`, and `old_hours` if they're known.
+data MarkJson is Json {
+  at: Moment,
+  hours: Hours? = none,
+  old_hours: Hours? = none,
+  new_hours: Hours? = none,
+}
+
+fn mark_json(when: Instant, entry: Entry) -> MarkJson {
+  at = timeline.moment(when)
+  match entry {
+    :reading(hours) => MarkJson { at, hours }
+    :replacement(change) => MarkJson {
+      at,
+      old_hours: change.old_hours,
+      new_hours: change.new_hours,
+    }
+  }
+}
+
+data NewReading is Json { at: Moment, hours: Hours }
+
+fn post_reading(caller: Worker, request: Request, id: Str, new: NewReading) -> Response {
+  post(caller, request, id, new.at, :reading(new.hours))
+}
+
+data NewReplacement is Json { at: Moment, old_hours: Hours?, new_hours: Hours }
+
+fn post_replacement(caller: Worker, request: Request, id: Str, new: NewReplacement) -> Response {
+  change = Replacement { old_hours: new.old_hours, new_hours: new.new_hours }
+  post(caller, request, id, new.at, :replacement(change))
+}
+
+fn post(caller: Worker, request: Request, fixture: Str, when: Moment, entry: Entry) -> Response {
+  database.write(request, caller, (state, tx) => {
+    at = timeline.posted(when, tx.now)
+    record(edit state, fixture, Mark { at, entry })
+    Created(mark_json(at, entry)).respond()
+  })
+}
+
+fn list(_: Worker, request: Request, id: Str, wanted: Wanted) -> Page<MarkJson> {
+  database.read(request, state => {
+    _ = state.fixture(id)
+    rows = state.readings.all().under(id).reversed()
+    paging.reply(
+      rows.page(wanted.from, wanted.limit, ((_, at), entry) => some(mark_json(at, entry)))
+    )
+  })
+}
+
+fn delete(caller: Worker, request: Request, id: Str, at: Moment) -> Response {
+  database.write(request, caller, (state, _) => {
+    withdraw(edit state, id, error.found(timeline.instant(at)))
+    http.empty(204)
+  })
+}
