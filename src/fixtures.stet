@@ -4,9 +4,13 @@ import json { Json }
 import server/http { Created, Reply, Request, Response }
 import server/verbs { Verbs }
 import ./access { Worker }
+import ./paging { Page, Wanted }
 import ./state { database, Fixture, Label, Tag }
 
-pub fn add_routes(edit router: http.Router<Text>) { router.write("POST /fixtures", add) }
+pub fn add_routes(edit router: http.Router<Text>) {
+  router.write("POST /fixtures", add)
+  router.read("GET /fixtures", list)
+}
 
 data FixtureJson is Json { id: Tag, model: Label }
 
@@ -18,5 +22,15 @@ fn add(caller: Worker, request: Request, new: FixtureJson) -> Response {
 
     state.fixtures.insert(new.id, Fixture { model: new.model })
     Created(new).respond()
+  })
+}
+
+fn list(_: Worker, request: Request, wanted: Wanted) -> Page<FixtureJson> {
+  database.read(request, state => {
+    page = state.fixtures.all().page(wanted.from, wanted.limit, (id, fixture) => {
+      some(FixtureJson { id, model: fixture.model })
+    })
+
+    paging.reply(page)
   })
 }

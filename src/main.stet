@@ -13,12 +13,14 @@ import ./access { Role }
 import ./accounts
 import ./fixtures
 import ./readings
+import ./parts
 import ./state { database }
 
 fn add_routes(edit router: http.Router<Text>) {
   accounts.add_routes(edit router)
   fixtures.add_routes(edit router)
   readings.add_routes(edit router)
+  parts.add_routes(edit router)
   router.health("/healthz", () => true)
 }
 

@@ -136,3 +136,34 @@ test "an entry can be withdrawn, unless the readings around it depend on it" {
     expect wes.get("/fixtures/F1/readings").int_at("items.size") == 1
   })
 }
+
+fn add_part(by: TestClient, id: Str, kind: Str, life: Int = 750, prior: Int = 0) {
+  part = body("<'id':'{id}','kind':'{kind}','life_hours':{life},'prior_hours':{prior}>")
+  expect by.post("/parts", part).status() == 201
+}
+
+test "the warehouse registers a part, and only a manager corrects it" {
+  with_server(() => {
+    (mo, wes) = (hire("mo", "manager"), hire("wes", "warehouse"))
+    add_part(wes, "L1", "lamp", life: 7_500)
+    expect wes.post("/parts", `{"id":"L1","kind":"fan","life_hours":9}`).status() == 409
+    expect wes.post("/parts", `{"id":"L2","kind":"lamp"}`).status() == 400
+
+    correction = `{"life_hours":750,"prior_hours":12.5}`
+    expect wes.put("/parts/L1", correction).status() == 403
+    expect mo.put("/parts/L2", correction).status() == 404
+    expect mo.put("/parts/L1", correction).status() == 200
+    expect wes.get("/parts").json_at("items")
+      == `[{"id":"L1","kind":"lamp","life_hours":750.00,"prior_hours":12.50}]`
+  })
+}
+
+test "fixtures are listed a page at a time" {
+  with_server(() => {
+    ada = log_in("ada")
+    for id in ["F3", "F1", "F2"] { add_fixture(ada, id) }
+    first = ada.get("/fixtures?limit=2")
+    expect first.int_at("items.size") == 2 and first.text_at("items.1.id") == "F2"
+    expect ada.get("/fixtures?from={first.text_at("next")}").text_at("items.0.id") == "F3"
+  })
+}

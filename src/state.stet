@@ -1,7 +1,10 @@
 // The stored data, and the rules that every change to it has to pass.
 import error
+import json { Json }
 import server/saved_state { Tx }
 import server/store
+import ./access { Role }
+import ./hours { Hours }
 import ./meter
 import ./readings
 import ./timeline { Instant }
@@ -19,8 +22,16 @@ pub type Label = Text where 1 <= it.size <= 200, "must have 1 to 200 bytes"
 
 pub data Fixture { model: Label }
 
+// Only a module can hold other parts.
+pub type Kind = lamp | fan | module | other
+pub Kind is Json
+
+// `prior_hours` is how long it had run before the first swap that's recorded here.
+pub data Part { kind: Kind, life_hours: Hours, prior_hours: Hours }
+
 pub type State {
-  pub fixtures: store.Table<Text, Fixture> = store.Table(),
+  pub fixtures: store.Table<Tag, Fixture> = store.Table(),
+  pub parts: store.Table<Tag, Part> = store.Table(),
   pub readings: store.Table<(Text, Instant), meter.Entry> = store.Table(),  // by fixture and time
 }
 
@@ -32,16 +43,26 @@ pub fn State.fixture(self, id: Str) -> Fixture {
   @fixtures.get(id) else fail error.new(404, "no fixture has that id", code: "unknown_fixture")
 }
 
+pub fn State.part(self, id: Str) -> Part {
+  @parts.get(id) else fail error.new(404, "no part has that id", code: "unknown_part")
+}
+
 pub State is saved_state.Stored {
   keeps_members = true
 
   // The routes refuse these cases themselves, with a reason. This is for the day that one forgets.
   fn rules(before: State, after: State, edit tx: Tx) {
     // A new table won't compile until it's listed here.
-    State { fixtures, readings: entries } = after
+    State { fixtures, parts, readings: entries } = after
 
     fixtures_stay = fixtures.all_changes(before.fixtures, (_, _, fixture) => fixture is not none)
     tx.guard_rule("a fixture is never removed", fixtures_stay)
+
+    parts_stay = parts.all_changes(before.parts, (_, old_part, new_part) => {
+      old_part is none or (new_part?.kind == old_part?.kind and tx.role >= Role.manager.rank)
+    })
+
+    tx.guard_rule("a part keeps its kind, and only a manager corrects its figures", parts_stay)
 
     readings_agree = entries.all_changes(before.readings, ((fixture, at), _, _) => {
       fixtures.has(fixture) and readings.disagreement(after, fixture, at) is none

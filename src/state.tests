@@ -6,6 +6,7 @@ const hour = 3_600_000
 fn sample() -> State {
   var state = State {}
   state.fixtures.insert("F", Fixture { model: "Spot" })
+  state.parts.insert("L", Part { kind: :lamp, life_hours: 750, prior_hours: 20 })
   state.readings.insert(("F", 10 * hour), :reading(100))
   state
 }
@@ -26,4 +27,11 @@ test "a fixture's readings agree with each other" {
   expect not is_allowed(state => state.readings.put(("F", 12 * hour), :reading(103)))
   expect not is_allowed(state => state.readings.put(("F", 8 * hour), :reading(101)))
   expect not is_allowed(state => state.readings.put(("G", 8 * hour), :reading(101)))
+}
+
+test "the warehouse can add a part, but not change or remove one" {
+  fresh = Part { kind: :lamp, life_hours: 750, prior_hours: 0 }
+  expect is_allowed(state => state.parts.put("L2", fresh))
+  expect not is_allowed(state => state.parts.put("L", fresh))
+  expect not is_allowed(state => state.parts.remove("L"))
 }
