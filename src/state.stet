@@ -6,6 +6,7 @@ import server/store
 import ./access { Role }
 import ./hours { Hours }
 import ./meter
+import ./nesting
 import ./readings
 import ./timeline { Instant }
 
@@ -29,10 +30,36 @@ pub Kind is Json
 // `prior_hours` is how long it had run before the first swap that's recorded here.
 pub data Part { kind: Kind, life_hours: Hours, prior_hours: Hours }
 
+pub type Place = fixture(Text) | module(Text) | shelf
+pub Place is Json
+
+pub fn Place.key(self) -> (Text, Text) {
+  match self {
+    :fixture(id) => ("fixture", id)
+    :module(id) => ("module", id)
+    :shelf => ("shelf", "")
+  }
+}
+
+// A swap is the moves that were posted together, and is only stored as the id that they share.
+pub data Move { to: Place, swap: Text }
+
+pub data MoveIndexes { host: store.Index<(Text, Text)>, swap: store.Index<Text> }
+
+MoveIndexes is store.Indexes<(Text, Instant), Move> {
+  fn add_keys(edit self, _key: (Text, Instant), move: Move) {
+    @host.add(move.to.key())
+    @swap.add(move.swap)
+  }
+}
+
 pub type State {
   pub fixtures: store.Table<Tag, Fixture> = store.Table(),
   pub parts: store.Table<Tag, Part> = store.Table(),
   pub readings: store.Table<(Text, Instant), meter.Entry> = store.Table(),  // by fixture and time
+
+  // By part and time, so a part can't be in two places at once.
+  pub moves: store.Table<(Text, Instant), Move, store.InMemory, MoveIndexes> = store.Table(),
 }
 
 pub State is store.Tables
@@ -47,13 +74,21 @@ pub fn State.part(self, id: Str) -> Part {
   @parts.get(id) else fail error.new(404, "no part has that id", code: "unknown_part")
 }
 
+pub fn State.can_hold_parts(self, place: Place) -> Bool {
+  match place {
+    :fixture(id) => @fixtures.has(id)
+    :module(id) => @parts.get(id)?.kind == :module
+    :shelf => true
+  }
+}
+
 pub State is saved_state.Stored {
   keeps_members = true
 
   // The routes refuse these cases themselves, with a reason. This is for the day that one forgets.
   fn rules(before: State, after: State, edit tx: Tx) {
     // A new table won't compile until it's listed here.
-    State { fixtures, parts, readings: entries } = after
+    State { fixtures, parts, readings: entries, moves } = after
 
     fixtures_stay = fixtures.all_changes(before.fixtures, (_, _, fixture) => fixture is not none)
     tx.guard_rule("a fixture is never removed", fixtures_stay)
@@ -69,5 +104,15 @@ pub State is saved_state.Stored {
     })
 
     tx.guard_rule("a fixture's readings agree with each other", readings_agree)
+
+    moves_are_possible = moves.all_changes(before.moves, ((part, at), _, move) => {
+      if move is some(made) and not (parts.has(part) and after.can_hold_parts(made.to)) {
+        return false
+      }
+
+      not nesting.makes_a_loop(after, part, at)
+    })
+
+    tx.guard_rule("a part moves to a real place that isn't inside itself", moves_are_possible)
   }
 }

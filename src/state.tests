@@ -7,6 +7,7 @@ fn sample() -> State {
   var state = State {}
   state.fixtures.insert("F", Fixture { model: "Spot" })
   state.parts.insert("L", Part { kind: :lamp, life_hours: 750, prior_hours: 20 })
+  state.parts.insert("M", Part { kind: :module, life_hours: 9_000, prior_hours: 0 })
   state.readings.insert(("F", 10 * hour), :reading(100))
   state
 }
@@ -34,4 +35,14 @@ test "the warehouse can add a part, but not change or remove one" {
   expect is_allowed(state => state.parts.put("L2", fresh))
   expect not is_allowed(state => state.parts.put("L", fresh))
   expect not is_allowed(state => state.parts.remove("L"))
+}
+
+fn may_move(part: Str, to: Place) -> Bool {
+  is_allowed(state => state.moves.put((part, 0), Move { to, swap: "s" }))
+}
+
+test "a part moves to a real place that isn't inside itself" {
+  expect may_move("L", :module("M")) and may_move("M", :fixture("F"))
+  expect not may_move("X", :shelf) and not may_move("L", :fixture("G"))
+  expect not may_move("M", :module("L")) and not may_move("M", :module("M"))
 }

@@ -10,6 +10,14 @@ pub type Instant = Int where 0 <= it <= end_of_time
 // This includes `from` but not `to`.
 pub data Span { from: Instant, to: Instant } where from <= to
 
+pub const all_time = Span { from: 0, to: end_of_time }
+
+// Returns none if the two have no time in common.
+pub fn Span.overlap(self, other: Span) -> Span? {
+  (from, to) = (max(@from, other.from), min(@to, other.to))
+  if from < to { Span { from, to } } else { none }
+}
+
 // How much of this span is between two times.
 pub fn Span.time_between(self, from: Instant, to: Instant) -> Int {
   max(min(@to, to) - max(@from, from), 0)

@@ -1,0 +1,82 @@
+// Works out what was inside what, and when. A part stays where a move put it until its next move,
+// and goes wherever the module that holds it goes.
+import ./state { Place, State }
+import ./timeline { Instant, Span, end_of_time }
+
+// A stretch of time in one fixture.
+pub data Stay { fixture: Text, span: Span }
+
+// The time from `at` until the part's next move.
+fn until_next_move(state: State, part: Str, at: Instant) -> Span {
+  next = state.moves.all().under(part).after((part, at)).limit(1).keys()
+  Span { from: at, to: next.first()?.1 else end_of_time }
+}
+
+// Returns where the part's own moves put it during a span, in order.
+fn places(state: State, part: Str, during: Span) -> List<(Place, Span)> {
+  var found = List<(Place, Span)>(), to = during.to
+  for row in state.moves.all().under(part).before((part, during.to)).reversed() {
+    from = max(row.key().1, during.from)
+    found.push((row.value().to, Span { from, to }))
+    if from == during.from { break }
+    to = from
+  }
+
+  found.reversed()
+}
+
+// Follows a part outward through the modules that held it. Returns none if that goes in a circle.
+fn follow(state: State, part: Str, during: Span) -> List<Stay>? {
+  var stays = List<Stay>()
+  var chain = List<Text>()  // the modules between the part and the place that's being looked at
+  var waiting: List<(Place, Span, Int)> = [(:module(part), during, 0)]
+  while waiting.pop() is some((place, span, depth)) {
+    match place {
+      :shelf => {}
+      :fixture(fixture) => stays.push(Stay { fixture, span })
+      :module(id) => {
+        chain.truncate(depth)
+        if chain.has(id) { return none }
+        chain.push(id)
+        for (host, time) in reverse places(state, id, span) {
+          waiting.push((host, time, depth + 1))
+        }
+      }
+    }
+  }
+
+  stays
+}
+
+// Looks for a module that's inside itself, after a move of this part was added or removed. A late
+// entry can cause that at any time up to the part's next move.
+pub fn makes_a_loop(state: State, part: Str, at: Instant) -> Bool {
+  follow(state, part, until_next_move(state, part, at)) is none
+}
+
+// Returns each time that the part was in a fixture, directly or inside modules, in order.
+pub fn stays(state: State, part: Str) -> List<Stay> {
+  follow(state, part, timeline.all_time) else panic("State.rules refuses a loop")
+}
+
+// A stretch of time in which a part was directly inside `host`.
+pub data Fitting { part: Text, host: Place, span: Span }
+
+// Returns what was inside a fixture during a span, at every depth.
+pub fn contents(state: State, fixture: Str, during: Span) -> List<Fitting> {
+  var found = List<Fitting>(), waiting: List<(Place, Span)> = [(:fixture(fixture), during)]
+  while waiting.pop() is some((host, host_span)) {
+    for (part, at) in state.moves.all_with_key(it => it.host, host.key()).keys() {
+      span = until_next_move(state, part, at).overlap(host_span) else continue
+      found.push(Fitting { part, host, span })
+      waiting.push((:module(part), span))
+    }
+  }
+
+  found
+}
+
+// Returns what's inside a fixture now that every recorded move has been made.
+pub fn fitted_now(state: State, fixture: Str) -> List<Fitting> {
+  contents(state, fixture, Span { from: end_of_time - 1, to: end_of_time })
+}
