@@ -4,12 +4,14 @@ import json { Json }
 import server/http { Created, Reply, Request, Response }
 import server/verbs { Verbs }
 import ./access { Worker }
+import ./nesting
 import ./paging { Page, Wanted }
-import ./state { database, Fixture, Label, Tag }
+import ./state { database, Fixture, Kind, Label, Place, Tag }
 
 pub fn add_routes(edit router: http.Router<Text>) {
   router.write("POST /fixtures", add)
   router.read("GET /fixtures", list)
+  router.read("GET /fixtures/:id", show)
 }
 
 data FixtureJson is Json { id: Tag, model: Label }
@@ -32,5 +34,23 @@ fn list(_: Worker, request: Request, wanted: Wanted) -> Page<FixtureJson> {
     })
 
     paging.reply(page)
+  })
+}
+
+data FittedJson is Json { id: Text, kind: Kind, inside: Place }
+data FixtureDetail is Json { id: Text, model: Label, parts: List<FittedJson> }
+
+fn show(_: Worker, request: Request, id: Str) -> FixtureDetail {
+  database.read(request, state => {
+    model = state.fixture(id).model
+    parts = nesting.fitted_now(state, id).map(fitting => {
+      FittedJson {
+        id: fitting.part,
+        kind: state.moved_part(fitting.part).kind,
+        inside: fitting.host,
+      }
+    })
+
+    FixtureDetail { id, model, parts }
   })
 }

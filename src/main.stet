@@ -14,6 +14,7 @@ import ./accounts
 import ./fixtures
 import ./readings
 import ./parts
+import ./swaps
 import ./state { database }
 
 fn add_routes(edit router: http.Router<Text>) {
@@ -21,6 +22,7 @@ fn add_routes(edit router: http.Router<Text>) {
   fixtures.add_routes(edit router)
   readings.add_routes(edit router)
   parts.add_routes(edit router)
+  swaps.add_routes(edit router)
   router.health("/healthz", () => true)
 }
 

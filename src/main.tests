@@ -167,3 +167,71 @@ test "fixtures are listed a page at a time" {
     expect ada.get("/fixtures?from={first.text_at("next")}").text_at("items.0.id") == "F3"
   })
 }
+
+// Each move is a part and where it goes. That's "shelf", or an id, where a fixture's starts with F.
+fn swap_parts(by: TestClient, day: Int, moves: [(Text, Text)]) -> Reply {
+  listed = moves.map(((part, to)) => {
+    kind = if to.starts_with("F") { "fixture" } else { "module" }
+    if to == "shelf" {
+      "<'part':'{part}','to':'shelf'>"
+    } else {
+      "<'part':'{part}','to':<'{kind}':'{to}'>>"
+    }
+  })
+
+  by.post("/swaps", body("<'at':'{feb(day)}','moves':[{listed.join(",")}]>"))
+}
+
+// Registers the fixtures F1 and F2, the modules M1 and M2, and the lamps L1 and L2.
+fn stock_up(by: TestClient) {
+  for n in 1..=2 {
+    add_fixture(by, "F{n}")
+    add_part(by, "M{n}", "module", life: 20_000)
+    add_part(by, "L{n}", "lamp")
+  }
+}
+
+test "a module takes its lamp to another fixture, until the swap is withdrawn" {
+  with_server(() => {
+    wes = hire("wes", "warehouse")
+    stock_up(wes)
+    moved = swap_parts(wes, 9, [("M1", "F2")])
+    expect swap_parts(wes, 1, [("L1", "M1"), ("M1", "F1")]).status() == 201
+    expect wes.get("/fixtures/F1").int_at("parts.size") == 0
+    expect wes.get("/fixtures/F2").json_at("parts.1")
+      == `{"id":"L1","kind":"lamp","inside":{"module":"M1"}}`
+    expect wes.get("/parts/M1/moves").text_at("items.0.swap") == moved.text_at("id")
+
+    expect wes.delete("/swaps/{moved.text_at("id")}").status() == 204
+    expect wes.delete("/swaps/{moved.text_at("id")}").status() == 404
+    expect wes.get("/fixtures/F1").int_at("parts.size") == 2
+  })
+}
+
+test "a swap with one bad move saves none of them" {
+  with_server(() => {
+    ada = log_in("ada")
+    stock_up(ada)
+    unknown = swap_parts(ada, 1, [("L1", "F1"), ("L9", "F1")])
+    expect unknown.text_at("error") == "unknown_part" and unknown.text_at("field") == "moves[1]"
+    expect swap_parts(ada, 1, [("L1", "F1"), ("L2", "F9")]).text_at("error") == "unknown_place"
+    expect swap_parts(ada, 1, [("L1", "F1"), ("L2", "L1")]).text_at("error") == "unknown_place"
+    expect swap_parts(ada, 1, [("L1", "F1"), ("L1", "F2")]).text_at("error") == "already_recorded"
+    expect swap_parts(ada, 1, []).status() == 400
+    expect ada.get("/parts/L1/moves").int_at("items.size") == 0
+  })
+}
+
+test "neither a late swap nor a withdrawn one can put a module inside itself" {
+  with_server(() => {
+    ada = log_in("ada")
+    stock_up(ada)
+    expect swap_parts(ada, 10, [("M1", "M2")]).status() == 201
+    expect swap_parts(ada, 5, [("M2", "M1")]).text_at("error") == "nesting_loop"
+
+    taken_out = swap_parts(ada, 8, [("M2", "shelf")]).text_at("id")
+    expect swap_parts(ada, 5, [("M2", "M1")]).status() == 201
+    expect ada.delete("/swaps/{taken_out}").text_at("error") == "nesting_loop"
+    expect swap_parts(ada, 12, [("M2", "M1"), ("M1", "F1")]).status() == 201
+  })
+}

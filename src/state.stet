@@ -74,6 +74,11 @@ pub fn State.part(self, id: Str) -> Part {
   @parts.get(id) else fail error.new(404, "no part has that id", code: "unknown_part")
 }
 
+// Looks up a part whose id came from a stored move.
+pub fn State.moved_part(self, id: Str) -> Part {
+  @parts.get(id) else panic("only a registered part is moved, and none is removed")
+}
+
 pub fn State.can_hold_parts(self, place: Place) -> Bool {
   match place {
     :fixture(id) => @fixtures.has(id)

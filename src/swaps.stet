@@ -1,0 +1,89 @@
+// Part swaps. A swap is some moves that were made at one time, such as an old lamp to the shelf and
+// a new one into its fixture. A move says only where a part went, so swaps can come in any order.
+import error
+import json { Json }
+import server/http { Created, Reply, Request, Response }
+import server/verbs { Verbs }
+import ./access { Worker }
+import ./nesting
+import ./paging { Page, Wanted }
+import ./state { database, Move, Place, State, Tag }
+import ./timeline { Instant }
+
+pub fn add_routes(edit router: http.Router<Text>) {
+  router.write("POST /swaps", post)
+  router.write("DELETE /swaps/:id", delete)
+  router.read("GET /parts/:id/moves", list_moves)
+}
+
+pub data NewMove is Json { part: Tag, to: Place }
+
+pub fn record(edit state: State, swap: Str, at: Instant, moves: [NewMove]) {
+  for i, move in moves {
+    add_move(edit state, swap, at, move) catch e { fail error.with_field(e, "moves[{i}]") }
+  }
+
+  // This waits for all of the moves, since one may undo what would be a loop with another.
+  for move in moves { check_no_loop(state, move.part, at) }
+}
+
+fn add_move(edit state: State, swap: Str, at: Instant, move: NewMove) {
+  _ = state.part(move.part)
+  if not state.can_hold_parts(move.to) {
+    fail error.new(404, "there's no such fixture or module", code: "unknown_place")
+  }
+
+  if state.moves.has((move.part, at)) {
+    fail error.conflict("the part already has a move at that time", code: "already_recorded")
+  }
+
+  state.moves.insert((move.part, at), Move { to: move.to, swap })
+}
+
+pub fn withdraw(edit state: State, swap: Str) {
+  keys = state.moves.all_with_key(it => it.swap, swap).keys()
+  if keys.is_empty() { fail error.not_found() }
+  for key in keys { state.moves.remove(key) }
+  for (part, at) in keys { check_no_loop(state, part, at) }
+}
+
+fn check_no_loop(state: State, part: Str, at: Instant) {
+  if nesting.makes_a_loop(state, part, at) {
+    fail error.conflict("a module would be inside itself, then or later", code: "nesting_loop")
+  }
+}
+
+type Moves = List<NewMove> where 1 <= it.size <= 100, "must have 1 to 100 moves"
+data NewSwap is Json { at: Moment, moves: Moves }
+data SwapJson is Json { id: Text, at: Moment, moves: List<NewMove> }
+
+fn post(caller: Worker, request: Request, new: NewSwap) -> Response {
+  database.write(request, caller, (state, tx) => {
+    (id, at) = (tx.new_id(), timeline.posted(new.at, tx.now))
+    record(edit state, id, at, new.moves)
+    Created(SwapJson { id, at: timeline.moment(at), moves: new.moves }).respond()
+  })
+}
+
+fn delete(caller: Worker, request: Request, id: Str) -> Response {
+  database.write(request, caller, (state, _) => {
+    withdraw(edit state, id)
+    http.empty(204)
+  })
+}
+
+data MoveJson is Json { at: Moment, to: Place, swap: Text }
+
+fn list_moves(_: Worker, request: Request, id: Str, wanted: Wanted) -> Page<MoveJson> {
+  database.read(request, state => {
+    _ = state.part(id)
+    page = state.moves.all()
+      .under(id)
+      .reversed()
+      .page(wanted.from, wanted.limit, ((_, at), move) => {
+        some(MoveJson { at: timeline.moment(at), to: move.to, swap: move.swap })
+      })
+
+    paging.reply(page)
+  })
+}
