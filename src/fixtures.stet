@@ -7,6 +7,7 @@ import ./access { Worker }
 import ./nesting
 import ./paging { Page, Wanted }
 import ./state { database, Fixture, Kind, Label, Place, Tag }
+import ./trips
 
 pub fn add_routes(edit router: http.Router<Text>) {
   router.write("POST /fixtures", add)
@@ -38,7 +39,8 @@ fn list(_: Worker, request: Request, wanted: Wanted) -> Page<FixtureJson> {
 }
 
 data FittedJson is Json { id: Text, kind: Kind, inside: Place }
-data FixtureDetail is Json { id: Text, model: Label, parts: List<FittedJson> }
+data FixtureDetail { id: Text, model: Label, out_on: Text?, parts: List<FittedJson> }
+FixtureDetail is Json { writes_null = true }
 
 fn show(_: Worker, request: Request, id: Str) -> FixtureDetail {
   database.read(request, state => {
@@ -51,6 +53,6 @@ fn show(_: Worker, request: Request, id: Str) -> FixtureDetail {
       }
     })
 
-    FixtureDetail { id, model, parts }
+    FixtureDetail { id, model, out_on: trips.current_rental(state, id), parts }
   })
 }

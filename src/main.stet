@@ -15,6 +15,7 @@ import ./fixtures
 import ./readings
 import ./parts
 import ./swaps
+import ./rentals
 import ./state { database }
 
 fn add_routes(edit router: http.Router<Text>) {
@@ -23,6 +24,7 @@ fn add_routes(edit router: http.Router<Text>) {
   readings.add_routes(edit router)
   parts.add_routes(edit router)
   swaps.add_routes(edit router)
+  rentals.add_routes(edit router)
   router.health("/healthz", () => true)
 }
 

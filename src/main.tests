@@ -235,3 +235,45 @@ test "neither a late swap nor a withdrawn one can put a module inside itself" {
     expect swap_parts(ada, 12, [("M2", "M1"), ("M1", "F1")]).status() == 201
   })
 }
+
+fn add_rental(by: TestClient, id: Str) {
+  expect by.post("/rentals", body("<'id':'{id}','customer':'Opera North'>")).status() == 201
+}
+
+fn depart(by: TestClient, rental: Str, day: Int, fixtures: [Text]) -> Reply {
+  load = json.object().put("at", feb(day)).put("fixtures", fixtures).finish()
+  by.post("/rentals/{rental}/departures", load)
+}
+
+fn bring_back(by: TestClient, rental: Str, day: Int, fixtures: [Text]) -> Reply {
+  load = json.object().put("at", feb(day)).put("fixtures", fixtures).finish()
+  by.post("/rentals/{rental}/returns", load)
+}
+
+test "a fixture is out on one rental at a time, however late that's posted" {
+  with_server(() => {
+    wes = hire("wes", "warehouse")
+    stock_up(wes)
+    for id in ["R1", "R2"] { add_rental(wes, id) }
+    expect wes.post("/rentals", `{"id":"R1","customer":"Ballet"}`).text_at("error") == "id_taken"
+    expect wes.get("/rentals").int_at("items.size") == 2
+    expect depart(wes, "R3", 1, ["F1"]).text_at("error") == "unknown_rental"
+    expect depart(wes, "R1", 1, ["F1", "F9"]).text_at("field") == "fixtures[1]"
+    expect bring_back(wes, "R1", 8, ["F1"]).text_at("error") == "not_out"
+
+    expect depart(wes, "R2", 10, ["F1"]).status() == 201
+    expect depart(wes, "R1", 1, ["F1", "F2"]).status() == 201
+    expect depart(wes, "R2", 1, ["F2"]).text_at("error") == "already_recorded"
+    expect bring_back(wes, "R1", 11, ["F1"]).text_at("error") == "not_out"
+    expect bring_back(wes, "R1", 10, ["F1", "F2"]).status() == 201
+    expect bring_back(wes, "R1", 9, ["F2"]).text_at("error") == "already_recorded"
+    expect depart(wes, "R2", 5, ["F2"]).text_at("error") == "already_out"
+    expect wes.get("/fixtures/F1").text_at("out_on") == "R2"
+    expect wes.get("/fixtures/F2").json_at("out_on") == "null"
+
+    expect wes.delete("/fixtures/F1/trips/{feb(10)}").status() == 204
+    expect wes.delete("/fixtures/F1/trips/{feb(10)}").status() == 404
+    expect wes.get("/fixtures/F1/trips").json_at("items")
+      == `[{"rental":"R1","departed":"2027-02-01T00:00:00.000Z","returned":"2027-02-10T00:00:00.000Z"}]`
+  })
+}

@@ -9,6 +9,7 @@ import ./meter
 import ./nesting
 import ./readings
 import ./timeline { Instant }
+import ./trips
 
 // The company's own name for a fixture, a part or a rental, such as the one on its barcode.
 pub type Tag = Text where is_tag(it), "must be 1 to 64 letters, digits, - or _"
@@ -53,13 +54,28 @@ MoveIndexes is store.Indexes<(Text, Instant), Move> {
   }
 }
 
+pub data Rental { customer: Label }
+
+// One fixture's time away on a rental.
+pub data Trip { rental: Text, returned: Instant? = none }
+
+pub data TripIndexes { rental: store.Index<Text> }
+
+TripIndexes is store.Indexes<(Text, Instant), Trip> {
+  fn add_keys(edit self, _key: (Text, Instant), trip: Trip) { @rental.add(trip.rental) }
+}
+
 pub type State {
   pub fixtures: store.Table<Tag, Fixture> = store.Table(),
   pub parts: store.Table<Tag, Part> = store.Table(),
+  pub rentals: store.Table<Tag, Rental> = store.Table(),
   pub readings: store.Table<(Text, Instant), meter.Entry> = store.Table(),  // by fixture and time
 
   // By part and time, so a part can't be in two places at once.
   pub moves: store.Table<(Text, Instant), Move, store.InMemory, MoveIndexes> = store.Table(),
+
+  // By fixture and time of departure.
+  pub trips: store.Table<(Text, Instant), Trip, store.InMemory, TripIndexes> = store.Table(),
 }
 
 pub State is store.Tables
@@ -72,6 +88,10 @@ pub fn State.fixture(self, id: Str) -> Fixture {
 
 pub fn State.part(self, id: Str) -> Part {
   @parts.get(id) else fail error.new(404, "no part has that id", code: "unknown_part")
+}
+
+pub fn State.rental(self, id: Str) -> Rental {
+  @rentals.get(id) else fail error.new(404, "no rental has that id", code: "unknown_rental")
 }
 
 // Looks up a part whose id came from a stored move.
@@ -93,10 +113,13 @@ pub State is saved_state.Stored {
   // The routes refuse these cases themselves, with a reason. This is for the day that one forgets.
   fn rules(before: State, after: State, edit tx: Tx) {
     // A new table won't compile until it's listed here.
-    State { fixtures, parts, readings: entries, moves } = after
+    State { fixtures, parts, rentals, readings: entries, moves, trips: journeys } = after
 
     fixtures_stay = fixtures.all_changes(before.fixtures, (_, _, fixture) => fixture is not none)
     tx.guard_rule("a fixture is never removed", fixtures_stay)
+
+    rentals_stay = rentals.all_changes(before.rentals, (_, _, rental) => rental is not none)
+    tx.guard_rule("a rental is never removed", rentals_stay)
 
     parts_stay = parts.all_changes(before.parts, (_, old_part, new_part) => {
       old_part is none or (new_part?.kind == old_part?.kind and tx.role >= Role.manager.rank)
@@ -119,5 +142,14 @@ pub State is saved_state.Stored {
     })
 
     tx.guard_rule("a part moves to a real place that isn't inside itself", moves_are_possible)
+
+    trips_fit = journeys.all_changes(before.trips, ((fixture, departed), _, new_trip) => {
+      trip = new_trip else return true
+      fixtures.has(fixture)
+        and rentals.has(trip.rental)
+        and trips.fits(after, fixture, departed, trip)
+    })
+
+    tx.guard_rule("a fixture is out on one rental at a time", trips_fit)
   }
 }

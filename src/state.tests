@@ -8,6 +8,8 @@ fn sample() -> State {
   state.fixtures.insert("F", Fixture { model: "Spot" })
   state.parts.insert("L", Part { kind: :lamp, life_hours: 750, prior_hours: 20 })
   state.parts.insert("M", Part { kind: :module, life_hours: 9_000, prior_hours: 0 })
+  state.rentals.insert("R", Rental { customer: "Opera" })
+  state.trips.insert(("F", 10), Trip { rental: "R", returned: 20 })
   state.readings.insert(("F", 10 * hour), :reading(100))
   state
 }
@@ -45,4 +47,16 @@ test "a part moves to a real place that isn't inside itself" {
   expect may_move("L", :module("M")) and may_move("M", :fixture("F"))
   expect not may_move("X", :shelf) and not may_move("L", :fixture("G"))
   expect not may_move("M", :module("L")) and not may_move("M", :module("M"))
+}
+
+test "a rental is never removed" { expect not is_allowed(state => state.rentals.remove("R")) }
+
+fn may_travel(departed: Instant, returned: Instant?, rental: Str = "R") -> Bool {
+  is_allowed(state => state.trips.put(("F", departed), Trip { rental, returned }))
+}
+
+test "a fixture is out on one rental at a time" {
+  expect may_travel(5, 10) and may_travel(5, none) and may_travel(20, 30)
+  expect not may_travel(5, 11) and not may_travel(19, none) and not may_travel(30, 25)
+  expect not may_travel(20, 30, rental: "S")
 }

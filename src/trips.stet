@@ -1,0 +1,66 @@
+// When each fixture was out, and on which rental. A trip lasts from its departure until its return,
+// or until the fixture's next departure if no return was posted.
+import error
+import ./state { State, Trip }
+import ./timeline { Instant, end_of_time }
+
+fn next_departure(state: State, fixture: Str, after: Instant) -> Instant {
+  next = state.trips.all().under(fixture).after((fixture, after)).limit(1).keys()
+  next.first()?.1 else end_of_time
+}
+
+// Returns the fixture's last departure before this time, and its trip.
+fn last_before(state: State, fixture: Str, at: Instant) -> (Instant, Trip)? {
+  rows = state.trips.all().under(fixture).before((fixture, at)).reversed().limit(1).to_list()
+  ((_, departed), trip) = try rows.first()
+  (departed, trip)
+}
+
+// Returns whether this trip is over by the next one, and starts once the one before is over.
+pub fn fits(state: State, fixture: Str, departed: Instant, trip: Trip) -> Bool {
+  if trip.returned is some(back)
+      and not (departed < back <= next_departure(state, fixture, departed)) {
+    return false
+  }
+
+  (_, earlier) = last_before(state, fixture, departed) else return true
+  not (earlier.returned is some(back) and back > departed)
+}
+
+pub fn depart(edit state: State, rental: Str, fixture: Str, at: Instant) {
+  _ = state.fixture(fixture)
+  if state.trips.has((fixture, at)) {
+    fail error.conflict(
+      "the fixture already has a departure at that time",
+      code: "already_recorded",
+    )
+  }
+
+  trip = Trip { rental }
+  if not fits(state, fixture, at, trip) {
+    fail error.conflict(
+      "the fixture was out at that time, and came back later",
+      code: "already_out",
+    )
+  }
+
+  state.trips.insert((fixture, at), trip)
+}
+
+pub fn come_back(edit state: State, rental: Str, fixture: Str, at: Instant) {
+  _ = state.fixture(fixture)
+  not_out = error.conflict("the fixture wasn't out on this rental at that time", code: "not_out")
+  (departed, trip) = last_before(state, fixture, at) else fail not_out
+  if trip.rental != rental { fail not_out }
+  if trip.returned is not none {
+    fail error.conflict("that trip already has a return", code: "already_recorded")
+  }
+
+  state.trips.put((fixture, departed), Trip { ..trip, returned: at })
+}
+
+// Returns the rental that the fixture hasn't come back from.
+pub fn current_rental(state: State, fixture: Str) -> Text? {
+  (_, trip) = try last_before(state, fixture, end_of_time)
+  if trip.returned is none { trip.rental } else { none }
+}
