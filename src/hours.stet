@@ -1,4 +1,5 @@
 // Amounts of running time.
+import json { Json }
 
 // What a meter shows, or a part's rated life.
 pub type Hours = Decimal(2) where 0 <= it <= 10_000_000
@@ -18,3 +19,23 @@ pub data Range { low: Int = 0, high: Int = 0, unmetered: Int = 0 }
 pub fn Range.plus(self, other: Range) -> Range {
   Range { low: @low + other.low, high: @high + other.high, unmetered: @unmetered + other.unmetered }
 }
+
+// Hours that were worked out, which have no limit and may be negative.
+pub type Figure = Decimal(2)
+
+pub data Figures is Json { low: Figure, high: Figure, unmetered: Figure }
+
+// Rounds outward, so that whatever was in the range still is.
+pub fn Range.figures(self) -> Figures {
+  claim result.low.units * 36_000 <= @low < (result.low.units + 1) * 36_000
+  claim (result.high.units - 1) * 36_000 < @high <= result.high.units * 36_000
+
+  Figures {
+    low: Figure.units(@low.floor_div(ms_per_hundredth)),
+    high: Figure.units(@high.ceil_div(ms_per_hundredth)),
+    unmetered: Figure.units(@unmetered.ceil_div(ms_per_hundredth)),
+  }
+}
+
+expect Range { low: 71_999, high: 72_001, unmetered: 1 }.figures()
+  == Figures { low: 0.01, high: 0.03, unmetered: 0.01 }

@@ -277,3 +277,71 @@ test "a fixture is out on one rental at a time, however late that's posted" {
       == `[{"rental":"R1","departed":"2027-02-01T00:00:00.000Z","returned":"2027-02-10T00:00:00.000Z"}]`
   })
 }
+
+// The hours at this path of a reply, as in "30.00 to 40.00".
+fn range_at(reply: Reply, path: Str) -> Text {
+  "{reply.json_at("{path}.low")} to {reply.json_at("{path}.high")}"
+}
+
+test "a late swap turns a lamp's hours into a range, and a late reading makes them exact" {
+  with_server(() => {
+    (mo, wes) = (hire("mo", "manager"), hire("wes", "warehouse"))
+    stock_up(wes)
+    _ = swap_parts(wes, 1, [("L1", "M1"), ("M1", "F1")])
+    _ = read_meter(wes, "F1", 1, 500)
+    _ = read_meter(wes, "F1", 5, 540)
+    _ = swap_parts(wes, 5, [("M1", "shelf")])
+    expect range_at(mo.get("/reports/parts/L1"), "hours") == "40.00 to 40.00"
+
+    _ = swap_parts(wes, 4, [("L1", "shelf"), ("L2", "M1")])
+    listed = mo.get("/reports/parts")
+    expect range_at(listed, "items.0.hours") == "16.00 to 40.00"
+    expect range_at(listed, "items.1.hours") == "0.00 to 24.00"
+    expect range_at(listed, "items.2.hours") == "40.00 to 40.00"
+    expect range_at(listed, "items.3.hours") == "0.00 to 0.00"
+
+    _ = read_meter(wes, "F1", 4, 530)
+    expect range_at(mo.get("/reports/parts/L1"), "hours") == "30.00 to 30.00"
+    expect range_at(mo.get("/reports/parts/L2"), "hours") == "10.00 to 10.00"
+    expect mo.get("/reports/parts/L9").status() == 404
+  })
+}
+
+test "a used lamp's hours follow it across a new meter, two fixtures and two rentals" {
+  with_server(() => {
+    ada = log_in("ada")
+    stock_up(ada)
+    add_part(ada, "used", "lamp", prior: 100)
+    for id in ["R1", "R2"] { add_rental(ada, id) }
+    _ = swap_parts(ada, 1, [("used", "M1"), ("M1", "F1")])
+    _ = depart(ada, "R1", 1, ["F1", "F2"])
+    _ = read_meter(ada, "F1", 1, 500)
+    _ = replace_meter(ada, "F1", 5, 530, 0)
+    _ = read_meter(ada, "F1", 10, 20)
+    _ = read_meter(ada, "F2", 1, 70)
+    _ = read_meter(ada, "F2", 10, 77)
+    _ = bring_back(ada, "R1", 10, ["F1"])
+
+    // F2 goes straight on to the next rental, which ends a day before its meter is read.
+    _ = swap_parts(ada, 10, [("M1", "F2")])
+    _ = depart(ada, "R2", 10, ["F2"])
+    _ = bring_back(ada, "R2", 19, ["F2"])
+    _ = read_meter(ada, "F2", 20, 137)
+    _ = swap_parts(ada, 20, [("used", "shelf")])
+
+    lamp = ada.get("/reports/parts/used")
+    expect range_at(lamp, "hours") == "210.00 to 210.00"
+    expect range_at(lamp, "fixtures.0.hours") == "50.00 to 50.00"
+    expect range_at(lamp, "fixtures.1.hours") == "60.00 to 60.00"
+    expect range_at(lamp, "rentals.0.hours") == "50.00 to 50.00"
+    expect range_at(lamp, "rentals.1.hours") == "36.00 to 60.00"
+
+    first = ada.get("/reports/rentals/R1")
+    expect range_at(first, "hours") == "57.00 to 57.00"
+    expect range_at(first, "fixtures.1.hours") == "7.00 to 7.00"
+    expect first.text_at("parts.1.id") == "used"
+      and range_at(first, "parts.1.hours") == "50.00 to 50.00"
+    expect range_at(ada.get("/reports/rentals"), "items.1.hours") == "36.00 to 60.00"
+    expect ada.get("/reports/rentals/R9").status() == 404
+  })
+}

@@ -1,8 +1,9 @@
 // When each fixture was out, and on which rental. A trip lasts from its departure until its return,
 // or until the fixture's next departure if no return was posted.
 import error
+import ./nesting { Stay }
 import ./state { State, Trip }
-import ./timeline { Instant, end_of_time }
+import ./timeline { Instant, Span, end_of_time }
 
 fn next_departure(state: State, fixture: Str, after: Instant) -> Instant {
   next = state.trips.all().under(fixture).after((fixture, after)).limit(1).keys()
@@ -63,4 +64,28 @@ pub fn come_back(edit state: State, rental: Str, fixture: Str, at: Instant) {
 pub fn current_rental(state: State, fixture: Str) -> Text? {
   (_, trip) = try last_before(state, fixture, end_of_time)
   if trip.returned is none { trip.rental } else { none }
+}
+
+fn span_of(state: State, fixture: Str, departed: Instant, trip: Trip) -> Span {
+  Span { from: departed, to: trip.returned else next_departure(state, fixture, departed) }
+}
+
+// Returns the time that each of a rental's fixtures was away on it.
+pub fn on_rental(state: State, rental: Str) -> List<Stay> {
+  rows = state.trips.all_with_key(it => it.rental, rental).to_list()
+  rows.map((((fixture, departed), trip)) => Stay {
+    fixture,
+    span: span_of(state, fixture, departed, trip),
+  })
+}
+
+// Returns the pieces of a stay for which its fixture was away, each with its rental.
+pub fn split_by_rental(state: State, stay: Stay) -> List<(Text, Stay)> {
+  Stay { fixture, span } = stay
+  start = last_before(state, fixture, span.from)?.0 else span.from
+  rows =
+    state.trips.all().under(fixture).from((fixture, start)).before((fixture, span.to)).to_list()
+  rows.filter_map((((_, departed), trip)) => {
+    (trip.rental, Stay { fixture, span: try span_of(state, fixture, departed, trip).overlap(span) })
+  })
 }
