@@ -1,8 +1,11 @@
 // Amounts of running time.
 import json { Json }
 
-// What a meter shows, or a part's rated life.
-pub type Hours = Decimal(2) where 0 <= it <= 10_000_000
+// Hours that were worked out, which have no limit and may be negative.
+pub type Figure = Decimal(2)
+
+// Hours that were posted, such as what a meter shows or a part's rated life.
+pub type Hours = Figure where 0 <= it <= 10_000_000
 
 const ms_per_hundredth = 36_000
 
@@ -19,9 +22,6 @@ pub data Range { low: Int = 0, high: Int = 0, unmetered: Int = 0 }
 pub fn Range.plus(self, other: Range) -> Range {
   Range { low: @low + other.low, high: @high + other.high, unmetered: @unmetered + other.unmetered }
 }
-
-// Hours that were worked out, which have no limit and may be negative.
-pub type Figure = Decimal(2)
 
 pub data Figures is Json { low: Figure, high: Figure, unmetered: Figure }
 

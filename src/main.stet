@@ -18,6 +18,7 @@ import ./swaps
 import ./rentals
 import ./reports
 import ./state { database }
+import ./tours
 
 fn add_routes(edit router: http.Router<Text>) {
   accounts.add_routes(edit router)
@@ -27,6 +28,7 @@ fn add_routes(edit router: http.Router<Text>) {
   swaps.add_routes(edit router)
   rentals.add_routes(edit router)
   reports.add_routes(edit router)
+  tours.add_routes(edit router)
   router.health("/healthz", () => true)
 }
 

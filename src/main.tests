@@ -1,7 +1,7 @@
 // These tests run the real server on a simulated network, disk and clock, which starts at 09:00 on
 // 2027-03-01.
 import json
-import server/scenarios { Reply, TestClient, anonymous, as_user, kill, start }
+import server/scenarios { Reply, TestClient, anonymous, as_user, kill, start, wait }
 
 with scenarios
 
@@ -343,5 +343,50 @@ test "a used lamp's hours follow it across a new meter, two fixtures and two ren
       and range_at(first, "parts.1.hours") == "50.00 to 50.00"
     expect range_at(ada.get("/reports/rentals"), "items.1.hours") == "36.00 to 60.00"
     expect ada.get("/reports/rentals/R9").status() == 404
+  })
+}
+
+fn verdict(by: TestClient, fixture: Str, tour: Str) -> Text {
+  by.get("/reports/tour?hours={tour}&fixture={fixture}").text_at("items.0.verdict")
+}
+
+test "a fixture is cleared by the highest figure of its most worn part, however deep that is" {
+  with_server(() => {
+    ada = log_in("ada")
+    stock_up(ada)
+    add_part(ada, "used", "lamp", prior: 600)
+    _ = read_meter(ada, "F1", 1, 0)
+    _ = swap_parts(ada, 1, [("M2", "M1"), ("M1", "F1")])
+    _ = swap_parts(ada, 10, [("used", "M2")])
+    _ = ada.post("/fixtures/F1/readings", `{"at":"2027-03-01T09:00:00Z","hours":100}`)
+
+    // The lamp has run 600 to 700 of its 750 hours, and the moment since that reading.
+    expect verdict(ada, "F1", "49.9") == "cleared"
+    expect verdict(ada, "F1", "50.01") == "too_little_life"
+    all = ada.get("/reports/tour?hours=60")
+    expect all.json_at("items.0.parts.1.lasts") == "true"
+    expect all.text_at("items.0.parts.2.id") == "used"
+      and all.json_at("items.0.parts.2.lasts") == "false"
+    expect all.text_at("items.1.verdict") == "no_parts"
+
+    _ = swap_parts(ada, 28, [("used", "shelf"), ("L1", "M2")])
+    expect verdict(ada, "F1", "600") == "cleared"
+    expect ada.get("/reports/tour?hours=1&fixture=F1&fixture=F9").status() == 404
+    expect ada.get("/reports/tour?hours={each("", "-1", "many")}").status() == 400
+  })
+}
+
+test "an old reading can't clear a fixture that may have run since" {
+  with_server(() => {
+    ada = log_in("ada")
+    stock_up(ada)
+    _ = swap_parts(ada, 28, [("L1", "F1")])
+    _ = read_meter(ada, "F1", 28, 0)
+    expect verdict(ada, "F1", "700") == "cleared"
+
+    wait(24h)
+    expect verdict(ada, "F1", "700") == "too_little_life"
+    _ = ada.post("/fixtures/F1/readings", `{"at":"2027-03-02T09:00:00Z","hours":2}`)
+    expect verdict(ada, "F1", "700") == "cleared"
   })
 }

@@ -1,0 +1,70 @@
+// The managers' report of which fixtures can last through a proposed tour.
+import json { Json }
+import server/http { Request }
+import server/verbs { Verbs }
+import ./access { Manager }
+import ./clearance { Clearance, PartCheck, Verdict, Wear }
+import ./hours { Hours }
+import ./nesting
+import ./paging { Page, Wanted }
+import ./state { database, Fixture, Label, State, Tag }
+import ./timeline { Instant }
+import ./trips
+import ./usage
+
+pub fn add_routes(edit router: http.Router<Text>) { router.read("GET /reports/tour", check_tour) }
+
+pub fn assess(state: State, fixture: Str, tour: Hours, now: Instant) -> Clearance {
+  fitted = nesting.fitted_now(state, fixture).map(fitting => {
+    part = state.moved_part(fitting.part)
+    Wear {
+      part: fitting.part,
+      life: part.life_hours,
+      used: usage.lifetime(state, fitting.part, part, now),
+    }
+  })
+
+  clearance.assess(fitted, tour)
+}
+
+data FixtureCheck {
+  id: Text,
+  model: Label,
+  verdict: Verdict,
+  out_on: Text?,
+  parts: List<PartCheck>,
+}
+
+FixtureCheck is Json { writes_null = true }
+
+fn check_fixture(
+  state: State,
+  id: Str,
+  fixture: Fixture,
+  tour: Hours,
+  now: Instant,
+) -> FixtureCheck {
+  Clearance { verdict, parts } = assess(state, id, tour, now)
+  FixtureCheck { id, model: fixture.model, verdict, out_on: trips.current_rental(state, id), parts }
+}
+
+type Named = List<Tag> where it.size <= 200, "can be given 200 times at most"
+
+// As in ?hours=300&fixture=F1&fixture=F2. If no fixture is named, they're all checked, in pages.
+data Tour is http.Query { hours: Hours, fixture: Named = [] }
+
+fn check_tour(_: Manager, request: Request, tour: Tour, wanted: Wanted) -> Page<FixtureCheck> {
+  now = timeline.present(Clock.now())
+  database.read(request, state => {
+    if not tour.fixture.is_empty() {
+      items = tour.fixture.map(id => check_fixture(state, id, state.fixture(id), tour.hours, now))
+      return Page { items, next: none }
+    }
+
+    page = state.fixtures.all().page(wanted.from, wanted.limit, (id, fixture) => {
+      some(check_fixture(state, id, fixture, tour.hours, now))
+    })
+
+    paging.reply(page)
+  })
+}
