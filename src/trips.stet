@@ -37,12 +37,17 @@ pub fn depart(edit state: State, rental: Str, fixture: Str, at: Instant) {
     )
   }
 
-  trip = Trip { rental }
-  if not fits(state, fixture, at, trip) {
-    fail error.conflict(
-      "the fixture was out at that time, and came back later",
-      code: "already_out",
-    )
+  var trip = Trip { rental }
+  if last_before(state, fixture, at) is some((departed, earlier))
+      and earlier.returned is some(back)
+      and back > at {
+    if earlier.rental != rental {
+      fail error.conflict("the fixture was out on another rental at that time", code: "already_out")
+    }
+
+    // Had this departure been posted on time, that return would have been its own.
+    trip.returned = back
+    state.trips.put((fixture, departed), Trip { rental })
   }
 
   state.trips.insert((fixture, at), trip)
