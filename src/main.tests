@@ -1,6 +1,9 @@
 // These tests run the real server on a simulated network, disk and clock, which starts at 09:00 on
 // 2027-03-01.
 import json
+import tasks
+import server/access_test { Customer }
+import server/request_search
 import server/scenarios { Reply, TestClient, anonymous, as_user, kill, start, wait }
 
 with scenarios
@@ -389,4 +392,93 @@ test "an old reading can't clear a fixture that may have run since" {
     _ = ada.post("/fixtures/F1/readings", `{"at":"2027-03-02T09:00:00Z","hours":2}`)
     expect verdict(ada, "F1", "700") == "cleared"
   })
+}
+
+test "an id that nothing could have is just unknown" {
+  with_server(() => {
+    ada = log_in("ada")
+    stock_up(ada)
+    for id in ["", "no.such", "x".repeat(20_000)] {
+      expect swap_parts(ada, 1, [("L1", id)]).status() == 404
+    }
+
+    // The library refuses a path that's much longer than this.
+    for id in ["no.such", "x".repeat(4_000)] {
+      expect read_meter(ada, id, 1, 0).status() == 404
+      expect depart(ada, id, 1, ["F1"]).status() == 404
+      for list in ["fixtures", "reports/parts", "reports/rentals"] {
+        expect ada.get("/{list}/{id}").status() == 404
+      }
+
+      for path in [
+        "swaps/{id}",
+        "fixtures/{id}/readings/{feb(1)}",
+        "fixtures/{id}/trips/{feb(1)}",
+      ] {
+        expect ada.delete("/{path}").status() == 404
+      }
+    }
+  })
+}
+
+test "of two entries that contradict each other and arrive at once, only one is saved" {
+  with_server(() => {
+    people = [hire("wes", "warehouse"), hire("wil", "warehouse")]
+    stock_up(people[0])
+    statuses = simulate(only: [], () => tasks.map_index(4, i => match i {
+      0 => read_meter(people[0], "F1", 1, 50).status()
+      1 => read_meter(people[1], "F1", 2, 40).status()
+      2 => swap_parts(people[0], 1, [("M1", "M2")]).status()
+      else => swap_parts(people[1], 2, [("M2", "M1")]).status()
+    }))
+
+    expect statuses[..2].sorted() == [201, 409] and statuses[2..].sorted() == [201, 409]
+  })
+}
+
+// This runs many times, with a crash, a power loss or a bad disk at each write in turn.
+test "whatever fails, a swap is saved whole or not at all, and a retry saves it once" {
+  with_server(() => {
+    ada = log_in("ada")
+    stock_up(ada)
+    keyed = ada.with_header("idempotency-key", "relamp")
+    reply = simulate(() => swap_parts(keyed, 2, [("M1", "F1"), ("L1", "M1")]))
+
+    saved = ada.get("/parts/M1/moves").int_at("items.size")
+    expect ada.get("/parts/L1/moves").int_at("items.size") == saved
+    if reply.end is :status(201) { expect saved == 1 }
+
+    expect swap_parts(keyed, 2, [("M1", "F1"), ("L1", "M1")]).status() == 201
+    expect ada.get("/fixtures/F1").int_at("parts.size") == 2
+  })
+}
+
+// Gives the next two tests a working request for each route. There's only one company, so each of
+// their "customers" is just some more of its people and its stock.
+fn set_up_team(name: Str) -> Customer {
+  (manager, worker) = (hire("{name}-manager", "manager"), hire("{name}-worker", "warehouse"))
+  expect add_person(log_in("ada"), "{name}-admin", "admin").status() == 201
+  (fixture, module, rental) = ("F-{name}", "M-{name}", "R-{name}")
+  add_fixture(worker, fixture)
+  add_part(worker, module, "module")
+  add_rental(worker, rental)
+  _ = swap_parts(worker, 1, [(module, fixture)])
+  _ = read_meter(worker, fixture, 1, 10)
+  _ = replace_meter(worker, fixture, 3, 20, 0)
+  _ = depart(worker, rental, 2, [fixture])
+  _ = bring_back(worker, rental, 4, [fixture])
+  _ = manager.get("/reports/tour?hours=10")
+  Customer {
+    people: [manager, worker],
+    refused: [(worker, "/reports/*"), (worker, "/people/*"), (worker, "PUT /parts/:id")],
+  }
+}
+
+test "strangers see nothing, and the warehouse can't use the managers' routes" {
+  set_time_limit(5m)
+  access_test.run(with_server, set_up_team, [:shared("/*")])
+}
+
+test "no sequence of requests breaks a rule or gets a 500" (seed: request_search.Seed) {
+  request_search.run(with_server, seed, set_up_team)
 }

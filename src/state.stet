@@ -65,10 +65,11 @@ TripIndexes is store.Indexes<(Text, Instant), Trip> {
   fn add_keys(edit self, _key: (Text, Instant), trip: Trip) { @rental.add(trip.rental) }
 }
 
+// Keys are plain text and not Tags, so that looking up a malformed id just finds nothing.
 pub type State {
-  pub fixtures: store.Table<Tag, Fixture> = store.Table(),
-  pub parts: store.Table<Tag, Part> = store.Table(),
-  pub rentals: store.Table<Tag, Rental> = store.Table(),
+  pub fixtures: store.Table<Text, Fixture> = store.Table(),
+  pub parts: store.Table<Text, Part> = store.Table(),
+  pub rentals: store.Table<Text, Rental> = store.Table(),
   pub readings: store.Table<(Text, Instant), meter.Entry> = store.Table(),  // by fixture and time
 
   // By part and time, so a part can't be in two places at once.
