@@ -1,9 +1,10 @@
 #!/usr/bin/env python3
-"""Runs the built server on real sockets and files."""
+"""Sends the built server the largest request that each route takes, and then kills it."""
 import http.client
 import json
 import os
 import subprocess
+from concurrent.futures import ThreadPoolExecutor
 
 token = ""
 
@@ -32,17 +33,64 @@ def post(path, body):
     return call("POST", path, body, 201)
 
 
+def longest_ids(prefix, count):
+    return [f"{prefix}{n:063}" for n in range(count)]
+
+
+def day(n):
+    return f"2020-01-{n:02}T00:00:00Z"
+
+
+fixtures, modules, [rental] = longest_ids("F", 1000), longest_ids("M", 100), longest_ids("R", 1)
+
+
+def add_fixture(fixture):
+    post("/fixtures", {"id": fixture, "model": "m" * 200})
+    post(f"/fixtures/{fixture}/readings", {"at": day(1), "hours": 9_999_970})
+    replacement = {"at": day(3), "old_hours": 10_000_000, "new_hours": 0}
+    post(f"/fixtures/{fixture}/meter-replacements", replacement)
+    post(f"/fixtures/{fixture}/readings", {"at": day(5), "hours": 10})
+
+
+def post_everything():
+    with ThreadPoolExecutor(16) as pool:
+        list(pool.map(add_fixture, fixtures))
+    for module in modules:
+        post("/parts", {"id": module, "kind": "module", "life_hours": 10_000_000})
+
+    # Each module goes inside the one before it, and the first goes in a fixture.
+    places = [{"fixture": fixtures[0]}] + [{"module": module} for module in modules]
+    moves = [{"part": part, "to": to} for part, to in zip(modules, places)]
+    post("/swaps", {"at": day(1), "moves": moves})
+    post("/rentals", {"id": rental, "customer": "c" * 200})
+    post(f"/rentals/{rental}/departures", {"at": day(1), "fixtures": fixtures})
+    post(f"/rentals/{rental}/returns", {"at": day(5), "fixtures": fixtures})
+
+
+def check_reports():
+    report = call("GET", f"/reports/rentals/{rental}")
+    assert report["hours"] == {"low": 40_000, "high": 40_000, "unmetered": 0}, report["hours"]
+    assert [line["hours"]["high"] for line in report["parts"]] == [40] * 100
+    assert call("GET", f"/reports/parts/{modules[-1]}")["hours"]["low"] == 40
+    assert len(call("GET", "/reports/parts?limit=200")["items"]) == 100
+
+    named = "".join(f"&fixture={fixture}" for fixture in fixtures[:200])
+    for query in [named, "&limit=200"]:
+        checks = call("GET", f"/reports/tour?hours=1000{query}")["items"]
+        assert [check["verdict"] for check in checks] == ["cleared"] + ["no_parts"] * 199
+
+
 server = start()
 try:
     token = call("POST", "/login", {"name": "ada", "password": "a long password"})["token"]
-    fixture = {"id": "F" * 64, "model": "m" * 200}
-    post("/fixtures", fixture)
+    post_everything()
+    check_reports()
 
     # It's really on the disk.
     server.kill()
     server.wait()
     server = start()
-    call("POST", "/fixtures", fixture, 409)
+    check_reports()
 
     server.terminate()
     assert server.wait(30) == 0, "the server didn't stop cleanly"
