@@ -66,14 +66,6 @@ pub spec fn in_order(spans: [Span]) -> Bool {
   every i in 1..spans.size { spans[i - 1].to <= spans[i].from }
 }
 
-proof fn last_span_ends_last(spans: [Span], t: Int) {
-  require in_order(spans), spans.size > 0, is_fitted(spans, t)
-  claim t < spans[spans.size - 1].to
-
-  earlier = spans[..spans.size - 1]
-  if is_fitted(earlier, t) { last_span_ends_last(earlier, t) }
-}
-
 // Spans that are in order don't overlap, so the last adds all of its own time.
 pub proof fn last_span_adds_its_time(spans: [Span], from: Int, to: Int) {
   require in_order(spans), spans.size > 0
@@ -82,17 +74,5 @@ pub proof fn last_span_adds_its_time(spans: [Span], from: Int, to: Int) {
       + max(min(spans[spans.size - 1].to, to) - max(spans[spans.size - 1].from, from), 0)
   decreases to - from
 
-  if from < to {
-    last_span_adds_its_time(spans, from, to - 1)
-    earlier = spans[..spans.size - 1]
-    if is_fitted(earlier, to - 1) { last_span_ends_last(earlier, to - 1) }
-  }
-}
-
-pub proof fn no_spans_no_time(spans: [Span], from: Int, to: Int) {
-  require spans.size == 0
-  claim fitted_time(spans, from, to) == 0
-  decreases to - from
-
-  if from < to { no_spans_no_time(spans, from, to - 1) }
+  if from < to { last_span_adds_its_time(spans, from, to - 1) }
 }

@@ -66,10 +66,7 @@ fn time_fitted(spans: [Span], from: Instant, to: Instant) -> Int {
   claim result == fitted_time(spans, from, to)
 
   var total = 0
-  proof history.no_spans_no_time(spans[..0], from, to)
   for i, span in spans {
-    invariant total == fitted_time(spans[..i], from, to)
-
     proof history.last_span_adds_its_time(spans[..i + 1], from, to)
     total += span.time_between(from, to)
   }
@@ -93,11 +90,13 @@ fn extend(total: Range, spans: [Span], from: Instant, to: Instant, ran: Int?) ->
         <= result.high - total.high
     }
   } by {
+    // The true time splits at `from`.
     history.times_add_up(on, spans, 0, from, to)
+
+    // Its piece in this window has the bounds that `share` works out.
     history.part_time_is_bounded(on, spans, from, to)
   }
 
-  proof history.times_add_up(Set(), spans, 0, from, to)
   total.plus(share(to - from, time_fitted(spans, from, to), ran))
 }
 
@@ -170,10 +169,6 @@ pub fn credit(marks: [Mark], spans: [Span], now: Instant) -> Range {
     }
 
     ran = if i == 0 { none } else { metered(marks[i - 1], mark) }
-    prove every on: Set<Int> {
-      if explains(on, marks) and ran is some(known) { fixture_time(on, from, mark.at) == known }
-    }
-
     total = extend(total, spans, from, mark.at, ran)
     from = mark.at
   }
