@@ -14,3 +14,19 @@
 5. An entry that's posted days late counts just as if it had been posted on time.
 6. The records never say something impossible: a meter that runs backward or faster than the clock, a part in two places or inside itself, or a fixture out on two rentals.
 7. Only the company's people can post entries, and only its managers can see the reports.
+
+## Other rules
+- An entry's time is from 1970 up to the server's present, and is kept to the millisecond.
+- An entry that contradicts those posted so far is refused, even if one that's still to come would explain it. So post a replacement before the new meter's readings, and a departure before its return.
+- A withdrawal is refused if what's left would be impossible. Withdrawing a departure takes its return too.
+- One instant holds at most one reading or replacement for a fixture, one departure for a fixture, and one move for a part. A replacement counts as a reading of both meters.
+- The time before a fixture's first reading is unmetered, and so is the time from a dead meter's last reading to its replacement.
+- There are no sockets: fitting a lamp doesn't take out the one that's there. Only a module holds parts, to any depth.
+- A part's prior hours are added to whatever its swaps earn it, however far back they're dated.
+- A tour is checked as of now. A fixture that's still out can be cleared, and `out_on` shows that it may run more before the tour starts.
+- A part may use exactly the last of its life on a tour.
+- Hours have two decimal places. A lowest figure is rounded down, and a highest one up.
+- Each line of a report is a range of its own, so the lines' ends needn't add up to the total's.
+- An id is 1 to 64 letters, digits, `-` or `_`, and case matters. Fixtures, parts and rentals are never removed.
+- A manager can give roles up to their own, and remove only people below them. To replace a forgotten password, remove the person and add them again.
+- Posted hours go up to 10,000,000. A swap has at most 100 moves, a departure or a return 1,000 fixtures, and a page or a tour's named fixtures 200.

@@ -1,3 +1,72 @@
 # Hours on Every Lamp
 
-An HTTP service that passes stage lights' hour meter readings down to the lamps, fans and modules that were fitted at the time.
+An HTTP service that passes stage lights' hour meter readings down to the lamps, fans and modules that were fitted at the time. The warehouse posts readings, meter replacements, swaps and departures, however late. Managers see hours by part and by rental, and which fixtures can last through a tour.
+
+Hours come as `{"low": 16.00, "high": 40.00, "unmetered": 0.00}`. The two ends differ when a swap or a departure fell between readings. `unmetered` is the part of `high` that no pair of readings covers, such as the time since the last one, when the fixture may have been on throughout. **So read the meters before checking a tour.** NOTES.md has that decision and the others.
+
+## Running it
+
+    stet build
+    ADMIN_NAME=ada ADMIN_PASSWORD='a long password' tmp/main
+
+It listens on `HOST` and `PORT` (127.0.0.1:8080), and saves its data in the folder `DATA` (data/). `HOSTS` lists the names that it answers to once it's deployed. In another shell:
+
+    TOKEN=$(curl -s 127.0.0.1:8080/login --json '{"name": "ada", "password": "a long password"}' | sed 's/.*"token":"\([^"]*\)".*/\1/')
+    api() { curl -s -w '\n' -H "Authorization: Bearer $TOKEN" "127.0.0.1:8080$1" ${2:+--json} ${2:+"$2"}; }
+
+    api /fixtures '{"id": "F1", "model": "Spot 700"}'
+    api /parts '{"id": "M1", "kind": "module", "life_hours": 20000}'
+    api /parts '{"id": "L1", "kind": "lamp", "life_hours": 750}'
+    api /swaps '{"at": "2026-06-01T00:00:00Z", "moves": [{"part": "M1", "to": {"fixture": "F1"}}, {"part": "L1", "to": {"module": "M1"}}]}'
+    api /fixtures/F1/readings '{"at": "2026-06-01T00:00:00Z", "hours": 500}'
+    api /fixtures/F1/readings '{"at": "2026-06-05T00:00:00Z", "hours": 540}'
+    api /swaps '{"at": "2026-06-04T00:00:00Z", "moves": [{"part": "L1", "to": "shelf"}]}'
+    api /reports/parts/L1
+    api '/reports/tour?hours=300'
+
+The lamp came out a day before the second reading, so it ran from 16 to 40 of the fixture's 40 hours.
+
+## Routes
+
+Anyone who is signed in may use these. `at` is when the thing happened, in RFC 3339, and a `?` marks an optional field.
+
+| Route | Body, or what it gives |
+|-|-|
+| `POST /fixtures` | `id`, `model` |
+| `POST /parts` | `id`, `kind` (`lamp`, `fan`, `module` or `other`), `life_hours`, `prior_hours?` for a used part |
+| `POST /rentals` | `id`, `customer` |
+| `POST /fixtures/:id/readings` | `at`, `hours` |
+| `POST /fixtures/:id/meter-replacements` | `at`, `old_hours?` if the old meter could be read, `new_hours` |
+| `POST /swaps` | `at`, `moves` as above. List the part that came out as well as the one that went in |
+| `POST /rentals/:id/departures`, `/returns` | `at`, `fixtures` (a list of ids) |
+| `GET /fixtures`, `/parts`, `/rentals` | What's registered |
+| `GET /fixtures/:id` | What's in it now, and the rental that it's `out_on` |
+| `GET /fixtures/:id/readings`, `/fixtures/:id/trips`, `/parts/:id/moves` | What was posted, latest first |
+| `DELETE /fixtures/:id/readings/:at`, `/fixtures/:id/trips/:at`, `/swaps/:id` | Withdraws a mistaken reading or replacement, departure, or swap |
+| `PUT /password`, `POST /logout` | `old_password` and `new_password`, for the first |
+
+These are for managers.
+
+| Route | Body, or what it gives |
+|-|-|
+| `GET /reports/parts`, `/reports/parts/:id` | Each part's hours, and one part's by fixture and by rental |
+| `GET /reports/rentals`, `/reports/rentals/:id` | Each rental's fixture hours, and one rental's by fixture and by part |
+| `GET /reports/tour?hours=300` | Whether each fixture can run that many more hours: `cleared`, `too_little_life` or `no_parts`, with each part's `hours_left`. Add `&fixture=F1&fixture=F2` to check just those |
+| `PUT /parts/:id` | `life_hours`, `prior_hours`, to correct them |
+| `POST /people`, `GET /people`, `DELETE /people/:id` | `name`, `password`, `role` (`warehouse`, `manager` or `admin`), for the first |
+
+A list is `{"items": […], "next": …}`, and takes `?limit=` and `?from=NEXT`. A refusal has an `error` code and a `message`. Send an `idempotency-key` header to make a retry safe.
+
+## What's proved, and what's tested
+
+**Proved,** for one fixture's readings and the times that a part was in it:
+- Whenever the fixture really ran, if that agrees with the readings, the part's true hours are within its range. Rounding to hundredths never narrows a range.
+- The highest figure is never more than the time that the part was fitted.
+- The lowest figure has all that any meter, old or new, counted between two readings that the part stayed in for. So a replacement resets nothing.
+- The check of two neighboring readings passes just when the meter neither ran backward nor outran the clock.
+
+It's also proved that, given a fixture's parts and their ranges, it's cleared just when it has some and each one's highest figure plus the tour is within its life.
+
+**Only tested:** finding the readings, the nested parts and the trips that those sums are given, adding up across fixtures and prior hours, and that a range is no wider than it has to be. They're compared with a model that tries every on-and-off history of a small world, with entries posted in any order. Roles, simultaneous posts, crashes and the largest requests are tested on the server.
+
+**Checked at every save:** readings agree with their neighbors, no module is ever inside itself, and no fixture is out on two rentals at once.
