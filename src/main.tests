@@ -480,5 +480,6 @@ test "strangers see nothing, and the warehouse can't use the managers' routes" {
 }
 
 test "no sequence of requests breaks a rule or gets a 500" (seed: request_search.Seed) {
+  set_time_limit(120s)
   request_search.run(with_server, seed, set_up_team)
 }
