@@ -394,6 +394,82 @@ test "an old reading can't clear a fixture that may have run since" {
   })
 }
 
+test "a tour shows the life that each part is sure to have left, even when that's below zero" {
+  with_server(() => {
+    ada = log_in("ada")
+    stock_up(ada)
+    add_part(ada, "used", "lamp", prior: 700)
+    _ = read_meter(ada, "F1", 1, 0)
+    _ = swap_parts(ada, 1, [("M1", "F1")])
+    _ = swap_parts(ada, 2, [("used", "M1")])
+    _ = read_meter(ada, "F1", 28, 30)
+
+    // It's a moment over 33 hours since that reading.
+    path = "/reports/tour?hours=10{each("", "&fixture=F1")}"
+    tour = ada.get(path)
+    expect tour.text_at("items.0.verdict") == "too_little_life"
+    expect tour.json_at("items.0.parts.0.hours_left") == "19936.99"
+    expect tour.json_at("items.0.parts.1.hours_left") == "-13.01"
+    expect tour.json_at("items.0.parts.1.hours") == `{"low":706.00,"high":763.01,"unmetered":33.01}`
+
+    expect ada.put("/parts/used", `{"life_hours":173.01,"prior_hours":100}`).status() == 200
+    corrected = ada.get(path)
+    expect corrected.text_at("items.0.verdict") == "cleared"
+    expect corrected.json_at("items.0.parts.1.life_hours") == "173.01"
+    expect corrected.json_at("items.0.parts.1.hours_left") == "10.00"
+  })
+}
+
+test "a tour shows the rental that a fixture is still out on, and may clear it anyway" {
+  with_server(() => {
+    ada = log_in("ada")
+    stock_up(ada)
+    for id in ["R1", "R2"] { add_rental(ada, id) }
+    _ = swap_parts(ada, 28, [("L1", "F1")])
+    _ = depart(ada, "R2", 10, ["F1"])
+    _ = depart(ada, "R1", 1, ["F1"])
+
+    path = "/reports/tour?hours=10{each("", "&fixture=F1&fixture=F2")}"
+    tour = ada.get(path)
+    expect tour.text_at("items.0.out_on") == "R2" and tour.text_at("items.0.verdict") == "cleared"
+    expect tour.json_at("items.1.out_on") == "null"
+
+    expect bring_back(ada, "R2", 12, ["F1"]).status() == 201
+    expect ada.get(path).json_at("items.0.out_on") == "null"
+    expect ada.delete("/fixtures/F1/trips/{feb(10)}").status() == 204
+    expect ada.get(path).text_at("items.0.out_on") == "R1"
+  })
+}
+
+test "every report shows how much of a highest figure no meter covers" {
+  with_server(() => {
+    ada = log_in("ada")
+    stock_up(ada)
+    add_rental(ada, "R1")
+    _ = swap_parts(ada, 1, [("L1", "F1")])
+    _ = read_meter(ada, "F1", 2, 500)
+    _ = depart(ada, "R1", 2, ["F1"])
+    _ = read_meter(ada, "F1", 3, 510)
+    _ = ada.post("/fixtures/F1/meter-replacements", body("<'at':'{feb(5)}','new_hours':0>"))
+    _ = read_meter(ada, "F1", 6, 5)
+    _ = bring_back(ada, "R1", 6, ["F1"])
+    _ = swap_parts(ada, 10, [("L1", "shelf")])
+
+    // That's a day before the first reading, two with a dead meter and four after the last reading.
+    whole = `{"low":15.00,"high":183.00,"unmetered":168.00}`
+    away = `{"low":15.00,"high":63.00,"unmetered":48.00}`
+    (lamp, rental) = (ada.get("/reports/parts/L1"), ada.get("/reports/rentals/R1"))
+    for path in ["hours", "fixtures.0.hours"] { expect lamp.json_at(path) == whole }
+    expect lamp.json_at("rentals.0.hours") == away
+    for path in ["hours", "fixtures.0.hours", "parts.0.hours"] {
+      expect rental.json_at(path) == away
+    }
+
+    expect ada.get("/reports/parts").json_at("items.0.hours") == whole
+    expect ada.get("/reports/rentals").json_at("items.0.hours") == away
+  })
+}
+
 test "an id that nothing could have is just unknown" {
   with_server(() => {
     ada = log_in("ada")
