@@ -97,12 +97,9 @@ fn list_trips(_: Worker, request: Request, id: Str, wanted: Wanted) -> Page<Trip
   })
 }
 
-// Withdraws the departure at this time, along with its return.
 fn delete_trip(caller: Worker, request: Request, id: Str, at: Moment) -> Response {
   database.write(request, caller, (state, _) => {
-    departed = error.found(timeline.instant(at))
-    if not state.trips.has((id, departed)) { fail error.not_found() }
-    state.trips.remove((id, departed))
+    trips.withdraw(edit state, id, error.found(timeline.instant(at)))
     http.empty(204)
   })
 }

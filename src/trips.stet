@@ -65,6 +65,12 @@ pub fn come_back(edit state: State, rental: Str, fixture: Str, at: Instant) {
   state.trips.put((fixture, departed), Trip { ..trip, returned: at })
 }
 
+// Withdraws the departure at this time, along with its return.
+pub fn withdraw(edit state: State, fixture: Str, departed: Instant) {
+  if not state.trips.has((fixture, departed)) { fail error.not_found() }
+  state.trips.remove((fixture, departed))
+}
+
 // Returns the rental that the fixture hasn't come back from.
 pub fn current_rental(state: State, fixture: Str) -> Text? {
   (_, trip) = try last_before(state, fixture, end_of_time)

@@ -1,6 +1,7 @@
 // Compares the service with a model of a world that's six hours old. The model knows no formula for
 // a range. It tries every way that a fixture could have been on or off in each hour, keeps those
 // that its meter allows, and takes the least and the most.
+import server/saved_state
 import ./meter { Mark, Replacement }
 import ./state { Fixture, Place, Rental }
 import ./swaps { NewMove }
@@ -8,6 +9,7 @@ import ./tours
 
 const hour = 3_600_000
 const age = 6
+const longest_life = 12
 
 type Time = Int where 0 <= it <= age
 type Dial = Int where 0 <= it <= 4
@@ -16,19 +18,34 @@ type Piece = head | holder | lamp
 type Job = opera | ballet
 type Spot = in_light(Light) | in_head | in_holder | on_shelf
 
+type Shift = (Piece, Spot)
+
+// Each piece's life and prior hours.
+data Rating { life: Life, prior: Dial }
+type Life = Int where 0 <= it <= longest_life
+type Ratings = [Rating; 3]
+
 // Each step says when it happened, so a list of them is posted in no particular order.
 type Step =
   | read_meter(Light, Time, Dial)
   | replace_meter(Light, Time, Dial?, Dial)
   | unread(Light, Time)
   | move(Piece, Time, Spot)
-  | unmove(Piece, Time)
+  | move_together(Time, Shift, Shift, Shift?)
+  | unmove(Piece, Time)  // withdraws the swap whose first move was this piece's
   | depart(Light, Time, Job)
   | come_back(Light, Time, Job)
+  | undepart(Light, Time)
+
+fn together(first: Shift, second: Shift, third: Shift?) -> List<Shift> {
+  if third is some(last) { [first, second, last] } else { [first, second] }
+}
 
 type Model {
+  ratings: Ratings,
   dials: Map<(Light, Int), (Int?, Int)> = Map(),  // what the meter showed before and after
   moves: Map<(Piece, Int), Spot> = Map(),
+  swaps: Map<(Piece, Int), List<Shift>> = Map(),
   departures: Map<(Light, Int), Job> = Map(),
   returns: Map<(Light, Int), Job> = Map(),
 }
@@ -96,13 +113,38 @@ fn Model.try_step(edit self, step: Step) -> Bool {
     :replace_meter(light, t, was, dial) =>
       add(edit @dials, (light, t), (was.map(n => Int(n)), Int(dial)))
     :unread(light, t) => @dials.swap_remove((light, t)) is not none
-    :move(piece, t, spot) => add(edit @moves, (piece, t), spot)
-    :unmove(piece, t) => @moves.swap_remove((piece, t)) is not none
+    :move(piece, t, spot) => @add_swap(t, [(piece, spot)])
+    :move_together(t, first, second, third) => @add_swap(t, together(first, second, third))
+    :unmove(piece, t) => @remove_swap(piece, t)
     :depart(light, t, job) => add(edit @departures, (light, t), job)
     :come_back(light, t, job) => add(edit @returns, (light, t), job)
+    :undepart(light, t) => @remove_departure(light, t)
   }
 
   is_new and @is_possible()
+}
+
+fn Model.add_swap(edit self, t: Int, shifts: [Shift]) -> Bool {
+  for (piece, spot) in shifts {
+    if not add(edit @moves, (piece, t), spot) { return false }
+  }
+
+  add(edit @swaps, (shifts[0].0, t), copy shifts)
+}
+
+fn Model.remove_swap(edit self, first: Piece, t: Int) -> Bool {
+  shifts = @swaps.swap_remove((first, t)) else return false
+  for (piece, _) in shifts { _ = @moves.swap_remove((piece, t)) }
+  true
+}
+
+fn Model.remove_departure(edit self, light: Light, t: Int) -> Bool {
+  for later in t + 1..=age {
+    _ = @returns.swap_remove((light, later))
+    if @departures.has((light, later)) { break }
+  }
+
+  @departures.swap_remove((light, t)) is not none
 }
 
 fn add<K: Key + Copy + Owned, V: Owned>(edit map: Map<K, V>, take key: K, take value: V) -> Bool {
@@ -111,26 +153,39 @@ fn add<K: Key + Copy + Owned, V: Owned>(edit map: Map<K, V>, take key: K, take v
   true
 }
 
+// Whether one meter was read both before and after this hour.
+fn Model.is_metered(self, light: Light, t: Int) -> Bool {
+  dials = List.filled_by(age + 1, at => @dials.get((light, at)))
+  next = dials[t + 1..].filter_map(dial => dial).first() else return false
+  next.0 is not none and dials[..t + 1].any(dial => dial is not none)
+}
+
 // The least and the most that the lights can have run, in the hours that count.
-fn Model.bounds(self, counts: fn(Light, Int) -> Bool) -> (Int, Int) {
-  var low = 0, high = 0
+fn Model.bounds(self, counts: fn(Light, Int) -> Bool) -> Range {
+  var range = Range {}
   for light in Light.all {
     counted = List.filled_by(age, t => t).filter(t => counts(light, t))
+    if counted.is_empty() { continue }
     totals = @histories(light).map(history => counted.count(t => is_on(history, t))).sorted()
-    low += totals[0] * hour
-    high += totals[totals.size - 1] * hour
+    range.low += totals[0] * hour
+    range.high += totals[totals.size - 1] * hour
+    range.unmetered += counted.count(t => not @is_metered(light, t)) * hour
   }
 
-  (low, high)
+  range
+}
+
+fn Model.lifetime(self, piece: Piece) -> Range {
+  prior = @ratings[Int(piece)].prior * hour
+  gained = @bounds((light, t) => @is_in(piece, light, t))
+  Range { ..gained, low: prior + gained.low, high: prior + gained.high }
 }
 
 fn Model.is_in(self, piece: Piece, light: Light, t: Int) -> Bool {
   @outermost(piece, t) == some(:in_light(light))
 }
 
-const life = 6
-
-fn stocked() -> State {
+fn stocked(ratings: Ratings) -> State {
   var state = State {}
   for light in Light.all { state.fixtures.insert(light.name, Fixture { model: "Spot" }) }
   for job in Job.all {
@@ -140,8 +195,8 @@ fn stocked() -> State {
   for piece in Piece.all {
     state.parts.insert(piece.name, Part {
       kind: if piece is :lamp { :lamp } else { :module },
-      life_hours: whole(life),
-      prior_hours: 0,
+      life_hours: whole(ratings[Int(piece)].life),
+      prior_hours: whole(ratings[Int(piece)].prior),
     })
   }
 
@@ -159,6 +214,11 @@ fn place(spot: Spot) -> Place {
   }
 }
 
+fn post_swap(edit state: State, t: Time, shifts: [Shift]) {
+  moves = shifts.map(((piece, spot)) => NewMove { part: piece.name, to: place(spot) })
+  swaps.record(edit state, "{shifts[0].0} {t}", t * hour, moves)
+}
+
 fn post(edit state: State, step: Step) {
   match step {
     :read_meter(light, t, dial) =>
@@ -168,59 +228,86 @@ fn post(edit state: State, step: Step) {
       readings.record(edit state, light.name, Mark { at: t * hour, entry: :replacement(change) })
     }
     :unread(light, t) => readings.withdraw(edit state, light.name, t * hour)
-    :move(piece, t, spot) => swaps.record(edit state, "{piece} {t}", t * hour, [
-      NewMove { part: piece.name, to: place(spot) },
-    ])
+    :move(piece, t, spot) => post_swap(edit state, t, [(piece, spot)])
+    :move_together(t, first, second, third) =>
+      post_swap(edit state, t, together(first, second, third))
     :unmove(piece, t) => swaps.withdraw(edit state, "{piece} {t}")
     :depart(light, t, job) => trips.depart(edit state, job.name, light.name, t * hour)
     :come_back(light, t, job) => trips.come_back(edit state, job.name, light.name, t * hour)
+    :undepart(light, t) => trips.withdraw(edit state, light.name, t * hour)
   }
 }
 
 fn is_accepted(edit state: State, step: Step) -> Bool {
   var draft = copy state
   post(edit draft, step) catch _ { return false }
+
+  // A rule that's too strict would turn a fair entry into a 500.
+  var tx = saved_state.fake_tx("wes", Moment.epoch())
+  saved_state.run_rules(state, draft, edit tx)
+  expect tx.broken_rule is none
+
   state = draft
   true
 }
 
-fn ends(range: Range?) -> (Int, Int) { (range?.low else 0, range?.high else 0) }
+fn line(ranges: Map<Text, Range>, id: Str) -> Range { ranges.get(id) else Range {} }
 
 fn expect_same_hours(state: State, model: Model) {
   now = age * hour
   for piece in Piece.all {
-    total = lifetime(state, piece.name, state.part(piece.name), now)
-    expect ends(total) == model.bounds((light, t) => model.is_in(piece, light, t))
+    expect lifetime(state, piece.name, state.part(piece.name), now) == model.lifetime(piece)
+    for fixture in Light.all {
+      expect line(by_fixture(state, nesting.stays(state, piece.name), now), fixture.name)
+        == model.bounds((light, t) => light == fixture and model.is_in(piece, light, t))
+    }
+
     for job in Job.all {
       gained =
         model.bounds((light, t) => model.is_in(piece, light, t) and model.job(light, t) == job)
-      expect ends(rentals_of_part(state, piece.name, now).get(job.name)) == gained
-      expect ends(parts_on_rental(state, job.name, now).get(piece.name)) == gained
+      expect line(rentals_of_part(state, piece.name, now), job.name) == gained
+      expect line(parts_on_rental(state, job.name, now), piece.name) == gained
     }
   }
 
   for job in Job.all {
-    total = during(state, trips.on_rental(state, job.name), now)
-    expect ends(total) == model.bounds((light, t) => model.job(light, t) == job)
+    away = trips.on_rental(state, job.name)
+    expect during(state, away, now) == model.bounds((light, t) => model.job(light, t) == job)
+    for fixture in Light.all {
+      expect line(by_fixture(state, away, now), fixture.name)
+        == model.bounds((light, t) => light == fixture and model.job(light, t) == job)
+    }
   }
 }
 
 fn expect_same_clearance(state: State, model: Model) {
   for fixture in Light.all {
+    expect trips.current_rental(state, fixture.name) == model.job(fixture, age).map(job => "{job}")
+
     fitted = Piece.all.filter(piece => model.is_in(piece, fixture, age))
-    highest = fitted.map(piece => model.bounds((light, t) => model.is_in(piece, light, t)).1).max()
-    for tour in 0..=life {
-      should_clear = highest is some(used) and used + tour * hour <= life * hour
-      expect (tours.assess(state, fixture.name, whole(tour), age * hour).verdict is :cleared)
-        == should_clear
+    left = fitted.map(piece => model.ratings[Int(piece)].life - model.lifetime(piece).high / hour)
+    for tour in 0..=longest_life {
+      found = tours.assess(state, fixture.name, whole(tour), age * hour)
+      expect found.verdict == match left.min() {
+        none => :no_parts
+        some(least) => if least >= tour { :cleared } else { :too_little_life }
+      }
+
+      parts = found.parts.sorted_by(part => part.id[..])
+      expect parts.map(part => part.id) == fitted.map(piece => "{piece}")
+      expect parts.map(part => (part.hours_left.units, part.lasts))
+        == left.map(n => (n * 100, n >= tour))
     }
   }
 }
 
 // A fixed count of steps, since a generated list is seldom long enough for its steps to meet.
-test "refusals, ranges and clearances are exactly the model's" (steps: [Step; 40]) {
+test "refusals, ranges and clearances are exactly the model's" (
+  ratings: Ratings,
+  steps: [Step; 60],
+) {
   set_time_limit(120s)
-  var state = stocked(), model = Model {}
+  var state = stocked(ratings), model = Model { ratings }
   for i, step in steps {
     var next = copy model
     should_accept = next.try_step(step)
@@ -234,10 +321,23 @@ test "refusals, ranges and clearances are exactly the model's" (steps: [Step; 40
 }
 
 test "a late second departure on one rental takes over the return that follows it" {
-  var state = stocked()
+  var state = stocked([Rating { life: 6, prior: 0 }; 3])
   for step in [Step.depart(:g, 0, :ballet), :come_back(:g, 2, :ballet), :depart(:g, 1, :ballet)] {
     expect is_accepted(edit state, step)
   }
 
   expect state.trips.all().values().map(trip => trip.returned) == [none, some(2 * hour)]
+}
+
+test "a swap can't be withdrawn if any of its moves is all that prevents a loop" {
+  var state = stocked([Rating { life: 6, prior: 0 }; 3])
+  for step in [
+    Step.move(:holder, 0, :in_head),
+    :move_together(1, (:lamp, :on_shelf), (:holder, :on_shelf), none),
+    :move(:head, 2, :in_holder),
+  ] {
+    expect is_accepted(edit state, step)
+  }
+
+  expect not is_accepted(edit state, :unmove(:lamp, 1))
 }
