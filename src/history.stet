@@ -1,13 +1,15 @@
-// What really happened, which the service never knows and only claims speak of. A history, `on`, is
-// the set of milliseconds in which a fixture was running.
+// What really happened, which the service never knows and only claims speak of.
 import ./timeline { Span }
+
+// The milliseconds in which a fixture was running. A plain Set only has room for 1,193 hours.
+pub type History = SpecSet<Int>
 
 pub spec fn is_fitted(spans: [Span], t: Int) -> Bool {
   any span in spans { span.from <= t < span.to }
 }
 
 // How long the fixture ran between two times.
-pub spec fn fixture_time(on: Set<Int>, from: Int, to: Int) -> Int {
+pub spec fn fixture_time(on: History, from: Int, to: Int) -> Int {
   decreases to - from
 
   if to <= from {
@@ -19,7 +21,7 @@ pub spec fn fixture_time(on: Set<Int>, from: Int, to: Int) -> Int {
 
 // How long a part ran between two times, which it does only while it's fitted and the fixture is
 // on.
-pub spec fn part_time(on: Set<Int>, spans: [Span], from: Int, to: Int) -> Int {
+pub spec fn part_time(on: History, spans: [Span], from: Int, to: Int) -> Int {
   decreases to - from
 
   if to <= from { return 0 }
@@ -38,7 +40,7 @@ pub spec fn fitted_time(spans: [Span], from: Int, to: Int) -> Int {
   }
 }
 
-pub proof fn times_add_up(on: Set<Int>, spans: [Span], from: Int, middle: Int, to: Int) {
+pub proof fn times_add_up(on: History, spans: [Span], from: Int, middle: Int, to: Int) {
   require from <= middle <= to
   claim part_time(on, spans, from, to)
     == part_time(on, spans, from, middle) + part_time(on, spans, middle, to)
@@ -51,7 +53,7 @@ pub proof fn times_add_up(on: Set<Int>, spans: [Span], from: Int, middle: Int, t
 
 // A part runs no longer than it's fitted, or than its fixture runs. The rest of the fixture's
 // running has to fit in the time that the part was out.
-pub proof fn part_time_is_bounded(on: Set<Int>, spans: [Span], from: Int, to: Int) {
+pub proof fn part_time_is_bounded(on: History, spans: [Span], from: Int, to: Int) {
   require from <= to
   claim 0 <= part_time(on, spans, from, to) <= fitted_time(spans, from, to)
   claim 0

@@ -1,5 +1,5 @@
 // What a fixture's meter says about when it ran, and so how long a part inside it can have run.
-import ./history { fitted_time, fixture_time, in_order, part_time }
+import ./history { History, fitted_time, fixture_time, in_order, part_time }
 import ./hours { Hours, Range, in_ms }
 import ./timeline { Instant, Span }
 
@@ -83,7 +83,7 @@ fn extend(total: Range, spans: [Span], from: Instant, to: Instant, ran: Int?) ->
     result.low >= total.low + known
   }
 
-  claim every on: Set<Int> {
+  claim every on: History {
     if ran is none or ran == fixture_time(on, from, to) {
       result.low - total.low
         <= part_time(on, spans, 0, to) - part_time(on, spans, 0, from)
@@ -119,7 +119,7 @@ spec fn advance(earlier: Mark, later: Mark) -> Int? {
 }
 
 // Whether this history would have led to these readings.
-spec fn explains(on: Set<Int>, marks: [Mark]) -> Bool {
+spec fn explains(on: History, marks: [Mark]) -> Bool {
   every i in 1..marks.size {
     if advance(marks[i - 1], marks[i]) is some(ran) {
       fixture_time(on, marks[i - 1].at, marks[i].at) == ran
@@ -147,7 +147,7 @@ pub fn credit(marks: [Mark], spans: [Span], now: Instant) -> Range {
   require every i in 1..spans.size { spans[i - 1].to <= spans[i].from }
 
   // Whenever the fixture really ran, the part's true hours are in the range.
-  claim every on: Set<Int> {
+  claim every on: History {
     if explains(on, marks) {
       result.low <= part_time(on, spans, 0, horizon(marks, now)) <= result.high
     }
@@ -164,7 +164,7 @@ pub fn credit(marks: [Mark], spans: [Span], now: Instant) -> Range {
     invariant from == if i == 0 { 0 } else { marks[i - 1].at }
     invariant 0 <= total.low and total.high <= fitted_time(spans, 0, from)
     invariant total.low >= counted_while_fitted(marks, spans, i)
-    invariant every on: Set<Int> {
+    invariant every on: History {
       if explains(on, marks) { total.low <= part_time(on, spans, 0, from) <= total.high }
     }
 
