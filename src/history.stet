@@ -1,5 +1,5 @@
 // What really happened, which the service never knows and only claims speak of.
-import ./timeline { Span }
+import ./timeline { Instant, Span }
 
 // The milliseconds in which a fixture was running. A plain Set only has room for 1,193 hours.
 pub type History = SpecSet<Int>
@@ -31,6 +31,7 @@ pub spec fn part_time(on: History, spans: [Span], from: Int, to: Int) -> Int {
 
 // How long a part was fitted between two times.
 pub spec fn fitted_time(spans: [Span], from: Int, to: Int) -> Int {
+  claim 0 <= result <= max(to - from, 0)
   decreases to - from
 
   if to <= from {
@@ -77,4 +78,78 @@ pub proof fn last_span_adds_its_time(spans: [Span], from: Int, to: Int) {
   decreases to - from
 
   if from < to { last_span_adds_its_time(spans, from, to - 1) }
+}
+
+pub proof fn other_times_are_ignored(a: History, b: History, spans: [Span], from: Int, to: Int) {
+  require every t in from..to { a.has(t) == b.has(t) }
+  claim fixture_time(a, from, to) == fixture_time(b, from, to)
+  claim part_time(a, spans, from, to) == part_time(b, spans, from, to)
+  decreases to - from
+
+  if from < to { other_times_are_ignored(a, b, spans, from, to - 1) }
+}
+
+// Rewrites a history between two times, so that the fixture runs for `inside` while the part is
+// fitted, and for `outside` while it isn't. If `outside` is none, those times are left as they
+// were.
+pub spec fn rewritten(
+  on: History,
+  spans: [Span],
+  from: Instant,
+  to: Instant,
+  inside: Int,
+  outside: Int?,
+) -> History {
+  decreases to - from
+
+  if to <= from { return on }
+  t = to - 1
+  if is_fitted(spans, t) {
+    earlier = rewritten(on, spans, from, t, max(inside - 1, 0), outside)
+    return if inside > 0 { earlier.with_key(t) } else { earlier.without(t) }
+  }
+
+  left = outside else return rewritten(on, spans, from, t, inside, none)
+  earlier = rewritten(on, spans, from, t, inside, max(left - 1, 0))
+  if left > 0 { earlier.with_key(t) } else { earlier.without(t) }
+}
+
+pub proof fn rewriting_works(
+  on: History,
+  spans: [Span],
+  from: Instant,
+  to: Instant,
+  inside: Int,
+  outside: Int?,
+) {
+  require from <= to, 0 <= inside <= fitted_time(spans, from, to)
+  require if outside is some(left) { 0 <= left <= to - from - fitted_time(spans, from, to) }
+
+  spec new = rewritten(on, spans, from, to, inside, outside)
+  claim part_time(new, spans, from, to) == inside
+  claim if outside is some(left) { fixture_time(new, from, to) == inside + left }
+  claim every t: Int {
+    new.has(t) == on.has(t) or (from <= t < to and (is_fitted(spans, t) or outside is not none))
+  }
+
+  decreases to - from
+
+  if from < to {
+    t = to - 1
+    earlier_inside = if is_fitted(spans, t) { max(inside - 1, 0) } else { inside }
+    earlier_outside = if not is_fitted(spans, t) and outside is some(left) {
+      some(max(left - 1, 0))
+    } else {
+      outside
+    }
+
+    rewriting_works(on, spans, from, t, earlier_inside, earlier_outside)
+    other_times_are_ignored(
+      rewritten(on, spans, from, t, earlier_inside, earlier_outside),
+      new,
+      spans,
+      from,
+      t,
+    )
+  }
 }

@@ -1,5 +1,7 @@
 // What a fixture's meter says about when it ran, and so how long a part inside it can have run.
-import ./history { History, fitted_time, fixture_time, in_order, part_time }
+part proofs/meter
+
+import ./history { History, fitted_time, fixture_time, in_order, is_fitted, part_time }
 import ./hours { Hours, Range, in_ms }
 import ./timeline { Instant, Span }
 
@@ -35,12 +37,7 @@ pub type Fault = runs_backward | outruns_clock
 
 // Returns why two neighboring marks can't both be true, or none if they can.
 pub fn fault(earlier: Mark, later: Mark) -> Fault? {
-  claim (result is none)
-    == if advance(earlier, later) is some(gained) {
-      0 <= gained <= later.at - earlier.at
-    } else {
-      true
-    }
+  claim (result is none) == agree(earlier, later)
 
   ran = try metered(earlier, later)
   if ran < 0 { :runs_backward } else if ran > later.at - earlier.at { :outruns_clock } else { none }
@@ -82,6 +79,16 @@ fn extend(total: Range, spans: [Span], from: Instant, to: Instant, ran: Int?) ->
   claim if ran is some(known) and fitted_time(spans, from, to) == to - from {
     result.low >= total.low + known
   }
+
+  // What's added is no more than this window allows.
+  spec fitted = fitted_time(spans, from, to)
+  claim result.high - total.high <= fitted
+  claim if ran is some(known) {
+    result.high - total.high <= known and known - (result.low - total.low) <= to - from - fitted
+  }
+
+  claim if 0 <= (ran else 0) <= to - from { result.low - total.low <= result.high - total.high }
+  claim result.unmetered == total.unmetered + if ran is none { fitted } else { 0 }
 
   claim every on: History {
     if ran is none or ran == fixture_time(on, from, to) {
@@ -137,6 +144,61 @@ spec fn counted_while_fitted(marks: [Mark], spans: [Span], count: Int) -> Int {
     + if stayed { advance(earlier, later) else 0 } else { 0 }
 }
 
+// What the fixture's meters, old and new, counted up to its first `count` marks, in the gaps that
+// the part was fitted for any of.
+spec fn counted_near_part(marks: [Mark], spans: [Span], count: Int) -> Int {
+  if count < 2 or count > marks.size { return 0 }
+  (earlier, later) = (marks[count - 2], marks[count - 1])
+  was_there = fitted_time(spans, earlier.at, later.at) > 0
+  counted_near_part(marks, spans, count - 1)
+    + if was_there { advance(earlier, later) else 0 } else { 0 }
+}
+
+// How long the part was fitted in the gaps that a meter covers, up to the first `count` marks.
+spec fn fitted_while_metered(marks: [Mark], spans: [Span], count: Int) -> Int {
+  if count < 2 or count > marks.size { return 0 }
+  (earlier, later) = (marks[count - 2], marks[count - 1])
+  fitted_while_metered(marks, spans, count - 1)
+    + if advance(earlier, later) is none { 0 } else { fitted_time(spans, earlier.at, later.at) }
+}
+
+// Whether the meter neither ran backward nor outran the clock between two neighboring marks.
+pub spec fn agree(earlier: Mark, later: Mark) -> Bool {
+  if advance(earlier, later) is some(gained) { 0 <= gained <= later.at - earlier.at } else { true }
+}
+
+pub spec fn all_agree(marks: [Mark]) -> Bool {
+  every i in 1..marks.size { agree(marks[i - 1], marks[i]) }
+}
+
+// Whether two histories differ only where these marks and spans have a say, which is before `to`,
+// and either between the marks or while the part is fitted.
+pub spec fn same_elsewhere(a: History, b: History, marks: [Mark], spans: [Span], to: Int) -> Bool {
+  every t: Int {
+    if a.has(t) != b.has(t) {
+      t < to
+        and (is_fitted(spans, t)
+          or (marks.size > 0 and marks[0].at <= t < marks[marks.size - 1].at))
+    }
+  }
+}
+
+// Whether some history leads to these readings, and has the part run for exactly `ran` by `to`. It
+// has to follow `rest` at other times, so that it can also suit the readings that aren't listed.
+pub spec fn could_have_run(rest: History, marks: [Mark], spans: [Span], to: Int, ran: Int) -> Bool {
+  any on: History {
+    explains(on, marks)
+      and part_time(on, spans, 0, to) == ran
+      and same_elsewhere(on, rest, marks, spans, to)
+  }
+}
+
+pub spec fn is_all_possible(range: Range, marks: [Mark], spans: [Span], to: Int) -> Bool {
+  range.low <= range.high and every rest: History {
+    every ran in range.low..=range.high { could_have_run(rest, marks, spans, to, ran) }
+  }
+}
+
 // This is `now`, unless the clock has been set back to before the last mark.
 spec fn horizon(marks: [Mark], now: Int) -> Int { max(now, marks.last()?.at else 0) }
 
@@ -153,6 +215,14 @@ pub fn credit(marks: [Mark], spans: [Span], now: Instant) -> Range {
     }
   }
 
+  // The range is no wider than that, since every figure in it is one that the readings allow.
+  claim if all_agree(marks) { is_all_possible(result, marks, spans, horizon(marks, now)) }
+
+  // `unmetered` is the fitted time that no meter covers, and the meters counted the rest of `high`.
+  claim result.unmetered
+    == fitted_time(spans, 0, horizon(marks, now)) - fitted_while_metered(marks, spans, marks.size)
+  claim result.high - result.unmetered <= counted_near_part(marks, spans, marks.size)
+
   // A part gains hours only while it's fitted.
   claim 0 <= result.low and result.high <= fitted_time(spans, 0, horizon(marks, now))
 
@@ -160,18 +230,32 @@ pub fn credit(marks: [Mark], spans: [Span], now: Instant) -> Range {
   claim result.low >= counted_while_fitted(marks, spans, marks.size)
 
   var total = Range {}, from: Instant = 0
+  proof nothing_is_possible_at_first(marks[..0], spans)
   for i, mark in marks {
     invariant from == if i == 0 { 0 } else { marks[i - 1].at }
     invariant 0 <= total.low and total.high <= fitted_time(spans, 0, from)
     invariant total.low >= counted_while_fitted(marks, spans, i)
+    invariant total.unmetered == fitted_time(spans, 0, from) - fitted_while_metered(marks, spans, i)
+    invariant total.high - total.unmetered <= counted_near_part(marks, spans, i)
+    invariant if all_agree(marks) { is_all_possible(total, marks[..i], spans, from) }
     invariant every on: History {
       if explains(on, marks) { total.low <= part_time(on, spans, 0, from) <= total.high }
     }
 
     ran = if i == 0 { none } else { metered(marks[i - 1], mark) }
+    spec so_far = total
     total = extend(total, spans, from, mark.at, ran)
+    prove if all_agree(marks) { is_all_possible(total, marks[..i + 1], spans, mark.at) } by {
+      stays_possible(so_far, total, marks[..i], marks[..i + 1], spans, from, mark.at, ran)
+    }
+
     from = mark.at
   }
 
-  extend(total, spans, from, max(now, from), none)
+  whole = extend(total, spans, from, max(now, from), none)
+  prove if all_agree(marks) { is_all_possible(whole, marks, spans, max(now, from)) } by {
+    stays_possible(total, whole, marks, marks, spans, from, max(now, from), none)
+  }
+
+  whole
 }

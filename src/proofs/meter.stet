@@ -1,0 +1,95 @@
+// Shows that every figure in a range is possible, by building its history a window at a time.
+part of meter
+
+proof fn nothing_is_possible_at_first(marks: [Mark], spans: [Span]) {
+  require marks.size == 0
+  claim is_all_possible(Range {}, marks, spans, 0)
+
+  prove every rest: History {
+    explains(rest, marks)
+      and part_time(rest, spans, 0, 0) == 0
+      and same_elsewhere(rest, rest, marks, spans, 0)
+  }
+}
+
+// Whether this is the window after the marks that are `done`. It ends at one more mark, or at none.
+spec fn is_next_window(done: [Mark], marks: [Mark], from: Int, to: Int, ran: Int?) -> Bool {
+  n = done.size
+  from <= to
+    and n <= marks.size <= n + 1
+    and (every i in 0..n { marks[i] == done[i] and done[i].at <= from })
+    and (if n > 0 and marks.size > n {
+      from == done[n - 1].at and to == marks[n].at and ran == advance(marks[n - 1], marks[n])
+    } else {
+      ran is none
+    })
+}
+
+spec fn is_possible_share(spans: [Span], from: Int, to: Int, ran: Int?, inside: Int) -> Bool {
+  0 <= inside <= fitted_time(spans, from, to)
+    and 0 <= (ran else inside) - inside <= to - from - fitted_time(spans, from, to)
+}
+
+proof fn one_more_window(
+  rest: History,
+  on: History,
+  done: [Mark],
+  marks: [Mark],
+  spans: [Span],
+  from: Instant,
+  to: Instant,
+  ran: Int?,
+  inside: Int,
+) {
+  require is_next_window(done, marks, from, to, ran),
+    is_possible_share(spans, from, to, ran, inside)
+  require explains(on, done), same_elsewhere(on, rest, done, spans, from)
+  claim could_have_run(rest, marks, spans, to, part_time(on, spans, 0, from) + inside)
+
+  outside = if ran is some(known) { some(known - inside) } else { none }
+  new = history.rewritten(on, spans, from, to, inside, outside)
+  history.rewriting_works(on, spans, from, to, inside, outside)
+  history.other_times_are_ignored(on, new, spans, 0, from)
+  history.times_add_up(new, spans, 0, from, to)
+  prove every i in 1..done.size {
+    fixture_time(new, marks[i - 1].at, marks[i].at) == fixture_time(on, done[i - 1].at, done[i].at)
+  } by {
+    history.other_times_are_ignored(on, new, spans, done[i - 1].at, done[i].at)
+  }
+
+  prove explains(new, marks)
+  prove same_elsewhere(new, rest, marks, spans, to)
+}
+
+proof fn stays_possible(
+  total: Range,
+  next: Range,
+  done: [Mark],
+  marks: [Mark],
+  spans: [Span],
+  from: Instant,
+  to: Instant,
+  ran: Int?,
+) {
+  require is_next_window(done, marks, from, to, ran), is_all_possible(total, done, spans, from)
+  require next.low - total.low <= next.high - total.high
+  require is_possible_share(spans, from, to, ran, next.low - total.low)
+  require is_possible_share(spans, from, to, ran, next.high - total.high)
+  claim is_all_possible(next, marks, spans, to)
+
+  prove every rest: History {
+    every figure in next.low..=next.high { could_have_run(rest, marks, spans, to, figure) }
+  } by {
+    inside = min(figure - total.low, next.high - total.high)
+    prove could_have_run(rest, done, spans, from, figure - inside)
+    prove every on: History {
+      if explains(on, done)
+          and part_time(on, spans, 0, from) == figure - inside
+          and same_elsewhere(on, rest, done, spans, from) {
+        could_have_run(rest, marks, spans, to, figure)
+      }
+    } by {
+      one_more_window(rest, on, done, marks, spans, from, to, ran, inside)
+    }
+  }
+}
