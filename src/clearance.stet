@@ -23,6 +23,14 @@ spec fn survives(life: Hours, used: Int, tour: Hours) -> Bool {
   used + tour.units * 36_000 <= life.units * 36_000
 }
 
+// Whether a line of the answer is about this part, and says just what life it's sure to have left.
+spec fn describes(check: PartCheck, wear: Wear, tour: Hours) -> Bool {
+  left = wear.life.units * 36_000 - wear.used.high
+  check.id == wear.part
+    and check.lasts == survives(wear.life, wear.used.high, tour)
+    and check.hours_left.units * 36_000 <= left < (check.hours_left.units + 1) * 36_000
+}
+
 fn check_part(wear: Wear, tour: Hours) -> PartCheck {
   claim result.lasts == survives(wear.life, wear.used.high, tour)
 
@@ -41,6 +49,9 @@ fn check_part(wear: Wear, tour: Hours) -> PartCheck {
 pub fn assess(fitted: [Wear], tour: Hours) -> Clearance {
   claim (result.verdict is :cleared)
     == (fitted.size > 0 and every wear in fitted { survives(wear.life, wear.used.high, tour) })
+
+  claim result.parts.size == fitted.size
+    and every i, wear in fitted { describes(result.parts[i], wear, tour) }
 
   // No part of a cleared fixture outlives its rating on tour, wherever in its range the truth is.
   claim if result.verdict is :cleared {

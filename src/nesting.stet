@@ -1,13 +1,23 @@
 // Works out what was inside what, and when. A part stays where a move put it until its next move,
 // and goes wherever the module that holds it goes.
+part proofs/nesting
+
 import ./state { Place, State }
 import ./timeline { Instant, Span, end_of_time }
+import ./whereabouts { Depth, is_inside, last_move, outward, place_of }
 
 // A stretch of time in one fixture.
 pub data Stay { fixture: Text, span: Span }
 
 // The time from `at` until the part's next move.
 fn until_next_move(state: State, part: Str, at: Instant) -> Span {
+  claim result.from == at
+  claim result.to == end_of_time
+    or (result.to > at and state.moves.row((part, result.to)) is not none)
+  claim every t: Instant {
+    if at < t < result.to { state.moves.row((part, t)) is none }
+  }
+
   next = state.moves.all().under(part).after((part, at)).limit(1).keys()
   Span { from: at, to: next.first()?.1 else end_of_time }
 }
@@ -62,15 +72,72 @@ pub fn stays(state: State, part: Str) -> List<Stay> {
 // A stretch of time in which a part was directly inside `host`.
 pub data Fitting { part: Text, host: Place, span: Span }
 
+spec fn lists(fittings: [Fitting], part: Str, t: Instant) -> Bool {
+  any fitting in fittings { fitting.part == part and fitting.span.has(t) }
+}
+
 // Returns what was inside a fixture during a span, at every depth.
 pub fn contents(state: State, fixture: Str, during: Span) -> List<Fitting> {
+  claim every part: Text {
+    every t: Instant {
+      lists(result, part, t) == (during.has(t) and is_inside(state, part, fixture, t))
+    }
+  }
+
   var found = List<Fitting>(), waiting: List<(Place, Span)> = [(:fixture(fixture), during)]
   while waiting.pop() is some((host, host_span)) {
-    for (part, at) in state.moves.all_with_key(it => it.host, host.key()).keys() {
+    invariant every entry in waiting { is_within(state, fixture, during, entry.0, entry.1) }
+    invariant every it in found { is_within(state, fixture, during, :module(it.part), it.span) }
+
+    // What's directly inside something that has been found is listed, or is still to be looked for.
+    invariant every inner: Text {
+      every t: Instant {
+        if is_reached(found, fixture, during, place_of(state, inner, t), t) {
+          lists(found, inner, t) or is_waiting(waiting, place_of(state, inner, t), t)
+        }
+      }
+    }
+
+    moves_in = state.moves.all_with_key(it => it.host, host.key()).keys()
+    for i, (part, at) in moves_in {
+      invariant every entry in waiting { is_within(state, fixture, during, entry.0, entry.1) }
+      invariant every it in found { is_within(state, fixture, during, :module(it.part), it.span) }
+      invariant every inner: Text {
+        every t: Instant {
+          if is_reached(found, fixture, during, place_of(state, inner, t), t) {
+            lists(found, inner, t)
+              or is_waiting(waiting, place_of(state, inner, t), t)
+              or (host_span.has(t)
+                and last_move(state, inner, t) is some(moved)
+                and moves_in[i..].has((inner, moved)))
+          }
+        }
+      }
+
       span = until_next_move(state, part, at).overlap(host_span) else continue
+      prove state.moves.row((part, at))?.to == host
+      prove every t: Instant {
+        if span.has(t) { is_inside(state, part, fixture, t) }
+      } by {
+        prove last_move(state, part, t) == at
+        is_inside_with_its_host(state, part, fixture, t)
+      }
+
       found.push(Fitting { part, host, span })
       waiting.push((:module(part), span))
     }
+  }
+
+  prove every part: Text {
+    every t: Instant {
+      every depth: Depth {
+        if during.has(t) and outward(state, part, t, depth.levels) == :fixture(fixture) {
+          lists(found, part, t)
+        }
+      }
+    }
+  } by {
+    every_depth_is_listed(state, found, fixture, during, part, t, depth.levels)
   }
 
   found
@@ -78,5 +145,10 @@ pub fn contents(state: State, fixture: Str, during: Span) -> List<Fitting> {
 
 // Returns what's inside a fixture now that every recorded move has been made.
 pub fn fitted_now(state: State, fixture: Str) -> List<Fitting> {
+  claim every part: Text {
+    (any fitting in result { fitting.part == part })
+      == whereabouts.is_fitted_now(state, part, fixture)
+  }
+
   contents(state, fixture, Span { from: end_of_time - 1, to: end_of_time })
 }

@@ -12,6 +12,8 @@ pub data Span { from: Instant, to: Instant } where from <= to
 
 pub const all_time = Span { from: 0, to: end_of_time }
 
+pub spec fn Span.has(self, t: Int) -> Bool { @from <= t < @to }
+
 // Returns none if the two have no time in common.
 pub fn Span.overlap(self, other: Span) -> Span? {
   (from, to) = (max(@from, other.from), min(@to, other.to))

@@ -11,10 +11,20 @@ import ./state { database, Fixture, Label, State, Tag }
 import ./timeline { Instant }
 import ./trips
 import ./usage
+import ./whereabouts { is_fitted_now }
 
 pub fn add_routes(edit router: http.Router<Text>) { router.read("GET /reports/tour", check_tour) }
 
 pub fn assess(state: State, fixture: Str, tour: Hours, now: Instant) -> Clearance {
+  // It checks every part that's in the fixture, at any depth, and no other.
+  claim every id: Text {
+    (any check in result.parts { check.id == id }) == is_fitted_now(state, id, fixture)
+  }
+
+  claim (result.verdict is :no_parts) == (result.parts.size == 0)
+  claim (result.verdict is :cleared)
+    == (result.parts.size > 0 and every check in result.parts { check.lasts })
+
   fitted = nesting.fitted_now(state, fixture).map(fitting => {
     part = state.moved_part(fitting.part)
     Wear {
