@@ -4,10 +4,31 @@ part proofs/nesting
 
 import ./state { Place, State }
 import ./timeline { Instant, Span, end_of_time }
-import ./whereabouts { Depth, is_inside, last_move, outward, place_of }
+import ./whereabouts { Depth, is_inside, is_somewhere, last_move, outward, place_of }
 
 // A stretch of time in one fixture.
 pub data Stay { fixture: Text, span: Span }
+
+pub spec fn in_order(stays: [Stay]) -> Bool {
+  every j in 0..stays.size {
+    every i in 0..j { stays[i].span.to <= stays[j].span.from }
+  }
+}
+
+// Whether these stays are all of a part's time in fixtures during a span, with none of it twice.
+pub spec fn are_stays_of(stays: [Stay], state: State, part: Str, during: Span) -> Bool {
+  in_order(stays) and every t: Instant {
+    every fixture: Text {
+      if during.has(t) {
+        has_stay(stays, fixture, t) == is_inside(state, part, fixture, t)
+      }
+    }
+  }
+}
+
+pub spec fn has_stay(stays: [Stay], fixture: Str, t: Int) -> Bool {
+  any stay in stays { stay.fixture == fixture and stay.span.has(t) }
+}
 
 // The time from `at` until the part's next move.
 fn until_next_move(state: State, part: Str, at: Instant) -> Span {
@@ -24,8 +45,32 @@ fn until_next_move(state: State, part: Str, at: Instant) -> Span {
 
 // Returns where the part's own moves put it during a span, in order.
 fn places(state: State, part: Str, during: Span) -> List<(Place, Span)> {
+  claim every entry in result { is_placed(state, part, during, entry.0, entry.1) }
+  claim every j in 0..result.size {
+    every i in 0..j { result[i].1.to <= result[j].1.from }
+  }
+
+  claim every t: Instant {
+    if during.has(t) { covers(result, t) or place_of(state, part, t) == :shelf }
+  }
+
   var found = List<(Place, Span)>(), to = during.to
   for row in state.moves.all().under(part).before((part, during.to)).reversed() {
+    invariant during.from <= to <= during.to
+    invariant every key: (Text, Instant) {
+      _rest.rows_left().has(key)
+        == (key.0 == part and key.1 < to and state.moves.row(key) is not none)
+    }
+
+    invariant latest_first(found)
+    invariant every entry in found {
+      to <= entry.1.from and is_placed(state, part, during, entry.0, entry.1)
+    }
+
+    invariant every t: Instant {
+      if to <= t < during.to { covers(found, t) }
+    }
+
     from = max(row.key().1, during.from)
     found.push((row.value().to, Span { from, to }))
     if from == during.from { break }
@@ -37,10 +82,19 @@ fn places(state: State, part: Str, during: Span) -> List<(Place, Span)> {
 
 // Follows a part outward through the modules that held it. Returns none if that goes in a circle.
 fn follow(state: State, part: Str, during: Span) -> List<Stay>? {
+  claim if result is some(found) {
+    are_stays_of(found, state, part, during) and every t: Instant {
+      if during.has(t) { is_somewhere(state, part, t) }
+    }
+  }
+
   var stays = List<Stay>()
   var chain = List<Text>()  // the modules between the part and the place that's being looked at
   var waiting: List<(Place, Span, Int)> = [(:module(part), during, 0)]
   while waiting.pop() is some((place, span, depth)) {
+    invariant is_following(state, part, during, stays, waiting)
+
+    spec waiting_before = waiting
     match place {
       :shelf => {}
       :fixture(fixture) => stays.push(Stay { fixture, span })
@@ -48,10 +102,32 @@ fn follow(state: State, part: Str, during: Span) -> List<Stay>? {
         chain.truncate(depth)
         if chain.has(id) { return none }
         chain.push(id)
-        for (host, time) in reverse places(state, id, span) {
+        hosts = places(state, id, span)
+        for i, (host, time) in reverse hosts {
+          invariant is_lined_up(state, part, stays, waiting)
+          invariant every entry in waiting {
+            every j in 0..i { hosts[j].1.to <= entry.1.from }
+          }
+
+          invariant every t: Instant {
+            if is_pending(waiting_before, t) or covers(hosts[i..], t) { is_pending(waiting, t) }
+          }
+
           waiting.push((host, time, depth + 1))
         }
       }
+    }
+
+    prove every t: Instant {
+      if span.has(t) and not is_pending(waiting, t) { is_settled(state, part, stays, t) }
+    } by {
+      whereabouts.ends_there(state, part, t, Depth { levels: depth + 1 })
+    }
+
+    prove every t: Instant {
+      if span.has(t) and place is :fixture(id) { is_inside(state, part, id, t) }
+    } by {
+      whereabouts.ends_there(state, part, t, Depth { levels: depth })
     }
   }
 
@@ -66,6 +142,8 @@ pub fn makes_a_loop(state: State, part: Str, at: Instant) -> Bool {
 
 // Returns each time that the part was in a fixture, directly or inside modules, in order.
 pub fn stays(state: State, part: Str) -> List<Stay> {
+  claim are_stays_of(result, state, part, timeline.all_time)
+
   follow(state, part, timeline.all_time) else panic("State.rules refuses a loop")
 }
 

@@ -1,6 +1,71 @@
 // The invariants of the searches through modules, and why they're enough.
 part of nesting
 
+// Whether the part was directly in this place all through a span that's within `during`.
+spec fn is_placed(state: State, part: Str, during: Span, place: Place, span: Span) -> Bool {
+  during.from <= span.from and span.to <= during.to and every t: Instant {
+    if span.has(t) { place_of(state, part, t) == place }
+  }
+}
+
+spec fn covers(found: [(Place, Span)], t: Instant) -> Bool {
+  any entry in found { entry.1.has(t) }
+}
+
+spec fn latest_first(found: [(Place, Span)]) -> Bool {
+  every j in 0..found.size {
+    every i in 0..j { found[j].1.to <= found[i].1.from }
+  }
+}
+
+// Whether what `follow` has found and what it has yet to look at are true, and in order of time.
+spec fn is_lined_up(state: State, part: Str, stays: [Stay], waiting: [(Place, Span, Int)]) -> Bool {
+  stays_are_true = every stay in stays {
+    every t: Instant {
+      if stay.span.has(t) { is_inside(state, part, stay.fixture, t) }
+    }
+  }
+
+  waiting_is_true = every entry in waiting {
+    entry.2 >= 0 and every t: Instant {
+      if entry.1.has(t) { outward(state, part, t, entry.2) == entry.0 }
+    }
+  }
+
+  earliest_is_on_top = every j in 0..waiting.size {
+    every i in 0..j { waiting[j].1.to <= waiting[i].1.from }
+  }
+
+  stays_come_first = every stay in stays {
+    every entry in waiting { stay.span.to <= entry.1.from }
+  }
+
+  stays_are_true and waiting_is_true and in_order(stays) and earliest_is_on_top and stays_come_first
+}
+
+spec fn is_pending(waiting: [(Place, Span, Int)], t: Instant) -> Bool {
+  any entry in waiting { entry.1.has(t) }
+}
+
+// Whether the way out from the part is known to end at this time, and any fixture there has a stay.
+spec fn is_settled(state: State, part: Str, stays: [Stay], t: Instant) -> Bool {
+  is_somewhere(state, part, t) and every fixture: Text {
+    if is_inside(state, part, fixture, t) { has_stay(stays, fixture, t) }
+  }
+}
+
+spec fn is_following(
+  state: State,
+  part: Str,
+  during: Span,
+  stays: [Stay],
+  waiting: [(Place, Span, Int)],
+) -> Bool {
+  is_lined_up(state, part, stays, waiting) and every t: Instant {
+    if during.has(t) { is_pending(waiting, t) or is_settled(state, part, stays, t) }
+  }
+}
+
 // Whether `contents` has found that this place is the fixture, or was in it, at this time.
 spec fn is_reached(found: [Fitting], fixture: Str, during: Span, place: Place, t: Instant) -> Bool {
   match place {
