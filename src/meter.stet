@@ -109,7 +109,7 @@ fn extend(total: Range, spans: [Span], from: Instant, to: Instant, ran: Int?) ->
 
 // How far one meter moved between two neighboring marks. Hours are in hundredths, of 36,000 ms
 // each.
-spec fn advance(earlier: Mark, later: Mark) -> Int? {
+pub spec fn advance(earlier: Mark, later: Mark) -> Int? {
   start = match earlier.entry {
     :reading(hours) => hours.units
     :replacement(change) => change.new_hours.units
@@ -126,7 +126,7 @@ spec fn advance(earlier: Mark, later: Mark) -> Int? {
 }
 
 // Whether this history would have led to these readings.
-spec fn explains(on: History, marks: [Mark]) -> Bool {
+pub spec fn explains(on: History, marks: [Mark]) -> Bool {
   every i in 1..marks.size {
     if advance(marks[i - 1], marks[i]) is some(ran) {
       fixture_time(on, marks[i - 1].at, marks[i].at) == ran
@@ -200,7 +200,7 @@ pub spec fn is_all_possible(range: Range, marks: [Mark], spans: [Span], to: Int)
 }
 
 // This is `now`, unless the clock has been set back to before the last mark.
-spec fn horizon(marks: [Mark], now: Int) -> Int { max(now, marks.last()?.at else 0) }
+pub spec fn horizon(marks: [Mark], now: Int) -> Int { max(now, marks.last()?.at else 0) }
 
 // Returns how long a part ran in a fixture that has these marks, if it was fitted during `spans`.
 // Before the first mark, and from the last until `now`, the fixture may have been on or off.

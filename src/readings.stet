@@ -10,6 +10,7 @@ import ./meter { Entry, Mark, Replacement }
 import ./paging { Page, Wanted }
 import ./state { database, State }
 import ./timeline { Instant }
+import ./world { are_neighbors, is_stored }
 
 pub fn add_routes(edit router: http.Router<Text>) {
   router.write("POST /fixtures/:id/readings", post_reading)
@@ -18,15 +19,58 @@ pub fn add_routes(edit router: http.Router<Text>) {
   router.write("DELETE /fixtures/:id/readings/:at", delete)
 }
 
+// Whether these are some of the fixture's marks, in order and with none skipped.
+spec fn are_in_a_row(marks: [Mark], state: State, fixture: Str) -> Bool {
+  every i, mark in marks {
+    is_stored(state, fixture, mark)
+      and (i == 0 or are_neighbors(state, fixture, marks[i - 1], mark))
+  }
+}
+
+// Whether each mark that's left out is beyond one that's already outside the time from `from` to
+// `to`.
+pub spec fn are_marks_around(
+  marks: [Mark],
+  state: State,
+  fixture: Str,
+  from: Instant,
+  to: Instant,
+) -> Bool {
+  are_in_a_row(marks, state, fixture) and every t: Instant {
+    if state.readings.row((fixture, t)) is not none {
+      marks.any(mark => mark.at == t)
+        or (marks.size > 0 and (t < marks[0].at < from or to < marks[marks.size - 1].at < t))
+    }
+  }
+}
+
 // Returns the marks that bear on the time between `from` and `to`, in order. Those are the ones in
 // it, and the nearest on each side.
 pub fn marks_around(state: State, fixture: Str, from: Instant, to: Instant) -> List<Mark> {
+  claim are_marks_around(result, state, fixture, from, to)
+
   var marks = List<Mark>()
-  for row in state.readings.all().under(fixture).before((fixture, from)).reversed().limit(1) {
+  if state.readings.all().under(fixture).before((fixture, from)).reversed().first() is some(row) {
     marks.push(Mark { at: row.key().1, entry: row.value() })
   }
 
   for row in state.readings.all().under(fixture).from((fixture, from)) {
+    invariant are_in_a_row(marks, state, fixture)
+    invariant every key: (Text, Instant) {
+      _rest.rows_left().has(key)
+        == (key.0 == fixture
+          and state.readings.row(key) is not none
+          and key.1 > (marks.last()?.at else -1))
+    }
+
+    invariant every t: Instant {
+      if state.readings.row((fixture, t)) is not none
+          and marks.size > 0
+          and t <= marks[marks.size - 1].at {
+        marks.any(mark => mark.at == t) or t < marks[0].at < from
+      }
+    }
+
     (_, at) = row.key()
     marks.push(Mark { at, entry: row.value() })
     if at > to { break }
