@@ -10,7 +10,7 @@ import ./meter { Entry, Mark, Replacement }
 import ./paging { Page, Wanted }
 import ./state { database, State }
 import ./timeline { Instant }
-import ./world { are_neighbors, is_stored }
+import ./worlds { are_neighbors, is_stored }
 
 pub fn add_routes(edit router: http.Router<Text>) {
   router.write("POST /fixtures/:id/readings", post_reading)

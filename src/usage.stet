@@ -5,12 +5,12 @@ part proofs/usage
 import ./history { History, part_time }
 import ./hours { Range, in_ms }
 import ./meter { Mark, horizon }
-import ./nesting { Stay }
+import ./nesting { Stay, has_stay }
 import ./readings
 import ./state { Part, State }
 import ./timeline { Instant, Span, end_of_time }
 import ./trips
-import ./world { fits_readings }
+import ./worlds { World, are_neighbors, fits_readings }
 
 // Whether the fixture's readings allow it to have run for exactly this long during these spans.
 spec fn could_be_in_fixture(
@@ -59,10 +59,19 @@ fn in_fixture(state: State, fixture: Str, spans: [Span], now: Instant) -> Range 
 // Returns the running time during these stays, in each of their fixtures. A fixture's stays are
 // credited together, since two that fall between the same readings share the same hours.
 pub fn by_fixture(state: State, stays: [Stay], now: Instant) -> Map<Text, Range> {
+  claim every stay in stays { result.has(stay.fixture) }
+  claim every fixture, range in result { is_range_during(range, state, stays, [fixture], now) }
+
   var ranges = Map<Text, Range>()
-  for fixture, group in stays.group_by(stay => stay.fixture) {
+  groups = stays.group_by(stay => stay.fixture)
+  for fixture, group in groups {
+    invariant every stay in stays { ranges.has(stay.fixture) or _rest.has(stay.fixture) }
+    invariant every id, range in ranges { is_range_during(range, state, stays, [id], now) }
+
     spans = group.map(stay => stay.span).sorted_by(span => span.from)
-    ranges[fixture] = in_fixture(state, fixture, spans, now)
+    range = in_fixture(state, fixture, spans, now)
+    proof one_fixture_is_a_start(range, state, stays, fixture, spans, now)
+    ranges[fixture] = range
   }
 
   ranges
@@ -71,8 +80,37 @@ pub fn by_fixture(state: State, stays: [Stay], now: Instant) -> Map<Text, Range>
 // Returns the running time during these stays. One fixture's meter says nothing about another's, so
 // their ranges just add up.
 pub fn during(state: State, stays: [Stay], now: Instant) -> Range {
+  claim if nesting.in_order(stays) {
+    is_range_during(result, state, stays, fixtures_of(stays), now)
+  }
+
   var total = Range {}
-  for _, range in by_fixture(state, stays, now) { total = total.plus(range) }
+  spec var done: List<Text> = []
+  proof no_fixture_adds_nothing(state, stays, now)
+  ranges = by_fixture(state, stays, now)
+  for fixture, range in ranges {
+    invariant every stay in stays { done.has(stay.fixture) or _rest.has(stay.fixture) }
+    invariant every id in done { not _rest.has(id) }
+    invariant if nesting.in_order(stays) { is_range_during(total, state, stays, done, now) }
+
+    spec so_far = total
+    total = total.plus(range)
+    prove if nesting.in_order(stays) {
+      is_range_during(total, state, stays, done + [fixture], now)
+    } by {
+      fixtures_add_up(so_far, range, total, state, stays, done, fixture, now)
+    }
+
+    spec done += [fixture]
+  }
+
+  prove every world: World {
+    time_in(world, stays, done, end_of_time)
+      == time_in(world, stays, fixtures_of(stays), end_of_time)
+  } by {
+    only_the_stays_matter(world, world, stays, done, fixtures_of(stays), end_of_time)
+  }
+
   total
 }
 
@@ -85,10 +123,36 @@ fn during_each(state: State, labeled: [(Text, Stay)], now: Instant) -> Map<Text,
   ranges
 }
 
+// All that a part has really run in this world, in milliseconds.
+pub spec fn true_time(world: World, state: State, id: Str, part: Part) -> Int {
+  part.prior_hours.units * 36_000 + world.running_time(state, id, end_of_time)
+}
+
+spec fn could_be_true_time(ran: Int, state: State, id: Str, part: Part, now: Instant) -> Bool {
+  any world: World {
+    world.fits(state, now) and true_time(world, state, id, part) == ran
+  }
+}
+
+// Whether a range has the part's true hours in every world that fits the readings, and no others.
+pub spec fn is_lifetime(range: Range, state: State, id: Str, part: Part, now: Instant) -> Bool {
+  every world: World {
+    if world.fits(state, now) {
+      range.low <= true_time(world, state, id, part) <= range.high
+        and every ran in range.low..=range.high { could_be_true_time(ran, state, id, part, now) }
+    }
+  }
+}
+
 // Returns all the hours that a part has ever run.
 pub fn lifetime(state: State, id: Str, part: Part, now: Instant) -> Range {
-  prior = in_ms(part.prior_hours)
-  Range { low: prior, high: prior }.plus(during(state, nesting.stays(state, id), now))
+  claim is_lifetime(result, state, id, part, now)
+
+  (prior, stays) = (in_ms(part.prior_hours), nesting.stays(state, id))
+  gained = during(state, stays, now)
+  total = Range { low: prior, high: prior }.plus(gained)
+  proof prior_hours_are_added(gained, total, state, stays, id, part, now)
+  total
 }
 
 // Returns what a part gained on each rental that it was out on.

@@ -1,4 +1,5 @@
-// Carries the claims of `meter.credit` over to all of the stored readings.
+// Carries the claims of `meter.credit` over to all of the stored readings, and then to every
+// fixture.
 part of usage
 
 // Whether `marks` are those that bear on all of these spans.
@@ -53,7 +54,7 @@ proof fn still_fits(
 
   prove every earlier: Mark {
     every later: Mark {
-      if world.are_neighbors(state, fixture, earlier, later)
+      if are_neighbors(state, fixture, earlier, later)
           and meter.advance(earlier, later) is some(ran) {
         history.fixture_time(on, earlier.at, later.at) == ran
       }
@@ -115,5 +116,235 @@ proof fn nearby_marks_are_enough(
     } by {
       still_fits(on, rest, marks, spans, state, fixture, whole, now)
     }
+  }
+}
+
+spec fn fixtures_of(stays: [Stay]) -> [Text] { stays.map(stay => stay.fixture) }
+
+// How long some of the fixtures had run by this time, during these stays.
+spec fn time_in(world: World, stays: [Stay], fixtures: [Text], to: Int) -> Int {
+  decreases to
+
+  if to <= 0 { return 0 }
+  runs = any id in fixtures {
+    has_stay(stays, id, to - 1) and world.history(id).has(to - 1)
+  }
+
+  time_in(world, stays, fixtures, to - 1) + if runs { 1 } else { 0 }
+}
+
+spec fn could_be_during(
+  ran: Int,
+  state: State,
+  stays: [Stay],
+  fixtures: [Text],
+  now: Instant,
+) -> Bool {
+  any world: World {
+    world.fits(state, now) and time_in(world, stays, fixtures, end_of_time) == ran
+  }
+}
+
+// This is `is_range_in_fixture` for several fixtures.
+spec fn is_range_during(
+  range: Range,
+  state: State,
+  stays: [Stay],
+  fixtures: [Text],
+  now: Instant,
+) -> Bool {
+  every world: World {
+    if world.fits(state, now) {
+      range.low <= time_in(world, stays, fixtures, end_of_time) <= range.high
+        and every ran in range.low..=range.high {
+          could_be_during(ran, state, stays, fixtures, now)
+        }
+    }
+  }
+}
+
+proof fn only_the_stays_matter(
+  a: World,
+  b: World,
+  stays: [Stay],
+  in_a: [Text],
+  in_b: [Text],
+  to: Int,
+) {
+  require every stay in stays { in_a.has(stay.fixture) == in_b.has(stay.fixture) }
+  require every id in in_a { identical(a.history(id), b.history(id)) }
+  claim time_in(a, stays, in_a, to) == time_in(b, stays, in_b, to)
+  decreases to
+
+  if to > 0 { only_the_stays_matter(a, b, stays, in_a, in_b, to - 1) }
+}
+
+proof fn time_in_none(world: World, stays: [Stay], to: Int) {
+  claim time_in(world, stays, [], to) == 0
+}
+
+proof fn no_fixture_adds_nothing(state: State, stays: [Stay], now: Instant) {
+  claim is_range_during(Range {}, state, stays, [], now)
+
+  prove every world: World { time_in(world, stays, [], end_of_time) == 0 } by {
+    time_in_none(world, stays, end_of_time)
+  }
+}
+
+proof fn time_in_one(world: World, stays: [Stay], fixture: Text, spans: [Span], to: Instant) {
+  require every t: Instant { history.is_fitted(spans, t) == has_stay(stays, fixture, t) }
+  claim time_in(world, stays, [fixture], to) == part_time(world.history(fixture), spans, 0, to)
+  decreases to
+
+  if to > 0 { time_in_one(world, stays, fixture, spans, to - 1) }
+}
+
+proof fn one_fixture_is_a_start(
+  range: Range,
+  state: State,
+  stays: [Stay],
+  fixture: Text,
+  spans: [Span],
+  now: Instant,
+) {
+  require every t: Instant { history.is_fitted(spans, t) == has_stay(stays, fixture, t) }
+  require is_range_in_fixture(range, state, fixture, spans, now)
+  claim is_range_during(range, state, stays, [fixture], now)
+
+  prove every world: World {
+    time_in(world, stays, [fixture], end_of_time)
+      == part_time(world.history(fixture), spans, 0, end_of_time)
+  } by {
+    time_in_one(world, stays, fixture, spans, end_of_time)
+  }
+
+  prove every world: World {
+    every on: History {
+      if world.fits(state, now) and fits_readings(on, state, fixture, now) {
+        could_be_during(part_time(on, spans, 0, end_of_time), state, stays, [fixture], now)
+      }
+    }
+  } by {
+    prove world.with_history(fixture, on).fits(state, now)
+    time_in_one(world.with_history(fixture, on), stays, fixture, spans, end_of_time)
+  }
+}
+
+// A part is in one fixture at a time, so its time in one more is added whole.
+proof fn time_in_one_more(world: World, stays: [Stay], done: [Text], fixture: Text, to: Int) {
+  require nesting.in_order(stays), not done.has(fixture)
+  claim time_in(world, stays, done + [fixture], to)
+    == time_in(world, stays, done, to) + time_in(world, stays, [fixture], to)
+  decreases to
+
+  if to > 0 { time_in_one_more(world, stays, done, fixture, to - 1) }
+}
+
+// Any history of one fixture can go with any histories of the others.
+proof fn worlds_mix(
+  a: World,
+  b: World,
+  state: State,
+  stays: [Stay],
+  done: [Text],
+  fixture: Text,
+  now: Instant,
+) {
+  require nesting.in_order(stays), not done.has(fixture), a.fits(state, now), b.fits(state, now)
+
+  spec ran = time_in(a, stays, done, end_of_time) + time_in(b, stays, [fixture], end_of_time)
+  claim could_be_during(ran, state, stays, done + [fixture], now)
+
+  mixed = a.with_history(fixture, b.history(fixture))
+  prove mixed.fits(state, now)
+  only_the_stays_matter(a, mixed, stays, done, done, end_of_time)
+  only_the_stays_matter(b, mixed, stays, [fixture], [fixture], end_of_time)
+  time_in_one_more(mixed, stays, done, fixture, end_of_time)
+}
+
+proof fn fixtures_add_up(
+  so_far: Range,
+  more: Range,
+  total: Range,
+  state: State,
+  stays: [Stay],
+  done: [Text],
+  fixture: Text,
+  now: Instant,
+) {
+  require nesting.in_order(stays), not done.has(fixture)
+  require is_range_during(so_far, state, stays, done, now)
+  require is_range_during(more, state, stays, [fixture], now)
+  require total.low == so_far.low + more.low, total.high == so_far.high + more.high
+  claim is_range_during(total, state, stays, done + [fixture], now)
+
+  prove every world: World {
+    time_in(world, stays, done + [fixture], end_of_time)
+      == time_in(world, stays, done, end_of_time) + time_in(world, stays, [fixture], end_of_time)
+  } by {
+    time_in_one_more(world, stays, done, fixture, end_of_time)
+  }
+
+  prove every world: World {
+    every ran in total.low..=total.high {
+      if world.fits(state, now) { could_be_during(ran, state, stays, done + [fixture], now) }
+    }
+  } by {
+    last = min(ran - so_far.low, more.high)
+    prove could_be_during(ran - last, state, stays, done, now)
+    prove could_be_during(last, state, stays, [fixture], now)
+    prove every a: World {
+      every b: World {
+        if a.fits(state, now)
+            and time_in(a, stays, done, end_of_time) == ran - last
+            and b.fits(state, now)
+            and time_in(b, stays, [fixture], end_of_time) == last {
+          could_be_during(ran, state, stays, done + [fixture], now)
+        }
+      }
+    } by {
+      worlds_mix(a, b, state, stays, done, fixture, now)
+    }
+  }
+}
+
+proof fn time_in_all(world: World, state: State, stays: [Stay], part: Str, to: Instant) {
+  require nesting.are_stays_of(stays, state, part, timeline.all_time)
+  claim time_in(world, stays, fixtures_of(stays), to) == world.running_time(state, part, to)
+  decreases to
+
+  if to > 0 { time_in_all(world, state, stays, part, to - 1) }
+}
+
+proof fn prior_hours_are_added(
+  gained: Range,
+  total: Range,
+  state: State,
+  stays: [Stay],
+  id: Str,
+  part: Part,
+  now: Instant,
+) {
+  spec prior = part.prior_hours.units * 36_000
+
+  require nesting.are_stays_of(stays, state, id, timeline.all_time)
+  require is_range_during(gained, state, stays, fixtures_of(stays), now)
+  require total.low == prior + gained.low, total.high == prior + gained.high
+
+  claim is_lifetime(total, state, id, part, now)
+
+  prove every world: World {
+    true_time(world, state, id, part)
+      == prior + time_in(world, stays, fixtures_of(stays), end_of_time)
+  } by {
+    time_in_all(world, state, stays, id, end_of_time)
+  }
+
+  prove every world: World {
+    every ran in total.low..=total.high {
+      if world.fits(state, now) { could_be_true_time(ran, state, id, part, now) }
+    }
+  } by {
+    prove could_be_during(ran - prior, state, stays, fixtures_of(stays), now)
   }
 }

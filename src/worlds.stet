@@ -3,6 +3,7 @@ import ./history { History, fixture_time }
 import ./meter { Mark }
 import ./state { State }
 import ./timeline { Instant }
+import ./whereabouts { is_inside }
 
 pub spec fn is_stored(state: State, fixture: Str, mark: Mark) -> Bool {
   state.readings.row((fixture, mark.at)) == mark.entry
@@ -39,4 +40,37 @@ pub spec fn fits_readings(on: History, state: State, fixture: Str, now: Instant)
   meter_agrees and every t: Int {
     if on.has(t) { is_past(state, fixture, t, now) }
   }
+}
+
+// A history for every fixture.
+pub spec data World { histories: SpecMap<Text, History> }
+
+pub spec fn World.history(self, fixture: Str) -> History {
+  @histories.get(fixture) else SpecSet<Int>()
+}
+
+pub spec fn World.with_history(self, fixture: Str, on: History) -> World {
+  claim identical(result.history(fixture), on)
+  claim every other: Text {
+    other == fixture or identical(result.history(other), @history(other))
+  }
+
+  World { histories: @histories.with_entry(fixture, on) }
+}
+
+// Whether this world would have led to all of the stored readings.
+pub spec fn World.fits(self, state: State, now: Instant) -> Bool {
+  every fixture: Text { fits_readings(@history(fixture), state, fixture, now) }
+}
+
+// How long a part had run by this time. It runs just while it's inside a fixture that's on.
+pub spec fn World.running_time(self, state: State, part: Str, to: Instant) -> Int {
+  decreases to
+
+  if to == 0 { return 0 }
+  runs = any fixture: Text {
+    is_inside(state, part, fixture, to - 1) and @history(fixture).has(to - 1)
+  }
+
+  @running_time(state, part, to - 1) + if runs { 1 } else { 0 }
 }
