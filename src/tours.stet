@@ -12,8 +12,20 @@ import ./timeline { Instant }
 import ./trips
 import ./usage
 import ./whereabouts { is_fitted_now }
+import ./worlds { World }
 
 pub fn add_routes(edit router: http.Router<Text>) { router.read("GET /reports/tour", check_tour) }
+
+// Whether the tour would really take this part past its life. An unregistered part has none.
+spec fn wears_out(world: World, state: State, id: Str, tour: Hours) -> Bool {
+  part = state.parts.row(id) else return true
+  usage.true_time(world, state, id, part) + tour.units * 36_000 > part.life_hours.units * 36_000
+}
+
+// Whether that happens in some world that fits the readings.
+spec fn may_wear_out(state: State, id: Str, tour: Hours, now: Instant) -> Bool {
+  any world: World { world.fits(state, now) and wears_out(world, state, id, tour) }
+}
 
 pub fn assess(state: State, fixture: Str, tour: Hours, now: Instant) -> Clearance {
   // It checks every part that's in the fixture, at any depth, and no other.
@@ -24,6 +36,18 @@ pub fn assess(state: State, fixture: Str, tour: Hours, now: Instant) -> Clearanc
   claim (result.verdict is :no_parts) == (result.parts.size == 0)
   claim (result.verdict is :cleared)
     == (result.parts.size > 0 and every check in result.parts { check.lasts })
+
+  // No part of a cleared fixture outlives its rating on tour, whenever the fixtures really ran.
+  claim if result.verdict is :cleared {
+    every id: Text {
+      not (is_fitted_now(state, id, fixture) and may_wear_out(state, id, tour, now))
+    }
+  }
+
+  // A part only holds its fixture back if the readings leave room for it to wear out.
+  claim if any world: World { world.fits(state, now) } {
+    every check in result.parts { check.lasts == not may_wear_out(state, check.id, tour, now) }
+  }
 
   fitted = nesting.fitted_now(state, fixture).map(fitting => {
     part = state.moved_part(fitting.part)

@@ -1,8 +1,10 @@
 // Ties the stored readings to what may really have happened. Only claims use these definitions.
+part proofs/worlds
+
 import ./history { History, fixture_time }
 import ./meter { Mark }
 import ./state { State }
-import ./timeline { Instant }
+import ./timeline { Instant, end_of_time }
 import ./whereabouts { is_inside }
 
 pub spec fn is_stored(state: State, fixture: Str, mark: Mark) -> Bool {
@@ -73,4 +75,29 @@ pub spec fn World.running_time(self, state: State, part: Str, to: Instant) -> In
   }
 
   @running_time(state, part, to - 1) + if runs { 1 } else { 0 }
+}
+
+// Whether no meter runs backward, or faster than the clock.
+pub spec fn readings_agree(state: State) -> Bool {
+  every fixture: Text {
+    every earlier: Mark {
+      every later: Mark {
+        if are_neighbors(state, fixture, earlier, later) { meter.agree(earlier, later) }
+      }
+    }
+  }
+}
+
+// Readings that agree could really have happened, so a claim about the worlds that fit isn't empty.
+pub proof fn some_world_fits(state: State, now: Instant) {
+  require readings_agree(state)
+  claim any world: World { world.fits(state, now) }
+
+  fixtures = state.readings.entries().map(row => row.0.0)
+  world = sample_world(state, fixtures)
+  prove every fixture: Text { fits_readings(world.history(fixture), state, fixture, now) } by {
+    sample_history_fits(state, fixture, end_of_time, now)
+  }
+
+  prove world.fits(state, now)
 }

@@ -1,0 +1,87 @@
+// Builds a world that fits the readings, a pair of neighbors at a time.
+part of worlds
+
+// The fixture's last mark before this time.
+spec fn mark_before(state: State, fixture: Str, to: Instant) -> Mark? {
+  claim if result is some(mark) { mark.at < to and is_stored(state, fixture, mark) }
+  claim every t: Instant {
+    if t < to and state.readings.row((fixture, t)) is not none {
+      result is some(mark) and t <= mark.at
+    }
+  }
+
+  decreases to
+
+  if to == 0 { return none }
+  entry = state.readings.row((fixture, to - 1)) else return mark_before(state, fixture, to - 1)
+  Mark { at: to - 1, entry }
+}
+
+// A history that fits the fixture's marks up to this time.
+spec fn sample_history(state: State, fixture: Str, to: Instant) -> History {
+  decreases to
+
+  earlier = mark_before(state, fixture, to) else return SpecSet<Int>()
+  on = sample_history(state, fixture, earlier.at)
+  entry = state.readings.row((fixture, to)) else return on
+  history.rewritten(on, [], earlier.at, to, 0, meter.advance(earlier, Mark { at: to, entry }))
+}
+
+proof fn never_fitted(from: Int, to: Int) { claim history.fitted_time([], from, to) == 0 }
+
+spec fn fits_pair(on: History, state: State, fixture: Str, earlier: Mark, later: Mark) -> Bool {
+  if are_neighbors(state, fixture, earlier, later) and meter.advance(earlier, later) is some(ran) {
+    fixture_time(on, earlier.at, later.at) == ran
+  } else {
+    true
+  }
+}
+
+proof fn sample_history_fits(state: State, fixture: Text, to: Instant, now: Instant) {
+  spec on = sample_history(state, fixture, to)
+
+  require readings_agree(state)
+
+  claim every t: Int {
+    if on.has(t) { is_past(state, fixture, t, now) }
+  }
+
+  claim every a: Mark {
+    every b: Mark {
+      if b.at <= to { fits_pair(on, state, fixture, a, b) }
+    }
+  }
+
+  decreases to
+
+  if mark_before(state, fixture, to) is some(earlier) {
+    sample_history_fits(state, fixture, earlier.at, now)
+    if state.readings.row((fixture, to)) is some(entry) {
+      later = Mark { at: to, entry }
+      so_far = sample_history(state, fixture, earlier.at)
+      prove are_neighbors(state, fixture, earlier, later)
+      never_fitted(earlier.at, to)
+      history.rewriting_works(so_far, [], earlier.at, to, 0, meter.advance(earlier, later))
+      prove every a: Mark {
+        every b: Mark {
+          if b.at <= earlier.at { fits_pair(on, state, fixture, a, b) }
+        }
+      } by {
+        prove fits_pair(so_far, state, fixture, a, b)
+        history.other_times_are_ignored(on, so_far, [], a.at, b.at)
+      }
+    }
+  }
+}
+
+spec fn sample_world(state: State, fixtures: [Text]) -> World {
+  claim every id: Text {
+    identical(
+      result.history(id),
+      if fixtures.has(id) { sample_history(state, id, end_of_time) } else { SpecSet<Int>() },
+    )
+  }
+
+  first = fixtures.first() else return World { histories: SpecMap<Text, History>() }
+  sample_world(state, fixtures[1..]).with_history(first, sample_history(state, first, end_of_time))
+}
