@@ -47,7 +47,9 @@ pub spec fn are_marks_around(
 // Returns the marks that bear on the time between `from` and `to`, in order. Those are the ones in
 // it, and the nearest on each side.
 pub fn marks_around(state: State, fixture: Str, from: Instant, to: Instant) -> List<Mark> {
+  proved require from <= to
   claim are_marks_around(result, state, fixture, from, to)
+  claim every i in 1..result.size { result[i - 1].at <= to and from <= result[i].at }
 
   var marks = List<Mark>()
   if state.readings.all().under(fixture).before((fixture, from)).reversed().first() is some(row) {
@@ -56,6 +58,7 @@ pub fn marks_around(state: State, fixture: Str, from: Instant, to: Instant) -> L
 
   for row in state.readings.all().under(fixture).from((fixture, from)) {
     invariant are_in_a_row(marks, state, fixture)
+    invariant every i, mark in marks { mark.at <= to and (i == 0 or from <= mark.at) }
     invariant every key: (Text, Instant) {
       _rest.rows_left().has(key)
         == (key.0 == fixture
@@ -79,10 +82,30 @@ pub fn marks_around(state: State, fixture: Str, from: Instant, to: Instant) -> L
   marks
 }
 
+// Whether every mark is of a registered fixture, and agrees with its neighbors.
+pub spec fn are_possible(state: State) -> Bool {
+  worlds.readings_agree(state) and every key: (Text, Instant) {
+    state.readings.row(key) is none or state.fixtures.row(key.0) is not none
+  }
+}
+
+// Whether the neighbors that meet at this time agree, or those on either side of it.
+spec fn agree_around(state: State, fixture: Str, at: Instant) -> Bool {
+  every earlier: Mark {
+    every later: Mark {
+      if are_neighbors(state, fixture, earlier, later) and earlier.at <= at <= later.at {
+        meter.agree(earlier, later)
+      }
+    }
+  }
+}
+
 pub data Disagreement { earlier: Instant, later: Instant, fault: meter.Fault }
 
 // Looks for two marks that can't both be true, after one at this time was added or removed.
 pub fn disagreement(state: State, fixture: Str, at: Instant) -> Disagreement? {
+  claim (result is none) == agree_around(state, fixture, at)
+
   marks = marks_around(state, fixture, at, at)
   for i in 1..marks.size {
     fault = meter.fault(marks[i - 1], marks[i]) else continue
@@ -108,6 +131,13 @@ fn check_agreement(state: State, fixture: Str, at: Instant) {
 }
 
 pub fn record(edit state: State, fixture: Str, mark: Mark) {
+  claim if succeeds and are_possible(old state) { are_possible(state) }
+
+  // A new mark for a registered fixture is only refused if it disagrees with the others.
+  claim if (old state).fixtures.has(fixture) and not (old state).readings.has((fixture, mark.at)) {
+    is_stored(state, fixture, mark) and (succeeds or not worlds.readings_agree(state))
+  }
+
   _ = state.fixture(fixture)
   if state.readings.has((fixture, mark.at)) {
     fail error.conflict("the meter already has an entry at that time", code: "already_recorded")
@@ -118,6 +148,8 @@ pub fn record(edit state: State, fixture: Str, mark: Mark) {
 }
 
 pub fn withdraw(edit state: State, fixture: Str, at: Instant) {
+  claim if succeeds and are_possible(old state) { are_possible(state) }
+
   if not state.readings.has((fixture, at)) { fail error.not_found() }
   state.readings.remove((fixture, at))
   check_agreement(state, fixture, at)

@@ -117,16 +117,20 @@ pub State is saved_state.Stored {
     State { fixtures, parts, rentals, readings: entries, moves, trips: journeys } = after
 
     fixtures_stay = fixtures.all_changes(before.fixtures, (_, _, fixture) => fixture is not none)
-    tx.guard_rule("a fixture is never removed", fixtures_stay)
+    kept_fixtures_stay = tx.keeps_rule("a fixture is never removed", fixtures_stay)
+    proved require kept_fixtures_stay
 
     rentals_stay = rentals.all_changes(before.rentals, (_, _, rental) => rental is not none)
-    tx.guard_rule("a rental is never removed", rentals_stay)
+    kept_rentals_stay = tx.keeps_rule("a rental is never removed", rentals_stay)
+    proved require kept_rentals_stay
 
     parts_stay = parts.all_changes(before.parts, (_, old_part, new_part) => {
       old_part is none or (new_part?.kind == old_part?.kind and tx.role >= Role.manager.rank)
     })
 
-    tx.guard_rule("a part keeps its kind, and only a manager corrects its figures", parts_stay)
+    kept_parts_stay =
+      tx.keeps_rule("a part keeps its kind, and only a manager corrects its figures", parts_stay)
+    proved require kept_parts_stay
 
     readings_agree = entries.all_changes(before.readings, ((fixture, at), _, _) => {
       fixtures.has(fixture) and readings.disagreement(after, fixture, at) is none
@@ -152,5 +156,14 @@ pub State is saved_state.Stored {
     })
 
     tx.guard_rule("a fixture is out on one rental at a time", trips_fit)
+
+    // No route can take possible records to impossible ones, or set off a guard on the way.
+    if not tx.skips_proof {
+      proved require if readings.are_possible(before) {
+        readings.are_possible(after) and readings_agree
+      }
+    }
   }
 }
+
+pub proof fn a_new_store_is_possible() { claim readings.are_possible(State {}) }
