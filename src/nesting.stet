@@ -4,7 +4,7 @@ part proofs/nesting
 
 import ./state { Place, State }
 import ./timeline { Instant, Span, end_of_time }
-import ./whereabouts { Depth, is_inside, is_somewhere, last_move, outward, place_of }
+import ./whereabouts { Depth, has_no_loop, is_inside, is_somewhere, last_move, outward, place_of }
 
 // A stretch of time in one fixture.
 pub data Stay { fixture: Text, span: Span }
@@ -56,7 +56,7 @@ fn places(state: State, part: Str, during: Span) -> List<(Place, Span)> {
 
   var found = List<(Place, Span)>(), to = during.to
   for row in state.moves.all().under(part).before((part, during.to)).reversed() {
-    invariant during.from <= to <= during.to
+    invariant to == during.to or during.from < to < during.to
     invariant every key: (Text, Instant) {
       _rest.rows_left().has(key)
         == (key.0 == part and key.1 < to and state.moves.row(key) is not none)
@@ -88,11 +88,16 @@ fn follow(state: State, part: Str, during: Span) -> List<Stay>? {
     }
   }
 
+  claim if result is none and during.from < during.to {
+    any t: Instant { during.has(t) and not is_somewhere(state, part, t) }
+  }
+
   var stays = List<Stay>()
   var chain = List<Text>()  // the modules between the part and the place that's being looked at
   var waiting: List<(Place, Span, Int)> = [(:module(part), during, 0)]
   while waiting.pop() is some((place, span, depth)) {
     invariant is_following(state, part, during, stays, waiting)
+    invariant is_chained(state, part, during, chain, waiting)
 
     spec waiting_before = waiting
     match place {
@@ -100,11 +105,18 @@ fn follow(state: State, part: Str, during: Span) -> List<Stay>? {
       :fixture(fixture) => stays.push(Stay { fixture, span })
       :module(id) => {
         chain.truncate(depth)
+        prove every level, inner in chain {
+          if inner == id and span.from < span.to { not is_somewhere(state, part, span.from) }
+        } by {
+          whereabouts.a_repeat_is_a_loop(state, part, span.from, level, depth)
+        }
+
         if chain.has(id) { return none }
         chain.push(id)
         hosts = places(state, id, span)
         for i, (host, time) in reverse hosts {
           invariant is_lined_up(state, part, stays, waiting)
+          invariant is_chained(state, part, during, chain, waiting)
           invariant every entry in waiting {
             every j in 0..i { hosts[j].1.to <= entry.1.from }
           }
@@ -134,10 +146,28 @@ fn follow(state: State, part: Str, during: Span) -> List<Stay>? {
   stays
 }
 
+// Whether every move is of a registered part to a real place, and no module is ever inside itself.
+pub spec fn is_possible(state: State) -> Bool {
+  has_no_loop(state) and every key: (Text, Instant) {
+    if state.moves.row(key) is some(move) { is_real_move(state, key.0, move.to) }
+  }
+}
+
+pub spec fn is_real_move(state: State, part: Str, to: Place) -> Bool {
+  state.parts.row(part) is not none and match to {
+    :fixture(id) => state.fixtures.row(id) is not none
+    :module(id) => state.parts.row(id)?.kind == :module
+    :shelf => true
+  }
+}
+
 // Looks for a module that's inside itself, after a move of this part was added or removed. A late
 // entry can cause that at any time up to the part's next move.
 pub fn makes_a_loop(state: State, part: Str, at: Instant) -> Bool {
-  follow(state, part, until_next_move(state, part, at)) is none
+  claim result == not whereabouts.is_somewhere_from(state, part, at)
+
+  span = until_next_move(state, part, at)
+  span.from < span.to and follow(state, part, span) is none
 }
 
 // Returns each time that the part was in a fixture, directly or inside modules, in order.

@@ -10,6 +10,7 @@ import ./nesting
 import ./readings
 import ./timeline { Instant }
 import ./trips
+import ./whereabouts
 
 // The company's own name for a fixture, a part or a rental, such as the one on its barcode.
 pub type Tag = Text where is_tag(it), "must be 1 to 64 letters, digits, - or _"
@@ -162,8 +163,16 @@ pub State is saved_state.Stored {
       proved require if readings.are_possible(before) {
         readings.are_possible(after) and readings_agree
       }
+
+      proved require if nesting.is_possible(before) {
+        nesting.is_possible(after) and moves_are_possible
+      }
     }
   }
 }
 
-pub proof fn a_new_store_is_possible() { claim readings.are_possible(State {}) }
+pub proof fn a_new_store_is_possible() {
+  claim readings.are_possible(State {}) and nesting.is_possible(State {})
+
+  whereabouts.no_moves_make_no_loop(State {})
+}

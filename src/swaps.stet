@@ -9,6 +9,7 @@ import ./nesting
 import ./paging { Page, Wanted }
 import ./state { database, Move, Place, State, Tag }
 import ./timeline { Instant }
+import ./whereabouts
 
 pub fn add_routes(edit router: http.Router<Text>) {
   router.write("POST /swaps", post)
@@ -19,12 +20,38 @@ pub fn add_routes(edit router: http.Router<Text>) {
 pub data NewMove is Json { part: Tag, to: Place }
 
 pub fn record(edit state: State, swap: Str, at: Instant, moves: [NewMove]) {
+  claim if succeeds {
+    every move in moves { state.moves.row((move.part, at))?.to == move.to }
+  }
+
+  claim if succeeds and nesting.is_possible(old state) { nesting.is_possible(state) }
+  claim if succeeds { whereabouts.moved_parts_are_somewhere(old state, state) }
+
+  spec before = state
   for i, move in moves {
+    invariant every made in moves[..i] {
+      state.moves.row((made.part, at))?.to == made.to
+        and nesting.is_real_move(state, made.part, made.to)
+    }
+
+    invariant every key: (Text, Instant) {
+      state.moves.row(key) == before.moves.row(key)
+        or (key.1 == at and any made in moves[..i] { made.part == key.0 })
+    }
+
     add_move(edit state, swap, at, move) catch e { fail error.with_field(e, "moves[{i}]") }
   }
 
   // This waits for all of the moves, since one may undo what would be a loop with another.
-  for move in moves { check_no_loop(state, move.part, at) }
+  for i, move in moves {
+    invariant every made in moves[..i] { whereabouts.is_somewhere_from(state, made.part, at) }
+
+    check_no_loop(state, move.part, at)
+  }
+
+  prove if nesting.is_possible(before) { whereabouts.has_no_loop(state) } by {
+    whereabouts.checking_moved_parts_is_enough(before, state)
+  }
 }
 
 fn add_move(edit state: State, swap: Str, at: Instant, move: NewMove) {
@@ -41,10 +68,37 @@ fn add_move(edit state: State, swap: Str, at: Instant, move: NewMove) {
 }
 
 pub fn withdraw(edit state: State, swap: Str) {
+  claim if succeeds and nesting.is_possible(old state) { nesting.is_possible(state) }
+  claim if succeeds { whereabouts.moved_parts_are_somewhere(old state, state) }
+
+  // It removes all of the swap's moves, and no others.
+  claim if succeeds {
+    every key: (Text, Instant) {
+      was = (old state).moves.row(key)
+      state.moves.row(key) == if was?.swap == swap { none } else { was }
+    }
+  }
+
+  spec before = state
   keys = state.moves.all_with_key(it => it.swap, swap).keys()
   if keys.is_empty() { fail error.not_found() }
-  for key in keys { state.moves.remove(key) }
-  for (part, at) in keys { check_no_loop(state, part, at) }
+  for i, key in keys {
+    invariant every other: (Text, Instant) {
+      state.moves.row(other) == if keys[..i].has(other) { none } else { before.moves.row(other) }
+    }
+
+    state.moves.remove(key)
+  }
+
+  for i, (part, at) in keys {
+    invariant every key in keys[..i] { whereabouts.is_somewhere_from(state, key.0, key.1) }
+
+    check_no_loop(state, part, at)
+  }
+
+  prove if nesting.is_possible(before) { whereabouts.has_no_loop(state) } by {
+    whereabouts.checking_moved_parts_is_enough(before, state)
+  }
 }
 
 fn check_no_loop(state: State, part: Str, at: Instant) {

@@ -50,6 +50,28 @@ pub spec fn is_somewhere(state: State, part: Str, t: Instant) -> Bool {
   any depth: Depth { outward(state, part, t, depth.levels) is not :module(_) }
 }
 
+pub spec fn has_no_loop(state: State) -> Bool {
+  every part: Text {
+    every t: Instant { t == end_of_time or is_somewhere(state, part, t) }
+  }
+}
+
+// Whether the part is somewhere from this time until its next move.
+pub spec fn is_somewhere_from(state: State, part: Str, at: Instant) -> Bool {
+  every t: Instant {
+    if at <= t < end_of_time and (last_move(state, part, t) else 0) <= at {
+      is_somewhere(state, part, t)
+    }
+  }
+}
+
+// Whether that's so at each move that was added, changed or removed.
+pub spec fn moved_parts_are_somewhere(before: State, after: State) -> Bool {
+  every key: (Text, Instant) {
+    after.moves.row(key) == before.moves.row(key) or is_somewhere_from(after, key.0, key.1)
+  }
+}
+
 proof fn nothing_is_beyond(state: State, part: Str, t: Instant, levels: Int, more: Int) {
   claim if levels <= more and outward(state, part, t, levels) is not :module(_) {
     outward(state, part, t, more) == outward(state, part, t, levels)
@@ -87,4 +109,89 @@ pub proof fn follows_its_module(state: State, part: Str, module: Str, t: Instant
   decreases levels
 
   if levels > 0 { follows_its_module(state, part, module, t, levels - 1) }
+}
+
+pub proof fn no_moves_make_no_loop(state: State) {
+  require every key: (Text, Instant) { state.moves.row(key) is none }
+  claim has_no_loop(state)
+
+  prove every part: Text {
+    every t: Instant { is_somewhere(state, part, t) }
+  } by {
+    ends_there(state, part, t, Depth { levels: 1 })
+  }
+}
+
+// A way out that comes back to a module goes round for ever.
+pub proof fn a_repeat_is_a_loop(state: State, part: Str, t: Instant, first: Int, second: Int) {
+  require 0 <= first < second, outward(state, part, t, second) is :module(_)
+  require outward(state, part, t, first) == outward(state, part, t, second)
+  claim not is_somewhere(state, part, t)
+
+  prove every depth: Depth { outward(state, part, t, depth.levels) is :module(_) } by {
+    goes_round(state, part, t, first, second, depth.levels)
+  }
+}
+
+proof fn goes_round(state: State, part: Str, t: Instant, first: Int, second: Int, levels: Int) {
+  require 0 <= first < second, outward(state, part, t, second) is :module(_)
+  require outward(state, part, t, first) == outward(state, part, t, second)
+  claim outward(state, part, t, levels) is :module(_)
+  claim if levels >= second {
+    outward(state, part, t, levels) == outward(state, part, t, levels - second + first)
+  }
+
+  decreases levels
+
+  if levels > second {
+    goes_round(state, part, t, first, second, levels - 1)
+    goes_round(state, part, t, first, second, levels - second + first)
+  } else {
+    nothing_is_beyond(state, part, t, levels, second)
+  }
+}
+
+// A part's old way out either still stands, or leads to a part that was moved and checked.
+proof fn is_still_somewhere(before: State, after: State, part: Text, t: Instant, levels: Int) {
+  require moved_parts_are_somewhere(before, after), t < end_of_time
+  require outward(before, part, t, levels) is not :module(_)
+  claim is_somewhere(after, part, t)
+  decreases levels
+
+  if place_of(after, part, t) != place_of(before, part, t) {
+    at = max(last_move(before, part, t) else 0, last_move(after, part, t) else 0)
+    prove after.moves.row((part, at)) != before.moves.row((part, at))
+    prove is_somewhere_from(after, part, at)
+  } else if place_of(after, part, t) is :module(id) {
+    follows_its_module(before, part, id, t, levels - 1)
+    is_still_somewhere(before, after, id, t, levels - 1)
+    prove every depth: Depth {
+      outward(after, id, t, depth.levels) is :module(_) or is_somewhere(after, part, t)
+    } by {
+      if outward(after, id, t, depth.levels) is not :module(_) {
+        follows_its_module(after, part, id, t, depth.levels)
+        ends_there(after, part, t, Depth { levels: depth.levels + 1 })
+      }
+    }
+  } else {
+    ends_there(after, part, t, Depth { levels: 1 })
+  }
+}
+
+// So checking just the moves that a change touches rules out every loop, at every time.
+pub proof fn checking_moved_parts_is_enough(before: State, after: State) {
+  require has_no_loop(before), moved_parts_are_somewhere(before, after)
+  claim has_no_loop(after)
+
+  prove every part: Text {
+    every t: Instant {
+      every depth: Depth {
+        if t < end_of_time and outward(before, part, t, depth.levels) is not :module(_) {
+          is_somewhere(after, part, t)
+        }
+      }
+    }
+  } by {
+    is_still_somewhere(before, after, part, t, depth.levels)
+  }
 }

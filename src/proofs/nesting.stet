@@ -1,9 +1,16 @@
 // The invariants of the searches through modules, and why they're enough.
 part of nesting
 
+// Whether a span is within another, and is only empty if that one is.
+spec fn is_piece_of(span: Span, whole: Span) -> Bool {
+  whole.from <= span.from
+    and span.to <= whole.to
+    and (span.from < span.to or whole.from == whole.to)
+}
+
 // Whether the part was directly in this place all through a span that's within `during`.
 spec fn is_placed(state: State, part: Str, during: Span, place: Place, span: Span) -> Bool {
-  during.from <= span.from and span.to <= during.to and every t: Instant {
+  is_piece_of(span, during) and every t: Instant {
     if span.has(t) { place_of(state, part, t) == place }
   }
 }
@@ -41,6 +48,27 @@ spec fn is_lined_up(state: State, part: Str, stays: [Stay], waiting: [(Place, Sp
   }
 
   stays_are_true and waiting_is_true and in_order(stays) and earliest_is_on_top and stays_come_first
+}
+
+// Whether `chain` starts with the modules that lead to each place that's waiting.
+spec fn is_chained(
+  state: State,
+  part: Str,
+  during: Span,
+  chain: [Text],
+  waiting: [(Place, Span, Int)],
+) -> Bool {
+  deepest_is_on_top = every j in 0..waiting.size {
+    every i in 0..j { waiting[i].2 <= waiting[j].2 }
+  }
+
+  deepest_is_on_top and every entry in waiting {
+    is_piece_of(entry.1, during) and entry.2 <= chain.size and every level in 0..entry.2 {
+      every t: Instant {
+        if entry.1.has(t) { outward(state, part, t, level) == :module(chain[level]) }
+      }
+    }
+  }
 }
 
 spec fn is_pending(waiting: [(Place, Span, Int)], t: Instant) -> Bool {
