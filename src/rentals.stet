@@ -66,7 +66,10 @@ fn post(
   database.write(request, caller, (state, tx) => {
     _ = state.rental(rental)
     at = timeline.posted(load.at, tx.now)
+    spec was_possible = trips.are_possible(state)
     for i, fixture in load.fixtures {
+      invariant if was_possible { trips.are_possible(state) }
+
       {
         match direction {
           :out => trips.depart(edit state, rental, fixture, at)

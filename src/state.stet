@@ -160,19 +160,20 @@ pub State is saved_state.Stored {
 
     // No route can take possible records to impossible ones, or set off a guard on the way.
     if not tx.skips_proof {
-      proved require if readings.are_possible(before) {
-        readings.are_possible(after) and readings_agree
-      }
-
-      proved require if nesting.is_possible(before) {
-        nesting.is_possible(after) and moves_are_possible
-      }
+      proved require if before.is_possible() { after.is_possible() }
+      proved require if before.is_possible() { readings_agree and moves_are_possible and trips_fit }
     }
   }
 }
 
+// Whether all that the records say could be true. The rules only look at the rows around a change,
+// and this is about every row.
+spec fn State.is_possible(self) -> Bool {
+  readings.are_possible(self) and nesting.is_possible(self) and trips.are_possible(self)
+}
+
 pub proof fn a_new_store_is_possible() {
-  claim readings.are_possible(State {}) and nesting.is_possible(State {})
+  claim State {}.is_possible()
 
   whereabouts.no_moves_make_no_loop(State {})
 }

@@ -5,13 +5,67 @@ import ./nesting { Stay }
 import ./state { State, Trip }
 import ./timeline { Instant, Span, end_of_time }
 
+// Whether each trip has a registered fixture and rental, and any return comes after its own
+// departure and no later than the next.
+pub spec fn are_possible(state: State) -> Bool {
+  every key: (Text, Instant) {
+    if state.trips.row(key) is some(trip) {
+      state.fixtures.row(key.0) is not none
+        and state.rentals.row(trip.rental) is not none
+        and if trip.returned is some(back) {
+          key.1 < back and no_departure_between(state, key.0, key.1, back)
+        } else {
+          true
+        }
+    }
+  }
+}
+
+// Whether the fixture has no departure that's strictly between these times.
+spec fn no_departure_between(state: State, fixture: Str, from: Int, to: Int) -> Bool {
+  every t: Instant {
+    if from < t < to { state.trips.row((fixture, t)) is none }
+  }
+}
+
+// Whether the fixture was out at time `t`, on a trip that left at `departed`.
+spec fn is_away(state: State, fixture: Str, departed: Instant, t: Int) -> Bool {
+  trip = state.trips.row((fixture, departed)) else return false
+  departed <= t
+    and if trip.returned is some(back) {
+      t < back
+    } else {
+      no_departure_between(state, fixture, departed, t + 1)
+    }
+}
+
+pub proof fn a_fixture_is_on_one_trip_at_a_time(
+  state: State,
+  fixture: Text,
+  a: Instant,
+  b: Instant,
+  t: Instant,
+) {
+  require are_possible(state), is_away(state, fixture, a, t), is_away(state, fixture, b, t)
+  claim a == b
+}
+
 fn next_departure(state: State, fixture: Str, after: Instant) -> Instant {
+  claim result == end_of_time or (after < result and state.trips.row((fixture, result)) is not none)
+  claim no_departure_between(state, fixture, after, result)
+
   next = state.trips.all().under(fixture).after((fixture, after)).limit(1).keys()
   next.first()?.1 else end_of_time
 }
 
 // Returns the fixture's last departure before this time, and its trip.
 fn last_before(state: State, fixture: Str, at: Instant) -> (Instant, Trip)? {
+  claim if result is some((departed, trip)) {
+    departed < at and state.trips.row((fixture, departed)) == trip
+  }
+
+  claim no_departure_between(state, fixture, result?.0 else -1, at)
+
   rows = state.trips.all().under(fixture).before((fixture, at)).reversed().limit(1).to_list()
   ((_, departed), trip) = try rows.first()
   (departed, trip)
@@ -19,6 +73,8 @@ fn last_before(state: State, fixture: Str, at: Instant) -> (Instant, Trip)? {
 
 // Returns whether this trip is over by the next one, and starts once the one before is over.
 pub fn fits(state: State, fixture: Str, departed: Instant, trip: Trip) -> Bool {
+  claim if are_possible(state) and state.trips.row((fixture, departed)) == trip { result }
+
   if trip.returned is some(back)
       and not (departed < back <= next_departure(state, fixture, departed)) {
     return false
@@ -29,6 +85,11 @@ pub fn fits(state: State, fixture: Str, departed: Instant, trip: Trip) -> Bool {
 }
 
 pub fn depart(edit state: State, rental: Str, fixture: Str, at: Instant) {
+  claim if succeeds { state.trips.row((fixture, at))?.rental == rental }
+  claim if succeeds and are_possible(old state) and state.rentals.has(rental) {
+    are_possible(state)
+  }
+
   _ = state.fixture(fixture)
   if state.trips.has((fixture, at)) {
     fail error.conflict(
@@ -54,6 +115,8 @@ pub fn depart(edit state: State, rental: Str, fixture: Str, at: Instant) {
 }
 
 pub fn come_back(edit state: State, rental: Str, fixture: Str, at: Instant) {
+  claim if succeeds and are_possible(old state) { are_possible(state) }
+
   _ = state.fixture(fixture)
   not_out = error.conflict("the fixture wasn't out on this rental at that time", code: "not_out")
   (departed, trip) = last_before(state, fixture, at) else fail not_out
@@ -73,11 +136,22 @@ pub fn withdraw(edit state: State, fixture: Str, departed: Instant) {
 
 // Returns the rental that the fixture hasn't come back from.
 pub fn current_rental(state: State, fixture: Str) -> Text? {
+  claim every rental: Text {
+    (result == rental) == any departed: Instant {
+      state.trips.row((fixture, departed)) == Trip { rental }
+        and is_away(state, fixture, departed, end_of_time - 1)
+    }
+  }
+
   (_, trip) = try last_before(state, fixture, end_of_time)
   if trip.returned is none { trip.rental } else { none }
 }
 
 fn span_of(state: State, fixture: Str, departed: Instant, trip: Trip) -> Span {
+  claim if state.trips.row((fixture, departed)) == trip {
+    every t in 0..end_of_time { result.has(t) == is_away(state, fixture, departed, t) }
+  }
+
   Span { from: departed, to: trip.returned else next_departure(state, fixture, departed) }
 }
 
