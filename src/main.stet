@@ -21,6 +21,17 @@ import ./state { database }
 import ./tours
 
 fn add_routes(edit router: http.Router<Text>) {
+  // A stranger can only log in, or ask whether the server is up.
+  claim before http.Router.adds(_, route, _) {
+    route.entry is :credential | :staff
+      or route.text == "POST /login"
+      or route.text == "GET /healthz"
+  }
+
+  claim before http.Router.adds(_, route, _) {
+    route.entry is :staff or not route.text.starts_with("GET /reports/")
+  }
+
   accounts.add_routes(edit router)
   fixtures.add_routes(edit router)
   readings.add_routes(edit router)
