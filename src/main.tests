@@ -497,6 +497,48 @@ test "an id that nothing could have is just unknown" {
   })
 }
 
+test "a request that's just past a limit is refused" {
+  with_server(() => {
+    ada = log_in("ada")
+    stock_up(ada)
+    add_rental(ada, "R1")
+    add_fixture(ada, "f1")  // Case matters, so this isn't F1.
+    expect ada.post("/fixtures", body("<'id':'{"F".repeat(65)}','model':'Spot'>")).status() == 400
+    expect ada.post("/fixtures/F1/readings", body("<'at':'{feb(1)}','hours':10000000.01>")).status()
+      == 400
+    expect swap_parts(ada, 1, List.filled_by(101, n => ("L{n}", "F{n}"))).status() == 400
+
+    too_many = List.filled_by(1_001, n => "F{n}")
+    expect depart(ada, "R1", 1, too_many).status() == 400
+    expect bring_back(ada, "R1", 2, too_many).status() == 400
+    expect ada.get("/fixtures?limit=201").status() == 400
+    expect ada.get("/reports/tour?hours=1{"&fixture=F1".repeat(201)}").status() == 400
+  })
+}
+
+test "no swap, replacement, departure or return can be dated in the future" {
+  with_server(() => {
+    ada = log_in("ada")
+    stock_up(ada)
+    add_rental(ada, "R1")
+    _ = depart(ada, "R1", 1, ["F2"])
+    entries = [
+      ("/swaps", "'moves':[<'part':'L1','to':'shelf'>]"),
+      ("/fixtures/F1/meter-replacements", "'new_hours':0"),
+      ("/rentals/R1/departures", "'fixtures':['F1']"),
+      ("/rentals/R1/returns", "'fixtures':['F2']"),
+    ]
+
+    for status in [400, 201] {
+      for (path, rest) in entries {
+        expect ada.post(path, body("<'at':'2027-03-01T09:01:00Z',{rest}>")).status() == status
+      }
+
+      wait(1m)
+    }
+  })
+}
+
 test "of two entries that contradict each other and arrive at once, only one is saved" {
   with_server(() => {
     people = [hire("wes", "warehouse"), hire("wil", "warehouse")]
@@ -509,6 +551,23 @@ test "of two entries that contradict each other and arrive at once, only one is 
     }))
 
     expect statuses[..2].sorted() == [201, 409] and statuses[2..].sorted() == [201, 409]
+  })
+}
+
+test "a return and another rental's departure that arrive at once can't overlap" {
+  with_server(() => {
+    people = [hire("wes", "warehouse"), hire("wil", "warehouse")]
+    add_fixture(people[0], "F1")
+    for id in ["R1", "R2"] { add_rental(people[0], id) }
+    _ = depart(people[0], "R1", 1, ["F1"])
+    statuses = simulate(only: [], () => tasks.map_index(2, i => match i {
+      0 => bring_back(people[0], "R1", 10, ["F1"]).status()
+      else => depart(people[1], "R2", 5, ["F1"]).status()
+    }))
+
+    expect statuses.sorted() == [201, 409]
+    expect people[0].get("/fixtures/F1").json_at("out_on")
+      == if statuses[0] == 201 { "null" } else { `"R2"` }
   })
 }
 
