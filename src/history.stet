@@ -69,15 +69,6 @@ pub spec fn in_order(spans: [Span]) -> Bool {
   every i in 1..spans.size { spans[i - 1].to <= spans[i].from }
 }
 
-pub proof fn ends_are_outermost(spans: [Span]) {
-  require in_order(spans)
-  claim every span in spans {
-    spans[0].from <= span.from and span.to <= spans[spans.size - 1].to
-  }
-
-  if spans.size > 1 { ends_are_outermost(spans[..spans.size - 1]) }
-}
-
 // Spans that are in order don't overlap, so the last adds all of its own time.
 pub proof fn last_span_adds_its_time(spans: [Span], from: Int, to: Int) {
   require in_order(spans), spans.size > 0

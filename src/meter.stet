@@ -230,7 +230,6 @@ pub fn credit(marks: [Mark], spans: [Span], now: Instant) -> Range {
   claim result.low >= counted_while_fitted(marks, spans, marks.size)
 
   var total = Range {}, from: Instant = 0
-  proof nothing_is_possible_at_first(marks[..0], spans)
   for i, mark in marks {
     invariant from == if i == 0 { 0 } else { marks[i - 1].at }
     invariant 0 <= total.low and total.high <= fitted_time(spans, 0, from)

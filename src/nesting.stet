@@ -135,12 +135,6 @@ fn follow(state: State, part: Str, during: Span) -> List<Stay>? {
     } by {
       whereabouts.ends_there(state, part, t, Depth { levels: depth + 1 })
     }
-
-    prove every t: Instant {
-      if span.has(t) and place is :fixture(id) { is_inside(state, part, id, t) }
-    } by {
-      whereabouts.ends_there(state, part, t, Depth { levels: depth })
-    }
   }
 
   stays

@@ -68,6 +68,7 @@ fn post(
     at = timeline.posted(load.at, tx.now)
     spec was_possible = trips.are_possible(state)
     for i, fixture in load.fixtures {
+      // Each fixture's entry keeps the trips possible, so the whole load does.
       invariant if was_possible { trips.are_possible(state) }
 
       {

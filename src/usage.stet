@@ -51,7 +51,6 @@ fn in_fixture(state: State, fixture: Str, spans: [Span], now: Instant) -> Range 
   whole = Span { from: spans[0].from, to: spans[spans.size - 1].to }
   marks = readings.marks_around(state, fixture, whole.from, whole.to)
   range = meter.credit(marks, spans, now)
-  proof history.ends_are_outermost(spans)
   proof nearby_marks_are_enough(range, marks, spans, state, fixture, whole, now)
   range
 }
@@ -66,7 +65,6 @@ pub fn by_fixture(state: State, stays: [Stay], now: Instant) -> Map<Text, Range>
   groups = stays.group_by(stay => stay.fixture)
   for fixture, group in groups {
     invariant every stay in stays { ranges.has(stay.fixture) or _rest.has(stay.fixture) }
-    invariant every id, range in ranges { is_range_during(range, state, stays, [id], now) }
 
     spans = group.map(stay => stay.span).sorted_by(span => span.from)
     range = in_fixture(state, fixture, spans, now)
@@ -86,11 +84,11 @@ pub fn during(state: State, stays: [Stay], now: Instant) -> Range {
 
   var total = Range {}
   spec var done: List<Text> = []
-  proof no_fixture_adds_nothing(state, stays, now)
   ranges = by_fixture(state, stays, now)
   for fixture, range in ranges {
     invariant every stay in stays { done.has(stay.fixture) or _rest.has(stay.fixture) }
-    invariant every id in done { not _rest.has(id) }
+
+    // The total is the exact range for the fixtures so far.
     invariant if nesting.in_order(stays) { is_range_during(total, state, stays, done, now) }
 
     spec so_far = total

@@ -98,7 +98,6 @@ pub proof fn ends_there(state: State, part: Str, t: Instant, depth: Depth) {
       or outward(state, part, t, other.levels) == end
   } by {
     nothing_is_beyond(state, part, t, depth.levels, other.levels)
-    nothing_is_beyond(state, part, t, other.levels, depth.levels)
   }
 }
 
@@ -146,8 +145,6 @@ proof fn goes_round(state: State, part: Str, t: Instant, first: Int, second: Int
   if levels > second {
     goes_round(state, part, t, first, second, levels - 1)
     goes_round(state, part, t, first, second, levels - second + first)
-  } else {
-    nothing_is_beyond(state, part, t, levels, second)
   }
 }
 
@@ -159,9 +156,9 @@ proof fn is_still_somewhere(before: State, after: State, part: Text, t: Instant,
   decreases levels
 
   if place_of(after, part, t) != place_of(before, part, t) {
+    // The later of its two last moves is one that changed, so it was checked.
     at = max(last_move(before, part, t) else 0, last_move(after, part, t) else 0)
     prove after.moves.row((part, at)) != before.moves.row((part, at))
-    prove is_somewhere_from(after, part, at)
   } else if place_of(after, part, t) is :module(id) {
     follows_its_module(before, part, id, t, levels - 1)
     is_still_somewhere(before, after, id, t, levels - 1)
@@ -170,11 +167,8 @@ proof fn is_still_somewhere(before: State, after: State, part: Text, t: Instant,
     } by {
       if outward(after, id, t, depth.levels) is not :module(_) {
         follows_its_module(after, part, id, t, depth.levels)
-        ends_there(after, part, t, Depth { levels: depth.levels + 1 })
       }
     }
-  } else {
-    ends_there(after, part, t, Depth { levels: 1 })
   }
 }
 

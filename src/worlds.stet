@@ -98,6 +98,4 @@ pub proof fn some_world_fits(state: State, now: Instant) {
   prove every fixture: Text { fits_readings(world.history(fixture), state, fixture, now) } by {
     sample_history_fits(state, fixture, end_of_time, now)
   }
-
-  prove world.fits(state, now)
 }

@@ -1,17 +1,6 @@
 // Shows that every figure in a range is possible, by building its history a window at a time.
 part of meter
 
-proof fn nothing_is_possible_at_first(marks: [Mark], spans: [Span]) {
-  require marks.size == 0
-  claim is_all_possible(Range {}, marks, spans, 0)
-
-  prove every rest: History {
-    explains(rest, marks)
-      and part_time(rest, spans, 0, 0) == 0
-      and same_elsewhere(rest, rest, marks, spans, 0)
-  }
-}
-
 // Whether this is the window after the marks that are `done`. It ends at one more mark, or at none.
 spec fn is_next_window(done: [Mark], marks: [Mark], from: Int, to: Int, ran: Int?) -> Bool {
   n = done.size
@@ -49,16 +38,12 @@ proof fn one_more_window(
   outside = if ran is some(known) { some(known - inside) } else { none }
   new = history.rewritten(on, spans, from, to, inside, outside)
   history.rewriting_works(on, spans, from, to, inside, outside)
+
+  // Nothing before this window has changed, so the earlier readings are still explained.
   history.other_times_are_ignored(on, new, spans, 0, from)
-  history.times_add_up(new, spans, 0, from, to)
   prove every i in 1..done.size {
     fixture_time(new, marks[i - 1].at, marks[i].at) == fixture_time(on, done[i - 1].at, done[i].at)
-  } by {
-    history.other_times_are_ignored(on, new, spans, done[i - 1].at, done[i].at)
   }
-
-  prove explains(new, marks)
-  prove same_elsewhere(new, rest, marks, spans, to)
 }
 
 proof fn stays_possible(

@@ -161,7 +161,6 @@ proof fn every_depth_is_listed(
     whereabouts.follows_its_module(state, part, id, t, levels - 1)
     every_depth_is_listed(state, found, fixture, during, id, t, levels - 1)
   } else {
-    whereabouts.ends_there(state, part, t, Depth { levels })
     whereabouts.ends_there(state, part, t, Depth { levels: 1 })
   }
 }

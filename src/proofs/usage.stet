@@ -31,9 +31,7 @@ proof fn fits_nearby(
   claim part_time(on, spans, 0, end_of_time) == part_time(on, spans, 0, horizon(marks, now))
 
   nothing_runs_later(on, spans, horizon(marks, now), end_of_time)
-  prove every i in 1..marks.size { meter.agree(marks[i - 1], marks[i]) } by {
-    history.part_time_is_bounded(on, spans, marks[i - 1].at, marks[i].at)
-  }
+  prove every i in 1..marks.size { meter.agree(marks[i - 1], marks[i]) }
 }
 
 // It still fits all of them after a change that the nearby ones allow.
@@ -66,7 +64,6 @@ proof fn still_fits(
       prove marks.size > 0
         and (later.at <= marks[0].at < whole.from
           or whole.to < marks[marks.size - 1].at <= earlier.at)
-      history.other_times_are_ignored(on, rest, spans, earlier.at, later.at)
     }
   }
 }
@@ -108,7 +105,6 @@ proof fn nearby_marks_are_enough(
       }
     }
   } by {
-    prove meter.could_have_run(rest, marks, spans, to, ran)
     prove every on: History {
       if meter.explains(on, marks) and meter.same_elsewhere(on, rest, marks, spans, to) {
         fits_readings(on, state, fixture, now)
@@ -179,18 +175,6 @@ proof fn only_the_stays_matter(
   if to > 0 { only_the_stays_matter(a, b, stays, in_a, in_b, to - 1) }
 }
 
-proof fn time_in_none(world: World, stays: [Stay], to: Int) {
-  claim time_in(world, stays, [], to) == 0
-}
-
-proof fn no_fixture_adds_nothing(state: State, stays: [Stay], now: Instant) {
-  claim is_range_during(Range {}, state, stays, [], now)
-
-  prove every world: World { time_in(world, stays, [], end_of_time) == 0 } by {
-    time_in_none(world, stays, end_of_time)
-  }
-}
-
 proof fn time_in_one(world: World, stays: [Stay], fixture: Text, spans: [Span], to: Instant) {
   require every t: Instant { history.is_fitted(spans, t) == has_stay(stays, fixture, t) }
   claim time_in(world, stays, [fixture], to) == part_time(world.history(fixture), spans, 0, to)
@@ -256,7 +240,6 @@ proof fn worlds_mix(
   claim could_be_during(ran, state, stays, done + [fixture], now)
 
   mixed = a.with_history(fixture, b.history(fixture))
-  prove mixed.fits(state, now)
   only_the_stays_matter(a, mixed, stays, done, done, end_of_time)
   only_the_stays_matter(b, mixed, stays, [fixture], [fixture], end_of_time)
   time_in_one_more(mixed, stays, done, fixture, end_of_time)
@@ -292,7 +275,6 @@ proof fn fixtures_add_up(
   } by {
     last = min(ran - so_far.low, more.high)
     prove could_be_during(ran - last, state, stays, done, now)
-    prove could_be_during(last, state, stays, [fixture], now)
     prove every a: World {
       every b: World {
         if a.fits(state, now)

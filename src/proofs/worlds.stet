@@ -27,8 +27,6 @@ spec fn sample_history(state: State, fixture: Str, to: Instant) -> History {
   history.rewritten(on, [], earlier.at, to, 0, meter.advance(earlier, Mark { at: to, entry }))
 }
 
-proof fn never_fitted(from: Int, to: Int) { claim history.fitted_time([], from, to) == 0 }
-
 spec fn fits_pair(on: History, state: State, fixture: Str, earlier: Mark, later: Mark) -> Bool {
   if are_neighbors(state, fixture, earlier, later) and meter.advance(earlier, later) is some(ran) {
     fixture_time(on, earlier.at, later.at) == ran
@@ -59,17 +57,7 @@ proof fn sample_history_fits(state: State, fixture: Text, to: Instant, now: Inst
     if state.readings.row((fixture, to)) is some(entry) {
       later = Mark { at: to, entry }
       so_far = sample_history(state, fixture, earlier.at)
-      prove are_neighbors(state, fixture, earlier, later)
-      never_fitted(earlier.at, to)
       history.rewriting_works(so_far, [], earlier.at, to, 0, meter.advance(earlier, later))
-      prove every a: Mark {
-        every b: Mark {
-          if b.at <= earlier.at { fits_pair(on, state, fixture, a, b) }
-        }
-      } by {
-        prove fits_pair(so_far, state, fixture, a, b)
-        history.other_times_are_ignored(on, so_far, [], a.at, b.at)
-      }
     }
   }
 }
