@@ -59,14 +59,23 @@ A list is `{"items": […], "next": …}`, and takes `?limit=` and `?from=NEXT`.
 
 ## What's proved, and what's tested
 
-**Proved,** for one fixture's readings and the times that a part was in it:
-- Whenever the fixture really ran, if that agrees with the readings, the part's true hours are within its range. Rounding to hundredths never narrows a range.
-- The highest figure is never more than the time that the part was fitted.
-- The lowest figure has all that any meter, old or new, counted between two readings that the part stayed in for. So a replacement resets nothing.
-- The check of two neighboring readings passes just when the meter neither ran backward nor outran the clock.
+**Proved of a part's hours,** from the stored readings and moves (`usage.lifetime`):
+- Its true hours are its prior hours, plus the time that it spent in any fixture that was on, directly or inside any number of modules. Whenever the fixtures really ran, if that agrees with the readings, those hours are within its range. So it gains hours only while it's fitted, and a new meter resets nothing.
+- The range is no wider than that: every figure in it is one that the readings allow. Rounding then moves each end outward by less than a hundredth of an hour.
+- For one fixture's given readings, `unmetered` is the fitted time that no meter covers, and the rest of the highest figure is at most what the meters counted (`meter.credit`).
 
-It's also proved that, given a fixture's parts and their ranges, it's cleared just when it has some and each one's highest figure plus the tour is within its life.
+**Proved of a tour** (`tours.assess`):
+- It checks every part that's in the fixture, at any depth, and no other.
+- The fixture is cleared just when it has parts, and the readings leave no way for the tour to take one of them past its life.
+- Given a part's life and range, `hours_left` is its life less its highest figure, rounded down.
 
-**Only tested:** finding the readings, the nested parts and the trips that those sums are given, adding up across fixtures and prior hours, and that a range is no wider than it has to be. They're compared with a model that tries every on-and-off history of a small world, with entries posted in any order. Roles, simultaneous posts, crashes and the largest requests are tested on the server.
+**Proved of every route** (`State.rules`, and `add_routes` in main.stet):
+- Starting from an empty store, no meter ever runs backward or faster than the clock, no module is inside itself at any time, no fixture is out on two rentals at once, and every entry names things that are registered. Such readings can always be explained by some running history, so the claims above are never empty.
+- Fixtures, parts and rentals are never removed. A part keeps its kind, and only a manager changes its figures.
+- Every route but the login and `/healthz` asks for a signed-in caller, and every `GET /reports/…` asks for the server library's staff role. That this role means a manager, and that the library turns others away, is only tested.
 
-**Checked at every save:** readings agree with their neighbors, no module is ever inside itself, and no fixture is out on two rentals at once.
+**Where the proofs stop.** They cover calls that return, so they don't rule out a panic or a timeout, and they take the store's word for what its tables do. Reading a request, passing its values and the clock to the functions above, and writing the reply are only tested.
+
+**Only tested:** hours by rental, the lines by fixture, `unmetered` across fixtures, `out_on`, and that a fair entry is accepted and counts the same however late it's posted. These and the proved figures are compared with a model that tries every on-and-off history of a small world, with entries posted and withdrawn in any order. Roles, limits, simultaneous posts, crashes and the largest requests are tested on the server.
+
+**Checked at every save,** as well as proved: the rules about stored data, for the rows around each change. Nothing checks the whole store again at startup.
