@@ -394,6 +394,24 @@ test "an old reading can't clear a fixture that may have run since" {
   })
 }
 
+test "a lamp that was fitted before the first reading has run no more than that reading" {
+  with_server(() => {
+    ada = log_in("ada")
+    stock_up(ada)
+    _ = swap_parts(ada, 1, [("L1", "F1")])
+    _ = read_meter(ada, "F1", 28, 10)
+
+    // It's a moment over 33 hours since that reading.
+    expect range_at(ada.get("/reports/parts/L1"), "hours") == "0.00 to 43.01"
+    expect verdict(ada, "F1", "700") == "cleared"
+
+    // That meter turns out to be a new one, and the old one may have run for 19 days.
+    _ = ada.post("/fixtures/F1/meter-replacements", body("<'at':'{feb(20)}','new_hours':0>"))
+    expect range_at(ada.get("/reports/parts/L1"), "hours") == "10.00 to 499.01"
+    expect verdict(ada, "F1", "700") == "too_little_life"
+  })
+}
+
 test "a tour shows the life that each part is sure to have left, even when that's below zero" {
   with_server(() => {
     ada = log_in("ada")
