@@ -125,6 +125,18 @@ pub spec fn advance(earlier: Mark, later: Mark) -> Int? {
   }
 }
 
+// All that a meter had counted when it reached this mark, if it could be read.
+pub spec fn shown_at(mark: Mark) -> Int? {
+  match mark.entry {
+    :reading(hours) => hours.units * 36_000
+    :replacement(change) => if change.old_hours is some(hours) {
+      hours.units * 36_000
+    } else {
+      none
+    }
+  }
+}
+
 // Whether this history would have led to these readings.
 pub spec fn explains(on: History, marks: [Mark]) -> Bool {
   every i in 1..marks.size {

@@ -10,9 +10,10 @@ import ./tours
 const hour = 3_600_000
 const age = 6
 const longest_life = 12
+const highest_dial = 4
 
 type Time = Int where 0 <= it <= age
-type Dial = Int where 0 <= it <= 4
+type Dial = Int where 0 <= it <= highest_dial
 type Light = f | g
 type Piece = head | holder | lamp
 type Job = opera | ballet
@@ -54,14 +55,19 @@ type Model {
 fn is_on(history: Int, t: Int) -> Bool { (history >> t) % 2 == 1 }
 
 fn Model.allows(self, light: Light, history: Int) -> Bool {
-  var dial: Int? = none
+  List.filled_by(highest_dial + 1, dial => dial).any(dial => @allows_from(dial, light, history))
+}
+
+// Whether the entries are what the meters would have shown, if the first began at this figure.
+fn Model.allows_from(self, start: Int, light: Light, history: Int) -> Bool {
+  var dial = start
   for t in 0..=age {
     if @dials.get((light, t)) is some((before, after)) {
-      if dial is not none and before is not none and dial != before { return false }
+      if before is some(shown) and shown != dial { return false }
       dial = after
     }
 
-    if is_on(history, t) { dial = dial.map(shown => shown + 1) }
+    if is_on(history, t) { dial += 1 }
   }
 
   true
@@ -160,16 +166,23 @@ fn Model.is_metered(self, light: Light, t: Int) -> Bool {
   next.0 is not none and dials[..t + 1].any(dial => dial is not none)
 }
 
+// How many of these hours each history is on for, from the least to the most.
+fn times_on(histories: [Int], counted: [Int]) -> List<Int> {
+  histories.map(history => counted.count(t => is_on(history, t))).sorted()
+}
+
 // The least and the most that the lights can have run, in the hours that count.
 fn Model.bounds(self, counts: fn(Light, Int) -> Bool) -> Range {
   var range = Range {}
   for light in Light.all {
     counted = List.filled_by(age, t => t).filter(t => counts(light, t))
     if counted.is_empty() { continue }
-    totals = @histories(light).map(history => counted.count(t => is_on(history, t))).sorted()
+    histories = @histories(light)
+    totals = times_on(histories, counted)
+    unmetered = times_on(histories, counted.filter(t => not @is_metered(light, t)))
     range.low += totals[0] * hour
     range.high += totals[totals.size - 1] * hour
-    range.unmetered += counted.count(t => not @is_metered(light, t)) * hour
+    range.unmetered += unmetered[unmetered.size - 1] * hour
   }
 
   range

@@ -21,6 +21,13 @@ pub spec fn are_neighbors(state: State, fixture: Str, earlier: Mark, later: Mark
     }
 }
 
+// Whether this is the fixture's earliest mark.
+pub spec fn is_first(state: State, fixture: Str, mark: Mark) -> Bool {
+  is_stored(state, fixture, mark) and every t: Instant {
+    if t < mark.at { state.readings.row((fixture, t)) is none }
+  }
+}
+
 // Whether this time has gone by. A later reading shows that it has, even if the clock is set back.
 pub spec fn is_past(state: State, fixture: Str, t: Int, now: Instant) -> Bool {
   t < now or any later: Instant {
@@ -39,7 +46,14 @@ pub spec fn fits_readings(on: History, state: State, fixture: Str, now: Instant)
     }
   }
 
-  meter_agrees and every t: Int {
+  // The first meter may have begun at any figure, but not below zero.
+  meter_has_room = every first: Mark {
+    if is_first(state, fixture, first) and meter.shown_at(first) is some(shown) {
+      fixture_time(on, 0, first.at) <= shown
+    }
+  }
+
+  meter_agrees and meter_has_room and every t: Int {
     if on.has(t) { is_past(state, fixture, t, now) }
   }
 }

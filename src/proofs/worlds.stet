@@ -44,6 +44,10 @@ proof fn sample_history_fits(state: State, fixture: Text, to: Instant, now: Inst
     if on.has(t) { is_past(state, fixture, t, now) }
   }
 
+  claim every first: Mark {
+    if is_first(state, fixture, first) { fixture_time(on, 0, first.at) == 0 }
+  }
+
   claim every a: Mark {
     every b: Mark {
       if b.at <= to { fits_pair(on, state, fixture, a, b) }
