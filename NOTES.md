@@ -2,6 +2,7 @@
 
 ## Open questions
 - **Can a fixture have run since its last reading?** The spec doesn't say, so the service assumes that it can, even in the warehouse. Every hour since then is in its parts' highest figures, until a new reading takes it out. So read the meters before checking a tour.
+- **Can a meter have been replaced without anyone posting it?** The service assumes not, so a fixture has run no longer before its first reading than that reading shows. If a part's swap is dated back past an old replacement, post the replacement too, or the part's highest figure will be too low. The alternative is to count every hour before the first reading, which no later reading would ever take back.
 - **Are readings exact?** They're taken to be. A meter that shows whole hours can tick over between two readings that are minutes apart, and the second is then refused for outrunning the clock. No margin is added for a meter's rounding, so put one in the tour's hours.
 - **When does a rental end?** The spec only has departures. Here it ends for each fixture at its return, if one is posted, and otherwise at its next departure.
 - **Is a fixture with no recorded parts cleared?** Here it isn't, since that more likely means that nobody has entered its lamp.
@@ -20,7 +21,7 @@
 - An entry that contradicts those posted so far is refused, even if one that's still to come would explain it. So post a replacement before the new meter's readings, and a departure before its return.
 - A withdrawal is refused if what's left would be impossible. Withdrawing a departure takes its return too.
 - One instant holds at most one reading or replacement for a fixture, one departure for a fixture, and one move for a part. A replacement counts as a reading of both meters.
-- The time before a fixture's first reading is unmetered, and so is the time from a dead meter's last reading to its replacement.
+- The time before a fixture's first reading is unmetered, up to the hours that it shows. So is all of the time from a dead meter's last reading to its replacement.
 - There are no sockets: fitting a lamp doesn't take out the one that's there. Only a module holds parts, to any depth.
 - A part's prior hours are added to whatever its swaps earn it, however far back they're dated.
 - A tour is checked as of now. A fixture that's still out can be cleared, and `out_on` shows that it may run more before the tour starts.

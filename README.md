@@ -61,8 +61,8 @@ A list is `{"items": […], "next": …}`, and takes `?limit=` and `?from=NEXT`.
 
 **Proved of a part's hours,** from the stored readings and moves (`usage.lifetime`):
 - Its true hours are its prior hours, plus the time that it spent in any fixture that was on, directly or inside any number of modules. Whenever the fixtures really ran, if that agrees with the readings, those hours are within its range. So it gains hours only while it's fitted, and a new meter resets nothing.
-- The range is no wider than that: every figure in it is one that the readings allow. Rounding then moves each end outward by less than a hundredth of an hour.
-- For one fixture's given readings, `unmetered` is the fitted time that no meter covers, and the rest of the highest figure is at most what the meters counted (`meter.credit`).
+- The range is no wider than that: every figure in it is one that the readings allow, with no meter below zero. Rounding then moves each end outward by less than a hundredth of an hour.
+- For one fixture's given readings, `unmetered` is the fitted time that no pair of them covers, less any that the first rules out, and the rest of the highest figure is at most what the meters counted (`meter.credit`).
 
 **Proved of a tour** (`tours.assess`):
 - It checks every part that's in the fixture, at any depth, and no other.

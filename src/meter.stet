@@ -71,6 +71,20 @@ fn time_fitted(spans: [Span], from: Instant, to: Instant) -> Int {
   total
 }
 
+// A part's range up to the fixture's first mark. The meter may have begun at any figure, so the
+// fixture may not have run at all, but it can't have run for more than the meter shows.
+fn until_first(first: Mark, spans: [Span]) -> Range {
+  proved require in_order(spans)
+
+  spec fitted = fitted_time(spans, 0, first.at)
+  claim result.low == 0 and result.unmetered == result.high
+  claim result.high == min(fitted, shown_at(first) else fitted)
+
+  whole = time_fitted(spans, 0, first.at)
+  most = if first.entry.hours_before() is some(shown) { min(whole, in_ms(shown)) } else { whole }
+  Range { high: most, unmetered: most }
+}
+
 // Carries a part's range on through one more window, in which the fixture ran for `ran`.
 fn extend(total: Range, spans: [Span], from: Instant, to: Instant, ran: Int?) -> Range {
   proved require in_order(spans) and from <= to
@@ -137,13 +151,32 @@ pub spec fn shown_at(mark: Mark) -> Int? {
   }
 }
 
-// Whether this history would have led to these readings.
-pub spec fn explains(on: History, marks: [Mark]) -> Bool {
-  every i in 1..marks.size {
+// Whether the part was fitted before all of these marks. The earliest is then the fixture's first.
+pub spec fn predates(spans: [Span], marks: [Mark]) -> Bool {
+  marks.size > 0 and any span in spans { span.from < marks[0].at }
+}
+
+// Whether this history would have led to these readings, which are the ones around these spans.
+pub spec fn explains(on: History, marks: [Mark], spans: [Span]) -> Bool {
+  meter_agrees = every i in 1..marks.size {
     if advance(marks[i - 1], marks[i]) is some(ran) {
       fixture_time(on, marks[i - 1].at, marks[i].at) == ran
     }
   }
+
+  meter_agrees
+    and if predates(spans, marks) and shown_at(marks[0]) is some(shown) {
+      fixture_time(on, 0, marks[0].at) <= shown
+    } else {
+      true
+    }
+}
+
+// How much of the part's fitted time before the first mark is more than the meter showed there.
+spec fn too_long_for_first(marks: [Mark], spans: [Span]) -> Int {
+  first = marks.first() else return 0
+  shown = shown_at(first) else return 0
+  max(fitted_time(spans, 0, first.at) - shown, 0)
 }
 
 // What the fixture's meters, old and new, counted up to its first `count` marks, in the gaps that
@@ -184,12 +217,13 @@ pub spec fn all_agree(marks: [Mark]) -> Bool {
 }
 
 // Whether two histories differ only where these marks and spans have a say, which is before `to`,
-// and either between the marks or while the part is fitted.
+// and while the part is fitted, or between the marks, or before them if the part was there first.
 pub spec fn same_elsewhere(a: History, b: History, marks: [Mark], spans: [Span], to: Int) -> Bool {
   every t: Int {
     if a.has(t) != b.has(t) {
       t < to
         and (is_fitted(spans, t)
+          or (predates(spans, marks) and t < marks[0].at)
           or (marks.size > 0 and marks[0].at <= t < marks[marks.size - 1].at))
     }
   }
@@ -199,7 +233,7 @@ pub spec fn same_elsewhere(a: History, b: History, marks: [Mark], spans: [Span],
 // has to follow `rest` at other times, so that it can also suit the readings that aren't listed.
 pub spec fn could_have_run(rest: History, marks: [Mark], spans: [Span], to: Int, ran: Int) -> Bool {
   any on: History {
-    explains(on, marks)
+    explains(on, marks, spans)
       and part_time(on, spans, 0, to) == ran
       and same_elsewhere(on, rest, marks, spans, to)
   }
@@ -215,14 +249,15 @@ pub spec fn is_all_possible(range: Range, marks: [Mark], spans: [Span], to: Int)
 pub spec fn horizon(marks: [Mark], now: Int) -> Int { max(now, marks.last()?.at else 0) }
 
 // Returns how long a part ran in a fixture that has these marks, if it was fitted during `spans`.
-// Before the first mark, and from the last until `now`, the fixture may have been on or off.
+// From the last mark until `now`, the fixture may have been on or off. Earlier marks may be left
+// out, so long as one that's listed is from before the part was fitted.
 pub fn credit(marks: [Mark], spans: [Span], now: Instant) -> Range {
   require every i in 1..marks.size { marks[i - 1].at < marks[i].at }
   require every i in 1..spans.size { spans[i - 1].to <= spans[i].from }
 
   // Whenever the fixture really ran, the part's true hours are in the range.
   claim every on: History {
-    if explains(on, marks) {
+    if explains(on, marks, spans) {
       result.low <= part_time(on, spans, 0, horizon(marks, now)) <= result.high
     }
   }
@@ -230,8 +265,9 @@ pub fn credit(marks: [Mark], spans: [Span], now: Instant) -> Range {
   // The range is no wider than that, since every figure in it is one that the readings allow.
   claim if all_agree(marks) { is_all_possible(result, marks, spans, horizon(marks, now)) }
 
-  // `unmetered` is the fitted time that no meter covers, and the meters counted the rest of `high`.
-  claim result.unmetered
+  // `unmetered` is the fitted time that no pair of readings covers, less any that the first reading
+  // rules out. The meters counted the rest of `high`.
+  claim result.unmetered + too_long_for_first(marks, spans)
     == fitted_time(spans, 0, horizon(marks, now)) - fitted_while_metered(marks, spans, marks.size)
   claim result.high - result.unmetered <= counted_near_part(marks, spans, marks.size)
 
@@ -246,18 +282,24 @@ pub fn credit(marks: [Mark], spans: [Span], now: Instant) -> Range {
     invariant from == if i == 0 { 0 } else { marks[i - 1].at }
     invariant 0 <= total.low and total.high <= fitted_time(spans, 0, from)
     invariant total.low >= counted_while_fitted(marks, spans, i)
-    invariant total.unmetered == fitted_time(spans, 0, from) - fitted_while_metered(marks, spans, i)
+    invariant total.unmetered + too_long_for_first(marks[..i], spans)
+      == fitted_time(spans, 0, from) - fitted_while_metered(marks, spans, i)
     invariant total.high - total.unmetered <= counted_near_part(marks, spans, i)
     invariant if all_agree(marks) { is_all_possible(total, marks[..i], spans, from) }
     invariant every on: History {
-      if explains(on, marks) { total.low <= part_time(on, spans, 0, from) <= total.high }
+      if explains(on, marks, spans) { total.low <= part_time(on, spans, 0, from) <= total.high }
     }
 
-    ran = if i == 0 { none } else { metered(marks[i - 1], mark) }
-    spec so_far = total
-    total = extend(total, spans, from, mark.at, ran)
-    prove if all_agree(marks) { is_all_possible(total, marks[..i + 1], spans, mark.at) } by {
-      stays_possible(so_far, total, marks[..i], marks[..i + 1], spans, from, mark.at, ran)
+    if i == 0 {
+      total = until_first(mark, spans)
+      proof first_window_is_exact(total, marks[..1], spans)
+    } else {
+      ran = metered(marks[i - 1], mark)
+      spec so_far = total
+      total = extend(total, spans, from, mark.at, ran)
+      prove if all_agree(marks) { is_all_possible(total, marks[..i + 1], spans, mark.at) } by {
+        stays_possible(so_far, total, marks[..i], marks[..i + 1], spans, from, mark.at, ran)
+      }
     }
 
     from = mark.at

@@ -40,7 +40,14 @@ test "a dead meter may have run the whole time since its last reading" {
 
 test "time outside the readings counts toward the highest figure only" {
   expect credited([], [(5, 999)], 30) == (0, 25, 25)
-  expect credited([reading(10, 0), reading(20, 4)], [(5, 999)], 30) == (4, 19, 15)
+  expect credited([reading(10, 500), reading(20, 504)], [(5, 999)], 30) == (4, 19, 15)
+}
+
+test "a part has run no longer before the first entry than the meter showed there" {
+  expect credited([reading(10, 0), reading(20, 4)], [(5, 999)], 30) == (4, 14, 10)
+  expect credited([reading(10, 3)], [(0, 2), (5, 10)], 30) == (0, 3, 3)
+  expect credited([replacement(10, 3, 900)], [(0, 10)], 30) == (0, 3, 3)
+  expect credited([replacement(10, none, 0)], [(0, 10)], 30) == (0, 10, 10)
 }
 
 test "a clock that's set back loses no metered hours" {

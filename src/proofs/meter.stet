@@ -1,14 +1,51 @@
 // Shows that every figure in a range is possible, by building its history a window at a time.
 part of meter
 
+proof fn nothing_is_fitted_yet(spans: [Span], to: Int) {
+  require every span in spans { to <= span.from }
+  claim fitted_time(spans, 0, to) == 0
+  decreases to
+
+  if to > 0 { nothing_is_fitted_yet(spans, to - 1) }
+}
+
+// Up to the first mark, a part may have run for any time that both its stay and the meter allow.
+proof fn first_window_is_exact(range: Range, marks: [Mark], spans: [Span]) {
+  require marks.size == 1
+
+  spec to = marks[0].at
+  spec fitted = fitted_time(spans, 0, to)
+
+  require range.low == 0, range.high == min(fitted, shown_at(marks[0]) else fitted)
+
+  claim is_all_possible(range, marks, spans, to)
+  claim every on: History {
+    if explains(on, marks, spans) { 0 <= part_time(on, spans, 0, to) <= range.high }
+  } by {
+    history.part_time_is_bounded(on, spans, 0, to)
+  }
+
+  if not predates(spans, marks) { nothing_is_fitted_yet(spans, to) }
+  prove every rest: History {
+    every ran in 0..=range.high { could_have_run(rest, marks, spans, to, ran) }
+  } by {
+    outside = if predates(spans, marks) { some(0) } else { none }
+    history.rewriting_works(rest, spans, 0, to, ran, outside)
+    prove explains(history.rewritten(rest, spans, 0, to, ran, outside), marks, spans)
+  }
+}
+
 // Whether this is the window after the marks that are `done`. It ends at one more mark, or at none.
 spec fn is_next_window(done: [Mark], marks: [Mark], from: Int, to: Int, ran: Int?) -> Bool {
   n = done.size
   from <= to
     and n <= marks.size <= n + 1
     and (every i in 0..n { marks[i] == done[i] and done[i].at <= from })
-    and (if n > 0 and marks.size > n {
-      from == done[n - 1].at and to == marks[n].at and ran == advance(marks[n - 1], marks[n])
+    and (if marks.size > n {
+      n > 0
+        and from == done[n - 1].at
+        and to == marks[n].at
+        and ran == advance(marks[n - 1], marks[n])
     } else {
       ran is none
     })
@@ -32,7 +69,7 @@ proof fn one_more_window(
 ) {
   require is_next_window(done, marks, from, to, ran),
     is_possible_share(spans, from, to, ran, inside)
-  require explains(on, done), same_elsewhere(on, rest, done, spans, from)
+  require explains(on, done, spans), same_elsewhere(on, rest, done, spans, from)
   claim could_have_run(rest, marks, spans, to, part_time(on, spans, 0, from) + inside)
 
   outside = if ran is some(known) { some(known - inside) } else { none }
@@ -41,6 +78,10 @@ proof fn one_more_window(
 
   // Nothing before this window has changed, so the earlier readings are still explained.
   history.other_times_are_ignored(on, new, spans, 0, from)
+  if done.size > 0 {
+    history.other_times_are_ignored(on, new, spans, 0, done[0].at)
+  }
+
   prove every i in 1..done.size {
     fixture_time(new, marks[i - 1].at, marks[i].at) == fixture_time(on, done[i - 1].at, done[i].at)
   }
@@ -68,7 +109,7 @@ proof fn stays_possible(
     inside = min(figure - total.low, next.high - total.high)
     prove could_have_run(rest, done, spans, from, figure - inside)
     prove every on: History {
-      if explains(on, done)
+      if explains(on, done, spans)
           and part_time(on, spans, 0, from) == figure - inside
           and same_elsewhere(on, rest, done, spans, from) {
         could_have_run(rest, marks, spans, to, figure)

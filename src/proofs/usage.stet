@@ -27,9 +27,10 @@ proof fn fits_nearby(
   now: Instant,
 ) {
   require surround(marks, spans, state, fixture, whole), fits_readings(on, state, fixture, now)
-  claim meter.explains(on, marks) and meter.all_agree(marks)
+  claim meter.explains(on, marks, spans) and meter.all_agree(marks)
   claim part_time(on, spans, 0, end_of_time) == part_time(on, spans, 0, horizon(marks, now))
 
+  if meter.predates(spans, marks) { prove worlds.is_first(state, fixture, marks[0]) }
   nothing_runs_later(on, spans, horizon(marks, now), end_of_time)
   prove every i in 1..marks.size { meter.agree(marks[i - 1], marks[i]) }
 }
@@ -46,9 +47,22 @@ proof fn still_fits(
   now: Instant,
 ) {
   require surround(marks, spans, state, fixture, whole), fits_readings(rest, state, fixture, now)
-  require meter.explains(on, marks),
+  require meter.explains(on, marks, spans),
     meter.same_elsewhere(on, rest, marks, spans, horizon(marks, now))
   claim fits_readings(on, state, fixture, now)
+
+  prove every first: Mark {
+    if worlds.is_first(state, fixture, first) and meter.shown_at(first) is some(shown) {
+      history.fixture_time(on, 0, first.at) <= shown
+    }
+  } by {
+    prove marks.size > 0 and first.at <= marks[0].at
+    if meter.predates(spans, marks) {
+      prove marks[0] == first
+    } else {
+      history.other_times_are_ignored(on, rest, spans, 0, first.at)
+    }
+  }
 
   prove every earlier: Mark {
     every later: Mark {
@@ -81,7 +95,7 @@ proof fn nearby_marks_are_enough(
 
   require surround(marks, spans, state, fixture, whole)
   require every on: History {
-    if meter.explains(on, marks) { range.low <= part_time(on, spans, 0, to) <= range.high }
+    if meter.explains(on, marks, spans) { range.low <= part_time(on, spans, 0, to) <= range.high }
   }
 
   require if meter.all_agree(marks) { meter.is_all_possible(range, marks, spans, to) }
@@ -90,7 +104,7 @@ proof fn nearby_marks_are_enough(
 
   prove every on: History {
     if fits_readings(on, state, fixture, now) {
-      meter.explains(on, marks)
+      meter.explains(on, marks, spans)
         and meter.all_agree(marks)
         and part_time(on, spans, 0, end_of_time) == part_time(on, spans, 0, to)
     }
@@ -106,7 +120,7 @@ proof fn nearby_marks_are_enough(
     }
   } by {
     prove every on: History {
-      if meter.explains(on, marks) and meter.same_elsewhere(on, rest, marks, spans, to) {
+      if meter.explains(on, marks, spans) and meter.same_elsewhere(on, rest, marks, spans, to) {
         fits_readings(on, state, fixture, now)
       }
     } by {
