@@ -281,6 +281,22 @@ test "a fixture is out on one rental at a time, however late that's posted" {
   })
 }
 
+test "withdrawing a mistaken departure leaves the real trip's return" {
+  with_server(() => {
+    wes = hire("wes", "warehouse")
+    add_fixture(wes, "F1")
+    add_rental(wes, "R1")
+    _ = depart(wes, "R1", 1, ["F1"])
+    _ = bring_back(wes, "R1", 10, ["F1"])
+    trips = wes.get("/fixtures/F1/trips").json_at("items")
+
+    expect depart(wes, "R1", 2, ["F1"]).status() == 201
+    expect wes.delete("/fixtures/F1/trips/{feb(2)}").status() == 204
+    expect wes.get("/fixtures/F1/trips").json_at("items") == trips
+    expect wes.get("/fixtures/F1").json_at("out_on") == "null"
+  })
+}
+
 // The hours at this path of a reply, as in "30.00 to 40.00".
 fn range_at(reply: Reply, path: Str) -> Text {
   "{reply.json_at("{path}.low")} to {reply.json_at("{path}.high")}"
