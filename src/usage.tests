@@ -144,13 +144,16 @@ fn Model.remove_swap(edit self, first: Piece, t: Int) -> Bool {
   true
 }
 
+// A return only goes too if it can't be true without that departure.
 fn Model.remove_departure(edit self, light: Light, t: Int) -> Bool {
+  if @departures.swap_remove((light, t)) is none { return false }
   for later in t + 1..=age {
-    _ = @returns.swap_remove((light, later))
-    if @departures.has((light, later)) { break }
+    if @returns.get((light, later)) != @job(light, later - 1) {
+      _ = @returns.swap_remove((light, later))
+    }
   }
 
-  @departures.swap_remove((light, t)) is not none
+  true
 }
 
 fn add<K: Key + Copy + Owned, V: Owned>(edit map: Map<K, V>, take key: K, take value: V) -> Bool {
@@ -330,6 +333,34 @@ test "refusals, ranges and clearances are exactly the model's" (
       expect_same_hours(state, model)
       expect_same_clearance(state, model)
     }
+  }
+}
+
+// Returns the step that withdraws this one, if there's a route for that.
+fn undo(step: Step) -> Step? {
+  match step {
+    :read_meter(light, t, _) | :replace_meter(light, t, _, _) => :unread(light, t)
+    :move(piece, t, _) | :move_together(t, (piece, _), _, _) => :unmove(piece, t)
+    :depart(light, t, _) => :undepart(light, t)
+    :come_back(_, _, _) | :unread(_, _) | :unmove(_, _) | :undepart(_, _) => none
+  }
+}
+
+test "an entry that's posted and then withdrawn leaves the records as they were" (
+  steps: [Step; 60],
+) {
+  set_time_limit(120s)
+  var state = stocked([Rating { life: 6, prior: 0 }; 3])
+  for step in steps {
+    before = copy state
+    if not is_accepted(edit state, step) { continue }
+    withdrawal = undo(step) else continue
+
+    var after = copy state
+    expect is_accepted(edit after, withdrawal)
+    expect after.readings.all().to_list() == before.readings.all().to_list()
+    expect after.moves.all().to_list() == before.moves.all().to_list()
+    expect after.trips.all().to_list() == before.trips.all().to_list()
   }
 }
 
