@@ -19,7 +19,7 @@
 ## Other rules
 - An entry's time is from 1970 up to the server's present, and is kept to the millisecond.
 - An entry that contradicts those posted so far is refused, even if one that's still to come would explain it. So post a replacement before the new meter's readings, and a departure before its return.
-- A withdrawal is refused if what's left would be impossible. Withdrawing a departure takes its return too.
+- A withdrawal is refused if what's left would be impossible. Withdrawing a departure takes its return too, unless the fixture was already out on that rental, and then the return ends that earlier trip. So to correct a return, withdraw each departure that it could belong to, and post them again.
 - One instant holds at most one reading or replacement for a fixture, one departure for a fixture, and one move for a part. A replacement counts as a reading of both meters.
 - The time before a fixture's first reading is unmetered, up to the hours that it shows. So is all of the time from a dead meter's last reading to its replacement.
 - There are no sockets: fitting a lamp doesn't take out the one that's there. Only a module holds parts, to any depth.

@@ -76,6 +76,6 @@ A list is `{"items": […], "next": …}`, and takes `?limit=` and `?from=NEXT`.
 
 **Where the proofs stop.** They cover calls that return, so they don't rule out a panic or a timeout, and they take the store's word for what its tables do. Reading a request, passing its values and the clock to the functions above, and writing the reply are only tested.
 
-**Only tested:** hours by rental, the lines by fixture, `unmetered` across fixtures, `out_on`, and that a fair entry is accepted and counts the same however late it's posted. These and the proved figures are compared with a model that tries every on-and-off history of a small world, with entries posted and withdrawn in any order. Roles, limits, simultaneous posts, crashes and the largest requests are tested on the server.
+**Only tested:** hours by rental, the lines by fixture, `unmetered` across fixtures, `out_on`, and that a fair entry is accepted and counts the same however late it's posted. These and the proved figures are compared with a model that tries every on-and-off history of a small world, with entries posted and withdrawn in any order. An entry that's posted and then withdrawn is tested to leave the records as they were. Roles, limits, simultaneous posts, crashes and the largest requests are tested on the server.
 
 **Checked at every save,** as well as proved: the rules about stored data, for the rows around each change. Nothing checks the whole store again at startup.

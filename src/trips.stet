@@ -128,10 +128,20 @@ pub fn come_back(edit state: State, rental: Str, fixture: Str, at: Instant) {
   state.trips.put((fixture, departed), Trip { ..trip, returned: at })
 }
 
-// Withdraws the departure at this time, along with its return.
-pub fn withdraw(edit state: State, fixture: Str, departed: Instant) {
-  if not state.trips.has((fixture, departed)) { fail error.not_found() }
-  state.trips.remove((fixture, departed))
+// Withdraws the departure at this time. Its return goes too, unless the fixture was already out on
+// the same rental.
+pub fn withdraw(edit state: State, fixture: Str, at: Instant) {
+  claim if succeeds and are_possible(old state) { are_possible(state) }
+
+  trip = error.found(state.trips.get((fixture, at)))
+  state.trips.remove((fixture, at))
+
+  // Had this departure never been posted, its return would have ended that trip.
+  if last_before(state, fixture, at) is some((departed, earlier))
+      and earlier.rental == trip.rental
+      and earlier.returned is none {
+    state.trips.put((fixture, departed), trip)
+  }
 }
 
 // Returns the rental that the fixture hasn't come back from.
