@@ -48,6 +48,23 @@ test "managers add and remove the people below them" {
   })
 }
 
+test "the first admin can be removed by one who's added at a restart" {
+  with_server(() => {
+    ada = log_in("ada")
+    id = ada.get("/people").text_at("items.0.id")
+    kill()
+    start(["ADMIN_NAME=al", "ADMIN_PASSWORD=al password"])
+
+    expect log_in("al").delete("/people/{id}").status() == 204
+    expect ada.get("/reports/parts").status() == 401
+
+    // The old settings don't bring them back.
+    kill()
+    start(["ADMIN_NAME=ada", "ADMIN_PASSWORD=ada password"])
+    expect anonymous().post("/login", `{"name":"ada","password":"ada password"}`).status() == 401
+  })
+}
+
 test "a new password replaces the one that the manager chose" {
   with_server(() => {
     change = `{"old_password":"wes password","new_password":"only wes knows"}`
