@@ -48,6 +48,36 @@ test "managers add and remove the people below them" {
   })
 }
 
+test "someone can end the access of a person in any role, and nobody removes themselves" {
+  with_server(() => {
+    (remover, role) = (each(Role.all), each(Role.all))
+    own_id = add_person(log_in("ada"), "sam", remover.name).text_at("id")
+    id = add_person(log_in("ada"), "lee", role.name).text_at("id")
+    (sam, lee) = (log_in("sam"), log_in("lee"))
+
+    may = remover is :admin or (remover is :manager and role is :warehouse)
+    expect sam.delete("/people/{id}").status() == if may { 204 } else { 403 }
+    expect lee.get("/fixtures").status() == if may { 401 } else { 200 }
+    expect sam.delete("/people/{own_id}").status() == 403
+  })
+}
+
+test "of two admins who remove each other at once, one is left" {
+  with_server(() => {
+    admins = [log_in("ada"), hire("al", "admin")]
+    people = admins[0].get("/people")
+    expect people.text_at("items.0.name") == "ada"
+    ids = [people.text_at("items.0.id"), people.text_at("items.1.id")]
+    statuses = simulate(only: [], () => tasks.map_index(2, i => {
+      admins[i].delete("/people/{ids[1 - i]}").status()
+    }))
+
+    expect statuses.count(status => status == 204) == 1
+    expect admins.map(admin => admin.get("/people").status())
+      == statuses.map(status => if status == 204 { 200 } else { 401 })
+  })
+}
+
 test "the first admin can be removed by one who's added at a restart" {
   with_server(() => {
     ada = log_in("ada")
