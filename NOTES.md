@@ -29,5 +29,5 @@
 - Hours have two decimal places. A lowest figure is rounded down, and a highest one up.
 - Each line of a report is a range of its own, so the lines' ends needn't add up to the total's.
 - An id is 1 to 64 letters, digits, `-` or `_`, and case matters. Fixtures, parts and rentals are never removed.
-- A manager can give roles up to their own, and remove only people below them. To replace a forgotten password, remove the person and add them again.
+- A manager can give roles up to their own, and remove only people below them. An admin can remove anyone but themselves, so one is always left. To replace a forgotten password, remove the person and add them again.
 - Posted hours go up to 10,000,000. A swap has at most 100 moves, a departure or a return 1,000 fixtures, and a page or a tour's named fixtures 200.

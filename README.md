@@ -9,7 +9,7 @@ Hours come as `{"low": 16.00, "high": 40.00, "unmetered": 0.00}`. The two ends d
     stet build
     ADMIN_NAME=ada ADMIN_PASSWORD='a long password' tmp/main
 
-It listens on `HOST` and `PORT` (127.0.0.1:8080), and saves its data in the folder `DATA` (data/). `HOSTS` lists the names that it answers to once it's deployed. In another shell:
+It listens on `HOST` and `PORT` (127.0.0.1:8080), and saves its data in the folder `DATA` (data/). `HOSTS` lists the names that it answers to once it's deployed. If no admin can log in, start it with a new `ADMIN_NAME` to add another. In another shell:
 
     TOKEN=$(curl -s 127.0.0.1:8080/login --json '{"name": "ada", "password": "a long password"}' | sed 's/.*"token":"\([^"]*\)".*/\1/')
     api() { curl -s -w '\n' -H "Authorization: Bearer $TOKEN" "127.0.0.1:8080$1" ${2:+--json} ${2:+"$2"}; }

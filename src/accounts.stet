@@ -67,10 +67,17 @@ fn list(_: Manager, wanted: Wanted) -> Page<Person> {
   Page { items: people, next: page.next }
 }
 
-// The library refuses unless the caller outranks them. What they posted stays.
+// What they posted stays.
 fn remove(caller: Manager, request: Request, id: Str) -> Response {
   database.write(request, caller, (_, tx) => {
-    members.remove_account(edit tx, id, members.as_staff(caller), database)
+    // `as_staff` only covers those below the caller, which would leave nobody to remove an admin.
+    permission = if Role.of(tx.role) is :admin and id != tx.user_id {
+      members.allowed_by_app()
+    } else {
+      members.as_staff(caller)
+    }
+
+    members.remove_account(edit tx, id, permission, database)
     http.empty(204)
   })
 }
