@@ -1,14 +1,6 @@
 // Shows that every figure in a range is possible, by building its history a window at a time.
 part of meter
 
-proof fn nothing_is_fitted_yet(spans: [Span], to: Int) {
-  require every span in spans { to <= span.from }
-  claim fitted_time(spans, 0, to) == 0
-  decreases to
-
-  if to > 0 { nothing_is_fitted_yet(spans, to - 1) }
-}
-
 // Up to the first mark, a part may have run for any time that both its stay and the meter allow.
 proof fn first_window_is_exact(range: Range, marks: [Mark], spans: [Span]) {
   require marks.size == 1
@@ -21,17 +13,13 @@ proof fn first_window_is_exact(range: Range, marks: [Mark], spans: [Span]) {
   claim is_all_possible(range, marks, spans, to)
   claim every on: History {
     if explains(on, marks, spans) { 0 <= part_time(on, spans, 0, to) <= range.high }
-  } by {
-    history.part_time_is_bounded(on, spans, 0, to)
   }
 
-  if not predates(spans, marks) { nothing_is_fitted_yet(spans, to) }
   prove every rest: History {
     every ran in 0..=range.high { could_have_run(rest, marks, spans, to, ran) }
   } by {
     outside = if predates(spans, marks) { some(0) } else { none }
     history.rewriting_works(rest, spans, 0, to, ran, outside)
-    prove explains(history.rewritten(rest, spans, 0, to, ran, outside), marks, spans)
   }
 }
 

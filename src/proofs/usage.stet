@@ -32,7 +32,6 @@ proof fn fits_nearby(
 
   if meter.predates(spans, marks) { prove worlds.is_first(state, fixture, marks[0]) }
   nothing_runs_later(on, spans, horizon(marks, now), end_of_time)
-  prove every i in 1..marks.size { meter.agree(marks[i - 1], marks[i]) }
 }
 
 // It still fits all of them after a change that the nearby ones allow.
