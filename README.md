@@ -74,7 +74,7 @@ A list is `{"items": […], "next": …}`, and takes `?limit=` and `?from=NEXT`.
 - Fixtures, parts and rentals are never removed. A part keeps its kind, and only a manager changes its figures.
 - Every route but the login and `/healthz` asks for a signed-in caller, and every `GET /reports/…` asks for the server library's staff role. That this role means a manager, and that the library turns others away, is only tested.
 
-**Where the proofs stop.** They cover calls that return, so they don't rule out a panic or a timeout, and they take the store's word for what its tables do. Reading a request, passing its values and the clock to the functions above, and writing the reply are only tested.
+**Where the proofs stop.** They cover calls that return, so they don't rule out a panic or a timeout, and they take the store's word for what its tables do. They assume that every swap and meter replacement has been posted, and that the server's clock isn't behind: while it is, the hours since a fixture's last reading are undercounted. Reading a request, passing its values and the clock to the functions above, and writing the reply are only tested.
 
 **Only tested:** hours by rental, the lines by fixture, `unmetered` across fixtures, `out_on`, and that a fair entry is accepted and counts the same however late it's posted. These and the proved figures are compared with a model that tries every on-and-off history of a small world, with entries posted and withdrawn in any order. An entry that's posted and then withdrawn is tested to leave the records as they were. Roles, limits, simultaneous posts, crashes and the largest requests are tested on the server.
 
