@@ -218,10 +218,11 @@ test "fixtures are listed a page at a time" {
   })
 }
 
-// Each move is a part and where it goes. That's "shelf", or an id, where a fixture's starts with F.
-fn swap_parts(by: TestClient, day: Int, moves: [(Text, Text)]) -> Reply {
+// Each move is a part and where it goes. That's "shelf", or an id, where a fixture's starts with F
+// or G.
+fn swap_at(by: TestClient, at: Str, moves: [(Text, Text)]) -> Reply {
   listed = moves.map(((part, to)) => {
-    kind = if to.starts_with("F") { "fixture" } else { "module" }
+    kind = if to.starts_with("F") or to.starts_with("G") { "fixture" } else { "module" }
     if to == "shelf" {
       "<'part':'{part}','to':'shelf'>"
     } else {
@@ -229,7 +230,11 @@ fn swap_parts(by: TestClient, day: Int, moves: [(Text, Text)]) -> Reply {
     }
   })
 
-  by.post("/swaps", body("<'at':'{feb(day)}','moves':[{listed.join(",")}]>"))
+  by.post("/swaps", body("<'at':'{at}','moves':[{listed.join(",")}]>"))
+}
+
+fn swap_parts(by: TestClient, day: Int, moves: [(Text, Text)]) -> Reply {
+  swap_at(by, feb(day), moves)
 }
 
 // Registers the fixtures F1 and F2, the modules M1 and M2, and the lamps L1 and L2.
@@ -519,6 +524,45 @@ test "a tour shows the rental that a fixture is still out on, and may clear it a
     expect ada.get(path).json_at("items.0.out_on") == "null"
     expect ada.delete("/fixtures/F1/trips/{feb(10)}").status() == 204
     expect ada.get(path).text_at("items.0.out_on") == "R1"
+  })
+}
+
+// Registers the fixtures F and G, the lamps L and L2, the fans N and N2, and the module M.
+fn stock_every_kind(by: TestClient, life_of_n: Int = 1_000_000) {
+  for id in ["F", "G"] { add_fixture(by, id) }
+  for id in ["L", "L2"] { add_part(by, id, "lamp", life: 1_000_000) }
+  add_part(by, "N", "fan", life: life_of_n)
+  add_part(by, "N2", "fan", life: 1_000_000)
+  add_part(by, "M", "module", life: 1_000_000)
+}
+
+// Posts a swap for this day of June 2026, and returns its id.
+fn swap_in_june(by: TestClient, day: Int, moves: [(Text, Text)]) -> Text {
+  swap_at(by, "2026-06-{day.zero_pad(2)}T00:00:00Z", moves).text_at("id")
+}
+
+// A fixture's verdict for a 300-hour tour, and what it's missing, as in `no_parts ["lamp"]`.
+fn standing(by: TestClient, fixture: Str) -> Text {
+  tour = by.get("/reports/tour?hours=300&fixture={fixture}")
+  "{tour.text_at("items.0.verdict")} {tour.json_at("items.0.missing")}"
+}
+
+test "a fixture that was robbed of its lamp isn't cleared until it gets another" {
+  with_server(() => {
+    ada = log_in("ada")
+    stock_every_kind(ada)
+    _ = swap_in_june(ada, 1, [("L", "F"), ("N", "F")])
+    _ = swap_in_june(ada, 10, [("L", "shelf")])
+
+    tour = ada.get("/reports/tour?hours=300")
+    expect tour.text_at("items.0.verdict") == "missing_parts"
+    expect tour.json_at("items.0.missing") == `["lamp"]`
+    expect tour.int_at("items.0.parts.size") == 1
+    expect tour.text_at("items.0.parts.0.id") == "N"
+    expect tour.json_at("items.0.parts.0.lasts") == "true"
+
+    _ = swap_in_june(ada, 12, [("L2", "F")])
+    expect standing(ada, "F") == "cleared []"
   })
 }
 
