@@ -7,11 +7,11 @@ import ./clearance { Clearance, PartCheck, Verdict, Wear }
 import ./hours { Hours }
 import ./nesting
 import ./paging { Page, Wanted }
-import ./state { database, Fixture, Label, State, Tag }
+import ./state { database, Fixture, Kind, Label, State, Tag }
 import ./timeline { Instant }
 import ./trips
 import ./usage
-import ./whereabouts { is_fitted_now }
+import ./whereabouts { is_fitted_now, is_missing }
 import ./worlds { World }
 
 pub fn add_routes(edit router: http.Router<Text>) { router.read("GET /reports/tour", check_tour) }
@@ -34,8 +34,11 @@ pub fn assess(state: State, fixture: Str, tour: Hours, now: Instant) -> Clearanc
   }
 
   claim (result.verdict is :no_parts) == (result.parts.size == 0)
-  claim (result.verdict is :cleared)
-    == (result.parts.size > 0 and every check in result.parts { check.lasts })
+
+  // A fixture is cleared just when it has parts, has lost no kind of part, and all of them last.
+  spec is_short = any kind: Kind { is_missing(state, fixture, kind) }
+  spec all_last = every check in result.parts { check.lasts }
+  claim (result.verdict is :cleared) == (result.parts.size > 0 and not is_short and all_last)
 
   // No part of a cleared fixture outlives its rating on tour, whenever the fixtures really ran.
   claim if result.verdict is :cleared {

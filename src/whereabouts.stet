@@ -1,6 +1,6 @@
 // Where the stored moves say that a part was at each instant. Only claims use these definitions,
 // which share no code with the searches in nesting.stet.
-import ./state { Place, State }
+import ./state { Kind, Place, State }
 import ./timeline { Instant, end_of_time }
 
 // When the part last moved, at or before this time.
@@ -43,6 +43,19 @@ pub spec fn is_inside(state: State, part: Str, fixture: Str, t: Instant) -> Bool
 // Whether it's in the fixture once every recorded move has been made.
 pub spec fn is_fitted_now(state: State, part: Str, fixture: Str) -> Bool {
   is_inside(state, part, fixture, end_of_time - 1)
+}
+
+// Whether the fixture has a part of this kind in it, at any depth.
+pub spec fn holds(state: State, fixture: Str, kind: Kind, t: Instant) -> Bool {
+  any part: Text {
+    is_inside(state, part, fixture, t) and state.parts.row(part)?.kind == kind
+  }
+}
+
+// Whether it held a lamp, a fan or a module at some time, and has none of that kind now.
+pub spec fn is_missing(state: State, fixture: Str, kind: Kind) -> Bool {
+  once_held = any t: Instant { t < end_of_time and holds(state, fixture, kind, t) }
+  kind is not :other and once_held and not holds(state, fixture, kind, end_of_time - 1)
 }
 
 // Whether the modules around the part come to an end, as they do unless one is inside itself.
