@@ -51,11 +51,20 @@ These are for managers.
 |-|-|
 | `GET /reports/parts`, `/reports/parts/:id` | Each part's hours, and one part's by fixture and by rental |
 | `GET /reports/rentals`, `/reports/rentals/:id` | Each rental's fixture hours, and one rental's by fixture and by part |
-| `GET /reports/tour?hours=300` | Whether each fixture can run that many more hours: `cleared`, `too_little_life` or `no_parts`, with each part's `hours_left`. Add `&fixture=F1&fixture=F2` to check just those |
+| `GET /reports/tour?hours=300` | Whether each fixture can run that many more hours: the first that applies of `no_parts`, `missing_parts`, `too_little_life` and `cleared`, with the kinds that it's `missing` and each part's `hours_left`. Add `&fixture=F1&fixture=F2` to check just those |
 | `PUT /parts/:id` | `life_hours`, `prior_hours`, to correct them |
 | `POST /people`, `GET /people`, `DELETE /people/:id` | `name`, `password`, `role` (`warehouse`, `manager` or `admin`), for the first |
 
 A list is `{"items": […], "next": …}`, and takes `?limit=` and `?from=NEXT`. A refusal has an `error` code and a `message`. Send an `idempotency-key` header to make a retry safe.
+
+## Missing parts
+
+A fixture is missing a lamp if it held one at some time, and holds none now. The same goes for a fan and for a module, but parts of kind `other` are never missed. A tour lists those kinds in `missing`, in the order `lamp`, `fan`, `module`, and doesn't clear the fixture. "Held" means directly or inside modules, by the swaps' own times, whenever they were posted. Moves at one instant happen together, and a withdrawn swap counts for nothing.
+
+The records don't say what a model ought to hold, so the rule has limits:
+- It doesn't count, so it won't notice that one of two lamps has gone.
+- It can't miss a part that was never entered.
+- A fixture that's converted to LED needs its new light source registered as a lamp.
 
 ## What's proved, and what's tested
 
@@ -66,7 +75,7 @@ A list is `{"items": […], "next": …}`, and takes `?limit=` and `?from=NEXT`.
 
 **Proved of a tour** (`tours.assess`):
 - It checks every part that's in the fixture, at any depth, and no other.
-- The fixture is cleared just when it has parts, and the readings leave no way for the tour to take one of them past its life.
+- The fixture is cleared just when it has parts, isn't missing a lamp, a fan or a module, and the readings leave no way for the tour to take one of them past its life.
 - Given a part's life and range, `hours_left` is its life less its highest figure, rounded down.
 
 **Proved of every route** (`State.rules`, and `add_routes` in main.stet):

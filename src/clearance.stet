@@ -1,6 +1,7 @@
 // Decides whether a fixture's parts can last through a tour.
 import json { Json }
 import ./hours { Figure, Figures, Hours, Range }
+import ./state { Kind }
 
 pub data Wear { part: Text, life: Hours, used: Range }
 
@@ -13,10 +14,10 @@ pub data PartCheck is Json {
   hours: Figures,
 }
 
-pub type Verdict = cleared | too_little_life | no_parts
+pub type Verdict = cleared | too_little_life | missing_parts | no_parts
 pub Verdict is Json
 
-pub data Clearance { verdict: Verdict, parts: List<PartCheck> }
+pub data Clearance { verdict: Verdict, missing: List<Kind>, parts: List<PartCheck> }
 
 // Whether a part that has run this many milliseconds would still be within its life after the tour.
 spec fn survives(life: Hours, used: Int, tour: Hours) -> Bool {
@@ -45,10 +46,11 @@ fn check_part(wear: Wear, tour: Hours) -> PartCheck {
   }
 }
 
-// `tour` is how many hours the fixture would run.
-pub fn assess(fitted: [Wear], tour: Hours) -> Clearance {
-  claim (result.verdict is :cleared)
-    == (fitted.size > 0 and every wear in fitted { survives(wear.life, wear.used.high, tour) })
+// `missing` is the kinds of part that the fixture has lost, and `tour` is how many hours it would
+// run.
+pub fn assess(fitted: [Wear], take missing: List<Kind>, tour: Hours) -> Clearance {
+  spec all_last = every wear in fitted { survives(wear.life, wear.used.high, tour) }
+  claim (result.verdict is :cleared) == (fitted.size > 0 and missing.size == 0 and all_last)
 
   claim result.parts.size == fitted.size
     and every i, wear in fitted { describes(result.parts[i], wear, tour) }
@@ -63,19 +65,25 @@ pub fn assess(fitted: [Wear], tour: Hours) -> Clearance {
   }
 
   parts = fitted.map(wear => check_part(wear, tour))
-  if parts.is_empty() { return Clearance { verdict: :no_parts, parts } }
-  Clearance {
-    verdict: if parts.all(part => part.lasts) { :cleared } else { :too_little_life },
-    parts,
+  verdict: Verdict = if parts.is_empty() {
+    :no_parts
+  } else if not missing.is_empty() {
+    :missing_parts
+  } else if parts.all(part => part.lasts) {
+    :cleared
+  } else {
+    :too_little_life
   }
+
+  Clearance { verdict, missing, parts }
 }
 
 test "a part may use the last of its life, but not a millisecond more" {
   hour = 3_600_000
   fan = Wear { part: "fan", life: 9_000, used: Range {} }
   lamp = Wear { part: "lamp", life: 750, used: Range { high: 700 * hour } }
-  expect assess([fan, lamp], 50).verdict == :cleared
-  expect assess([fan, Wear { ..lamp, used: Range { high: 700 * hour + 1 } }], 50).verdict
+  expect assess([fan, lamp], [], 50).verdict == :cleared
+  expect assess([fan, Wear { ..lamp, used: Range { high: 700 * hour + 1 } }], [], 50).verdict
     == :too_little_life
-  expect assess([], 50).verdict == :no_parts
+  expect assess([], [], 50).verdict == :no_parts
 }

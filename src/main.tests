@@ -566,6 +566,83 @@ test "a fixture that was robbed of its lamp isn't cleared until it gets another"
   })
 }
 
+test "a module that leaves a fixture takes its lamp with it" {
+  with_server(() => {
+    ada = log_in("ada")
+    stock_every_kind(ada)
+    _ = swap_in_june(ada, 1, [("L", "M"), ("M", "F"), ("N", "F"), ("N2", "G")])
+    _ = swap_in_june(ada, 10, [("M", "G")])
+    expect standing(ada, "F") == `missing_parts ["lamp","module"]`
+    expect standing(ada, "G") == "cleared []"
+  })
+}
+
+test "a fixture never held a lamp that left a module just as the module went in" {
+  with_server(() => {
+    ada = log_in("ada")
+    stock_every_kind(ada)
+    _ = swap_in_june(ada, 1, [("L", "M"), ("N", "F")])
+    together = swap_in_june(ada, 5, [("M", "F"), ("L", "shelf")])
+    expect standing(ada, "F") == "cleared []"
+
+    expect ada.delete("/swaps/{together}").status() == 204
+    _ = swap_in_june(ada, 5, [("M", "F")])
+    _ = swap_in_june(ada, 6, [("L", "shelf")])
+    expect standing(ada, "F") == `missing_parts ["lamp"]`
+  })
+}
+
+test "a late swap can show that a lamp is missing, until it's withdrawn" {
+  with_server(() => {
+    ada = log_in("ada")
+    stock_every_kind(ada)
+    _ = swap_in_june(ada, 1, [("N", "F")])
+    _ = swap_in_june(ada, 10, [("L", "G")])
+    expect standing(ada, "F") == "cleared []"
+
+    late = swap_in_june(ada, 2, [("L", "F")])
+    expect standing(ada, "F") == `missing_parts ["lamp"]`
+    expect ada.delete("/swaps/{late}").status() == 204
+    expect standing(ada, "F") == "cleared []"
+  })
+}
+
+test "an empty fixture has no parts, and lists the kinds that it lost" {
+  with_server(() => {
+    ada = log_in("ada")
+    stock_every_kind(ada)
+    _ = swap_in_june(ada, 1, [("L", "F"), ("N", "F")])
+    _ = swap_in_june(ada, 10, [("L", "shelf"), ("N", "shelf")])
+    expect standing(ada, "F") == `no_parts ["lamp","fan"]`
+    expect standing(ada, "G") == "no_parts []"
+  })
+}
+
+test "a missing lamp comes before a worn fan, which is still checked" {
+  with_server(() => {
+    ada = log_in("ada")
+    stock_every_kind(ada, life_of_n: 100)
+    _ = swap_in_june(ada, 1, [("L", "F"), ("N", "F")])
+    _ = swap_in_june(ada, 10, [("L", "shelf")])
+    expect standing(ada, "F") == `missing_parts ["lamp"]`
+    expect ada.get("/reports/tour?hours=300").json_at("items.0.parts.0.lasts") == "false"
+
+    _ = swap_in_june(ada, 12, [("L2", "F")])
+    expect standing(ada, "F") == "too_little_life []"
+  })
+}
+
+test "neither one of two lamps nor a part of another kind is missed" {
+  with_server(() => {
+    ada = log_in("ada")
+    stock_every_kind(ada)
+    add_part(ada, "clamp", "other", life: 1_000_000)
+    _ = swap_in_june(ada, 1, [("L", "F"), ("L2", "F"), ("clamp", "F")])
+    _ = swap_in_june(ada, 10, [("L2", "shelf"), ("clamp", "shelf")])
+    expect standing(ada, "F") == "cleared []"
+  })
+}
+
 test "every report shows how much of a highest figure no meter covers" {
   with_server(() => {
     ada = log_in("ada")

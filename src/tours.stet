@@ -5,7 +5,7 @@ import server/verbs { Verbs }
 import ./access { Manager }
 import ./clearance { Clearance, PartCheck, Verdict, Wear }
 import ./hours { Hours }
-import ./nesting
+import ./nesting { Fitting }
 import ./paging { Page, Wanted }
 import ./state { database, Fixture, Kind, Label, State, Tag }
 import ./timeline { Instant }
@@ -25,6 +25,18 @@ spec fn wears_out(world: World, state: State, id: Str, tour: Hours) -> Bool {
 // Whether that happens in some world that fits the readings.
 spec fn may_wear_out(state: State, id: Str, tour: Hours, now: Instant) -> Bool {
   any world: World { world.fits(state, now) and wears_out(world, state, id, tour) }
+}
+
+// Returns the kinds of part that the fixture once held, and that aren't among those `fitted` now.
+fn missing_kinds(state: State, fixture: Str, fitted: [Fitting]) -> List<Kind> {
+  ever_fitted = nesting.contents(state, fixture, timeline.all_time)
+  [Kind.lamp, :fan, :module].filter(kind => {
+    has_kind(state, ever_fitted, kind) and not has_kind(state, fitted, kind)
+  })
+}
+
+fn has_kind(state: State, fittings: [Fitting], kind: Kind) -> Bool {
+  fittings.any(fitting => state.moved_part(fitting.part).kind == kind)
 }
 
 pub fn assess(state: State, fixture: Str, tour: Hours, now: Instant) -> Clearance {
@@ -52,7 +64,8 @@ pub fn assess(state: State, fixture: Str, tour: Hours, now: Instant) -> Clearanc
     every check in result.parts { check.lasts == not may_wear_out(state, check.id, tour, now) }
   }
 
-  fitted = nesting.fitted_now(state, fixture).map(fitting => {
+  fitted = nesting.fitted_now(state, fixture)
+  wear = fitted.map(fitting => {
     part = state.moved_part(fitting.part)
     Wear {
       part: fitting.part,
@@ -61,13 +74,14 @@ pub fn assess(state: State, fixture: Str, tour: Hours, now: Instant) -> Clearanc
     }
   })
 
-  clearance.assess(fitted, tour)
+  clearance.assess(wear, missing_kinds(state, fixture, fitted), tour)
 }
 
 data FixtureCheck {
   id: Text,
   model: Label,
   verdict: Verdict,
+  missing: List<Kind>,
   out_on: Text?,
   parts: List<PartCheck>,
 }
@@ -81,8 +95,15 @@ fn check_fixture(
   tour: Hours,
   now: Instant,
 ) -> FixtureCheck {
-  Clearance { verdict, parts } = assess(state, id, tour, now)
-  FixtureCheck { id, model: fixture.model, verdict, out_on: trips.current_rental(state, id), parts }
+  Clearance { verdict, missing, parts } = assess(state, id, tour, now)
+  FixtureCheck {
+    id,
+    model: fixture.model,
+    verdict,
+    missing,
+    out_on: trips.current_rental(state, id),
+    parts,
+  }
 }
 
 type Named = List<Tag> where it.size <= 200, "can be given 200 times at most"

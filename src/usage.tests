@@ -3,7 +3,7 @@
 // that its meter allows, and takes the least and the most.
 import server/saved_state
 import ./meter { Mark, Replacement }
-import ./state { Fixture, Place, Rental }
+import ./state { Fixture, Kind, Place, Rental }
 import ./swaps { NewMove }
 import ./tours
 
@@ -201,6 +201,20 @@ fn Model.is_in(self, piece: Piece, light: Light, t: Int) -> Bool {
   @outermost(piece, t) == some(:in_light(light))
 }
 
+fn kind_of(piece: Piece) -> Kind {
+  if piece is :lamp { :lamp } else { :module }
+}
+
+fn Model.holds(self, light: Light, kind: Kind, t: Int) -> Bool {
+  Piece.all.any(piece => kind_of(piece) == kind and @is_in(piece, light, t))
+}
+
+fn Model.missing(self, light: Light) -> List<Kind> {
+  [Kind.lamp, :module].filter(kind => {
+    List.filled_by(age, t => t).any(t => @holds(light, kind, t)) and not @holds(light, kind, age)
+  })
+}
+
 fn stocked(ratings: Ratings) -> State {
   var state = State {}
   for light in Light.all { state.fixtures.insert(light.name, Fixture { model: "Spot" }) }
@@ -210,7 +224,7 @@ fn stocked(ratings: Ratings) -> State {
 
   for piece in Piece.all {
     state.parts.insert(piece.name, Part {
-      kind: if piece is :lamp { :lamp } else { :module },
+      kind: kind_of(piece),
       life_hours: whole(ratings[Int(piece)].life),
       prior_hours: whole(ratings[Int(piece)].prior),
     })
@@ -302,10 +316,13 @@ fn expect_same_clearance(state: State, model: Model) {
 
     fitted = Piece.all.filter(piece => model.is_in(piece, fixture, age))
     left = fitted.map(piece => model.ratings[Int(piece)].life - model.lifetime(piece).high / hour)
+    missing = model.missing(fixture)
     for tour in 0..=longest_life {
       found = tours.assess(state, fixture.name, whole(tour), age * hour)
+      expect found.missing == missing
       expect found.verdict == match left.min() {
         none => :no_parts
+        some(_) if not missing.is_empty() => :missing_parts
         some(least) => if least >= tour { :cleared } else { :too_little_life }
       }
 
