@@ -178,6 +178,14 @@ spec fn lists(fittings: [Fitting], part: Str, t: Instant) -> Bool {
   any fitting in fittings { fitting.part == part and fitting.span.has(t) }
 }
 
+// Returns each time that a part was directly inside this host.
+fn fittings_in(state: State, host: Place) -> List<Fitting> {
+  claim are_fittings_in(result, state, host)
+
+  moves_in = state.moves.all_with_key(it => it.host, host.key()).keys()
+  moves_in.map(((part, at)) => Fitting { part, host, span: until_next_move(state, part, at) })
+}
+
 // Returns what was inside a fixture during a span, at every depth.
 pub fn contents(state: State, fixture: Str, during: Span) -> List<Fitting> {
   claim every part: Text {
@@ -187,7 +195,11 @@ pub fn contents(state: State, fixture: Str, during: Span) -> List<Fitting> {
   }
 
   var found = List<Fitting>(), waiting: List<(Place, Span)> = [(:fixture(fixture), during)]
+
+  // A module is searched once for each time that it was fitted, but its moves are only read once.
+  var known = Map<Place, List<Fitting>>()
   while waiting.pop() is some((host, host_span)) {
+    invariant every place, fittings in known { are_fittings_in(fittings, state, place) }
     invariant every entry in waiting { is_within(state, fixture, during, entry.0, entry.1) }
     invariant every it in found { is_within(state, fixture, during, :module(it.part), it.span) }
 
@@ -200,8 +212,8 @@ pub fn contents(state: State, fixture: Str, during: Span) -> List<Fitting> {
       }
     }
 
-    moves_in = state.moves.all_with_key(it => it.host, host.key()).keys()
-    for i, (part, at) in moves_in {
+    direct = known.get_or_insert_by(host, () => fittings_in(state, host))
+    for i, fitting in direct {
       invariant every entry in waiting { is_within(state, fixture, during, entry.0, entry.1) }
       invariant every it in found { is_within(state, fixture, during, :module(it.part), it.span) }
       invariant every inner: Text {
@@ -209,19 +221,16 @@ pub fn contents(state: State, fixture: Str, during: Span) -> List<Fitting> {
           if is_reached(found, fixture, during, place_of(state, inner, t), t) {
             lists(found, inner, t)
               or is_waiting(waiting, place_of(state, inner, t), t)
-              or (host_span.has(t)
-                and last_move(state, inner, t) is some(moved)
-                and moves_in[i..].has((inner, moved)))
+              or (host_span.has(t) and lists(direct[i..], inner, t))
           }
         }
       }
 
-      span = until_next_move(state, part, at).overlap(host_span) else continue
-      prove state.moves.row((part, at))?.to == host
+      span = fitting.span.overlap(host_span) else continue
+      part = fitting.part
       prove every t: Instant {
         if span.has(t) { is_inside(state, part, fixture, t) }
       } by {
-        prove last_move(state, part, t) == at
         is_inside_with_its_host(state, part, fixture, t)
       }
 

@@ -4,6 +4,7 @@ import http.client
 import json
 import os
 import subprocess
+import time
 from concurrent.futures import ThreadPoolExecutor
 
 token = ""
@@ -80,6 +81,27 @@ def check_reports():
         assert [check["verdict"] for check in checks] == ["cleared"] + ["no_parts"] * 199
 
 
+def check_a_long_history():
+    """A module goes in and out of a fixture 10,000 times, and so does its lamp. They never meet."""
+    post("/fixtures", {"id": "busy", "model": "m"})
+    post("/parts", {"id": "head", "kind": "module", "life_hours": 1000})
+    post("/parts", {"id": "lamp", "kind": "lamp", "life_hours": 1000})
+
+    def post_swap(n):
+        head, lamp = ("shelf", {"module": "head"}) if n % 2 else ({"fixture": "busy"}, "shelf")
+        moves = [{"part": "head", "to": head}, {"part": "lamp", "to": lamp}]
+        post("/swaps", {"at": time.strftime("%Y-%m-%dT%H:%M:%SZ", time.gmtime(n)), "moves": moves})
+
+    with ThreadPoolExecutor(16) as pool:
+        list(pool.map(post_swap, range(10_000)))
+
+    # This takes about a tenth of a second, and over ten if each stay looks up every move again.
+    began = time.monotonic()
+    [check] = call("GET", "/reports/tour?hours=300&fixture=busy")["items"]
+    assert time.monotonic() - began < 5, "the tour was slow"
+    assert (check["verdict"], check["missing"]) == ("no_parts", ["module"]), check
+
+
 server = start()
 try:
     token = call("POST", "/login", {"name": "ada", "password": "a long password"})["token"]
@@ -91,6 +113,7 @@ try:
     server.wait()
     server = start()
     check_reports()
+    check_a_long_history()
 
     server.terminate()
     assert server.wait(30) == 0, "the server didn't stop cleanly"

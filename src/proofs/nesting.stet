@@ -94,6 +94,15 @@ spec fn is_following(
   }
 }
 
+// Whether these are just the times that any part was directly in this place.
+spec fn are_fittings_in(fittings: [Fitting], state: State, host: Place) -> Bool {
+  host is :shelf or every part: Text {
+    every t: Instant {
+      lists(fittings, part, t) == (t < end_of_time and place_of(state, part, t) == host)
+    }
+  }
+}
+
 // Whether `contents` has found that this place is the fixture, or was in it, at this time.
 spec fn is_reached(found: [Fitting], fixture: Str, during: Span, place: Place, t: Instant) -> Bool {
   match place {
