@@ -75,6 +75,8 @@ The records don't say what a model ought to hold, so the rule has limits:
 
 **Proved of a tour** (`tours.assess`):
 - It checks every part that's in the fixture, at any depth, and no other.
+- `missing` has just the kinds that the fixture once held and now doesn't, in the order above. That depends only on the stored moves' own times, and on the parts' kinds.
+- The verdict is `no_parts` just when the fixture is empty, and `missing_parts` just when it isn't and something is missing.
 - The fixture is cleared just when it has parts, isn't missing a lamp, a fan or a module, and the readings leave no way for the tour to take one of them past its life.
 - Given a part's life and range, `hours_left` is its life less its highest figure, rounded down.
 

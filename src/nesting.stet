@@ -2,7 +2,7 @@
 // and goes wherever the module that holds it goes.
 part proofs/nesting
 
-import ./state { Place, State }
+import ./state { Kind, Place, State }
 import ./timeline { Instant, Span, end_of_time }
 import ./whereabouts { Depth, has_no_loop, is_inside, is_somewhere, last_move, outward, place_of }
 
@@ -194,6 +194,8 @@ pub fn contents(state: State, fixture: Str, during: Span) -> List<Fitting> {
     }
   }
 
+  claim every fitting in result { fitting.span.has(fitting.span.from) }
+
   var found = List<Fitting>(), waiting: List<(Place, Span)> = [(:fixture(fixture), during)]
 
   // A module is searched once for each time that it was fitted, but its moves are only read once.
@@ -261,5 +263,17 @@ pub fn fitted_now(state: State, fixture: Str) -> List<Fitting> {
       == whereabouts.is_fitted_now(state, part, fixture)
   }
 
-  contents(state, fixture, Span { from: end_of_time - 1, to: end_of_time })
+  contents(state, fixture, timeline.after_every_entry)
+}
+
+// Returns the kinds of part that were inside a fixture at some time during a span.
+pub fn kinds_held(state: State, fixture: Str, during: Span) -> Set<Kind> {
+  claim every kind: Kind {
+    result.has(kind)
+      == any t: Instant { during.has(t) and whereabouts.holds(state, fixture, kind, t) }
+  }
+
+  fittings = contents(state, fixture, during)
+  prove every fitting in fittings { lists(fittings, fitting.part, fitting.span.from) }
+  Set.of(fittings.map(fitting => state.moved_part(fitting.part).kind))
 }

@@ -11,6 +11,7 @@ pub type Instant = Int where 0 <= it <= end_of_time
 pub data Span { from: Instant, to: Instant } where from <= to
 
 pub const all_time = Span { from: 0, to: end_of_time }
+pub const after_every_entry = Span { from: end_of_time - 1, to: end_of_time }
 
 pub spec fn Span.has(self, t: Int) -> Bool { @from <= t < @to }
 

@@ -5,7 +5,7 @@ import server/verbs { Verbs }
 import ./access { Manager }
 import ./clearance { Clearance, PartCheck, Verdict, Wear }
 import ./hours { Hours }
-import ./nesting { Fitting }
+import ./nesting
 import ./paging { Page, Wanted }
 import ./state { database, Fixture, Kind, Label, State, Tag }
 import ./timeline { Instant }
@@ -27,16 +27,14 @@ spec fn may_wear_out(state: State, id: Str, tour: Hours, now: Instant) -> Bool {
   any world: World { world.fits(state, now) and wears_out(world, state, id, tour) }
 }
 
-// Returns the kinds of part that the fixture once held, and that aren't among those `fitted` now.
-fn missing_kinds(state: State, fixture: Str, fitted: [Fitting]) -> List<Kind> {
-  ever_fitted = nesting.contents(state, fixture, timeline.all_time)
-  [Kind.lamp, :fan, :module].filter(kind => {
-    has_kind(state, ever_fitted, kind) and not has_kind(state, fitted, kind)
-  })
-}
+// Returns the kinds of part that the fixture once held, and has none of now.
+fn missing_kinds(state: State, fixture: Str) -> List<Kind> {
+  claim every kind: Kind { result.has(kind) == is_missing(state, fixture, kind) }
+  claim result == [Kind.lamp, :fan, :module].filter(kind => result.has(kind))
 
-fn has_kind(state: State, fittings: [Fitting], kind: Kind) -> Bool {
-  fittings.any(fitting => state.moved_part(fitting.part).kind == kind)
+  once = nesting.kinds_held(state, fixture, timeline.all_time)
+  still = nesting.kinds_held(state, fixture, timeline.after_every_entry)
+  [Kind.lamp, :fan, :module].filter(kind => once.has(kind) and not still.has(kind))
 }
 
 pub fn assess(state: State, fixture: Str, tour: Hours, now: Instant) -> Clearance {
@@ -45,7 +43,12 @@ pub fn assess(state: State, fixture: Str, tour: Hours, now: Instant) -> Clearanc
     (any check in result.parts { check.id == id }) == is_fitted_now(state, id, fixture)
   }
 
+  // It lists just the kinds that the fixture has lost, once each and in order.
+  claim every kind: Kind { result.missing.has(kind) == is_missing(state, fixture, kind) }
+  claim result.missing == [Kind.lamp, :fan, :module].filter(kind => result.missing.has(kind))
+
   claim (result.verdict is :no_parts) == (result.parts.size == 0)
+  claim (result.verdict is :missing_parts) == (result.parts.size > 0 and result.missing.size > 0)
 
   // A fixture is cleared just when it has parts, has lost no kind of part, and all of them last.
   spec is_short = any kind: Kind { is_missing(state, fixture, kind) }
@@ -64,8 +67,7 @@ pub fn assess(state: State, fixture: Str, tour: Hours, now: Instant) -> Clearanc
     every check in result.parts { check.lasts == not may_wear_out(state, check.id, tour, now) }
   }
 
-  fitted = nesting.fitted_now(state, fixture)
-  wear = fitted.map(fitting => {
+  fitted = nesting.fitted_now(state, fixture).map(fitting => {
     part = state.moved_part(fitting.part)
     Wear {
       part: fitting.part,
@@ -74,7 +76,7 @@ pub fn assess(state: State, fixture: Str, tour: Hours, now: Instant) -> Clearanc
     }
   })
 
-  clearance.assess(wear, missing_kinds(state, fixture, fitted), tour)
+  clearance.assess(fitted, missing_kinds(state, fixture), tour)
 }
 
 data FixtureCheck {
