@@ -1,14 +1,7 @@
 # Notes
 
 ## Open questions
-- **Can a fixture have run since its last reading?** The spec doesn't say, so the service assumes that it can, even in the warehouse. Every hour since then is in its parts' highest figures, until a new reading takes it out. So read the meters before checking a tour.
-- **Can a meter have been replaced without anyone posting it?** The service assumes not, so a fixture has run no longer before its first reading than that reading shows. If a part's swap is dated back past an old replacement, post the replacement too, or the part's highest figure will be too low. The alternative is to count every hour before the first reading, which no later reading would ever take back.
-- **Are readings exact?** They're taken to be. A meter that shows whole hours can tick over between two readings that are minutes apart, and the second is then refused for outrunning the clock. No margin is added for a meter's rounding, so put one in the tour's hours.
-- **When does a rental end?** The spec only has departures. Here it ends for each fixture at its return, if one is posted, and otherwise at its next departure.
-- **Is a fixture with no recorded parts cleared?** Here it isn't, since that more likely means that nobody has entered its lamp. But one that has only ever had a fan or an empty module recorded is, because the service doesn't know what each model should hold.
-- **Should a fixture that's still out be cleared?** Here it can be, since a tour is checked as of now, and `out_on` shows that it may run more before the tour starts. The alternative is to refuse it until it's back, or to take the tour's start and count every hour until then.
-- **Should a new meter's reading wait for a late replacement?** Here it's refused as running backward, and has to be posted again once the replacement is in. The alternative is to hold it until then, but a mistyped reading would be held too.
-- **Should swaps and nesting have a limit?** They have none, and two reports grow faster than the records do. A rental's takes 0.1 s if one module and its lamp were each moved 500 times during it, 5 s at 3,000, and times out at 10,000. A tour's takes 1 s for modules nested 1,000 deep, and 15 s at 3,000. Only the company's own people could post such records.
+None.
 
 ## Rules that must always hold
 1. A part gains hours only while it's fitted in a fixture, directly or inside modules.
@@ -22,6 +15,14 @@
 9. The order in which swaps are posted makes no difference to what's missing.
 
 ## Other rules
+- A fixture may have run since its last reading, even in the warehouse. Every hour since then is in its parts' highest figures, until a new reading takes it out.
+- Every meter replacement is assumed to be posted, so a fixture has run no longer before its first reading than that reading shows. If a part's swap is dated back past an old replacement, post the replacement too, or the part's highest figure will be too low.
+- Readings are exact. A meter that shows whole hours can tick over between two readings that are minutes apart, and the second is then refused for outrunning the clock. No margin is added for a meter's rounding, so put one in the tour's hours.
+- A rental ends for each fixture at its return, if one is posted, and otherwise at its next departure.
+- A fixture with no parts isn't cleared. One that has only ever had a fan or an empty module recorded can be.
+- A fixture that's still out can be cleared, since a tour is checked as of now. `out_on` shows that it may run more before the tour starts.
+- A new meter's reading is refused as running backward until its replacement is posted, and then has to be posted again.
+- Swaps and nesting have no limit, and a report on extreme records may be slow: a rental's if its modules and their parts were moved thousands of times, and a tour's if modules are nested thousands deep.
 - An entry's time is from 1970 up to the server's present, and is kept to the millisecond.
 - An entry that contradicts those posted so far is refused, even if one that's still to come would explain it. So post a replacement before the new meter's readings, and a departure before its return.
 - A withdrawal is refused if what's left would be impossible. Withdrawing a departure takes its return too, unless the fixture was already out on that rental, and then the return ends that earlier trip. So to correct a return, withdraw each departure that it could belong to, and post them again.
