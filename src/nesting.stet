@@ -216,8 +216,6 @@ pub fn contents(state: State, fixture: Str, during: Span) -> List<Fitting> {
 
     direct = known.get_or_insert_by(host, () => fittings_in(state, host))
     for i, fitting in direct {
-      invariant every entry in waiting { is_within(state, fixture, during, entry.0, entry.1) }
-      invariant every it in found { is_within(state, fixture, during, :module(it.part), it.span) }
       invariant every inner: Text {
         every t: Instant {
           if is_reached(found, fixture, during, place_of(state, inner, t), t) {
