@@ -22,7 +22,7 @@ None.
 - A fixture with no parts isn't cleared. One that has only ever had a fan or an empty module recorded can be.
 - A fixture that's still out can be cleared, since a tour is checked as of now. `out_on` shows that it may run more before the tour starts.
 - A new meter's reading is refused as running backward until its replacement is posted, and then has to be posted again.
-- Swaps and nesting have no limit, and a report on extreme records may be slow: a rental's if its modules and their parts were moved thousands of times, and a tour's if modules are nested thousands deep.
+- Swaps and nesting have no limit, and a report on extreme records may be slow: a rental's or a tour's if a module and its parts were each moved tens of thousands of times, and a tour's if modules are nested thousands deep.
 - An entry's time is from 1970 up to the server's present, and is kept to the millisecond.
 - An entry that contradicts those posted so far is refused, even if one that's still to come would explain it. So post a replacement before the new meter's readings, and a departure before its return.
 - A withdrawal is refused if what's left would be impossible. Withdrawing a departure takes its return too, unless the fixture was already out on that rental, and then the return ends that earlier trip. So to correct a return, withdraw each departure that it could belong to, and post them again.
