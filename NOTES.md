@@ -13,21 +13,27 @@ None.
 7. Only the company's people can post entries, and only its managers can see the reports.
 8. A fixture that once held a lamp, a fan or a module, and now has none of that kind, is never cleared. Any other fixture that has parts is cleared if they all have enough life.
 9. The order in which swaps are posted makes no difference to what's missing.
+10. No part gains an hour, even in its highest figure, from time in a stored fixture.
+11. A part's range has every figure that the readings and the storage allow, and no other, whatever order the entries were posted in.
+12. The records never have a fixture both stored and out on a rental, or a meter that must have run in storage.
 
 ## Other rules
-- A fixture may have run since its last reading, even in the warehouse. Every hour since then is in its parts' highest figures, until a new reading takes it out.
+- A fixture may have run since its last reading, even in the warehouse, unless it's stored. Every other hour since then is in its parts' highest figures, until a new reading takes it out.
+- A fixture is stored from a put-away until its next take-out or departure. A put-away of a stored fixture, or a take-out of one that isn't stored, is kept in case a later posting or withdrawal gives it an effect.
+- `ran_in_storage` is the last reason for refusing, across all the fixtures of one request. If several pairs of readings are at fault, it names the first such fixture's earliest pair.
 - Every meter replacement is assumed to be posted, so a fixture has run no longer before its first reading than that reading shows. If a part's swap is dated back past an old replacement, post the replacement too, or the part's highest figure will be too low.
 - Readings are exact. A meter that shows whole hours can tick over between two readings that are minutes apart, and the second is then refused for outrunning the clock. No margin is added for a meter's rounding, so put one in the tour's hours.
-- A rental ends for each fixture at its return, if one is posted, and otherwise at its next departure.
+- A rental ends for each fixture at its return, if one is posted, and otherwise at its next departure or put-away. A take-out never ends one. A trip that was ended without a return is still listed with `returned` null.
+- A put-away that's strictly between a departure and its return is refused as `already_out`. A return after the put-away that ended its rental is refused as `not_out`, but a second return for one trip is `already_recorded`, even after a put-away.
 - A fixture with no parts isn't cleared. One that has only ever had a fan or an empty module recorded can be.
 - A fixture that's still out can be cleared, since a tour is checked as of now. `out_on` shows that it may run more before the tour starts.
 - A new meter's reading is refused as running backward until its replacement is posted, and then has to be posted again.
 - Swaps and nesting have no limit, and a report on extreme records may be slow: a rental's or a tour's if a module and its parts were each moved tens of thousands of times, and a tour's if modules are nested thousands deep.
 - An entry's time is from 1970 up to the server's present, and is kept to the millisecond.
-- An entry that contradicts those posted so far is refused, even if one that's still to come would explain it. So post a replacement before the new meter's readings, and a departure before its return.
-- A withdrawal is refused if what's left would be impossible. Withdrawing a departure takes its return too, unless the fixture was already out on that rental, and then the return ends that earlier trip. So to correct a return, withdraw each departure that it could belong to, and post them again.
-- One instant holds at most one reading or replacement for a fixture, one departure for a fixture, and one move for a part. A replacement counts as a reading of both meters.
-- The time before a fixture's first reading is unmetered, up to the hours that it shows. So is all of the time from a dead meter's last reading to its replacement.
+- An entry that contradicts those posted so far is refused, even if one that's still to come would explain it. So post a replacement before the new meter's readings, a departure before its return, and a take-out or a departure before a reading that shows running after a put-away.
+- A withdrawal is refused if what's left would be impossible. Withdrawing a departure takes its return too, unless the fixture was still out on that rental when it left, and then the return ends that earlier trip. So to correct a return, withdraw each departure that it could belong to, and post them again.
+- One instant holds at most one reading or replacement for a fixture, one departure for a fixture, one put-away or take-out for a fixture, and one move for a part. It never holds both a put-away and a departure for a fixture. A replacement counts as a reading of both meters.
+- The time before a fixture's first reading is unmetered, up to the hours that it shows. So is all of the time from a dead meter's last reading to its replacement. Stored time is never unmetered.
 - There are no sockets: fitting a lamp doesn't take out the one that's there. Only a module holds parts, to any depth.
 - No swap is refused for leaving a fixture short of a part.
 - A part's prior hours are added to whatever its swaps earn it, however far back they're dated.
@@ -36,4 +42,4 @@ None.
 - Each line of a report is a range of its own, so the lines' ends needn't add up to the total's.
 - An id is 1 to 64 letters, digits, `-` or `_`, and case matters. Fixtures, parts and rentals are never removed.
 - A manager can give roles up to their own, and remove only people below them. An admin can remove anyone but themselves, so one is always left. To replace a forgotten password, remove the person and add them again.
-- Posted hours go up to 10,000,000. A swap has at most 100 moves, a departure or a return 1,000 fixtures, and a page or a tour's named fixtures 200.
+- Posted hours go up to 10,000,000. A swap has at most 100 moves, a departure, a return, a put-away or a take-out 1,000 fixtures, and a page or a tour's named fixtures 200.
