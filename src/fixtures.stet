@@ -7,6 +7,8 @@ import ./access { Worker }
 import ./nesting
 import ./paging { Page, Wanted }
 import ./state { database, Fixture, Kind, Label, Place, Tag }
+import ./storage
+import ./timeline
 import ./trips
 
 pub fn add_routes(edit router: http.Router<Text>) {
@@ -39,7 +41,15 @@ fn list(_: Worker, request: Request, wanted: Wanted) -> Page<FixtureJson> {
 }
 
 data FittedJson is Json { id: Text, kind: Kind, inside: Place }
-data FixtureDetail { id: Text, model: Label, out_on: Text?, parts: List<FittedJson> }
+
+data FixtureDetail {
+  id: Text,
+  model: Label,
+  out_on: Text?,
+  stored_since: Moment?,
+  parts: List<FittedJson>,
+}
+
 FixtureDetail is Json { writes_null = true }
 
 fn show(_: Worker, request: Request, id: Str) -> FixtureDetail {
@@ -53,6 +63,7 @@ fn show(_: Worker, request: Request, id: Str) -> FixtureDetail {
       }
     })
 
-    FixtureDetail { id, model, out_on: trips.current_rental(state, id), parts }
+    stored_since = storage.stored_since(state, id).map(timeline.moment)
+    FixtureDetail { id, model, out_on: trips.current_rental(state, id), stored_since, parts }
   })
 }

@@ -18,6 +18,7 @@ import ./swaps
 import ./rentals
 import ./reports
 import ./state { database }
+import ./storage
 import ./tours
 
 fn add_routes(edit router: http.Router<Text>) {
@@ -38,6 +39,7 @@ fn add_routes(edit router: http.Router<Text>) {
   parts.add_routes(edit router)
   swaps.add_routes(edit router)
   rentals.add_routes(edit router)
+  storage.add_routes(edit router)
   reports.add_routes(edit router)
   tours.add_routes(edit router)
   router.health("/healthz", () => true)

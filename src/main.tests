@@ -643,6 +643,120 @@ test "neither one of two lamps nor a part of another kind is missed" {
   })
 }
 
+// The start of this hour, on this day of June 2026.
+fn june(day: Int, hour: Int = 0) -> Text {
+  "2026-06-{day.zero_pad(2)}T{hour.zero_pad(2)}:00:00.000Z"
+}
+
+fn post_load(by: TestClient, path: Str, at: Str, fixtures: [Text]) -> Reply {
+  by.post(path, json.object().put("at", at).put("fixtures", fixtures).finish())
+}
+
+// Returns "ok", or the code of a conflict.
+fn outcome(reply: Reply) -> Text {
+  if reply.status() is 201 | 204 { return "ok" }
+  expect reply.status() == 409
+  reply.text_at("error")
+}
+
+// Registers the fixtures F and G, the rental R, and the lamps L and L2. L goes into F on 1 June.
+fn with_lamp_in_f(scene: fn(TestClient)) {
+  with_server(() => {
+    ada = log_in("ada")
+    for id in ["F", "G"] { add_fixture(ada, id) }
+    for id in ["L", "L2"] { add_part(ada, id, "lamp") }
+    add_rental(ada, "R")
+    _ = swap_in_june(ada, 1, [("L", "F")])
+    scene(ada)
+  })
+}
+
+fn put_away(by: TestClient, at: Str, fixture: Str = "F") -> Text {
+  outcome(post_load(by, "/storage/put-aways", at, [fixture]))
+}
+
+fn take_out(by: TestClient, at: Str) -> Text {
+  outcome(post_load(by, "/storage/take-outs", at, ["F"]))
+}
+
+fn send_out(by: TestClient, at: Str) -> Text {
+  outcome(post_load(by, "/rentals/R/departures", at, ["F"]))
+}
+
+// Withdraws an entry from F's "readings", "trips" or "storage".
+fn withdraw(by: TestClient, list: Str, at: Str) -> Text {
+  outcome(by.delete("/fixtures/F/{list}/{at}"))
+}
+
+// F's `stored_since`, which has to be the same in a tour.
+fn stored_since(by: TestClient) -> Text {
+  since = by.get("/fixtures/F").json_at("stored_since")
+  for query in ["", "&fixture=F"] {
+    expect by.get("/reports/tour?hours=300{query}").json_at("items.0.stored_since") == since
+  }
+
+  since.replace("\"", "")
+}
+
+test "the warehouse posts, lists and withdraws storage entries, one fixture's at a time" {
+  with_lamp_in_f(_ => {
+    wes = hire("wes", "warehouse")
+    both = post_load(wes, "/storage/put-aways", june(2), ["F", "G"])
+    expect both.status() == 201 and both.text_at("at") == june(2)
+    expect take_out(wes, june(1)) == "ok"
+
+    first = wes.get("/fixtures/F/storage?limit=1")
+    expect first.json_at("items") == `[{"at":"2026-06-02T00:00:00.000Z","kind":"put_away"}]`
+    expect wes.get("/fixtures/F/storage?from={first.text_at("next")}").json_at("items")
+      == `[{"at":"2026-06-01T00:00:00.000Z","kind":"take_out"}]`
+    expect wes.get("/fixtures/H/storage").text_at("error") == "unknown_fixture"
+
+    expect withdraw(wes, "storage", june(2)) == "ok"
+    expect wes.delete("/fixtures/F/storage/{june(2)}").status() == 404
+    for id in ["F", "G"] {
+      expect wes.get("/fixtures/{id}/storage").int_at("items.size") == 1
+    }
+  })
+}
+
+test "a put-away or a take-out with one bad fixture saves none of them" {
+  with_lamp_in_f(ada => {
+    path = "/storage/{each("put-aways", "take-outs")}"
+    for (second, code) in [("H", "unknown_fixture"), ("F", "already_recorded")] {
+      refused = post_load(ada, path, june(2), ["F", second])
+      expect refused.text_at("error") == code and refused.text_at("field") == "fixtures[1]"
+    }
+
+    expect post_load(ada, path, june(2), []).status() == 400
+    expect post_load(ada, path, june(2), List.filled_by(1_001, n => "F{n}")).status() == 400
+    expect post_load(ada, path, "2027-03-01T09:01:00Z", ["F"]).status() == 400
+    expect ada.get("/fixtures/F/storage").int_at("items.size") == 0
+  })
+}
+
+test "a put-away shares its instant with no take-out or departure" {
+  with_lamp_in_f(ada => {
+    expect put_away(ada, june(2)) == "ok"
+    expect take_out(ada, june(2)) == "already_recorded"
+    expect send_out(ada, june(2)) == "already_recorded"
+
+    expect send_out(ada, june(3)) == "ok"
+    expect put_away(ada, june(3)) == "already_recorded"
+    expect take_out(ada, june(3)) == "ok"
+  })
+}
+
+test "storage lasts from the first of some put-aways until a take-out or a departure" {
+  with_lamp_in_f(ada => {
+    expect stored_since(ada) == "null"
+    for day in [5, 2, 8] { expect put_away(ada, june(day)) == "ok" }
+    expect stored_since(ada) == june(2)
+    expect take_out(ada, june(3)) == "ok" and stored_since(ada) == june(5)
+    expect send_out(ada, june(6)) == "ok" and stored_since(ada) == june(8)
+    expect withdraw(ada, "storage", june(8)) == "ok" and stored_since(ada) == "null"
+  })
+}
+
 test "every report shows how much of a highest figure no meter covers" {
   with_server(() => {
     ada = log_in("ada")
@@ -692,6 +806,7 @@ test "an id that nothing could have is just unknown" {
         "swaps/{id}",
         "fixtures/{id}/readings/{feb(1)}",
         "fixtures/{id}/trips/{feb(1)}",
+        "fixtures/{id}/storage/{feb(1)}",
       ] {
         expect ada.delete("/{path}").status() == 404
       }
@@ -804,6 +919,8 @@ fn set_up_team(name: Str) -> Customer {
   _ = replace_meter(worker, fixture, 3, 20, 0)
   _ = depart(worker, rental, 2, [fixture])
   _ = bring_back(worker, rental, 4, [fixture])
+  _ = post_load(worker, "/storage/put-aways", feb(4), [fixture])
+  _ = post_load(worker, "/storage/take-outs", feb(6), [fixture])
   _ = manager.get("/reports/tour?hours=10")
   Customer {
     people: [manager, worker],

@@ -41,10 +41,10 @@ fn list(_: Worker, request: Request, wanted: Wanted) -> Page<RentalJson> {
   })
 }
 
-type Fixtures = List<Tag> where 1 <= it.size <= 1_000, "must have 1 to 1000 fixtures"
+pub type Fixtures = List<Tag> where 1 <= it.size <= 1_000, "must have 1 to 1000 fixtures"
 
-// The fixtures that left or came back together.
-data Load is Json { at: Moment, fixtures: Fixtures }
+// The fixtures that left, came back, or went into or out of storage together.
+pub data Load is Json { at: Moment, fixtures: Fixtures }
 
 fn post_departure(caller: Worker, request: Request, id: Str, load: Load) -> Response {
   post(caller, request, id, load, :out)

@@ -66,6 +66,10 @@ TripIndexes is store.Indexes<(Text, Instant), Trip> {
   fn add_keys(edit self, _key: (Text, Instant), trip: Trip) { @rental.add(trip.rental) }
 }
 
+// A put-away stores a fixture unpowered, and a take-out ends that.
+pub type Handling = put_away | take_out
+pub Handling is Json
+
 // Keys are plain text and not Tags, so that looking up a malformed id just finds nothing.
 pub type State {
   pub fixtures: store.Table<Text, Fixture> = store.Table(),
@@ -78,6 +82,8 @@ pub type State {
 
   // By fixture and time of departure.
   pub trips: store.Table<(Text, Instant), Trip, store.InMemory, TripIndexes> = store.Table(),
+
+  pub storage: store.Table<(Text, Instant), Handling> = store.Table(),  // by fixture and time
 }
 
 pub State is store.Tables
@@ -115,7 +121,15 @@ pub State is saved_state.Stored {
   // The routes refuse these cases themselves, with a reason. This is for the day that one forgets.
   fn rules(before: State, after: State, edit tx: Tx) {
     // A new table won't compile until it's listed here.
-    State { fixtures, parts, rentals, readings: entries, moves, trips: journeys } = after
+    State {
+      fixtures,
+      parts,
+      rentals,
+      readings: entries,
+      moves,
+      trips: journeys,
+      storage: handled,
+    } = after
 
     fixtures_stay = fixtures.all_changes(before.fixtures, (_, _, fixture) => fixture is not none)
     kept_fixtures_stay = tx.keeps_rule("a fixture is never removed", fixtures_stay)
@@ -157,6 +171,12 @@ pub State is saved_state.Stored {
     })
 
     tx.guard_rule("a fixture is out on one rental at a time", trips_fit)
+
+    storage_fits = handled.all_changes(before.storage, ((fixture, at), _, handling) => {
+      fixtures.has(fixture) and not (handling == :put_away and journeys.has((fixture, at)))
+    })
+
+    tx.guard_rule("a fixture isn't put away while it's out on a rental", storage_fits)
 
     // No route can take possible records to impossible ones, or set off a guard on the way.
     if not tx.skips_proof {

@@ -10,6 +10,7 @@ fn sample() -> State {
   state.parts.insert("M", Part { kind: :module, life_hours: 9_000, prior_hours: 0 })
   state.rentals.insert("R", Rental { customer: "Opera" })
   state.trips.insert(("F", 10), Trip { rental: "R", returned: 20 })
+  state.storage.insert(("F", 40), :put_away)
   state.readings.insert(("F", 10 * hour), :reading(100))
   state
 }
@@ -59,4 +60,14 @@ test "a fixture is out on one rental at a time" {
   expect may_travel(5, 10) and may_travel(5, none) and may_travel(20, 30)
   expect not may_travel(5, 11) and not may_travel(19, none) and not may_travel(30, 25)
   expect not may_travel(20, 30, rental: "S")
+}
+
+fn may_handle(at: Instant, handling: Handling, fixture: Str = "F") -> Bool {
+  is_allowed(state => state.storage.put((fixture, at), handling))
+}
+
+test "a fixture isn't put away while it's out on a rental" {
+  expect may_handle(9, :put_away) and may_handle(20, :put_away) and may_handle(10, :take_out)
+  expect not may_handle(10, :put_away) and not may_travel(40, none)
+  expect not may_handle(9, :take_out, fixture: "G")
 }

@@ -8,6 +8,7 @@ import ./hours { Hours }
 import ./nesting
 import ./paging { Page, Wanted }
 import ./state { database, Fixture, Kind, Label, State, Tag }
+import ./storage
 import ./timeline { Instant }
 import ./trips
 import ./usage
@@ -85,6 +86,7 @@ data FixtureCheck {
   verdict: Verdict,
   missing: List<Kind>,
   out_on: Text?,
+  stored_since: Moment?,
   parts: List<PartCheck>,
 }
 
@@ -104,6 +106,7 @@ fn check_fixture(
     verdict,
     missing,
     out_on: trips.current_rental(state, id),
+    stored_since: storage.stored_since(state, id).map(timeline.moment),
     parts,
   }
 }

@@ -22,7 +22,7 @@ pub spec fn are_possible(state: State) -> Bool {
 }
 
 // Whether the fixture has no departure that's strictly between these times.
-spec fn no_departure_between(state: State, fixture: Str, from: Int, to: Int) -> Bool {
+pub spec fn no_departure_between(state: State, fixture: Str, from: Int, to: Int) -> Bool {
   every t: Instant {
     if from < t < to { state.trips.row((fixture, t)) is none }
   }
@@ -50,7 +50,7 @@ pub proof fn a_fixture_is_on_one_trip_at_a_time(
   claim a == b
 }
 
-fn next_departure(state: State, fixture: Str, after: Instant) -> Instant {
+pub fn next_departure(state: State, fixture: Str, after: Instant) -> Instant {
   claim result == end_of_time or (after < result and state.trips.row((fixture, result)) is not none)
   claim no_departure_between(state, fixture, after, result)
 
@@ -75,6 +75,7 @@ fn last_before(state: State, fixture: Str, at: Instant) -> (Instant, Trip)? {
 pub fn fits(state: State, fixture: Str, departed: Instant, trip: Trip) -> Bool {
   claim if are_possible(state) and state.trips.row((fixture, departed)) == trip { result }
 
+  if state.storage.get((fixture, departed)) == :put_away { return false }
   if trip.returned is some(back)
       and not (departed < back <= next_departure(state, fixture, departed)) {
     return false
@@ -96,6 +97,10 @@ pub fn depart(edit state: State, rental: Str, fixture: Str, at: Instant) {
       "the fixture already has a departure at that time",
       code: "already_recorded",
     )
+  }
+
+  if state.storage.get((fixture, at)) == :put_away {
+    fail error.conflict("the fixture already has a put-away at that time", code: "already_recorded")
   }
 
   var trip = Trip { rental }

@@ -28,6 +28,18 @@ pub spec fn is_first(state: State, fixture: Str, mark: Mark) -> Bool {
   }
 }
 
+// Whether the fixture had been put away by this time, and had no take-out or departure since.
+pub spec fn is_in_storage(state: State, fixture: Str, t: Int) -> Bool {
+  any since: Instant {
+    since <= t and state.storage.row((fixture, since)) == :put_away and every later: Instant {
+      if since < later <= t {
+        state.storage.row((fixture, later)) != :take_out
+          and state.trips.row((fixture, later)) is none
+      }
+    }
+  }
+}
+
 // Whether this time has gone by. A later reading shows that it has, even if the clock is set back.
 pub spec fn is_past(state: State, fixture: Str, t: Int, now: Instant) -> Bool {
   t < now or any later: Instant {

@@ -1,0 +1,107 @@
+// When each fixture was stored unpowered. That's from a put-away until its next take-out or
+// departure, by the entries' own times, whenever they were posted.
+import error
+import json { Json }
+import server/http { Created, Reply, Request, Response }
+import server/verbs { Verbs }
+import ./access { Worker }
+import ./paging { Page, Wanted }
+import ./rentals { Load }
+import ./state { database, Handling, State }
+import ./timeline { Instant, end_of_time }
+import ./trips
+import ./worlds { is_in_storage }
+
+pub fn add_routes(edit router: http.Router<Text>) {
+  router.write("POST /storage/put-aways", post_put_away)
+  router.write("POST /storage/take-outs", post_take_out)
+  router.read("GET /fixtures/:id/storage", list)
+  router.write("DELETE /fixtures/:id/storage/:at", delete)
+}
+
+// Returns when the fixture's present unbroken storage began.
+pub fn stored_since(state: State, fixture: Str) -> Instant? {
+  claim (result is not none) == is_in_storage(state, fixture, end_of_time - 1)
+  claim if result is some(began) {
+    not is_in_storage(state, fixture, began - 1)
+      and every t in began..end_of_time { is_in_storage(state, fixture, t) }
+  }
+
+  var since: Instant? = none
+  for row in state.storage.all().under(fixture).before((fixture, end_of_time)).reversed() {
+    (_, at) = row.key()
+    if row.value() is :take_out or trips.next_departure(state, fixture, at) < end_of_time { break }
+    since = at
+  }
+
+  since
+}
+
+pub fn record(edit state: State, fixtures: [Text], at: Instant, handling: Handling) {
+  for i, fixture in fixtures {
+    add_entry(edit state, fixture, at, handling) catch e {
+      fail error.with_field(e, "fixtures[{i}]")
+    }
+  }
+}
+
+fn add_entry(edit state: State, fixture: Str, at: Instant, handling: Handling) {
+  _ = state.fixture(fixture)
+  if state.storage.has((fixture, at)) {
+    fail error.conflict(
+      "the fixture already has a put-away or a take-out at that time",
+      code: "already_recorded",
+    )
+  }
+
+  if handling is :put_away and state.trips.has((fixture, at)) {
+    fail error.conflict(
+      "the fixture already has a departure at that time",
+      code: "already_recorded",
+    )
+  }
+
+  state.storage.insert((fixture, at), handling)
+}
+
+pub fn withdraw(edit state: State, fixture: Str, at: Instant) {
+  if not state.storage.has((fixture, at)) { fail error.not_found() }
+  state.storage.remove((fixture, at))
+}
+
+fn post_put_away(caller: Worker, request: Request, load: Load) -> Response {
+  post(caller, request, load, :put_away)
+}
+
+fn post_take_out(caller: Worker, request: Request, load: Load) -> Response {
+  post(caller, request, load, :take_out)
+}
+
+fn post(caller: Worker, request: Request, load: Load, handling: Handling) -> Response {
+  database.write(request, caller, (state, tx) => {
+    at = timeline.posted(load.at, tx.now)
+    record(edit state, load.fixtures, at, handling)
+    Created(Load { ..load, at: timeline.moment(at) }).respond()
+  })
+}
+
+data EntryJson is Json { at: Moment, kind: Handling }
+
+fn list(_: Worker, request: Request, id: Str, wanted: Wanted) -> Page<EntryJson> {
+  database.read(request, state => {
+    _ = state.fixture(id)
+    rows = state.storage.all().under(id).reversed()
+    page = rows.page(wanted.from, wanted.limit, ((_, at), kind) => {
+      some(EntryJson { at: timeline.moment(at), kind })
+    })
+
+    paging.reply(page)
+  })
+}
+
+fn delete(caller: Worker, request: Request, id: Str, at: Moment) -> Response {
+  database.write(request, caller, (state, _) => {
+    withdraw(edit state, id, error.found(timeline.instant(at)))
+    http.empty(204)
+  })
+}
