@@ -683,6 +683,10 @@ fn send_out(by: TestClient, at: Str) -> Text {
   outcome(post_load(by, "/rentals/R/departures", at, ["F"]))
 }
 
+fn take_back(by: TestClient, at: Str) -> Text {
+  outcome(post_load(by, "/rentals/R/returns", at, ["F"]))
+}
+
 // Withdraws an entry from F's "readings", "trips" or "storage".
 fn withdraw(by: TestClient, list: Str, at: Str) -> Text {
   outcome(by.delete("/fixtures/F/{list}/{at}"))
@@ -754,6 +758,37 @@ test "storage lasts from the first of some put-aways until a take-out or a depar
     expect take_out(ada, june(3)) == "ok" and stored_since(ada) == june(5)
     expect send_out(ada, june(6)) == "ok" and stored_since(ada) == june(8)
     expect withdraw(ada, "storage", june(8)) == "ok" and stored_since(ada) == "null"
+  })
+}
+
+fn rental_hours(by: TestClient) -> Text { range_at(by.get("/reports/rentals/R"), "hours") }
+
+test "a return goes with its departure if a put-away had ended the trip before" {
+  with_lamp_in_f(ada => {
+    expect send_out(ada, june(1)) == "ok" and put_away(ada, june(5)) == "ok"
+    expect send_out(ada, june(10)) == "ok" and take_back(ada, june(15)) == "ok"
+    expect rental_hours(ada) == "0.00 to 216.00"
+
+    expect withdraw(ada, "trips", june(10)) == "ok"
+    expect ada.get("/fixtures/F/trips").json_at("items")
+      == `[{"rental":"R","departed":"2026-06-01T00:00:00.000Z","returned":null}]`
+    expect rental_hours(ada) == "0.00 to 96.00" and stored_since(ada) == june(5)
+
+    expect withdraw(ada, "storage", june(5)) == "ok"
+    expect ada.get("/fixtures/F").text_at("out_on") == "R"
+  })
+}
+
+test "a return and an earlier put-away that arrive at once can't both be saved" {
+  with_lamp_in_f(ada => {
+    wes = hire("wes", "warehouse")
+    expect send_out(ada, june(1)) == "ok"
+    outcomes = simulate(only: [], () => tasks.map_index(2, i => match i {
+      0 => take_back(ada, june(10))
+      else => put_away(wes, june(5))
+    }))
+
+    expect outcomes == ["ok", "already_out"] or outcomes == ["not_out", "ok"]
   })
 }
 

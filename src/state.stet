@@ -173,7 +173,10 @@ pub State is saved_state.Stored {
     tx.guard_rule("a fixture is out on one rental at a time", trips_fit)
 
     storage_fits = handled.all_changes(before.storage, ((fixture, at), _, handling) => {
-      fixtures.has(fixture) and not (handling == :put_away and journeys.has((fixture, at)))
+      if handling != :put_away { return fixtures.has(fixture) }
+      fixtures.has(fixture)
+        and not journeys.has((fixture, at))
+        and not trips.is_before_a_return(after, fixture, at)
     })
 
     tx.guard_rule("a fixture isn't put away while it's out on a rental", storage_fits)

@@ -69,5 +69,7 @@ fn may_handle(at: Instant, handling: Handling, fixture: Str = "F") -> Bool {
 test "a fixture isn't put away while it's out on a rental" {
   expect may_handle(9, :put_away) and may_handle(20, :put_away) and may_handle(10, :take_out)
   expect not may_handle(10, :put_away) and not may_travel(40, none)
+  expect may_handle(15, :take_out) and not may_handle(15, :put_away)
+  expect may_travel(30, 40) and may_travel(30, none) and not may_travel(30, 41)
   expect not may_handle(9, :take_out, fixture: "G")
 }

@@ -61,6 +61,10 @@ fn add_entry(edit state: State, fixture: Str, at: Instant, handling: Handling) {
     )
   }
 
+  if handling is :put_away and trips.is_before_a_return(state, fixture, at) {
+    fail error.conflict("the fixture was out on a rental at that time", code: "already_out")
+  }
+
   state.storage.insert((fixture, at), handling)
 }
 

@@ -1,19 +1,21 @@
 // When each fixture was out, and on which rental. A trip lasts from its departure until its return,
-// or until the fixture's next departure if no return was posted.
+// or until the fixture's next departure or put-away if no return was posted.
 import error
 import ./nesting { Stay }
 import ./state { State, Trip }
 import ./timeline { Instant, Span, end_of_time }
+import ./worlds { is_in_storage }
 
-// Whether each trip has a registered fixture and rental, and any return comes after its own
-// departure and no later than the next.
+// Whether each trip has a registered fixture and rental, none leaves as it's put away, and any
+// return comes after its own departure and no later than the next departure or put-away.
 pub spec fn are_possible(state: State) -> Bool {
   every key: (Text, Instant) {
     if state.trips.row(key) is some(trip) {
       state.fixtures.row(key.0) is not none
         and state.rentals.row(trip.rental) is not none
+        and state.storage.row(key) != :put_away
         and if trip.returned is some(back) {
-          key.1 < back and no_departure_between(state, key.0, key.1, back)
+          key.1 < back and no_end_between(state, key.0, key.1, back)
         } else {
           true
         }
@@ -28,6 +30,13 @@ pub spec fn no_departure_between(state: State, fixture: Str, from: Int, to: Int)
   }
 }
 
+// Whether it has no put-away between them either.
+spec fn no_end_between(state: State, fixture: Str, from: Int, to: Int) -> Bool {
+  no_departure_between(state, fixture, from, to) and every t: Instant {
+    if from < t < to { state.storage.row((fixture, t)) != :put_away }
+  }
+}
+
 // Whether the fixture was out at time `t`, on a trip that left at `departed`.
 spec fn is_away(state: State, fixture: Str, departed: Instant, t: Int) -> Bool {
   trip = state.trips.row((fixture, departed)) else return false
@@ -35,7 +44,7 @@ spec fn is_away(state: State, fixture: Str, departed: Instant, t: Int) -> Bool {
     and if trip.returned is some(back) {
       t < back
     } else {
-      no_departure_between(state, fixture, departed, t + 1)
+      no_end_between(state, fixture, departed, t + 1)
     }
 }
 
@@ -50,12 +59,38 @@ pub proof fn a_fixture_is_on_one_trip_at_a_time(
   claim a == b
 }
 
+pub proof fn a_fixture_on_a_trip_is_not_in_storage(
+  state: State,
+  fixture: Text,
+  departed: Instant,
+  t: Instant,
+) {
+  require are_possible(state), is_away(state, fixture, departed, t)
+  claim not is_in_storage(state, fixture, t)
+}
+
 pub fn next_departure(state: State, fixture: Str, after: Instant) -> Instant {
   claim result == end_of_time or (after < result and state.trips.row((fixture, result)) is not none)
   claim no_departure_between(state, fixture, after, result)
 
   next = state.trips.all().under(fixture).after((fixture, after)).limit(1).keys()
   next.first()?.1 else end_of_time
+}
+
+// Returns when a trip that left at this time ends, if it has no return.
+fn latest_end(state: State, fixture: Str, departed: Instant) -> Instant {
+  claim result == end_of_time
+    or (departed < result
+      and (state.trips.row((fixture, result)) is not none
+        or state.storage.row((fixture, result)) == :put_away))
+  claim no_end_between(state, fixture, departed, result)
+
+  next = next_departure(state, fixture, departed)
+  for row in state.storage.all().under(fixture).after((fixture, departed)).before((fixture, next)) {
+    if row.value() is :put_away { return row.key().1 }
+  }
+
+  next
 }
 
 // Returns the fixture's last departure before this time, and its trip.
@@ -71,18 +106,23 @@ fn last_before(state: State, fixture: Str, at: Instant) -> (Instant, Trip)? {
   (departed, trip)
 }
 
-// Returns whether this trip is over by the next one, and starts once the one before is over.
+// Returns whether this time is strictly between one of the fixture's departures and its return.
+pub fn is_before_a_return(state: State, fixture: Str, at: Instant) -> Bool {
+  (_, trip) = last_before(state, fixture, at) else return false
+  trip.returned is some(back) and back > at
+}
+
+// Returns whether this trip is over by the next departure or put-away, and starts once the one
+// before is over.
 pub fn fits(state: State, fixture: Str, departed: Instant, trip: Trip) -> Bool {
   claim if are_possible(state) and state.trips.row((fixture, departed)) == trip { result }
 
   if state.storage.get((fixture, departed)) == :put_away { return false }
-  if trip.returned is some(back)
-      and not (departed < back <= next_departure(state, fixture, departed)) {
+  if trip.returned is some(back) and not (departed < back <= latest_end(state, fixture, departed)) {
     return false
   }
 
-  (_, earlier) = last_before(state, fixture, departed) else return true
-  not (earlier.returned is some(back) and back > departed)
+  not is_before_a_return(state, fixture, departed)
 }
 
 pub fn depart(edit state: State, rental: Str, fixture: Str, at: Instant) {
@@ -130,10 +170,11 @@ pub fn come_back(edit state: State, rental: Str, fixture: Str, at: Instant) {
     fail error.conflict("that trip already has a return", code: "already_recorded")
   }
 
+  if latest_end(state, fixture, departed) < at { fail not_out }
   state.trips.put((fixture, departed), Trip { ..trip, returned: at })
 }
 
-// Withdraws the departure at this time. Its return goes too, unless the fixture was already out on
+// Withdraws the departure at this time. Its return goes too, unless the fixture was still out on
 // the same rental.
 pub fn withdraw(edit state: State, fixture: Str, at: Instant) {
   claim if succeeds and are_possible(old state) { are_possible(state) }
@@ -144,12 +185,13 @@ pub fn withdraw(edit state: State, fixture: Str, at: Instant) {
   // Had this departure never been posted, its return would have ended that trip.
   if last_before(state, fixture, at) is some((departed, earlier))
       and earlier.rental == trip.rental
-      and earlier.returned is none {
+      and earlier.returned is none
+      and latest_end(state, fixture, departed) > at {
     state.trips.put((fixture, departed), trip)
   }
 }
 
-// Returns the rental that the fixture hasn't come back from.
+// Returns the rental that the fixture is still out on.
 pub fn current_rental(state: State, fixture: Str) -> Text? {
   claim every rental: Text {
     (result == rental) == any departed: Instant {
@@ -158,8 +200,9 @@ pub fn current_rental(state: State, fixture: Str) -> Text? {
     }
   }
 
-  (_, trip) = try last_before(state, fixture, end_of_time)
-  if trip.returned is none { trip.rental } else { none }
+  (departed, trip) = try last_before(state, fixture, end_of_time)
+  is_out = trip.returned is none and latest_end(state, fixture, departed) == end_of_time
+  if is_out { trip.rental } else { none }
 }
 
 fn span_of(state: State, fixture: Str, departed: Instant, trip: Trip) -> Span {
@@ -167,7 +210,7 @@ fn span_of(state: State, fixture: Str, departed: Instant, trip: Trip) -> Span {
     every t in 0..end_of_time { result.has(t) == is_away(state, fixture, departed, t) }
   }
 
-  Span { from: departed, to: trip.returned else next_departure(state, fixture, departed) }
+  Span { from: departed, to: trip.returned else latest_end(state, fixture, departed) }
 }
 
 // Returns the time that each of a rental's fixtures was away on it.

@@ -3,7 +3,8 @@
 // that its meter allows, and takes the least and the most.
 import server/saved_state
 import ./meter { Mark, Replacement }
-import ./state { Fixture, Kind, Place, Rental }
+import ./state { Fixture, Handling, Kind, Place, Rental }
+import ./storage
 import ./swaps { NewMove }
 import ./tours
 
@@ -37,6 +38,8 @@ type Step =
   | depart(Light, Time, Job)
   | come_back(Light, Time, Job)
   | undepart(Light, Time)
+  | handle(Light, Time, Handling)
+  | unhandle(Light, Time)
 
 fn together(first: Shift, second: Shift, third: Shift?) -> List<Shift> {
   if third is some(last) { [first, second, last] } else { [first, second] }
@@ -49,6 +52,7 @@ type Model {
   swaps: Map<(Piece, Int), List<Shift>> = Map(),
   departures: Map<(Light, Int), Job> = Map(),
   returns: Map<(Light, Int), Job> = Map(),
+  handlings: Map<(Light, Int), Handling> = Map(),
 }
 
 // Bit t of a history says whether the fixture was on in hour t.
@@ -93,10 +97,28 @@ fn Model.outermost(self, piece: Piece, t: Int) -> Spot? {
   none
 }
 
+fn Model.is_put_away_at(self, light: Light, t: Int) -> Bool {
+  @handlings.get((light, t)) == :put_away
+}
+
+// When the storage that the light is in during hour t began.
+fn Model.stored_since(self, light: Light, t: Int) -> Int? {
+  var since: Int? = none
+  for earlier in 0..=t {
+    if @is_put_away_at(light, earlier) {
+      since = since else earlier
+    } else if @handlings.has((light, earlier)) or @departures.has((light, earlier)) {
+      since = none
+    }
+  }
+
+  since
+}
+
 fn Model.job(self, light: Light, t: Int) -> Job? {
   var job: Job? = none
   for earlier in 0..=t {
-    if @returns.has((light, earlier)) { job = none }
+    if @returns.has((light, earlier)) or @is_put_away_at(light, earlier) { job = none }
     job = @departures.get((light, earlier)) else job
   }
 
@@ -110,6 +132,7 @@ fn Model.is_possible(self) -> Bool {
 
   Light.all.all(light => not @histories(light).is_empty())
     and @returns.all(((light, t), job) => @job(light, t - 1) == job)
+    and @departures.all(((light, t), _) => not @is_put_away_at(light, t))
 }
 
 // Returns whether the step should be accepted. If not, the model is to be thrown away.
@@ -125,6 +148,8 @@ fn Model.try_step(edit self, step: Step) -> Bool {
     :depart(light, t, job) => add(edit @departures, (light, t), job)
     :come_back(light, t, job) => add(edit @returns, (light, t), job)
     :undepart(light, t) => @remove_departure(light, t)
+    :handle(light, t, handling) => add(edit @handlings, (light, t), handling)
+    :unhandle(light, t) => @handlings.swap_remove((light, t)) is not none
   }
 
   is_new and @is_possible()
@@ -265,6 +290,8 @@ fn post(edit state: State, step: Step) {
     :depart(light, t, job) => trips.depart(edit state, job.name, light.name, t * hour)
     :come_back(light, t, job) => trips.come_back(edit state, job.name, light.name, t * hour)
     :undepart(light, t) => trips.withdraw(edit state, light.name, t * hour)
+    :handle(light, t, handling) => storage.record(edit state, ["{light}"], t * hour, handling)
+    :unhandle(light, t) => storage.withdraw(edit state, light.name, t * hour)
   }
 }
 
@@ -313,6 +340,8 @@ fn expect_same_hours(state: State, model: Model) {
 fn expect_same_clearance(state: State, model: Model) {
   for fixture in Light.all {
     expect trips.current_rental(state, fixture.name) == model.job(fixture, age).map(job => "{job}")
+    expect storage.stored_since(state, fixture.name).map(at => at / hour)
+      == model.stored_since(fixture, age)
 
     fitted = Piece.all.filter(piece => model.is_in(piece, fixture, age))
     left = fitted.map(piece => model.ratings[Int(piece)].life - model.lifetime(piece).high / hour)
@@ -337,7 +366,7 @@ fn expect_same_clearance(state: State, model: Model) {
 // A fixed count of steps, since a generated list is seldom long enough for its steps to meet.
 test "refusals, ranges and clearances are exactly the model's" (
   ratings: Ratings,
-  steps: [Step; 60],
+  steps: [Step; 80],
 ) {
   set_time_limit(120s)
   var state = stocked(ratings), model = Model { ratings }
@@ -359,12 +388,13 @@ fn undo(step: Step) -> Step? {
     :read_meter(light, t, _) | :replace_meter(light, t, _, _) => :unread(light, t)
     :move(piece, t, _) | :move_together(t, (piece, _), _, _) => :unmove(piece, t)
     :depart(light, t, _) => :undepart(light, t)
-    :come_back(_, _, _) | :unread(_, _) | :unmove(_, _) | :undepart(_, _) => none
+    :handle(light, t, _) => :unhandle(light, t)
+    :come_back(_, _, _) | :unread(_, _) | :unmove(_, _) | :undepart(_, _) | :unhandle(_, _) => none
   }
 }
 
 test "an entry that's posted and then withdrawn leaves the records as they were" (
-  steps: [Step; 60],
+  steps: [Step; 80],
 ) {
   set_time_limit(120s)
   var state = stocked([Rating { life: 6, prior: 0 }; 3])
@@ -378,6 +408,7 @@ test "an entry that's posted and then withdrawn leaves the records as they were"
     expect after.readings.all().to_list() == before.readings.all().to_list()
     expect after.moves.all().to_list() == before.moves.all().to_list()
     expect after.trips.all().to_list() == before.trips.all().to_list()
+    expect after.storage.all().to_list() == before.storage.all().to_list()
   }
 }
 
