@@ -683,6 +683,10 @@ fn send_out(by: TestClient, at: Str) -> Text {
   outcome(post_load(by, "/rentals/R/departures", at, ["F"]))
 }
 
+fn read_at(by: TestClient, at: Str, hours: Int, fixture: Str = "F") -> Text {
+  outcome(by.post("/fixtures/{fixture}/readings", body("<'at':'{at}','hours':{hours}>")))
+}
+
 fn take_back(by: TestClient, at: Str) -> Text {
   outcome(post_load(by, "/rentals/R/returns", at, ["F"]))
 }
@@ -789,6 +793,78 @@ test "a return and an earlier put-away that arrive at once can't both be saved" 
     }))
 
     expect outcomes == ["ok", "already_out"] or outcomes == ["not_out", "ok"]
+  })
+}
+
+test "a reading can't show running in storage, until a departure explains it" {
+  with_lamp_in_f(ada => {
+    expect read_at(ada, june(1), 0) == "ok" and put_away(ada, june(1)) == "ok"
+    expect read_at(ada, june(10), 30) == "ran_in_storage"
+    expect read_at(ada, june(10), 300) == "meter_outruns_clock"
+
+    expect send_out(ada, june(8)) == "ok"
+    expect read_at(ada, june(10), 30) == "ok" and stored_since(ada) == "null"
+    expect withdraw(ada, "trips", june(8)) == "ran_in_storage"
+  })
+}
+
+test "running in storage is the last reason for refusing, and names the two readings" {
+  with_lamp_in_f(ada => {
+    expect read_at(ada, june(1), 0) == "ok" and read_at(ada, june(5), 40) == "ok"
+    refused = post_load(ada, "/storage/put-aways", june(2), ["G", "F"])
+    expect outcome(refused) == "ran_in_storage" and refused.text_at("field") == "fixtures[1]"
+    for words in [june(1), june(5), "a take-out or a departure may need posting first"] {
+      expect refused.text_at("message").contains(words)
+    }
+
+    expect ada.get("/fixtures/G/storage").int_at("items.size") == 0
+
+    // Here the other reason is a later fixture's, and then a later pair of readings'.
+    expect post_load(ada, "/storage/put-aways", june(2), ["F", "H"]).text_at("error")
+      == "unknown_fixture"
+    expect put_away(ada, june(1)) == "ran_in_storage" and take_out(ada, june(3)) == "ok"
+    expect put_away(ada, june(1)) == "ok"
+    expect read_at(ada, june(3), 41) == "meter_runs_backward"
+  })
+}
+
+test "a replacement can't be withdrawn if the one meter would have run in storage" {
+  with_lamp_in_f(ada => {
+    expect read_at(ada, june(1), 0) == "ok" and put_away(ada, june(1)) == "ok"
+    path = "/fixtures/F/meter-replacements"
+    expect outcome(ada.post(path, body("<'at':'{june(2)}','old_hours':1,'new_hours':9>")))
+      == "ran_in_storage"
+    expect outcome(ada.post(path, body("<'at':'{june(2)}','new_hours':9>"))) == "ok"
+    expect read_at(ada, june(3), 9) == "ok"
+    expect withdraw(ada, "readings", june(2)) == "ran_in_storage"
+  })
+}
+
+test "a put-away and a reading that contradict each other and arrive at once can't both be saved" {
+  with_lamp_in_f(ada => {
+    wes = hire("wes", "warehouse")
+    expect read_at(ada, june(1), 0) == "ok"
+    outcomes = simulate(only: [], () => tasks.map_index(2, i => match i {
+      0 => read_at(ada, june(10), 30)
+      else => put_away(wes, june(2))
+    }))
+
+    expect outcomes.sorted() == ["ok", "ran_in_storage"]
+  })
+}
+
+test "a put-away ends a rental that has no return" {
+  with_lamp_in_f(ada => {
+    expect read_at(ada, june(1), 0) == "ok" and send_out(ada, june(1)) == "ok"
+    expect put_away(ada, june(3)) == "ok" and read_at(ada, june(10), 20) == "ok"
+    expect ada.get("/fixtures/F").json_at("out_on") == "null"
+    expect take_back(ada, june(4)) == "not_out" and take_back(ada, june(3)) == "ok"
+    expect take_back(ada, june(4)) == "already_recorded"
+
+    refused = post_load(ada, "/storage/put-aways", june(2), ["G", "F"])
+    expect outcome(refused) == "already_out" and refused.text_at("field") == "fixtures[1]"
+    expect ada.get("/fixtures/G/storage").int_at("items.size") == 0
+    expect put_away(ada, june(1)) == "already_recorded"
   })
 }
 

@@ -43,6 +43,15 @@ pub fn fault(earlier: Mark, later: Mark) -> Fault? {
   if ran < 0 { :runs_backward } else if ran > later.at - earlier.at { :outruns_clock } else { none }
 }
 
+// Whether the meter gained more between two neighboring marks than the time that the fixture wasn't
+// stored.
+pub fn ran_in_storage(earlier: Mark, later: Mark, unstored: [Span]) -> Bool {
+  proved require in_order(unstored)
+  claim result == ((advance(earlier, later) else 0) > fitted_time(unstored, earlier.at, later.at))
+
+  metered(earlier, later) is some(ran) and ran > time_fitted(unstored, earlier.at, later.at)
+}
+
 // A part was fitted for `fitted` of a window of time, and the fixture ran for `ran` of it. At most,
 // all of that running was while the part was in. At least, it was what wouldn't fit in the rest.
 fn share(window: Int, fitted: Int, ran: Int?) -> Range {

@@ -9,7 +9,8 @@ import ./hours { Hours }
 import ./meter { Entry, Mark, Replacement }
 import ./paging { Page, Wanted }
 import ./state { database, State }
-import ./timeline { Instant }
+import ./storage
+import ./timeline { Instant, Span }
 import ./worlds { are_neighbors, is_stored }
 
 pub fn add_routes(edit router: http.Router<Text>) {
@@ -116,7 +117,8 @@ pub fn disagreement(state: State, fixture: Str, at: Instant) -> Disagreement? {
 }
 
 fn check_agreement(state: State, fixture: Str, at: Instant) {
-  found = disagreement(state, fixture, at) else return
+  found = disagreement(state, fixture, at)
+    else return storage.check_meter(state, fixture, Span { from: at, to: at })
   (from, to) = (timeline.moment(found.earlier), timeline.moment(found.later))
   match found.fault {
     :runs_backward => fail error.conflict(
@@ -133,9 +135,11 @@ fn check_agreement(state: State, fixture: Str, at: Instant) {
 pub fn record(edit state: State, fixture: Str, mark: Mark) {
   claim if succeeds and are_possible(old state) { are_possible(state) }
 
-  // A new mark for a registered fixture is only refused if it disagrees with the others.
+  // A new mark for a registered fixture is only refused if it disagrees with the others, or with
+  // the fixture's storage.
   claim if (old state).fixtures.has(fixture) and not (old state).readings.has((fixture, mark.at)) {
-    is_stored(state, fixture, mark) and (succeeds or not worlds.readings_agree(state))
+    is_stored(state, fixture, mark)
+      and (succeeds or not (worlds.readings_agree(state) and worlds.nothing_ran_in_storage(state)))
   }
 
   _ = state.fixture(fixture)

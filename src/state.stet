@@ -8,7 +8,8 @@ import ./hours { Hours }
 import ./meter
 import ./nesting
 import ./readings
-import ./timeline { Instant }
+import ./storage
+import ./timeline { Instant, Span }
 import ./trips
 import ./whereabouts
 
@@ -115,6 +116,12 @@ pub fn State.can_hold_parts(self, place: Place) -> Bool {
   }
 }
 
+// Whether the meter had time for its readings, after an entry that may have lengthened some
+// storage.
+fn State.had_time_from(self, fixture: Str, at: Instant) -> Bool {
+  storage.overrun(self, fixture, storage.until_next_entry(self, fixture, at)) is none
+}
+
 pub State is saved_state.Stored {
   keeps_members = true
 
@@ -180,6 +187,19 @@ pub State is saved_state.Stored {
     })
 
     tx.guard_rule("a fixture isn't put away while it's out on a rental", storage_fits)
+
+    // Only these changes can leave a meter short of time.
+    meters_had_time = entries.all_changes(before.readings, ((fixture, at), _, _) => {
+      storage.overrun(after, fixture, Span { from: at, to: at }) is none
+    })
+      and handled.all_changes(before.storage, ((fixture, at), _, handling) => {
+        handling == :take_out or after.had_time_from(fixture, at)
+      })
+      and journeys.all_changes(before.trips, ((fixture, at), _, trip) => {
+        trip is not none or after.had_time_from(fixture, at)
+      })
+
+    tx.guard_rule("no meter runs in storage", meters_had_time)
 
     // No route can take possible records to impossible ones, or set off a guard on the way.
     if not tx.skips_proof {

@@ -11,13 +11,15 @@ fn sample() -> State {
   state.rentals.insert("R", Rental { customer: "Opera" })
   state.trips.insert(("F", 10), Trip { rental: "R", returned: 20 })
   state.storage.insert(("F", 40), :put_away)
+  state.storage.insert(("F", 2 * hour), :take_out)
   state.readings.insert(("F", 10 * hour), :reading(100))
   state
 }
 
 // Returns whether the rules let someone in the warehouse make this edit to the sample.
-fn is_allowed(make_edit: fn(edit State)) -> Bool {
-  before = sample()
+fn is_allowed(make_edit: fn(edit State)) -> Bool { is_allowed_from(sample(), make_edit) }
+
+fn is_allowed_from(before: State, make_edit: fn(edit State)) -> Bool {
   var after = copy before, tx = saved_state.fake_tx("wes", Moment.epoch())
   make_edit(edit after)
   saved_state.run_rules(before, after, edit tx)
@@ -72,4 +74,22 @@ test "a fixture isn't put away while it's out on a rental" {
   expect may_handle(15, :take_out) and not may_handle(15, :put_away)
   expect may_travel(30, 40) and may_travel(30, none) and not may_travel(30, 41)
   expect not may_handle(9, :take_out, fixture: "G")
+}
+
+// Returns whether the rules allow this edit to a fixture that ran for three of the hours from 10
+// to 14, and was stored for the other.
+fn had_time_after(make_edit: fn(edit State)) -> Bool {
+  var before = sample()
+  before.readings.insert(("F", 14 * hour), :reading(103))
+  before.storage.insert(("F", 12 * hour), :put_away)
+  before.trips.insert(("F", 13 * hour), Trip { rental: "R" })
+  is_allowed_from(before, make_edit)
+}
+
+test "no meter runs in storage" {
+  expect had_time_after(state => state.storage.put(("F", 14 * hour), :put_away))
+  expect not had_time_after(state => state.storage.put(("F", 14 * hour - 1), :put_away))
+  expect not had_time_after(state => state.readings.put(("F", 14 * hour), :reading(103.01)))
+  expect not had_time_after(state => state.storage.remove(("F", 2 * hour)))
+  expect not had_time_after(state => state.trips.remove(("F", 13 * hour)))
 }

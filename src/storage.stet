@@ -5,10 +5,13 @@ import json { Json }
 import server/http { Created, Reply, Request, Response }
 import server/verbs { Verbs }
 import ./access { Worker }
+import ./history { in_order, is_fitted }
+import ./meter
 import ./paging { Page, Wanted }
+import ./readings
 import ./rentals { Load }
 import ./state { database, Handling, State }
-import ./timeline { Instant, end_of_time }
+import ./timeline { Instant, Span, end_of_time }
 import ./trips
 import ./worlds { is_in_storage }
 
@@ -37,9 +40,76 @@ pub fn stored_since(state: State, fixture: Str) -> Instant? {
   since
 }
 
+// Returns the pieces of a span for which the fixture wasn't stored, in order.
+pub fn unstored(state: State, fixture: Str, during: Span) -> List<Span> {
+  claim in_order(result)
+  claim every t: Int {
+    is_fitted(result, t) == (during.has(t) and not is_in_storage(state, fixture, t))
+  }
+
+  var found = List<Span>(), to = during.to
+  for row in state.storage.all().under(fixture).before((fixture, during.to)).reversed() {
+    (_, at) = row.key()
+    freed = if row.value() is :take_out { at } else { trips.next_departure(state, fixture, at) }
+    from = max(freed, during.from)
+    if from < to { found.push(Span { from, to }) }
+    to = at
+    if to <= during.from { break }
+  }
+
+  if during.from < to { found.push(Span { from: during.from, to }) }
+  found.reversed()
+}
+
+// Returns the time from `at` until the fixture's next put-away, take-out or departure. An entry at
+// `at` makes no difference to whether it's stored at any other time.
+pub fn until_next_entry(state: State, fixture: Str, at: Instant) -> Span {
+  next = state.storage.all().under(fixture).after((fixture, at)).limit(1).keys()
+  Span {
+    from: at,
+    to: min(next.first()?.1 else end_of_time, trips.next_departure(state, fixture, at)),
+  }
+}
+
+// Looks in and around a span for two readings that the meter must have run in storage between, and
+// returns their times.
+pub fn overrun(state: State, fixture: Str, around: Span) -> Span? {
+  claim (result is none) == worlds.had_time_around(state, fixture, around.from, around.to)
+
+  marks = readings.marks_around(state, fixture, around.from, around.to)
+  if marks.size < 2 { return none }
+  free = unstored(state, fixture, Span { from: marks[0].at, to: marks[marks.size - 1].at })
+  for i in 1..marks.size {
+    if meter.ran_in_storage(marks[i - 1], marks[i], free) {
+      return Span { from: marks[i - 1].at, to: marks[i].at }
+    }
+  }
+
+  none
+}
+
+pub fn check_meter(state: State, fixture: Str, around: Span) {
+  found = overrun(state, fixture, around) else return
+  (from, to) = (timeline.moment(found.from), timeline.moment(found.to))
+  fail error.conflict(
+    "the meter would have run in storage from {from} to {to}, so a take-out or a departure may need posting first",
+    code: "ran_in_storage",
+  )
+}
+
 pub fn record(edit state: State, fixtures: [Text], at: Instant, handling: Handling) {
   for i, fixture in fixtures {
     add_entry(edit state, fixture, at, handling) catch e {
+      fail error.with_field(e, "fixtures[{i}]")
+    }
+  }
+
+  // A take-out only leaves a meter more time.
+  if handling is :take_out { return }
+
+  // This waits for all of the fixtures, since any other reason for refusing comes first.
+  for i, fixture in fixtures {
+    check_meter(state, fixture, until_next_entry(state, fixture, at)) catch e {
       fail error.with_field(e, "fixtures[{i}]")
     }
   }
@@ -71,6 +141,7 @@ fn add_entry(edit state: State, fixture: Str, at: Instant, handling: Handling) {
 pub fn withdraw(edit state: State, fixture: Str, at: Instant) {
   if not state.storage.has((fixture, at)) { fail error.not_found() }
   state.storage.remove((fixture, at))
+  check_meter(state, fixture, until_next_entry(state, fixture, at))
 }
 
 fn post_put_away(caller: Worker, request: Request, load: Load) -> Response {

@@ -3,6 +3,7 @@
 import error
 import ./nesting { Stay }
 import ./state { State, Trip }
+import ./storage
 import ./timeline { Instant, Span, end_of_time }
 import ./worlds { is_in_storage }
 
@@ -189,6 +190,9 @@ pub fn withdraw(edit state: State, fixture: Str, at: Instant) {
       and latest_end(state, fixture, departed) > at {
     state.trips.put((fixture, departed), trip)
   }
+
+  // It may have been all that ended some storage.
+  storage.check_meter(state, fixture, storage.until_next_entry(state, fixture, at))
 }
 
 // Returns the rental that the fixture is still out on.

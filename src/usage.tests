@@ -125,6 +125,14 @@ fn Model.job(self, light: Light, t: Int) -> Job? {
   job
 }
 
+fn Model.stays_off_in_storage(self, light: Light, history: Int) -> Bool {
+  List.filled_by(age, t => t).all(t => not is_on(history, t) or @stored_since(light, t) is none)
+}
+
+fn Model.must_run_in_storage(self) -> Bool {
+  Light.all.any(light => not @histories(light).any(on => @stays_off_in_storage(light, on)))
+}
+
 fn Model.is_possible(self) -> Bool {
   for t in 0..=age {
     if Piece.all.any(piece => @outermost(piece, t) is none) { return false }
@@ -135,8 +143,10 @@ fn Model.is_possible(self) -> Bool {
     and @departures.all(((light, t), _) => not @is_put_away_at(light, t))
 }
 
-// Returns whether the step should be accepted. If not, the model is to be thrown away.
-fn Model.try_step(edit self, step: Step) -> Bool {
+type Outcome = accepted | ran_in_storage | refused_otherwise
+
+// Returns what should come of the step. If it's refused, the model is to be thrown away.
+fn Model.try_step(edit self, step: Step) -> Outcome {
   is_new = match step {
     :read_meter(light, t, dial) => add(edit @dials, (light, t), (some(Int(dial)), Int(dial)))
     :replace_meter(light, t, was, dial) =>
@@ -152,7 +162,8 @@ fn Model.try_step(edit self, step: Step) -> Bool {
     :unhandle(light, t) => @handlings.swap_remove((light, t)) is not none
   }
 
-  is_new and @is_possible()
+  if not (is_new and @is_possible()) { return :refused_otherwise }
+  if @must_run_in_storage() { :ran_in_storage } else { :accepted }
 }
 
 fn Model.add_swap(edit self, t: Int, shifts: [Shift]) -> Bool {
@@ -295,9 +306,11 @@ fn post(edit state: State, step: Step) {
   }
 }
 
-fn is_accepted(edit state: State, step: Step) -> Bool {
+fn outcome(edit state: State, step: Step) -> Outcome {
   var draft = copy state
-  post(edit draft, step) catch _ { return false }
+  post(edit draft, step) catch e {
+    return if e.code == "ran_in_storage" { :ran_in_storage } else { :refused_otherwise }
+  }
 
   // A rule that's too strict would turn a fair entry into a 500.
   var tx = saved_state.fake_tx("wes", Moment.epoch())
@@ -305,8 +318,10 @@ fn is_accepted(edit state: State, step: Step) -> Bool {
   expect tx.broken_rule is none
 
   state = draft
-  true
+  :accepted
 }
+
+fn is_accepted(edit state: State, step: Step) -> Bool { outcome(edit state, step) is :accepted }
 
 fn line(ranges: Map<Text, Range>, id: Str) -> Range { ranges.get(id) else Range {} }
 
@@ -372,9 +387,9 @@ test "refusals, ranges and clearances are exactly the model's" (
   var state = stocked(ratings), model = Model { ratings }
   for i, step in steps {
     var next = copy model
-    should_accept = next.try_step(step)
-    expect is_accepted(edit state, step) == should_accept
-    if should_accept { model = next }
+    expected = next.try_step(step)
+    expect outcome(edit state, step) == expected
+    if expected is :accepted { model = next }
     if i % 10 == 9 {
       expect_same_hours(state, model)
       expect_same_clearance(state, model)

@@ -40,6 +40,16 @@ pub spec fn is_in_storage(state: State, fixture: Str, t: Int) -> Bool {
   }
 }
 
+// How long the fixture wasn't in storage between two times.
+pub spec fn unstored_time(state: State, fixture: Str, from: Int, to: Int) -> Int {
+  claim 0 <= result <= max(to - from, 0)
+  decreases to - from
+
+  if to <= from { return 0 }
+  unstored_time(state, fixture, from, to - 1)
+    + if is_in_storage(state, fixture, to - 1) { 0 } else { 1 }
+}
+
 // Whether this time has gone by. A later reading shows that it has, even if the clock is set back.
 pub spec fn is_past(state: State, fixture: Str, t: Int, now: Instant) -> Bool {
   t < now or any later: Instant {
@@ -112,6 +122,26 @@ pub spec fn readings_agree(state: State) -> Bool {
       }
     }
   }
+}
+
+// Whether the meter gained no more between two marks than the time that the fixture wasn't stored.
+pub spec fn had_time(state: State, fixture: Str, earlier: Mark, later: Mark) -> Bool {
+  (meter.advance(earlier, later) else 0) <= unstored_time(state, fixture, earlier.at, later.at)
+}
+
+// Whether that's so of all the neighboring marks that reach into the time from `from` to `to`.
+pub spec fn had_time_around(state: State, fixture: Str, from: Int, to: Int) -> Bool {
+  every earlier: Mark {
+    every later: Mark {
+      if are_neighbors(state, fixture, earlier, later) and earlier.at <= to and from <= later.at {
+        had_time(state, fixture, earlier, later)
+      }
+    }
+  }
+}
+
+pub spec fn nothing_ran_in_storage(state: State) -> Bool {
+  every fixture: Text { had_time_around(state, fixture, 0, end_of_time) }
 }
 
 // Readings that agree could really have happened, so a claim about the worlds that fit isn't empty.
