@@ -858,6 +858,7 @@ test "a put-away ends a rental that has no return" {
     expect read_at(ada, june(1), 0) == "ok" and send_out(ada, june(1)) == "ok"
     expect put_away(ada, june(3)) == "ok" and read_at(ada, june(10), 20) == "ok"
     expect ada.get("/fixtures/F").json_at("out_on") == "null"
+    expect rental_hours(ada) == "20.00 to 20.00"
     expect take_back(ada, june(4)) == "not_out" and take_back(ada, june(3)) == "ok"
     expect take_back(ada, june(4)) == "already_recorded"
 
@@ -865,6 +866,99 @@ test "a put-away ends a rental that has no return" {
     expect outcome(refused) == "already_out" and refused.text_at("field") == "fixtures[1]"
     expect ada.get("/fixtures/G/storage").int_at("items.size") == 0
     expect put_away(ada, june(1)) == "already_recorded"
+  })
+}
+
+// A part's hours, as in "16.00 to 40.00, 0.00 unmetered".
+fn part_hours(by: TestClient, part: Str = "L") -> Text {
+  report = by.get("/reports/parts/{part}")
+  "{range_at(report, "hours")}, {report.json_at("hours.unmetered")} unmetered"
+}
+
+test "a fixture that's put away gains no more hours, and so can be cleared" {
+  with_lamp_in_f(ada => {
+    expect read_at(ada, june(1), 0) == "ok" and read_at(ada, june(10), 100) == "ok"
+    expect verdict(ada, "F", "300") == "too_little_life" and stored_since(ada) == "null"
+
+    expect put_away(ada, june(11)) == "ok"
+    expect part_hours(ada) == "100.00 to 124.00, 24.00 unmetered"
+    expect verdict(ada, "F", "300") == "cleared" and stored_since(ada) == june(11)
+    expect ada.get("/reports/tour?hours=300").json_at("items.0.parts.0.hours_left") == "626.00"
+
+    expect put_away(ada, june(10)) == "ok"
+    expect part_hours(ada) == "100.00 to 100.00, 0.00 unmetered" and stored_since(ada) == june(10)
+
+    for day in [10, 11] { expect withdraw(ada, "storage", june(day)) == "ok" }
+    expect verdict(ada, "F", "300") == "too_little_life"
+  })
+}
+
+test "storage on either side of a rental raises its lowest figure" {
+  with_lamp_in_f(ada => {
+    expect read_at(ada, june(1), 0) == "ok" and send_out(ada, june(2)) == "ok"
+    expect take_back(ada, june(12)) == "ok" and read_at(ada, june(13), 100) == "ok"
+    expect rental_hours(ada) == "52.00 to 100.00"
+    expect put_away(ada, june(1)) == "ok" and rental_hours(ada) == "76.00 to 100.00"
+
+    expect put_away(ada, june(12)) == "ok"
+    report = ada.get("/reports/rentals/R")
+    for path in ["hours", "fixtures.0.hours", "parts.0.hours"] {
+      expect range_at(report, path) == "100.00 to 100.00"
+    }
+  })
+}
+
+test "storage narrows the ranges on both sides of a swap, as far as the meter allows" {
+  with_lamp_in_f(ada => {
+    expect read_at(ada, june(1), 500) == "ok" and read_at(ada, june(5), 540) == "ok"
+    _ = swap_in_june(ada, 4, [("L", "shelf"), ("L2", "F")])
+    expect part_hours(ada) == "16.00 to 40.00, 0.00 unmetered"
+    expect put_away(ada, june(2)) == "ran_in_storage"
+
+    figures = ada.get("/reports/parts").json_at("items.0")
+    expect take_out(ada, june(4)) == "ok"
+      and ada.get("/reports/parts").json_at("items.0") == figures
+    for day in [2, 5] { expect put_away(ada, june(day)) == "ok" }
+    for id in ["L", "L2"] {
+      expect part_hours(ada, id) == "16.00 to 24.00, 0.00 unmetered"
+    }
+
+    expect put_away(ada, june(1, hour: 12)) == "ran_in_storage"
+    expect withdraw(ada, "storage", june(4)) == "ran_in_storage"
+    expect put_away(ada, june(1, hour: 16)) == "ok"
+    expect part_hours(ada) == "16.00 to 16.00, 0.00 unmetered"
+    expect part_hours(ada, "L2") == "24.00 to 24.00, 0.00 unmetered"
+  })
+}
+
+test "stored time isn't unmetered before the first reading, or under a dead meter" {
+  with_lamp_in_f(ada => {
+    expect put_away(ada, june(2)) == "ok" and take_out(ada, june(9)) == "ok"
+    expect read_at(ada, june(10), 1_000) == "ok" and put_away(ada, june(11)) == "ok"
+    replaced = ada.post("/fixtures/F/meter-replacements", body("<'at':'{june(20)}','new_hours':0>"))
+    expect outcome(replaced) == "ok"
+    expect part_hours(ada) == "0.00 to 72.00, 72.00 unmetered" and stored_since(ada) == june(11)
+
+    listed = ada.get("/fixtures/F/storage")
+    expect listed.int_at("items.size") == 3 and listed.text_at("items.0.at") == june(11)
+    for i, kind in ["put_away", "take_out", "put_away"] {
+      expect listed.text_at("items.{i}.kind") == kind
+    }
+  })
+}
+
+test "a lamp gains nothing in a stored fixture that's never read, which still has its line" {
+  with_lamp_in_f(ada => {
+    expect put_away(ada, june(1)) == "ok"
+    _ = swap_in_june(ada, 2, [("L", "G")])
+    expect read_at(ada, june(1), 0, "G") == "ok" and read_at(ada, june(3), 48, "G") == "ok"
+    expect put_away(ada, june(3), "G") == "ok"
+    expect part_hours(ada) == "24.00 to 24.00, 0.00 unmetered"
+    expect ada.get("/reports/parts/L").json_at("fixtures.0")
+      == `{"id":"F","hours":{"low":0.00,"high":0.00,"unmetered":0.00}}`
+
+    expect put_away(ada, june(5)) == "ok" and stored_since(ada) == june(1)
+    expect take_out(ada, june(4)) == "ok" and stored_since(ada) == june(5)
   })
 }
 

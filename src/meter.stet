@@ -49,11 +49,12 @@ pub fn ran_in_storage(earlier: Mark, later: Mark, unstored: [Span]) -> Bool {
   proved require in_order(unstored)
   claim result == ((advance(earlier, later) else 0) > fitted_time(unstored, earlier.at, later.at))
 
-  metered(earlier, later) is some(ran) and ran > time_fitted(unstored, earlier.at, later.at)
+  metered(earlier, later) is some(ran) and ran > time_within(unstored, earlier.at, later.at)
 }
 
-// A part was fitted for `fitted` of a window of time, and the fixture ran for `ran` of it. At most,
-// all of that running was while the part was in. At least, it was what wouldn't fit in the rest.
+// A part was fitted for `fitted` of a window's unstored time, and the fixture ran for `ran` of it.
+// At most, all of that running was while the part was in. At least, it was what wouldn't fit in the
+// rest.
 fn share(window: Int, fitted: Int, ran: Int?) -> Range {
   // The range has every split of the running time that's possible, and no other.
   claim if ran is some(whole) {
@@ -67,13 +68,14 @@ fn share(window: Int, fitted: Int, ran: Int?) -> Range {
   Range { low: max(known - (window - fitted), 0), high: min(known, fitted) }
 }
 
-fn time_fitted(spans: [Span], from: Instant, to: Instant) -> Int {
+fn time_within(spans: [Span], from: Instant, to: Instant) -> Int {
   proved require in_order(spans)
   claim result == fitted_time(spans, from, to)
 
   var total = 0
-  for i, span in spans {
-    proof history.last_span_adds_its_time(spans[..i + 1], from, to)
+  near = timeline.reaching(spans, from, to)
+  for i, span in near {
+    proof history.last_span_adds_its_time(near[..i + 1], from, to)
     total += span.time_between(from, to)
   }
 
@@ -89,14 +91,21 @@ fn until_first(first: Mark, spans: [Span]) -> Range {
   claim result.low == 0 and result.unmetered == result.high
   claim result.high == min(fitted, shown_at(first) else fitted)
 
-  whole = time_fitted(spans, 0, first.at)
+  whole = time_within(spans, 0, first.at)
   most = if first.entry.hours_before() is some(shown) { min(whole, in_ms(shown)) } else { whole }
   Range { high: most, unmetered: most }
 }
 
 // Carries a part's range on through one more window, in which the fixture ran for `ran`.
-fn extend(total: Range, spans: [Span], from: Instant, to: Instant, ran: Int?) -> Range {
-  proved require in_order(spans) and from <= to
+fn extend(
+  total: Range,
+  spans: [Span],
+  unstored: [Span],
+  from: Instant,
+  to: Instant,
+  ran: Int?,
+) -> Range {
+  proved require in_order(spans) and in_order(unstored) and from <= to
   claim result.low >= total.low
     and result.high - total.high <= fitted_time(spans, 0, to) - fitted_time(spans, 0, from)
   claim if ran is some(known) and fitted_time(spans, from, to) == to - from {
@@ -127,7 +136,7 @@ fn extend(total: Range, spans: [Span], from: Instant, to: Instant, ran: Int?) ->
     history.part_time_is_bounded(on, spans, from, to)
   }
 
-  total.plus(share(to - from, time_fitted(spans, from, to), ran))
+  total.plus(share(time_within(unstored, from, to), time_within(spans, from, to), ran))
 }
 
 // How far one meter moved between two neighboring marks. Hours are in hundredths, of 36,000 ms
@@ -258,9 +267,11 @@ pub spec fn is_all_possible(range: Range, marks: [Mark], spans: [Span], to: Int)
 pub spec fn horizon(marks: [Mark], now: Int) -> Int { max(now, marks.last()?.at else 0) }
 
 // Returns how long a part ran in a fixture that has these marks, if it was fitted during `spans`.
-// From the last mark until `now`, the fixture may have been on or off. Earlier marks may be left
-// out, so long as one that's listed is from before the part was fitted.
-pub fn credit(marks: [Mark], spans: [Span], now: Instant) -> Range {
+// The fixture could only run during `unstored`, which has to include all of `spans`. From the last
+// mark until `now`, it may have been on or off. Earlier marks may be left out, so long as one
+// that's listed is from before the part was fitted.
+pub fn credit(marks: [Mark], spans: [Span], unstored: [Span], now: Instant) -> Range {
+  proved require in_order(unstored)
   require every i in 1..marks.size { marks[i - 1].at < marks[i].at }
   require every i in 1..spans.size { spans[i - 1].to <= spans[i].from }
 
@@ -305,7 +316,7 @@ pub fn credit(marks: [Mark], spans: [Span], now: Instant) -> Range {
     } else {
       ran = metered(marks[i - 1], mark)
       spec so_far = total
-      total = extend(total, spans, from, mark.at, ran)
+      total = extend(total, spans, unstored, from, mark.at, ran)
       prove if all_agree(marks) { is_all_possible(total, marks[..i + 1], spans, mark.at) } by {
         stays_possible(so_far, total, marks[..i], marks[..i + 1], spans, from, mark.at, ran)
       }
@@ -314,7 +325,7 @@ pub fn credit(marks: [Mark], spans: [Span], now: Instant) -> Range {
     from = mark.at
   }
 
-  whole = extend(total, spans, from, max(now, from), none)
+  whole = extend(total, spans, unstored, from, max(now, from), none)
   prove if all_agree(marks) { is_all_possible(whole, marks, spans, max(now, from)) } by {
     stays_possible(total, whole, marks, marks, spans, from, max(now, from), none)
   }

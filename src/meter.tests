@@ -8,8 +8,8 @@ fn replacement(at: Int, old_hours: Hours?, new_hours: Hours) -> Mark {
 
 // Returns the lowest, highest and unmetered hours. All times are in hours.
 fn credited(marks: [Mark], spans: [(Int, Int)], now: Int) -> (Int, Int, Int) {
-  range =
-    credit(marks, spans.map(((from, to)) => Span { from: from * hour, to: to * hour }), now * hour)
+  fitted = spans.map(((from, to)) => Span { from: from * hour, to: to * hour })
+  range = credit(marks, fitted, [timeline.all_time], now * hour)
   (range.low / hour, range.high / hour, range.unmetered / hour)
 }
 

@@ -1,5 +1,6 @@
 // Times and stretches of time. They're kept as whole milliseconds, so that sums of them are exact.
 import error
+import ./history { in_order, is_fitted }
 
 // Later than any time that can be posted. Whatever hasn't ended yet lasts until then.
 pub const end_of_time = 1 << 48
@@ -24,6 +25,33 @@ pub fn Span.overlap(self, other: Span) -> Span? {
 // How much of this span is between two times.
 pub fn Span.time_between(self, from: Instant, to: Instant) -> Int {
   max(min(@to, to) - max(@from, from), 0)
+}
+
+// Returns those of some spans, which are in order, that reach into the time from `from` to `to`.
+pub fn reaching(spans: [Span], from: Instant, to: Instant) -> [Span] {
+  claim if in_order(spans) {
+    in_order(result) and every t in from..to { is_fitted(result, t) == is_fitted(spans, t) }
+  }
+
+  later = spans[spans.partition_point(span => span.to <= from)..]
+  later[..later.partition_point(span => span.from < to)]
+}
+
+// Returns the time that's in both of two lists of spans. They're in order, and so is the result.
+pub fn common(spans: [Span], others: [Span]) -> List<Span> {
+  proved require in_order(others)
+  claim every t: Int {
+    is_fitted(result, t) == (is_fitted(spans, t) and is_fitted(others, t))
+  }
+
+  var found = List<Span>()
+  for span in spans {
+    for other in reaching(others, span.from, span.to) {
+      if span.overlap(other) is some(both) { found.push(both) }
+    }
+  }
+
+  found
 }
 
 pub fn instant(moment: Moment) -> Instant? { Instant.of(moment.ms()) }

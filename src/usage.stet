@@ -1,5 +1,5 @@
-// Puts readings, moves and trips together into hours. No total is stored, so there's nothing for a
-// late or a withdrawn entry to put right.
+// Puts readings, moves, trips and storage together into hours. No total is stored, so there's
+// nothing for a late or a withdrawn entry to put right.
 part proofs/usage
 
 import ./history { History, part_time }
@@ -8,6 +8,7 @@ import ./meter { Mark, horizon }
 import ./nesting { Stay, has_stay }
 import ./readings
 import ./state { Part, State }
+import ./storage
 import ./timeline { Instant, Span, end_of_time }
 import ./trips
 import ./worlds { World, are_neighbors, fits_readings }
@@ -50,7 +51,15 @@ fn in_fixture(state: State, fixture: Str, spans: [Span], now: Instant) -> Range 
 
   whole = Span { from: spans[0].from, to: spans[spans.size - 1].to }
   marks = readings.marks_around(state, fixture, whole.from, whole.to)
-  range = meter.credit(marks, spans, now)
+
+  // Storage outside the spans matters too, since it leaves the meter less time between two marks.
+  reach = Span {
+    from: min(whole.from, marks.first()?.at else whole.from),
+    to: max(whole.to, marks.last()?.at else whole.to),
+  }
+
+  unstored = storage.unstored(state, fixture, reach)
+  range = meter.credit(marks, timeline.common(spans, unstored), unstored, now)
   proof nearby_marks_are_enough(range, marks, spans, state, fixture, whole, now)
   range
 }

@@ -1,6 +1,6 @@
 // Compares the service with a model of a world that's six hours old. The model knows no formula for
 // a range. It tries every way that a fixture could have been on or off in each hour, keeps those
-// that its meter allows, and takes the least and the most.
+// that its meter and its storage allow, and takes the least and the most.
 import server/saved_state
 import ./meter { Mark, Replacement }
 import ./state { Fixture, Handling, Kind, Place, Rental }
@@ -78,6 +78,11 @@ fn Model.allows_from(self, start: Int, light: Light, history: Int) -> Bool {
 }
 
 fn Model.histories(self, light: Light) -> List<Int> {
+  @metered_histories(light).filter(history => @stays_off_in_storage(light, history))
+}
+
+// These suit the meter, but may have the light run in storage.
+fn Model.metered_histories(self, light: Light) -> List<Int> {
   List.filled_by(1 << age, history => history).filter(history => @allows(light, history))
 }
 
@@ -129,16 +134,14 @@ fn Model.stays_off_in_storage(self, light: Light, history: Int) -> Bool {
   List.filled_by(age, t => t).all(t => not is_on(history, t) or @stored_since(light, t) is none)
 }
 
-fn Model.must_run_in_storage(self) -> Bool {
-  Light.all.any(light => not @histories(light).any(on => @stays_off_in_storage(light, on)))
-}
+fn Model.must_run_in_storage(self) -> Bool { Light.all.any(light => @histories(light).is_empty()) }
 
 fn Model.is_possible(self) -> Bool {
   for t in 0..=age {
     if Piece.all.any(piece => @outermost(piece, t) is none) { return false }
   }
 
-  Light.all.all(light => not @histories(light).is_empty())
+  Light.all.all(light => not @metered_histories(light).is_empty())
     and @returns.all(((light, t), job) => @job(light, t - 1) == job)
     and @departures.all(((light, t), _) => not @is_put_away_at(light, t))
 }
