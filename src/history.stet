@@ -4,8 +4,17 @@ import ./timeline { Instant, Span }
 // The milliseconds in which a fixture was running. A plain Set only has room for 1,193 hours.
 pub type History = SpecSet<Int>
 
+// This and `fitted_time` serve for any spans, such as those in which a fixture wasn't stored.
 pub spec fn is_fitted(spans: [Span], t: Int) -> Bool {
   any span in spans { span.from <= t < span.to }
+}
+
+pub spec fn lie_within(spans: [Span], others: [Span]) -> Bool {
+  every t: Int { not is_fitted(spans, t) or is_fitted(others, t) }
+}
+
+pub spec fn runs_only_in(on: History, spans: [Span], from: Int, to: Int) -> Bool {
+  every t in from..to { not on.has(t) or is_fitted(spans, t) }
 }
 
 // How long the fixture ran between two times.
@@ -53,16 +62,42 @@ pub proof fn times_add_up(on: History, spans: [Span], from: Int, middle: Int, to
 }
 
 // A part runs no longer than it's fitted, or than its fixture runs. The rest of the fixture's
-// running has to fit in the time that the part was out.
-pub proof fn part_time_is_bounded(on: History, spans: [Span], from: Int, to: Int) {
-  require from <= to
+// running has to fit in the time that the part was out and the fixture wasn't stored.
+pub proof fn part_time_is_bounded(
+  on: History,
+  spans: [Span],
+  unstored: [Span],
+  from: Int,
+  to: Int,
+) {
+  require from <= to, lie_within(spans, unstored)
   claim 0 <= part_time(on, spans, from, to) <= fitted_time(spans, from, to)
-  claim 0
-    <= fixture_time(on, from, to) - part_time(on, spans, from, to)
-    <= to - from - fitted_time(spans, from, to)
+  claim if runs_only_in(on, unstored, from, to) {
+    0
+      <= fixture_time(on, from, to) - part_time(on, spans, from, to)
+      <= fitted_time(unstored, from, to) - fitted_time(spans, from, to)
+  }
+
   decreases to - from
 
-  if from < to { part_time_is_bounded(on, spans, from, to - 1) }
+  if from < to { part_time_is_bounded(on, spans, unstored, from, to - 1) }
+}
+
+pub proof fn fewer_spans_take_less_time(spans: [Span], others: [Span], from: Int, to: Int) {
+  require every t in from..to { not is_fitted(spans, t) or is_fitted(others, t) }
+  claim fitted_time(spans, from, to) <= fitted_time(others, from, to)
+  decreases to - from
+
+  if from < to { fewer_spans_take_less_time(spans, others, from, to - 1) }
+}
+
+// Where a part was makes no difference while the fixture is off.
+pub proof fn idle_times_are_ignored(on: History, a: [Span], b: [Span], to: Int) {
+  require every t: Int { not on.has(t) or is_fitted(a, t) == is_fitted(b, t) }
+  claim part_time(on, a, 0, to) == part_time(on, b, 0, to)
+  decreases to
+
+  if to > 0 { idle_times_are_ignored(on, a, b, to - 1) }
 }
 
 pub spec fn in_order(spans: [Span]) -> Bool {
@@ -90,11 +125,12 @@ pub proof fn other_times_are_ignored(a: History, b: History, spans: [Span], from
 }
 
 // Rewrites a history between two times, so that the fixture runs for `inside` while the part is
-// fitted, and for `outside` while it isn't. If `outside` is none, those times are left as they
-// were.
+// fitted, and for `outside` at other times in `unstored`. If `outside` is none, the times that it
+// isn't fitted are left as they were.
 pub spec fn rewritten(
   on: History,
   spans: [Span],
+  unstored: [Span],
   from: Instant,
   to: Instant,
   inside: Int,
@@ -105,29 +141,38 @@ pub spec fn rewritten(
   if to <= from { return on }
   t = to - 1
   if is_fitted(spans, t) {
-    earlier = rewritten(on, spans, from, t, max(inside - 1, 0), outside)
+    earlier = rewritten(on, spans, unstored, from, t, max(inside - 1, 0), outside)
     return if inside > 0 { earlier.with_key(t) } else { earlier.without(t) }
   }
 
-  left = outside else return rewritten(on, spans, from, t, inside, none)
-  earlier = rewritten(on, spans, from, t, inside, max(left - 1, 0))
+  left = outside else return rewritten(on, spans, unstored, from, t, inside, none)
+  if not is_fitted(unstored, t) {
+    return rewritten(on, spans, unstored, from, t, inside, left).without(t)
+  }
+
+  earlier = rewritten(on, spans, unstored, from, t, inside, max(left - 1, 0))
   if left > 0 { earlier.with_key(t) } else { earlier.without(t) }
 }
 
 pub proof fn rewriting_works(
   on: History,
   spans: [Span],
+  unstored: [Span],
   from: Instant,
   to: Instant,
   inside: Int,
   outside: Int?,
 ) {
   require from <= to, 0 <= inside <= fitted_time(spans, from, to)
-  require if outside is some(left) { 0 <= left <= to - from - fitted_time(spans, from, to) }
+  require lie_within(spans, unstored)
+  require if outside is some(left) {
+    0 <= left <= fitted_time(unstored, from, to) - fitted_time(spans, from, to)
+  }
 
-  spec new = rewritten(on, spans, from, to, inside, outside)
+  spec new = rewritten(on, spans, unstored, from, to, inside, outside)
   claim part_time(new, spans, from, to) == inside
   claim if outside is some(left) { fixture_time(new, from, to) == inside + left }
+  claim outside is none or runs_only_in(new, unstored, from, to)
   claim every t: Int {
     new.has(t) == on.has(t) or (from <= t < to and (is_fitted(spans, t) or outside is not none))
   }
@@ -137,15 +182,18 @@ pub proof fn rewriting_works(
   if from < to {
     t = to - 1
     earlier_inside = if is_fitted(spans, t) { max(inside - 1, 0) } else { inside }
-    earlier_outside = if not is_fitted(spans, t) and outside is some(left) {
+    earlier_outside = if not is_fitted(spans, t)
+        and is_fitted(unstored, t)
+        and outside is some(left) {
       some(max(left - 1, 0))
     } else {
       outside
     }
 
-    rewriting_works(on, spans, from, t, earlier_inside, earlier_outside)
+    fewer_spans_take_less_time(spans, unstored, from, t)
+    rewriting_works(on, spans, unstored, from, t, earlier_inside, earlier_outside)
     other_times_are_ignored(
-      rewritten(on, spans, from, t, earlier_inside, earlier_outside),
+      rewritten(on, spans, unstored, from, t, earlier_inside, earlier_outside),
       new,
       spans,
       from,

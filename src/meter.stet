@@ -1,7 +1,9 @@
 // What a fixture's meter says about when it ran, and so how long a part inside it can have run.
 part proofs/meter
 
-import ./history { History, fitted_time, fixture_time, in_order, is_fitted, part_time }
+import ./history {
+  History, fitted_time, fixture_time, in_order, is_fitted, lie_within, part_time, runs_only_in,
+}
 import ./hours { Hours, Range, in_ms }
 import ./timeline { Instant, Span }
 
@@ -74,7 +76,11 @@ fn time_within(spans: [Span], from: Instant, to: Instant) -> Int {
 
   var total = 0
   near = timeline.reaching(spans, from, to)
+  proof history.fewer_spans_take_less_time(near, spans, from, to)
+  proof history.fewer_spans_take_less_time(spans, near, from, to)
   for i, span in near {
+    invariant total == fitted_time(near[..i], from, to)
+
     proof history.last_span_adds_its_time(near[..i + 1], from, to)
     total += span.time_between(from, to)
   }
@@ -106,24 +112,26 @@ fn extend(
   ran: Int?,
 ) -> Range {
   proved require in_order(spans) and in_order(unstored) and from <= to
+  proved require lie_within(spans, unstored)
   claim result.low >= total.low
     and result.high - total.high <= fitted_time(spans, 0, to) - fitted_time(spans, 0, from)
-  claim if ran is some(known) and fitted_time(spans, from, to) == to - from {
+  claim if ran is some(known) and fitted_time(spans, from, to) == fitted_time(unstored, from, to) {
     result.low >= total.low + known
   }
 
   // What's added is no more than this window allows.
   spec fitted = fitted_time(spans, from, to)
+  spec window = fitted_time(unstored, from, to)
   claim result.high - total.high <= fitted
   claim if ran is some(known) {
-    result.high - total.high <= known and known - (result.low - total.low) <= to - from - fitted
+    result.high - total.high <= known and known - (result.low - total.low) <= window - fitted
   }
 
-  claim if 0 <= (ran else 0) <= to - from { result.low - total.low <= result.high - total.high }
+  claim if 0 <= (ran else 0) <= window { result.low - total.low <= result.high - total.high }
   claim result.unmetered == total.unmetered + if ran is none { fitted } else { 0 }
 
   claim every on: History {
-    if ran is none or ran == fixture_time(on, from, to) {
+    if ran is none or (ran == fixture_time(on, from, to) and runs_only_in(on, unstored, from, to)) {
       result.low - total.low
         <= part_time(on, spans, 0, to) - part_time(on, spans, 0, from)
         <= result.high - total.high
@@ -133,9 +141,10 @@ fn extend(
     history.times_add_up(on, spans, 0, from, to)
 
     // Its piece in this window has the bounds that `share` works out.
-    history.part_time_is_bounded(on, spans, from, to)
+    history.part_time_is_bounded(on, spans, unstored, from, to)
   }
 
+  proof history.fewer_spans_take_less_time(spans, unstored, from, to)
   total.plus(share(time_within(unstored, from, to), time_within(spans, from, to), ran))
 }
 
@@ -174,11 +183,13 @@ pub spec fn predates(spans: [Span], marks: [Mark]) -> Bool {
   marks.size > 0 and any span in spans { span.from < marks[0].at }
 }
 
-// Whether this history would have led to these readings, which are the ones around these spans.
-pub spec fn explains(on: History, marks: [Mark], spans: [Span]) -> Bool {
+// Whether this history would have led to these readings, which are the ones around these spans,
+// without running in storage.
+pub spec fn explains(on: History, marks: [Mark], spans: [Span], unstored: [Span]) -> Bool {
   meter_agrees = every i in 1..marks.size {
     if advance(marks[i - 1], marks[i]) is some(ran) {
       fixture_time(on, marks[i - 1].at, marks[i].at) == ran
+        and runs_only_in(on, unstored, marks[i - 1].at, marks[i].at)
     }
   }
 
@@ -198,12 +209,12 @@ spec fn too_long_for_first(marks: [Mark], spans: [Span]) -> Int {
 }
 
 // What the fixture's meters, old and new, counted up to its first `count` marks, in the gaps that
-// the part was fitted all through.
-spec fn counted_while_fitted(marks: [Mark], spans: [Span], count: Int) -> Int {
+// the part was fitted all through, apart from any storage.
+spec fn counted_while_fitted(marks: [Mark], spans: [Span], unstored: [Span], count: Int) -> Int {
   if count < 2 or count > marks.size { return 0 }
   (earlier, later) = (marks[count - 2], marks[count - 1])
-  stayed = fitted_time(spans, earlier.at, later.at) == later.at - earlier.at
-  counted_while_fitted(marks, spans, count - 1)
+  stayed = fitted_time(spans, earlier.at, later.at) == fitted_time(unstored, earlier.at, later.at)
+  counted_while_fitted(marks, spans, unstored, count - 1)
     + if stayed { advance(earlier, later) else 0 } else { 0 }
 }
 
@@ -230,16 +241,30 @@ pub spec fn agree(earlier: Mark, later: Mark) -> Bool {
   if advance(earlier, later) is some(gained) { 0 <= gained <= later.at - earlier.at } else { true }
 }
 
-pub spec fn all_agree(marks: [Mark]) -> Bool {
-  every i in 1..marks.size { agree(marks[i - 1], marks[i]) }
+// Whether no meter ran backward, or gained more than the time that the fixture wasn't stored.
+pub spec fn all_agree(marks: [Mark], unstored: [Span]) -> Bool {
+  every i in 1..marks.size {
+    0
+      <= (advance(marks[i - 1], marks[i]) else 0)
+      <= fitted_time(unstored, marks[i - 1].at, marks[i].at)
+  }
 }
 
 // Whether two histories differ only where these marks and spans have a say, which is before `to`,
 // and while the part is fitted, or between the marks, or before them if the part was there first.
-pub spec fn same_elsewhere(a: History, b: History, marks: [Mark], spans: [Span], to: Int) -> Bool {
+// The first adds no running in storage.
+pub spec fn same_elsewhere(
+  a: History,
+  b: History,
+  marks: [Mark],
+  spans: [Span],
+  unstored: [Span],
+  to: Int,
+) -> Bool {
   every t: Int {
     if a.has(t) != b.has(t) {
       t < to
+        and (b.has(t) or is_fitted(unstored, t))
         and (is_fitted(spans, t)
           or (predates(spans, marks) and t < marks[0].at)
           or (marks.size > 0 and marks[0].at <= t < marks[marks.size - 1].at))
@@ -249,17 +274,30 @@ pub spec fn same_elsewhere(a: History, b: History, marks: [Mark], spans: [Span],
 
 // Whether some history leads to these readings, and has the part run for exactly `ran` by `to`. It
 // has to follow `rest` at other times, so that it can also suit the readings that aren't listed.
-pub spec fn could_have_run(rest: History, marks: [Mark], spans: [Span], to: Int, ran: Int) -> Bool {
+pub spec fn could_have_run(
+  rest: History,
+  marks: [Mark],
+  spans: [Span],
+  unstored: [Span],
+  to: Int,
+  ran: Int,
+) -> Bool {
   any on: History {
-    explains(on, marks, spans)
+    explains(on, marks, spans, unstored)
       and part_time(on, spans, 0, to) == ran
-      and same_elsewhere(on, rest, marks, spans, to)
+      and same_elsewhere(on, rest, marks, spans, unstored, to)
   }
 }
 
-pub spec fn is_all_possible(range: Range, marks: [Mark], spans: [Span], to: Int) -> Bool {
+pub spec fn is_all_possible(
+  range: Range,
+  marks: [Mark],
+  spans: [Span],
+  unstored: [Span],
+  to: Int,
+) -> Bool {
   range.low <= range.high and every rest: History {
-    every ran in range.low..=range.high { could_have_run(rest, marks, spans, to, ran) }
+    every ran in range.low..=range.high { could_have_run(rest, marks, spans, unstored, to, ran) }
   }
 }
 
@@ -271,19 +309,21 @@ pub spec fn horizon(marks: [Mark], now: Int) -> Int { max(now, marks.last()?.at 
 // mark until `now`, it may have been on or off. Earlier marks may be left out, so long as one
 // that's listed is from before the part was fitted.
 pub fn credit(marks: [Mark], spans: [Span], unstored: [Span], now: Instant) -> Range {
-  proved require in_order(unstored)
+  proved require in_order(unstored) and lie_within(spans, unstored)
   require every i in 1..marks.size { marks[i - 1].at < marks[i].at }
   require every i in 1..spans.size { spans[i - 1].to <= spans[i].from }
 
   // Whenever the fixture really ran, the part's true hours are in the range.
   claim every on: History {
-    if explains(on, marks, spans) {
+    if explains(on, marks, spans, unstored) {
       result.low <= part_time(on, spans, 0, horizon(marks, now)) <= result.high
     }
   }
 
   // The range is no wider than that, since every figure in it is one that the readings allow.
-  claim if all_agree(marks) { is_all_possible(result, marks, spans, horizon(marks, now)) }
+  claim if all_agree(marks, unstored) {
+    is_all_possible(result, marks, spans, unstored, horizon(marks, now))
+  }
 
   // `unmetered` is the fitted time that no pair of readings covers, less any that the first reading
   // rules out. The meters counted the rest of `high`.
@@ -295,39 +335,60 @@ pub fn credit(marks: [Mark], spans: [Span], unstored: [Span], now: Instant) -> R
   claim 0 <= result.low and result.high <= fitted_time(spans, 0, horizon(marks, now))
 
   // No replacement takes away the hours that an earlier meter counted.
-  claim result.low >= counted_while_fitted(marks, spans, marks.size)
+  claim result.low >= counted_while_fitted(marks, spans, unstored, marks.size)
 
   var total = Range {}, from: Instant = 0
   for i, mark in marks {
     invariant from == if i == 0 { 0 } else { marks[i - 1].at }
     invariant 0 <= total.low and total.high <= fitted_time(spans, 0, from)
-    invariant total.low >= counted_while_fitted(marks, spans, i)
+    invariant total.low >= counted_while_fitted(marks, spans, unstored, i)
     invariant total.unmetered + too_long_for_first(marks[..i], spans)
       == fitted_time(spans, 0, from) - fitted_while_metered(marks, spans, i)
     invariant total.high - total.unmetered <= counted_near_part(marks, spans, i)
-    invariant if all_agree(marks) { is_all_possible(total, marks[..i], spans, from) }
+    invariant if all_agree(marks, unstored) {
+      is_all_possible(total, marks[..i], spans, unstored, from)
+    }
+
     invariant every on: History {
-      if explains(on, marks, spans) { total.low <= part_time(on, spans, 0, from) <= total.high }
+      if explains(on, marks, spans, unstored) {
+        total.low <= part_time(on, spans, 0, from) <= total.high
+      }
     }
 
     if i == 0 {
       total = until_first(mark, spans)
-      proof first_window_is_exact(total, marks[..1], spans)
+      proof first_window_is_exact(total, marks[..1], spans, unstored)
     } else {
       ran = metered(marks[i - 1], mark)
       spec so_far = total
+      proof history.fewer_spans_take_less_time(spans, unstored, from, mark.at)
       total = extend(total, spans, unstored, from, mark.at, ran)
-      prove if all_agree(marks) { is_all_possible(total, marks[..i + 1], spans, mark.at) } by {
-        stays_possible(so_far, total, marks[..i], marks[..i + 1], spans, from, mark.at, ran)
+      prove if all_agree(marks, unstored) {
+        is_all_possible(total, marks[..i + 1], spans, unstored, mark.at)
+      } by {
+        stays_possible(
+          so_far,
+          total,
+          marks[..i],
+          marks[..i + 1],
+          spans,
+          unstored,
+          from,
+          mark.at,
+          ran,
+        )
       }
     }
 
     from = mark.at
   }
 
+  proof history.fewer_spans_take_less_time(spans, unstored, from, max(now, from))
   whole = extend(total, spans, unstored, from, max(now, from), none)
-  prove if all_agree(marks) { is_all_possible(whole, marks, spans, max(now, from)) } by {
-    stays_possible(total, whole, marks, marks, spans, from, max(now, from), none)
+  prove if all_agree(marks, unstored) {
+    is_all_possible(whole, marks, spans, unstored, max(now, from))
+  } by {
+    stays_possible(total, whole, marks, marks, spans, unstored, from, max(now, from), none)
   }
 
   whole

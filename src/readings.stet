@@ -134,6 +134,7 @@ fn check_agreement(state: State, fixture: Str, at: Instant) {
 
 pub fn record(edit state: State, fixture: Str, mark: Mark) {
   claim if succeeds and are_possible(old state) { are_possible(state) }
+  claim if succeeds and storage.are_possible(old state) { storage.are_possible(state) }
 
   // A new mark for a registered fixture is only refused if it disagrees with the others, or with
   // the fixture's storage.
@@ -153,6 +154,7 @@ pub fn record(edit state: State, fixture: Str, mark: Mark) {
 
 pub fn withdraw(edit state: State, fixture: Str, at: Instant) {
   claim if succeeds and are_possible(old state) { are_possible(state) }
+  claim if succeeds and storage.are_possible(old state) { storage.are_possible(state) }
 
   if not state.readings.has((fixture, at)) { fail error.not_found() }
   state.readings.remove((fixture, at))

@@ -6,6 +6,7 @@ import server/verbs { Verbs }
 import ./access { Worker }
 import ./paging { Page, Wanted }
 import ./state { database, Label, Rental, Tag }
+import ./storage
 import ./timeline
 import ./trips
 
@@ -66,10 +67,10 @@ fn post(
   database.write(request, caller, (state, tx) => {
     _ = state.rental(rental)
     at = timeline.posted(load.at, tx.now)
-    spec was_possible = trips.are_possible(state)
+    spec was_possible = trips.are_possible(state) and storage.are_possible(state)
     for i, fixture in load.fixtures {
-      // Each fixture's entry keeps the trips possible, so the whole load does.
-      invariant if was_possible { trips.are_possible(state) }
+      // Each fixture's entry keeps the records possible, so the whole load does.
+      invariant if was_possible { trips.are_possible(state) and storage.are_possible(state) }
 
       {
         match direction {

@@ -205,6 +205,7 @@ pub State is saved_state.Stored {
     if not tx.skips_proof {
       proved require if before.is_possible() { after.is_possible() }
       proved require if before.is_possible() { readings_agree and moves_are_possible and trips_fit }
+      proved require if before.is_possible() { storage_fits and meters_had_time }
     }
   }
 }
@@ -212,7 +213,10 @@ pub State is saved_state.Stored {
 // Whether all that the records say could be true. The rules only look at the rows around a change,
 // and this is about every row.
 spec fn State.is_possible(self) -> Bool {
-  readings.are_possible(self) and nesting.is_possible(self) and trips.are_possible(self)
+  readings.are_possible(self)
+    and nesting.is_possible(self)
+    and trips.are_possible(self)
+    and storage.are_possible(self)
 }
 
 pub proof fn a_new_store_is_possible() {

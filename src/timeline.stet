@@ -37,18 +37,34 @@ pub fn reaching(spans: [Span], from: Instant, to: Instant) -> [Span] {
   later[..later.partition_point(span => span.from < to)]
 }
 
+// Returns the pieces of this span that are in some others, which are in order.
+fn Span.overlaps(self, others: [Span]) -> List<Span> {
+  proved require in_order(others)
+  claim every t: Int { is_fitted(result, t) == (@has(t) and is_fitted(others, t)) }
+  claim every piece in result { @from <= piece.from and piece.to <= @to }
+
+  reaching(others, @from, @to).filter_map(other => @overlap(other))
+}
+
 // Returns the time that's in both of two lists of spans. They're in order, and so is the result.
 pub fn common(spans: [Span], others: [Span]) -> List<Span> {
+  require every i in 1..spans.size { spans[i - 1].to <= spans[i].from }
   proved require in_order(others)
   claim every t: Int {
     is_fitted(result, t) == (is_fitted(spans, t) and is_fitted(others, t))
   }
 
+  claim every span in result {
+    spans.size > 0 and spans[0].from <= span.from and span.to <= spans[spans.size - 1].to
+  }
+
   var found = List<Span>()
-  for span in spans {
-    for other in reaching(others, span.from, span.to) {
-      if span.overlap(other) is some(both) { found.push(both) }
+  for i, span in spans {
+    invariant every t: Int {
+      is_fitted(found, t) == (is_fitted(spans[..i], t) and is_fitted(others, t))
     }
+
+    found.append(span.overlaps(others))
   }
 
   found

@@ -132,6 +132,9 @@ pub fn depart(edit state: State, rental: Str, fixture: Str, at: Instant) {
     are_possible(state)
   }
 
+  claim if succeeds and storage.are_possible(old state) { storage.are_possible(state) }
+
+  spec before = state
   _ = state.fixture(fixture)
   if state.trips.has((fixture, at)) {
     fail error.conflict(
@@ -158,11 +161,16 @@ pub fn depart(edit state: State, rental: Str, fixture: Str, at: Instant) {
   }
 
   state.trips.insert((fixture, at), trip)
+  prove if storage.are_possible(before) { worlds.nothing_ran_in_storage(state) } by {
+    storage.checking_near_the_change_is_enough(before, state, at)
+  }
 }
 
 pub fn come_back(edit state: State, rental: Str, fixture: Str, at: Instant) {
   claim if succeeds and are_possible(old state) { are_possible(state) }
+  claim if succeeds and storage.are_possible(old state) { storage.are_possible(state) }
 
+  spec before = state
   _ = state.fixture(fixture)
   not_out = error.conflict("the fixture wasn't out on this rental at that time", code: "not_out")
   (departed, trip) = last_before(state, fixture, at) else fail not_out
@@ -173,13 +181,18 @@ pub fn come_back(edit state: State, rental: Str, fixture: Str, at: Instant) {
 
   if latest_end(state, fixture, departed) < at { fail not_out }
   state.trips.put((fixture, departed), Trip { ..trip, returned: at })
+  prove if storage.are_possible(before) { worlds.nothing_ran_in_storage(state) } by {
+    storage.checking_near_the_change_is_enough(before, state, at)
+  }
 }
 
 // Withdraws the departure at this time. Its return goes too, unless the fixture was still out on
 // the same rental.
 pub fn withdraw(edit state: State, fixture: Str, at: Instant) {
   claim if succeeds and are_possible(old state) { are_possible(state) }
+  claim if succeeds and storage.are_possible(old state) { storage.are_possible(state) }
 
+  spec before = state
   trip = error.found(state.trips.get((fixture, at)))
   state.trips.remove((fixture, at))
 
@@ -193,6 +206,9 @@ pub fn withdraw(edit state: State, fixture: Str, at: Instant) {
 
   // It may have been all that ended some storage.
   storage.check_meter(state, fixture, storage.until_next_entry(state, fixture, at))
+  prove if storage.are_possible(before) { worlds.nothing_ran_in_storage(state) } by {
+    storage.checking_near_the_change_is_enough(before, state, at)
+  }
 }
 
 // Returns the rental that the fixture is still out on.

@@ -11,9 +11,10 @@ import ./state { Part, State }
 import ./storage
 import ./timeline { Instant, Span, end_of_time }
 import ./trips
-import ./worlds { World, are_neighbors, fits_readings }
+import ./worlds { World, are_neighbors, fits_readings, is_in_storage }
 
-// Whether the fixture's readings allow it to have run for exactly this long during these spans.
+// Whether the fixture's readings and storage allow it to have run for exactly this long during
+// these spans.
 spec fn could_be_in_fixture(
   ran: Int,
   state: State,
@@ -59,8 +60,10 @@ fn in_fixture(state: State, fixture: Str, spans: [Span], now: Instant) -> Range 
   }
 
   unstored = storage.unstored(state, fixture, reach)
-  range = meter.credit(marks, timeline.common(spans, unstored), unstored, now)
-  proof nearby_marks_are_enough(range, marks, spans, state, fixture, whole, now)
+  live = timeline.common(spans, unstored)
+  range = meter.credit(marks, live, unstored, now)
+  proof nearby_marks_are_enough(range, marks, live, unstored, state, fixture, whole, now)
+  proof stored_time_adds_nothing(range, state, fixture, spans, live, now)
   range
 }
 
@@ -141,7 +144,7 @@ spec fn could_be_true_time(ran: Int, state: State, id: Str, part: Part, now: Ins
   }
 }
 
-// Whether a range has the part's true hours in every world that fits the readings, and no others.
+// Whether a range has the part's true hours in every world that fits the records, and no others.
 pub spec fn is_lifetime(range: Range, state: State, id: Str, part: Part, now: Instant) -> Bool {
   every world: World {
     if world.fits(state, now) {
@@ -155,10 +158,23 @@ pub spec fn is_lifetime(range: Range, state: State, id: Str, part: Part, now: In
 pub fn lifetime(state: State, id: Str, part: Part, now: Instant) -> Range {
   claim is_lifetime(result, state, id, part, now)
 
+  // Time in a stored fixture adds nothing, even to the highest figure.
+  claim if any world: World { world.fits(state, now) } {
+    result.high <= part.prior_hours.units * 36_000 + worlds.time_in_service(state, id, end_of_time)
+  }
+
   (prior, stays) = (in_ms(part.prior_hours), nesting.stays(state, id))
   gained = during(state, stays, now)
   total = Range { low: prior, high: prior }.plus(gained)
   proof prior_hours_are_added(gained, total, state, stays, id, part, now)
+  prove every world: World {
+    if world.fits(state, now) {
+      world.running_time(state, id, end_of_time) <= worlds.time_in_service(state, id, end_of_time)
+    }
+  } by {
+    nothing_runs_in_storage(world, state, id, now, end_of_time)
+  }
+
   total
 }
 

@@ -1,10 +1,11 @@
-// Ties the stored readings to what may really have happened. Only claims use these definitions.
+// Ties the readings and storage entries to what may really have happened. Only claims use these
+// definitions.
 part proofs/worlds
 
-import ./history { History, fixture_time }
+import ./history { History, fixture_time, is_fitted }
 import ./meter { Mark }
 import ./state { State }
-import ./timeline { Instant, end_of_time }
+import ./timeline { Instant, Span, end_of_time }
 import ./whereabouts { is_inside }
 
 pub spec fn is_stored(state: State, fixture: Str, mark: Mark) -> Bool {
@@ -57,7 +58,8 @@ pub spec fn is_past(state: State, fixture: Str, t: Int, now: Instant) -> Bool {
   }
 }
 
-// Whether this history would have led to all of the fixture's readings, and is all in the past.
+// Whether this history would have led to all of the fixture's readings, is all in the past, and
+// has it off whenever it's stored.
 pub spec fn fits_readings(on: History, state: State, fixture: Str, now: Instant) -> Bool {
   meter_agrees = every earlier: Mark {
     every later: Mark {
@@ -76,7 +78,9 @@ pub spec fn fits_readings(on: History, state: State, fixture: Str, now: Instant)
   }
 
   meter_agrees and meter_has_room and every t: Int {
-    if on.has(t) { is_past(state, fixture, t, now) }
+    if on.has(t) {
+      is_past(state, fixture, t, now) and not is_in_storage(state, fixture, t)
+    }
   }
 }
 
@@ -96,7 +100,7 @@ pub spec fn World.with_history(self, fixture: Str, on: History) -> World {
   World { histories: @histories.with_entry(fixture, on) }
 }
 
-// Whether this world would have led to all of the stored readings.
+// Whether this world would have led to all of the readings, with no fixture running in storage.
 pub spec fn World.fits(self, state: State, now: Instant) -> Bool {
   every fixture: Text { fits_readings(@history(fixture), state, fixture, now) }
 }
@@ -111,6 +115,18 @@ pub spec fn World.running_time(self, state: State, part: Str, to: Instant) -> In
   }
 
   @running_time(state, part, to - 1) + if runs { 1 } else { 0 }
+}
+
+// How long a part had been inside fixtures that weren't stored, by this time.
+pub spec fn time_in_service(state: State, part: Str, to: Instant) -> Int {
+  decreases to
+
+  if to == 0 { return 0 }
+  serves = any fixture: Text {
+    is_inside(state, part, fixture, to - 1) and not is_in_storage(state, fixture, to - 1)
+  }
+
+  time_in_service(state, part, to - 1) + if serves { 1 } else { 0 }
 }
 
 // Whether no meter runs backward, or faster than the clock.
@@ -146,7 +162,7 @@ pub spec fn nothing_ran_in_storage(state: State) -> Bool {
 
 // Readings that agree could really have happened, so a claim about the worlds that fit isn't empty.
 pub proof fn some_world_fits(state: State, now: Instant) {
-  require readings_agree(state)
+  require readings_agree(state), nothing_ran_in_storage(state)
   claim any world: World { world.fits(state, now) }
 
   fixtures = state.readings.entries().map(row => row.0.0)

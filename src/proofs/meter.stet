@@ -2,24 +2,25 @@
 part of meter
 
 // Up to the first mark, a part may have run for any time that both its stay and the meter allow.
-proof fn first_window_is_exact(range: Range, marks: [Mark], spans: [Span]) {
-  require marks.size == 1
+proof fn first_window_is_exact(range: Range, marks: [Mark], spans: [Span], unstored: [Span]) {
+  require marks.size == 1, lie_within(spans, unstored)
 
   spec to = marks[0].at
   spec fitted = fitted_time(spans, 0, to)
 
   require range.low == 0, range.high == min(fitted, shown_at(marks[0]) else fitted)
 
-  claim is_all_possible(range, marks, spans, to)
+  claim is_all_possible(range, marks, spans, unstored, to)
   claim every on: History {
-    if explains(on, marks, spans) { 0 <= part_time(on, spans, 0, to) <= range.high }
+    if explains(on, marks, spans, unstored) { 0 <= part_time(on, spans, 0, to) <= range.high }
   }
 
   prove every rest: History {
-    every ran in 0..=range.high { could_have_run(rest, marks, spans, to, ran) }
+    every ran in 0..=range.high { could_have_run(rest, marks, spans, unstored, to, ran) }
   } by {
     outside = if predates(spans, marks) { some(0) } else { none }
-    history.rewriting_works(rest, spans, 0, to, ran, outside)
+    history.fewer_spans_take_less_time(spans, unstored, 0, to)
+    history.rewriting_works(rest, spans, unstored, 0, to, ran, outside)
   }
 }
 
@@ -39,9 +40,19 @@ spec fn is_next_window(done: [Mark], marks: [Mark], from: Int, to: Int, ran: Int
     })
 }
 
-spec fn is_possible_share(spans: [Span], from: Int, to: Int, ran: Int?, inside: Int) -> Bool {
-  0 <= inside <= fitted_time(spans, from, to)
-    and 0 <= (ran else inside) - inside <= to - from - fitted_time(spans, from, to)
+spec fn is_possible_share(
+  spans: [Span],
+  unstored: [Span],
+  from: Int,
+  to: Int,
+  ran: Int?,
+  inside: Int,
+) -> Bool {
+  lie_within(spans, unstored)
+    and 0 <= inside <= fitted_time(spans, from, to)
+    and 0
+      <= (ran else inside) - inside
+      <= fitted_time(unstored, from, to) - fitted_time(spans, from, to)
 }
 
 proof fn one_more_window(
@@ -50,19 +61,20 @@ proof fn one_more_window(
   done: [Mark],
   marks: [Mark],
   spans: [Span],
+  unstored: [Span],
   from: Instant,
   to: Instant,
   ran: Int?,
   inside: Int,
 ) {
   require is_next_window(done, marks, from, to, ran),
-    is_possible_share(spans, from, to, ran, inside)
-  require explains(on, done, spans), same_elsewhere(on, rest, done, spans, from)
-  claim could_have_run(rest, marks, spans, to, part_time(on, spans, 0, from) + inside)
+    is_possible_share(spans, unstored, from, to, ran, inside)
+  require explains(on, done, spans, unstored), same_elsewhere(on, rest, done, spans, unstored, from)
+  claim could_have_run(rest, marks, spans, unstored, to, part_time(on, spans, 0, from) + inside)
 
   outside = if ran is some(known) { some(known - inside) } else { none }
-  new = history.rewritten(on, spans, from, to, inside, outside)
-  history.rewriting_works(on, spans, from, to, inside, outside)
+  new = history.rewritten(on, spans, unstored, from, to, inside, outside)
+  history.rewriting_works(on, spans, unstored, from, to, inside, outside)
 
   // Nothing before this window has changed, so the earlier readings are still explained.
   history.other_times_are_ignored(on, new, spans, 0, from)
@@ -81,29 +93,33 @@ proof fn stays_possible(
   done: [Mark],
   marks: [Mark],
   spans: [Span],
+  unstored: [Span],
   from: Instant,
   to: Instant,
   ran: Int?,
 ) {
-  require is_next_window(done, marks, from, to, ran), is_all_possible(total, done, spans, from)
+  require is_next_window(done, marks, from, to, ran),
+    is_all_possible(total, done, spans, unstored, from)
   require next.low - total.low <= next.high - total.high
-  require is_possible_share(spans, from, to, ran, next.low - total.low)
-  require is_possible_share(spans, from, to, ran, next.high - total.high)
-  claim is_all_possible(next, marks, spans, to)
+  require is_possible_share(spans, unstored, from, to, ran, next.low - total.low)
+  require is_possible_share(spans, unstored, from, to, ran, next.high - total.high)
+  claim is_all_possible(next, marks, spans, unstored, to)
 
   prove every rest: History {
-    every figure in next.low..=next.high { could_have_run(rest, marks, spans, to, figure) }
+    every figure in next.low..=next.high {
+      could_have_run(rest, marks, spans, unstored, to, figure)
+    }
   } by {
     inside = min(figure - total.low, next.high - total.high)
-    prove could_have_run(rest, done, spans, from, figure - inside)
+    prove could_have_run(rest, done, spans, unstored, from, figure - inside)
     prove every on: History {
-      if explains(on, done, spans)
+      if explains(on, done, spans, unstored)
           and part_time(on, spans, 0, from) == figure - inside
-          and same_elsewhere(on, rest, done, spans, from) {
-        could_have_run(rest, marks, spans, to, figure)
+          and same_elsewhere(on, rest, done, spans, unstored, from) {
+        could_have_run(rest, marks, spans, unstored, to, figure)
       }
     } by {
-      one_more_window(rest, on, done, marks, spans, from, to, ran, inside)
+      one_more_window(rest, on, done, marks, spans, unstored, from, to, ran, inside)
     }
   }
 }

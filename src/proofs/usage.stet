@@ -2,10 +2,27 @@
 // fixture.
 part of usage
 
-// Whether `marks` are those that bear on all of these spans.
-spec fn surround(marks: [Mark], spans: [Span], state: State, fixture: Str, whole: Span) -> Bool {
+// Whether `marks` are those that bear on all of these spans, and `unstored` has no stored time, and
+// all the other time between the marks.
+spec fn surround(
+  marks: [Mark],
+  spans: [Span],
+  unstored: [Span],
+  state: State,
+  fixture: Str,
+  whole: Span,
+) -> Bool {
   readings.are_marks_around(marks, state, fixture, whole.from, whole.to)
     and every span in spans { whole.from <= span.from and span.to <= whole.to }
+    and every t: Int {
+      if is_in_storage(state, fixture, t) {
+        not history.is_fitted(unstored, t)
+      } else {
+        history.is_fitted(unstored, t)
+          or marks.size == 0
+          or not (marks[0].at <= t < marks[marks.size - 1].at)
+      }
+    }
 }
 
 proof fn nothing_runs_later(on: History, spans: [Span], from: Int, to: Int) {
@@ -21,14 +38,25 @@ proof fn fits_nearby(
   on: History,
   marks: [Mark],
   spans: [Span],
+  unstored: [Span],
   state: State,
   fixture: Str,
   whole: Span,
   now: Instant,
 ) {
-  require surround(marks, spans, state, fixture, whole), fits_readings(on, state, fixture, now)
-  claim meter.explains(on, marks, spans) and meter.all_agree(marks)
+  require surround(marks, spans, unstored, state, fixture, whole),
+    fits_readings(on, state, fixture, now)
+  claim meter.explains(on, marks, spans, unstored) and meter.all_agree(marks, unstored)
   claim part_time(on, spans, 0, end_of_time) == part_time(on, spans, 0, horizon(marks, now))
+
+  prove every i in 1..marks.size {
+    history.runs_only_in(on, unstored, marks[i - 1].at, marks[i].at)
+      and 0
+        <= history.fixture_time(on, marks[i - 1].at, marks[i].at)
+        <= history.fitted_time(unstored, marks[i - 1].at, marks[i].at)
+  } by {
+    history.part_time_is_bounded(on, [], unstored, marks[i - 1].at, marks[i].at)
+  }
 
   if meter.predates(spans, marks) { prove worlds.is_first(state, fixture, marks[0]) }
   nothing_runs_later(on, spans, horizon(marks, now), end_of_time)
@@ -40,14 +68,16 @@ proof fn still_fits(
   rest: History,
   marks: [Mark],
   spans: [Span],
+  unstored: [Span],
   state: State,
   fixture: Str,
   whole: Span,
   now: Instant,
 ) {
-  require surround(marks, spans, state, fixture, whole), fits_readings(rest, state, fixture, now)
-  require meter.explains(on, marks, spans),
-    meter.same_elsewhere(on, rest, marks, spans, horizon(marks, now))
+  require surround(marks, spans, unstored, state, fixture, whole),
+    fits_readings(rest, state, fixture, now)
+  require meter.explains(on, marks, spans, unstored),
+    meter.same_elsewhere(on, rest, marks, spans, unstored, horizon(marks, now))
   claim fits_readings(on, state, fixture, now)
 
   prove every first: Mark {
@@ -85,6 +115,7 @@ proof fn nearby_marks_are_enough(
   range: Range,
   marks: [Mark],
   spans: [Span],
+  unstored: [Span],
   state: State,
   fixture: Str,
   whole: Span,
@@ -92,23 +123,27 @@ proof fn nearby_marks_are_enough(
 ) {
   spec to = horizon(marks, now)
 
-  require surround(marks, spans, state, fixture, whole)
+  require surround(marks, spans, unstored, state, fixture, whole)
   require every on: History {
-    if meter.explains(on, marks, spans) { range.low <= part_time(on, spans, 0, to) <= range.high }
+    if meter.explains(on, marks, spans, unstored) {
+      range.low <= part_time(on, spans, 0, to) <= range.high
+    }
   }
 
-  require if meter.all_agree(marks) { meter.is_all_possible(range, marks, spans, to) }
+  require if meter.all_agree(marks, unstored) {
+    meter.is_all_possible(range, marks, spans, unstored, to)
+  }
 
   claim is_range_in_fixture(range, state, fixture, spans, now)
 
   prove every on: History {
     if fits_readings(on, state, fixture, now) {
-      meter.explains(on, marks, spans)
-        and meter.all_agree(marks)
+      meter.explains(on, marks, spans, unstored)
+        and meter.all_agree(marks, unstored)
         and part_time(on, spans, 0, end_of_time) == part_time(on, spans, 0, to)
     }
   } by {
-    fits_nearby(on, marks, spans, state, fixture, whole, now)
+    fits_nearby(on, marks, spans, unstored, state, fixture, whole, now)
   }
 
   prove every rest: History {
@@ -119,12 +154,38 @@ proof fn nearby_marks_are_enough(
     }
   } by {
     prove every on: History {
-      if meter.explains(on, marks, spans) and meter.same_elsewhere(on, rest, marks, spans, to) {
+      if meter.explains(on, marks, spans, unstored)
+          and meter.same_elsewhere(on, rest, marks, spans, unstored, to) {
         fits_readings(on, state, fixture, now)
       }
     } by {
-      still_fits(on, rest, marks, spans, state, fixture, whole, now)
+      still_fits(on, rest, marks, spans, unstored, state, fixture, whole, now)
     }
+  }
+}
+
+// A fixture is off while it's stored, so leaving that time out of the spans changes no range.
+proof fn stored_time_adds_nothing(
+  range: Range,
+  state: State,
+  fixture: Str,
+  spans: [Span],
+  live: [Span],
+  now: Instant,
+) {
+  require is_range_in_fixture(range, state, fixture, live, now)
+  require every t: Int {
+    is_in_storage(state, fixture, t) or history.is_fitted(live, t) == history.is_fitted(spans, t)
+  }
+
+  claim is_range_in_fixture(range, state, fixture, spans, now)
+
+  prove every on: History {
+    if fits_readings(on, state, fixture, now) {
+      part_time(on, spans, 0, end_of_time) == part_time(on, live, 0, end_of_time)
+    }
+  } by {
+    history.idle_times_are_ignored(on, spans, live, end_of_time)
   }
 }
 
@@ -342,4 +403,12 @@ proof fn prior_hours_are_added(
   } by {
     prove could_be_during(ran - prior, state, stays, fixtures_of(stays), now)
   }
+}
+
+proof fn nothing_runs_in_storage(world: World, state: State, part: Str, now: Instant, to: Instant) {
+  require world.fits(state, now)
+  claim world.running_time(state, part, to) <= worlds.time_in_service(state, part, to)
+  decreases to
+
+  if to > 0 { nothing_runs_in_storage(world, state, part, now, to - 1) }
 }

@@ -17,6 +17,39 @@ spec fn mark_before(state: State, fixture: Str, to: Instant) -> Mark? {
   Mark { at: to - 1, entry }
 }
 
+// A span for each millisecond before this time in which the fixture wasn't stored.
+spec fn unstored_spans(state: State, fixture: Str, to: Instant) -> [Span] {
+  claim every t: Int {
+    is_fitted(result, t) == (0 <= t < to and not is_in_storage(state, fixture, t))
+  }
+
+  decreases to
+
+  if to == 0 { return [] }
+  earlier = unstored_spans(state, fixture, to - 1)
+  if is_in_storage(state, fixture, to - 1) {
+    earlier
+  } else {
+    earlier + [Span { from: to - 1, to }]
+  }
+}
+
+pub proof fn spans_give_unstored_time(
+  spans: [Span],
+  state: State,
+  fixture: Str,
+  from: Int,
+  to: Int,
+) {
+  require every t in from..to { is_fitted(spans, t) == not is_in_storage(state, fixture, t) }
+  claim history.fitted_time(spans, from, to) == unstored_time(state, fixture, from, to)
+  decreases to - from
+
+  if from < to {
+    spans_give_unstored_time(spans, state, fixture, from, to - 1)
+  }
+}
+
 // A history that fits the fixture's marks up to this time.
 spec fn sample_history(state: State, fixture: Str, to: Instant) -> History {
   decreases to
@@ -24,7 +57,11 @@ spec fn sample_history(state: State, fixture: Str, to: Instant) -> History {
   earlier = mark_before(state, fixture, to) else return SpecSet<Int>()
   on = sample_history(state, fixture, earlier.at)
   entry = state.readings.row((fixture, to)) else return on
-  history.rewritten(on, [], earlier.at, to, 0, meter.advance(earlier, Mark { at: to, entry }))
+  unstored = unstored_spans(state, fixture, to)
+  history.rewritten(on, [], unstored, earlier.at, to, 0, meter.advance(earlier, Mark {
+    at: to,
+    entry,
+  }))
 }
 
 spec fn fits_pair(on: History, state: State, fixture: Str, earlier: Mark, later: Mark) -> Bool {
@@ -38,10 +75,12 @@ spec fn fits_pair(on: History, state: State, fixture: Str, earlier: Mark, later:
 proof fn sample_history_fits(state: State, fixture: Text, to: Instant, now: Instant) {
   spec on = sample_history(state, fixture, to)
 
-  require readings_agree(state)
+  require readings_agree(state), nothing_ran_in_storage(state)
 
   claim every t: Int {
-    if on.has(t) { is_past(state, fixture, t, now) }
+    if on.has(t) {
+      is_past(state, fixture, t, now) and not is_in_storage(state, fixture, t)
+    }
   }
 
   claim every first: Mark {
@@ -61,7 +100,17 @@ proof fn sample_history_fits(state: State, fixture: Text, to: Instant, now: Inst
     if state.readings.row((fixture, to)) is some(entry) {
       later = Mark { at: to, entry }
       so_far = sample_history(state, fixture, earlier.at)
-      history.rewriting_works(so_far, [], earlier.at, to, 0, meter.advance(earlier, later))
+      unstored = unstored_spans(state, fixture, to)
+      spans_give_unstored_time(unstored, state, fixture, earlier.at, to)
+      history.rewriting_works(
+        so_far,
+        [],
+        unstored,
+        earlier.at,
+        to,
+        0,
+        meter.advance(earlier, later),
+      )
     }
   }
 }
