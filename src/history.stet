@@ -91,15 +91,6 @@ pub proof fn fewer_spans_take_less_time(spans: [Span], others: [Span], from: Int
   if from < to { fewer_spans_take_less_time(spans, others, from, to - 1) }
 }
 
-// Where a part was makes no difference while the fixture is off.
-pub proof fn idle_times_are_ignored(on: History, a: [Span], b: [Span], to: Int) {
-  require every t: Int { not on.has(t) or is_fitted(a, t) == is_fitted(b, t) }
-  claim part_time(on, a, 0, to) == part_time(on, b, 0, to)
-  decreases to
-
-  if to > 0 { idle_times_are_ignored(on, a, b, to - 1) }
-}
-
 pub spec fn in_order(spans: [Span]) -> Bool {
   every i in 1..spans.size { spans[i - 1].to <= spans[i].from }
 }
@@ -190,7 +181,6 @@ pub proof fn rewriting_works(
       outside
     }
 
-    fewer_spans_take_less_time(spans, unstored, from, t)
     rewriting_works(on, spans, unstored, from, t, earlier_inside, earlier_outside)
     other_times_are_ignored(
       rewritten(on, spans, unstored, from, t, earlier_inside, earlier_outside),

@@ -76,8 +76,6 @@ fn time_within(spans: [Span], from: Instant, to: Instant) -> Int {
 
   var total = 0
   near = timeline.reaching(spans, from, to)
-  proof history.fewer_spans_take_less_time(near, spans, from, to)
-  proof history.fewer_spans_take_less_time(spans, near, from, to)
   for i, span in near {
     invariant total == fitted_time(near[..i], from, to)
 
@@ -144,7 +142,6 @@ fn extend(
     history.part_time_is_bounded(on, spans, unstored, from, to)
   }
 
-  proof history.fewer_spans_take_less_time(spans, unstored, from, to)
   total.plus(share(time_within(unstored, from, to), time_within(spans, from, to), ran))
 }
 
@@ -383,7 +380,6 @@ pub fn credit(marks: [Mark], spans: [Span], unstored: [Span], now: Instant) -> R
     from = mark.at
   }
 
-  proof history.fewer_spans_take_less_time(spans, unstored, from, max(now, from))
   whole = extend(total, spans, unstored, from, max(now, from), none)
   prove if all_agree(marks, unstored) {
     is_all_possible(whole, marks, spans, unstored, max(now, from))

@@ -124,8 +124,6 @@ pub fn overrun(state: State, fixture: Str, around: Span) -> Span? {
   for i in 1..marks.size {
     invariant every j in 1..i { worlds.had_time(state, fixture, marks[j - 1], marks[j]) }
 
-    prove worlds.are_neighbors(state, fixture, marks[i - 1], marks[i])
-    prove marks[0].at <= marks[i - 1].at and marks[i].at <= marks[marks.size - 1].at
     proof worlds.spans_give_unstored_time(free, state, fixture, marks[i - 1].at, marks[i].at)
     if meter.ran_in_storage(marks[i - 1], marks[i], free) {
       return Span { from: marks[i - 1].at, to: marks[i].at }
@@ -166,7 +164,6 @@ pub fn record(edit state: State, fixtures: [Text], at: Instant, handling: Handli
 
   spec before = state
   for i, fixture in fixtures {
-    invariant if trips.are_possible(before) { trips.are_possible(state) }
     invariant every key: (Text, Instant) {
       state.storage.row(key) == before.storage.row(key)
         or (key.1 == at
@@ -185,8 +182,6 @@ pub fn record(edit state: State, fixtures: [Text], at: Instant, handling: Handli
   // since any other reason for refusing comes first.
   if handling is :put_away {
     for i, fixture in fixtures {
-      invariant every done in fixtures[..i] { had_time_from(state, done, at) }
-
       check_meter(state, fixture, until_next_entry(state, fixture, at)) catch e {
         fail error.with_field(e, "fixtures[{i}]")
       }

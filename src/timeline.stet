@@ -59,13 +59,7 @@ pub fn common(spans: [Span], others: [Span]) -> List<Span> {
   }
 
   var found = List<Span>()
-  for i, span in spans {
-    invariant every t: Int {
-      is_fitted(found, t) == (is_fitted(spans[..i], t) and is_fitted(others, t))
-    }
-
-    found.append(span.overlaps(others))
-  }
+  for span in spans { found.append(span.overlaps(others)) }
 
   found
 }

@@ -19,7 +19,6 @@ proof fn first_window_is_exact(range: Range, marks: [Mark], spans: [Span], unsto
     every ran in 0..=range.high { could_have_run(rest, marks, spans, unstored, to, ran) }
   } by {
     outside = if predates(spans, marks) { some(0) } else { none }
-    history.fewer_spans_take_less_time(spans, unstored, 0, to)
     history.rewriting_works(rest, spans, unstored, 0, to, ran, outside)
   }
 }

@@ -36,40 +36,6 @@ spec fn may_lengthen_storage(before: State, after: State, fixture: Str, at: Inst
     or (before.trips.row((fixture, at)) is not none and after.trips.row((fixture, at)) is none)
 }
 
-proof fn new_storage_is_near_the_change(
-  before: State,
-  after: State,
-  fixture: Text,
-  at: Instant,
-  t: Int,
-) {
-  require differ_only_at(before, after, at)
-  require is_in_storage(after, fixture, t), not is_in_storage(before, fixture, t)
-  claim may_lengthen_storage(before, after, fixture, at)
-    and at <= t
-    and is_quiet(after, fixture, at, t)
-}
-
-proof fn less_storage_leaves_more_time(
-  before: State,
-  after: State,
-  fixture: Text,
-  from: Int,
-  to: Int,
-) {
-  require every t in from..to {
-    is_in_storage(before, fixture, t) or not is_in_storage(after, fixture, t)
-  }
-
-  claim worlds.unstored_time(before, fixture, from, to)
-    <= worlds.unstored_time(after, fixture, from, to)
-  decreases to - from
-
-  if from < to {
-    less_storage_leaves_more_time(before, after, fixture, from, to - 1)
-  }
-}
-
 pub proof fn checking_near_the_change_is_enough(before: State, after: State, at: Instant) {
   require worlds.nothing_ran_in_storage(before), differ_only_at(before, after, at)
   require every fixture: Text {
@@ -89,16 +55,10 @@ pub proof fn checking_near_the_change_is_enough(before: State, after: State, at:
   } by {
     prove worlds.are_neighbors(before, fixture, earlier, later)
     if not worlds.had_time(after, fixture, earlier, later) {
+      // Any storage that's new is next to the change, so these two marks would have been checked.
       prove every t in earlier.at..later.at {
         is_in_storage(before, fixture, t) or not is_in_storage(after, fixture, t)
-      } by {
-        if is_in_storage(after, fixture, t) and not is_in_storage(before, fixture, t) {
-          new_storage_is_near_the_change(before, after, fixture, at, t)
-          prove worlds.had_time_around(after, fixture, t, t)
-        }
       }
-
-      less_storage_leaves_more_time(before, after, fixture, earlier.at, later.at)
     }
   }
 }

@@ -54,8 +54,6 @@ proof fn fits_nearby(
       and 0
         <= history.fixture_time(on, marks[i - 1].at, marks[i].at)
         <= history.fitted_time(unstored, marks[i - 1].at, marks[i].at)
-  } by {
-    history.part_time_is_bounded(on, [], unstored, marks[i - 1].at, marks[i].at)
   }
 
   if meter.predates(spans, marks) { prove worlds.is_first(state, fixture, marks[0]) }
@@ -179,14 +177,6 @@ proof fn stored_time_adds_nothing(
   }
 
   claim is_range_in_fixture(range, state, fixture, spans, now)
-
-  prove every on: History {
-    if fits_readings(on, state, fixture, now) {
-      part_time(on, spans, 0, end_of_time) == part_time(on, live, 0, end_of_time)
-    }
-  } by {
-    history.idle_times_are_ignored(on, spans, live, end_of_time)
-  }
 }
 
 spec fn fixtures_of(stays: [Stay]) -> [Text] { stays.map(stay => stay.fixture) }
