@@ -66,19 +66,23 @@ def post_everything():
     post("/rentals", {"id": rental, "customer": "c" * 200})
     post(f"/rentals/{rental}/departures", {"at": day(1), "fixtures": fixtures})
     post(f"/rentals/{rental}/returns", {"at": day(5), "fixtures": fixtures})
+    post("/storage/put-aways", {"at": day(5), "fixtures": fixtures})
+    post("/storage/take-outs", {"at": day(6), "fixtures": fixtures})
+    post("/storage/put-aways", {"at": day(7), "fixtures": fixtures})
 
 
 def check_reports():
     report = call("GET", f"/reports/rentals/{rental}")
     assert report["hours"] == {"low": 40_000, "high": 40_000, "unmetered": 0}, report["hours"]
     assert [line["hours"]["high"] for line in report["parts"]] == [40] * 100
-    assert call("GET", f"/reports/parts/{modules[-1]}")["hours"]["low"] == 40
+    assert call("GET", f"/reports/parts/{modules[-1]}")["hours"] == {"low": 40, "high": 64, "unmetered": 24}
     assert len(call("GET", "/reports/parts?limit=200")["items"]) == 100
 
     named = "".join(f"&fixture={fixture}" for fixture in fixtures[:200])
     for query in [named, "&limit=200"]:
         checks = call("GET", f"/reports/tour?hours=1000{query}")["items"]
         assert [check["verdict"] for check in checks] == ["cleared"] + ["no_parts"] * 199
+        assert {check["stored_since"] for check in checks} == {"2020-01-07T00:00:00.000Z"}
 
 
 def check_a_long_history():
@@ -102,6 +106,30 @@ def check_a_long_history():
     assert (check["verdict"], check["missing"]) == ("no_parts", ["module"]), check
 
 
+def check_a_long_routine():
+    """For 1,000 days, a fixture is taken out for 10 hours, runs for 4, and is read and put away."""
+    post("/fixtures", {"id": "daily", "model": "m"})
+    post("/parts", {"id": "fan", "kind": "fan", "life_hours": 4_300})
+
+    def hour(n):
+        return time.strftime("%Y-%m-%dT%H:%M:%SZ", time.gmtime(n * 3600))
+
+    def post_day(n):
+        post("/storage/take-outs", {"at": hour(n * 24), "fixtures": ["daily"]})
+        post("/fixtures/daily/readings", {"at": hour(n * 24 + 10), "hours": n * 4 + 4})
+        post("/storage/put-aways", {"at": hour(n * 24 + 10), "fixtures": ["daily"]})
+
+    post("/swaps", {"at": hour(0), "moves": [{"part": "fan", "to": {"fixture": "daily"}}]})
+    post("/fixtures/daily/readings", {"at": hour(0), "hours": 0})
+
+    for n in range(1_000):
+        post_day(n)
+
+    [check] = call("GET", "/reports/tour?hours=300&fixture=daily")["items"]
+    assert check["verdict"] == "cleared", check
+    assert check["parts"][0]["hours"] == {"low": 4_000, "high": 4_000, "unmetered": 0}, check
+
+
 server = start()
 try:
     token = call("POST", "/login", {"name": "ada", "password": "a long password"})["token"]
@@ -114,6 +142,7 @@ try:
     server = start()
     check_reports()
     check_a_long_history()
+    check_a_long_routine()
 
     server.terminate()
     assert server.wait(30) == 0, "the server didn't stop cleanly"
