@@ -1,7 +1,7 @@
 # Notes
 
 ## Open questions
-None.
+- Should a relamp's added moves stay as they were first found? The ticket adds them "as if staff had listed" them, which would fix them when the swap is posted. But that breaks rules 5 and 9: if a lamp's move to another fixture were posted after a later relamp of its old one, the relamp would still shelve it, and the other fixture would be missing its lamp. So those rules are kept, and the added moves follow the records as they stand.
 
 ## Rules that must always hold
 1. A part gains hours only while it's fitted in a fixture, directly or inside modules.
@@ -16,6 +16,8 @@ None.
 10. No part gains an hour, even in its highest figure, from time in a stored fixture.
 11. A part's range has every figure that the readings and the storage allow, and no other, whatever order the entries were posted in.
 12. The records never have a fixture both stored and out on a rental, or a meter that must have run in storage.
+13. A relamp never takes out a fan, a module or a part of kind `other`.
+14. A relamp that's posted and then withdrawn leaves every report as it was.
 
 ## Other rules
 - A fixture may have run since its last reading, even in the warehouse, unless it's stored. Every other hour since then is in its parts' highest figures, until a new reading takes it out.
@@ -34,7 +36,11 @@ None.
 - A withdrawal is refused if what's left would be impossible. Withdrawing a departure takes its return too, unless the fixture was still out on that rental when it left, and then the return ends that earlier trip. So to correct a return, withdraw each departure that it could belong to, and post them again.
 - One instant holds at most one reading or replacement for a fixture, one departure for a fixture, one put-away or take-out for a fixture, and one move for a part. It never holds both a put-away and a departure for a fixture. A replacement counts as a reading of both meters.
 - The time before a fixture's first reading is unmetered, up to the hours that it shows. So is all of the time from a dead meter's last reading to its replacement. Stored time is never unmetered.
-- There are no sockets: fitting a lamp doesn't take out the one that's there. Only a module holds parts, to any depth.
+- There are no sockets: fitting a lamp doesn't take out the one that's there, unless the move is a relamp. Only a module holds parts, to any depth.
+- A relamp shelves each lamp that's directly in its fixture or module just before its time, and has no move of its own at that instant. Posting or withdrawing another swap can change which lamps those are, so `taken_out` is only as of the reply.
+- A lamp's own move at a relamp's instant is accepted even if it's posted after the relamp, and takes the added move's place.
+- If two swaps relamp one place at one instant, the added moves belong to the one that was posted first, and pass to the other if that's withdrawn.
+- Within one move, `bad_relamp` comes after `unknown_part` and before the other refusals. A swap's reply shows `relamp` only on the moves that were posted with it.
 - No swap is refused for leaving a fixture short of a part.
 - A part's prior hours are added to whatever its swaps earn it, however far back they're dated.
 - A part may use exactly the last of its life on a tour.
@@ -42,4 +48,4 @@ None.
 - Each line of a report is a range of its own, so the lines' ends needn't add up to the total's.
 - An id is 1 to 64 letters, digits, `-` or `_`, and case matters. Fixtures, parts and rentals are never removed.
 - A manager can give roles up to their own, and remove only people below them. An admin can remove anyone but themselves, so one is always left. To replace a forgotten password, remove the person and add them again.
-- Posted hours go up to 10,000,000. A swap has at most 100 moves, a departure, a return, a put-away or a take-out 1,000 fixtures, and a page or a tour's named fixtures 200.
+- Posted hours go up to 10,000,000. A swap has at most 100 posted moves, a departure, a return, a put-away or a take-out 1,000 fixtures, and a page or a tour's named fixtures 200.
