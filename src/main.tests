@@ -219,14 +219,16 @@ test "fixtures are listed a page at a time" {
 }
 
 // Each move is a part and where it goes. That's "shelf", or an id, where a fixture's starts with F
-// or G.
+// or G. It may be followed by " as a relamp".
 fn swap_at(by: TestClient, at: Str, moves: [(Text, Text)]) -> Reply {
-  listed = moves.map(((part, to)) => {
+  listed = moves.map(((part, words)) => {
+    to = words.trim_suffix(" as a relamp")
+    relamp = if to == words { "" } else { ",'relamp':true" }
     kind = if to.starts_with("F") or to.starts_with("G") { "fixture" } else { "module" }
     if to == "shelf" {
-      "<'part':'{part}','to':'shelf'>"
+      "<'part':'{part}','to':'shelf'{relamp}>"
     } else {
-      "<'part':'{part}','to':<'{kind}':'{to}'>>"
+      "<'part':'{part}','to':<'{kind}':'{to}'>{relamp}>"
     }
   })
 
@@ -959,6 +961,53 @@ test "a lamp gains nothing in a stored fixture that's never read, which still ha
 
     expect put_away(ada, june(5)) == "ok" and stored_since(ada) == june(1)
     expect take_out(ada, june(4)) == "ok" and stored_since(ada) == june(5)
+  })
+}
+
+// Registers the fixtures F and G, the lamps L, L2 and L3, the fan N and the module M. L has 500
+// prior hours, and goes into F with N on 1 June. F runs for 100 hours by 10 June and 40 more by 15
+// June, when it's put away.
+fn with_worn_lamp(scene: fn(TestClient)) {
+  with_server(() => {
+    ada = log_in("ada")
+    for id in ["F", "G"] { add_fixture(ada, id) }
+    add_part(ada, "L", "lamp", prior: 500)
+    for id in ["L2", "L3"] { add_part(ada, id, "lamp") }
+    add_part(ada, "N", "fan", life: 20_000)
+    add_part(ada, "M", "module", life: 20_000)
+    _ = swap_in_june(ada, 1, [("L", "F"), ("N", "F")])
+    for (day, hours) in [(1, 0), (10, 100), (15, 140)] {
+      expect read_at(ada, june(day), hours) == "ok"
+    }
+
+    expect put_away(ada, june(15)) == "ok"
+    scene(ada)
+  })
+}
+
+// The ids of the parts that are in a fixture now, in order, as in "L N".
+fn held(by: TestClient, fixture: Str) -> Text {
+  shown = by.get("/fixtures/{fixture}")
+  List.filled_by(shown.int_at("parts.size"), i => shown.text_at("parts.{i}.id")).sorted().join(" ")
+}
+
+test "only a lamp that goes into a fixture or a module can be a relamp" {
+  with_worn_lamp(ada => {
+    add_part(ada, "clamp", "other")
+    for (part, to) in [("N", "G"), ("M", "G"), ("clamp", "M"), ("L", "shelf")] {
+      refused = swap_at(ada, june(10), [("L2", "F as a relamp"), (part, "{to} as a relamp")])
+      expect refused.status() == 400 and refused.text_at("error") == "bad_relamp"
+      expect refused.text_at("field") == "moves[1]"
+      expect held(ada, "F") == "L N"
+    }
+
+    expect swap_at(ada, june(10), [("L", "shelf as a relamp")]).text_at("error") == "bad_relamp"
+    expect swap_at(ada, june(10), [("X", "shelf as a relamp")]).text_at("error") == "unknown_part"
+    expect swap_at(ada, june(10), [("N", "F9 as a relamp")]).text_at("error") == "bad_relamp"
+    expect swap_at(ada, june(10), [("L2", "N as a relamp")]).text_at("error") == "unknown_place"
+
+    plain = body("<'at':'{june(10)}','moves':[<'part':'N','to':'shelf','relamp':false>]>")
+    expect ada.post("/swaps", plain).status() == 201
   })
 }
 

@@ -45,7 +45,7 @@ pub fn Place.key(self) -> (Text, Text) {
 }
 
 // A swap is the moves that were posted together, and is only stored as the id that they share.
-pub data Move { to: Place, swap: Text }
+pub data Move { to: Place, swap: Text, is_relamp: Bool = false }
 
 pub data MoveIndexes { host: store.Index<(Text, Text)>, swap: store.Index<Text> }
 

@@ -17,7 +17,10 @@ pub fn add_routes(edit router: http.Router<Text>) {
   router.read("GET /parts/:id/moves", list_moves)
 }
 
-pub data NewMove is Json { part: Tag, to: Place }
+// `relamp` is optional so that a reply shows each move as it was posted.
+pub data NewMove is Json { part: Tag, to: Place, relamp: Bool? = none }
+
+fn NewMove.is_relamp(self) -> Bool { @relamp == true }
 
 pub fn record(edit state: State, swap: Str, at: Instant, moves: [NewMove]) {
   claim if succeeds {
@@ -55,7 +58,11 @@ pub fn record(edit state: State, swap: Str, at: Instant, moves: [NewMove]) {
 }
 
 fn add_move(edit state: State, swap: Str, at: Instant, move: NewMove) {
-  _ = state.part(move.part)
+  kind = state.part(move.part).kind
+  if move.is_relamp() and (kind is not :lamp or move.to is :shelf) {
+    fail error.bad_request("a relamp puts a lamp in a fixture or a module", code: "bad_relamp")
+  }
+
   if not state.can_hold_parts(move.to) {
     fail error.new(404, "there's no such fixture or module", code: "unknown_place")
   }
@@ -64,7 +71,7 @@ fn add_move(edit state: State, swap: Str, at: Instant, move: NewMove) {
     fail error.conflict("the part already has a move at that time", code: "already_recorded")
   }
 
-  state.moves.insert((move.part, at), Move { to: move.to, swap })
+  state.moves.insert((move.part, at), Move { to: move.to, swap, is_relamp: move.is_relamp() })
 }
 
 pub fn withdraw(edit state: State, swap: Str) {
