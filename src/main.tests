@@ -1011,6 +1011,68 @@ test "only a lamp that goes into a fixture or a module can be a relamp" {
   })
 }
 
+fn exactly(hours: Int) -> Text { "{hours}.00 to {hours}.00, 0.00 unmetered" }
+
+test "a relamp takes the old lamp out, and leaves the fan" {
+  with_worn_lamp(ada => {
+    reply = swap_at(ada, june(10), [("L2", "F as a relamp")])
+    expect reply.json_at("moves") == `[{"part":"L2","to":{"fixture":"F"},"relamp":true}]`
+    expect part_hours(ada) == exactly(600) and part_hours(ada, "L2") == exactly(40)
+    expect part_hours(ada, "N") == exactly(140)
+    expect held(ada, "F") == "L2 N" and standing(ada, "F") == "cleared []"
+  })
+}
+
+test "a move that isn't a relamp leaves the old lamp in" {
+  with_worn_lamp(ada => {
+    moves = body("[<'part':'L2','to':<'fixture':'F'>{each("", ",'relamp':false")}>]")
+    reply = ada.post("/swaps", body("<'at':'{june(10)}','moves':{moves}>"))
+    expect reply.json_at("moves") == moves
+    expect part_hours(ada) == exactly(640)
+    expect held(ada, "F") == "L L2 N" and standing(ada, "F") == "too_little_life []"
+  })
+}
+
+fn reports(by: TestClient) -> List<Text> {
+  paths = ["/reports/parts", "/reports/parts/L", "/reports/tour?hours=300", "/fixtures/F"]
+  paths.map(path => by.get(path).body)
+}
+
+fn move_count(by: TestClient, part: Str) -> Int {
+  by.get("/parts/{part}/moves").int_at("items.size")
+}
+
+test "withdrawing a relamp puts the old lamp back" {
+  with_worn_lamp(ada => {
+    before = reports(ada)
+    id = swap_in_june(ada, 14, [("L2", "F as a relamp")])
+    expect part_hours(ada) == "616.00 to 640.00, 0.00 unmetered"
+    expect part_hours(ada, "L2") == "0.00 to 24.00, 0.00 unmetered"
+
+    expect ada.delete("/swaps/{id}").status() == 204
+    expect part_hours(ada) == exactly(640) and reports(ada) == before
+    expect move_count(ada, "L") == 1 and move_count(ada, "L2") == 0
+  })
+}
+
+test "a relamp takes out the lamp that was there, whatever order the swaps are posted in" {
+  with_worn_lamp(ada => {
+    swaps: List<(Int, (Text, Text))> = [
+      (5, ("L", "G")),
+      (5, ("L2", "F")),
+      (10, ("L3", "F as a relamp")),
+    ]
+
+    for i in each([0, 1, 2], [0, 2, 1], [1, 2, 0], [2, 0, 1], [2, 1, 0]) {
+      _ = swap_in_june(ada, swaps[i].0, [swaps[i].1])
+    }
+
+    expect held(ada, "F") == "L3 N" and held(ada, "G") == "L"
+    expect part_hours(ada, "L2") == "4.00 to 100.00, 0.00 unmetered"
+    expect ada.get("/reports/tour?hours=300&fixture=G").json_at("items.0.missing") == "[]"
+  })
+}
+
 test "every report shows how much of a highest figure no meter covers" {
   with_server(() => {
     ada = log_in("ada")

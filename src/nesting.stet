@@ -1,5 +1,5 @@
 // Works out what was inside what, and when. A part stays where a move put it until its next move,
-// and goes wherever the module that holds it goes.
+// or until a relamp takes it out, and goes wherever the module that holds it goes.
 part proofs/nesting
 
 import ./state { Kind, Place, State }
@@ -43,7 +43,31 @@ fn until_next_move(state: State, part: Str, at: Instant) -> Span {
   Span { from: at, to: next.first()?.1 else end_of_time }
 }
 
-// Returns where the part's own moves put it during a span, in order.
+// The move to the shelf that a relamp adds to its swap.
+pub data Removal { at: Instant, swap: Text }
+
+// Finds the relamp that takes a part out of `host`, where its own moves leave it for this span. One
+// at either end of the span doesn't count, since the part has a move of its own then.
+fn removal_during(state: State, part: Str, host: Place, span: Span) -> Removal? {
+  if state.parts.get(part)?.kind != :lamp { return none }
+  (sort, id) = host.key()
+  relamps = state.moves
+    .all_by(it => it.relamp)
+    .after((sort, id, span.from))
+    .before((sort, id, span.to))
+    .limit(1)
+    .to_list()
+
+  ((_, at), relamp) = try relamps.first()
+  Removal { at, swap: relamp.swap }
+}
+
+// When a part leaves `host`, where its own moves leave it for this span.
+fn leaves(state: State, part: Str, host: Place, span: Span) -> Instant {
+  removal_during(state, part, host, span)?.at else span.to
+}
+
+// Returns where the part was directly during a span, in order. Time on the shelf may be left out.
 fn places(state: State, part: Str, during: Span) -> List<(Place, Span)> {
   claim every entry in result { is_placed(state, part, during, entry.0, entry.1) }
   claim every j in 0..result.size {
@@ -71,8 +95,10 @@ fn places(state: State, part: Str, during: Span) -> List<(Place, Span)> {
       if to <= t < during.to { covers(found, t) }
     }
 
-    from = max(row.key().1, during.from)
-    found.push((row.value().to, Span { from, to }))
+    (at, host) = (row.key().1, row.value().to)
+    from = max(at, during.from)
+    left = leaves(state, part, host, Span { from: at, to })
+    if from < left { found.push((host, Span { from, to: left })) }
     if from == during.from { break }
     to = from
   }
@@ -183,7 +209,10 @@ fn fittings_in(state: State, host: Place) -> List<Fitting> {
   claim are_fittings_in(result, state, host)
 
   moves_in = state.moves.all_with_key(it => it.host, host.key()).keys()
-  moves_in.map(((part, at)) => Fitting { part, host, span: until_next_move(state, part, at) })
+  moves_in.map(((part, at)) => {
+    to = leaves(state, part, host, until_next_move(state, part, at))
+    Fitting { part, host, span: Span { from: at, to } }
+  })
 }
 
 // Returns what was inside a fixture during a span, at every depth.

@@ -45,14 +45,21 @@ pub fn Place.key(self) -> (Text, Text) {
 }
 
 // A swap is the moves that were posted together, and is only stored as the id that they share.
+// The moves that a relamp adds aren't stored, since a late entry can change them.
 pub data Move { to: Place, swap: Text, is_relamp: Bool = false }
 
-pub data MoveIndexes { host: store.Index<(Text, Text)>, swap: store.Index<Text> }
+pub data MoveIndexes {
+  host: store.Index<(Text, Text)>,
+  swap: store.Index<Text>,
+  relamp: store.Index<(Text, Text, Instant, Text)>,  // by host, time and swap
+}
 
 MoveIndexes is store.Indexes<(Text, Instant), Move> {
-  fn add_keys(edit self, _key: (Text, Instant), move: Move) {
-    @host.add(move.to.key())
+  fn add_keys(edit self, key: (Text, Instant), move: Move) {
+    (sort, host) = move.to.key()
+    @host.add((sort, host))
     @swap.add(move.swap)
+    if move.is_relamp { @relamp.add((sort, host, key.1, move.swap)) }
   }
 }
 

@@ -16,7 +16,7 @@ const highest_dial = 4
 type Time = Int where 0 <= it <= age
 type Dial = Int where 0 <= it <= highest_dial
 type Light = f | g
-type Piece = head | holder | lamp
+type Piece = head | holder | lamp | spare  // two modules and two lamps
 type Job = opera | ballet
 type Spot = in_light(Light) | in_head | in_holder | on_shelf
 
@@ -25,7 +25,7 @@ type Shift = (Piece, Spot)
 // Each piece's life and prior hours.
 data Rating { life: Life, prior: Dial }
 type Life = Int where 0 <= it <= longest_life
-type Ratings = [Rating; 3]
+type Ratings = [Rating; 4]
 
 // Each step says when it happened, so a list of them is posted in no particular order.
 type Step =
@@ -34,7 +34,8 @@ type Step =
   | unread(Light, Time)
   | move(Piece, Time, Spot)
   | move_together(Time, Shift, Shift, Shift?)
-  | unmove(Piece, Time)  // withdraws the swap whose first move was this piece's
+  | relamp(Time, Shift, Shift?)  // only the first move is the relamp
+  | unmove(Piece, Time)          // withdraws the swap whose first move was this piece's
   | depart(Light, Time, Job)
   | come_back(Light, Time, Job)
   | undepart(Light, Time)
@@ -45,11 +46,16 @@ fn together(first: Shift, second: Shift, third: Shift?) -> List<Shift> {
   if third is some(last) { [first, second, last] } else { [first, second] }
 }
 
+fn pair(first: Shift, second: Shift?) -> List<Shift> {
+  if second is some(last) { [first, last] } else { [first] }
+}
+
 type Model {
   ratings: Ratings,
   dials: Map<(Light, Int), (Int?, Int)> = Map(),  // what the meter showed before and after
   moves: Map<(Piece, Int), Spot> = Map(),
   swaps: Map<(Piece, Int), List<Shift>> = Map(),
+  relamps: Map<(Piece, Int), Spot> = Map(),  // those of the moves that are relamps
   departures: Map<(Light, Int), Job> = Map(),
   returns: Map<(Light, Int), Job> = Map(),
   handlings: Map<(Light, Int), Handling> = Map(),
@@ -86,12 +92,23 @@ fn Model.metered_histories(self, light: Light) -> List<Int> {
   List.filled_by(1 << age, history => history).filter(history => @allows(light, history))
 }
 
+// Where the piece is in hour t, if each swap is carried out in its turn.
+fn Model.spot(self, piece: Piece, t: Int) -> Spot {
+  var spot = Spot.on_shelf
+  for earlier in 0..=t {
+    is_relamped = Piece.all.any(new => @relamps.get((new, earlier)) == spot)
+    if kind_of(piece) is :lamp and is_relamped { spot = :on_shelf }
+    spot = @moves.get((piece, earlier)) else spot
+  }
+
+  spot
+}
+
 // Returns a light or the shelf, or none if the piece is lost in a loop.
 fn Model.outermost(self, piece: Piece, t: Int) -> Spot? {
   var inner = piece
   for _ in Piece.all {
-    var spot = Spot.on_shelf
-    for earlier in 0..=t { spot = @moves.get((inner, earlier)) else spot }
+    spot = @spot(inner, t)
     match spot {
       :in_head => inner = :head
       :in_holder => inner = :holder
@@ -157,6 +174,10 @@ fn Model.try_step(edit self, step: Step) -> Outcome {
     :unread(light, t) => @dials.swap_remove((light, t)) is not none
     :move(piece, t, spot) => @add_swap(t, [(piece, spot)])
     :move_together(t, first, second, third) => @add_swap(t, together(first, second, third))
+    :relamp(t, (piece, spot), other) => kind_of(piece) is :lamp
+      and spot is not :on_shelf
+      and @add_swap(t, pair((piece, spot), other))
+      and add(edit @relamps, (piece, t), spot)
     :unmove(piece, t) => @remove_swap(piece, t)
     :depart(light, t, job) => add(edit @departures, (light, t), job)
     :come_back(light, t, job) => add(edit @returns, (light, t), job)
@@ -180,6 +201,7 @@ fn Model.add_swap(edit self, t: Int, shifts: [Shift]) -> Bool {
 fn Model.remove_swap(edit self, first: Piece, t: Int) -> Bool {
   shifts = @swaps.swap_remove((first, t)) else return false
   for (piece, _) in shifts { _ = @moves.swap_remove((piece, t)) }
+  _ = @relamps.swap_remove((first, t))
   true
 }
 
@@ -241,7 +263,7 @@ fn Model.is_in(self, piece: Piece, light: Light, t: Int) -> Bool {
 }
 
 fn kind_of(piece: Piece) -> Kind {
-  if piece is :lamp { :lamp } else { :module }
+  if piece is :lamp | :spare { :lamp } else { :module }
 }
 
 fn Model.holds(self, light: Light, kind: Kind, t: Int) -> Bool {
@@ -283,8 +305,9 @@ fn place(spot: Spot) -> Place {
   }
 }
 
-fn post_swap(edit state: State, t: Time, shifts: [Shift]) {
-  moves = shifts.map(((piece, spot)) => NewMove { part: piece.name, to: place(spot) })
+fn post_swap(edit state: State, t: Time, shifts: [Shift], is_relamp: Bool = false) {
+  var moves = shifts.map(((piece, spot)) => NewMove { part: piece.name, to: place(spot) })
+  moves[0].relamp = is_relamp
   swaps.record(edit state, "{shifts[0].0} {t}", t * hour, moves)
 }
 
@@ -300,6 +323,7 @@ fn post(edit state: State, step: Step) {
     :move(piece, t, spot) => post_swap(edit state, t, [(piece, spot)])
     :move_together(t, first, second, third) =>
       post_swap(edit state, t, together(first, second, third))
+    :relamp(t, first, other) => post_swap(edit state, t, pair(first, other), is_relamp: true)
     :unmove(piece, t) => swaps.withdraw(edit state, "{piece} {t}")
     :depart(light, t, job) => trips.depart(edit state, job.name, light.name, t * hour)
     :come_back(light, t, job) => trips.come_back(edit state, job.name, light.name, t * hour)
@@ -404,7 +428,8 @@ test "refusals, ranges and clearances are exactly the model's" (
 fn undo(step: Step) -> Step? {
   match step {
     :read_meter(light, t, _) | :replace_meter(light, t, _, _) => :unread(light, t)
-    :move(piece, t, _) | :move_together(t, (piece, _), _, _) => :unmove(piece, t)
+    :move(piece, t, _) | :move_together(t, (piece, _), _, _) | :relamp(t, (piece, _), _) =>
+      :unmove(piece, t)
     :depart(light, t, _) => :undepart(light, t)
     :handle(light, t, _) => :unhandle(light, t)
     :come_back(_, _, _) | :unread(_, _) | :unmove(_, _) | :undepart(_, _) | :unhandle(_, _) => none
@@ -415,7 +440,7 @@ test "an entry that's posted and then withdrawn leaves the records as they were"
   steps: [Step; 80],
 ) {
   set_time_limit(120s)
-  var state = stocked([Rating { life: 6, prior: 0 }; 3])
+  var state = stocked([Rating { life: 6, prior: 0 }; 4])
   for step in steps {
     before = copy state
     if not is_accepted(edit state, step) { continue }
@@ -431,7 +456,7 @@ test "an entry that's posted and then withdrawn leaves the records as they were"
 }
 
 test "a late second departure on one rental takes over the return that follows it" {
-  var state = stocked([Rating { life: 6, prior: 0 }; 3])
+  var state = stocked([Rating { life: 6, prior: 0 }; 4])
   for step in [Step.depart(:g, 0, :ballet), :come_back(:g, 2, :ballet), :depart(:g, 1, :ballet)] {
     expect is_accepted(edit state, step)
   }
@@ -440,7 +465,7 @@ test "a late second departure on one rental takes over the return that follows i
 }
 
 test "a swap can't be withdrawn if any of its moves is all that prevents a loop" {
-  var state = stocked([Rating { life: 6, prior: 0 }; 3])
+  var state = stocked([Rating { life: 6, prior: 0 }; 4])
   for step in [
     Step.move(:holder, 0, :in_head),
     :move_together(1, (:lamp, :on_shelf), (:holder, :on_shelf), none),

@@ -18,10 +18,22 @@ pub spec fn last_move(state: State, part: Str, t: Instant) -> Instant? {
   if t == 0 { none } else { last_move(state, part, t - 1) }
 }
 
-// A part is where its last move put it, and is on the shelf until its first.
+// Whether a relamp put a lamp into this place after one time, and no later than another.
+pub spec fn is_relamped(state: State, place: Place, since: Int, until: Int) -> Bool {
+  any key: (Text, Instant) {
+    since < key.1 <= until
+      and state.moves.row(key) is some(move)
+      and move.is_relamp
+      and move.to == place
+  }
+}
+
+// A part is where its last move put it, and is on the shelf until its first. So is a lamp whose
+// place has been relamped since.
 pub spec fn place_of(state: State, part: Str, t: Instant) -> Place {
   at = last_move(state, part, t) else return :shelf
-  state.moves.row((part, at))?.to else :shelf
+  to = state.moves.row((part, at))?.to else :shelf
+  if state.parts.row(part)?.kind == :lamp and is_relamped(state, to, at, t) { :shelf } else { to }
 }
 
 // What's this many levels out from a part. There's nothing beyond a fixture or the shelf.
