@@ -1017,6 +1017,7 @@ test "a relamp takes the old lamp out, and leaves the fan" {
   with_worn_lamp(ada => {
     reply = swap_at(ada, june(10), [("L2", "F as a relamp")])
     expect reply.json_at("moves") == `[{"part":"L2","to":{"fixture":"F"},"relamp":true}]`
+    expect reply.json_at("taken_out") == `["L"]`
     expect part_hours(ada) == exactly(600) and part_hours(ada, "L2") == exactly(40)
     expect part_hours(ada, "N") == exactly(140)
     expect held(ada, "F") == "L2 N" and standing(ada, "F") == "cleared []"
@@ -1027,9 +1028,74 @@ test "a move that isn't a relamp leaves the old lamp in" {
   with_worn_lamp(ada => {
     moves = body("[<'part':'L2','to':<'fixture':'F'>{each("", ",'relamp':false")}>]")
     reply = ada.post("/swaps", body("<'at':'{june(10)}','moves':{moves}>"))
-    expect reply.json_at("moves") == moves
+    expect reply.json_at("moves") == moves and reply.json_at("taken_out") == "[]"
     expect part_hours(ada) == exactly(640)
     expect held(ada, "F") == "L L2 N" and standing(ada, "F") == "too_little_life []"
+  })
+}
+
+// Posts a swap for this day of June 2026, and returns its `taken_out`.
+fn taken_out(by: TestClient, day: Int, moves: [(Text, Text)]) -> Text {
+  swap_at(by, june(day), moves).json_at("taken_out")
+}
+
+test "a relamp takes out every lamp there that has no move of its own" {
+  with_worn_lamp(ada => {
+    _ = swap_in_june(ada, 2, [("L3", "F")])
+    if each(false, true) {
+      expect taken_out(ada, 10, [("L2", "F as a relamp"), ("L3", "G")]) == `["L"]`
+      expect held(ada, "G") == "L3"
+    } else {
+      expect taken_out(ada, 10, [("L2", "F as a relamp")]) == `["L","L3"]`
+    }
+
+    expect held(ada, "F") == "L2 N"
+  })
+}
+
+test "a relamp only takes out the lamps that are directly in its fixture or module" {
+  with_worn_lamp(ada => {
+    add_part(ada, "clamp", "other")
+    _ = swap_in_june(ada, 2, [("M", "F"), ("L3", "M"), ("clamp", "F")])
+    (host, lamps, left) = each(("M", `["L3"]`, "L L2 M N clamp"), ("F", `["L"]`, "L2 L3 M N clamp"))
+    expect taken_out(ada, 10, [("L2", "{host} as a relamp")]) == lamps
+    expect held(ada, "F") == left
+  })
+}
+
+test "a relamp can fill an empty fixture, or rob another" {
+  with_worn_lamp(ada => {
+    expect taken_out(ada, 10, [("L2", "G as a relamp")]) == "[]"
+    expect taken_out(ada, 12, [("L", "G as a relamp")]) == `["L2"]`
+    expect held(ada, "G") == "L" and standing(ada, "F") == `missing_parts ["lamp"]`
+  })
+}
+
+test "lamps that go in together stay together, until one is relamped alone" {
+  with_worn_lamp(ada => {
+    expect taken_out(ada, 10, [("L2", "F as a relamp"), ("L3", "F as a relamp")]) == `["L"]`
+    expect held(ada, "F") == "L2 L3 N"
+    expect taken_out(ada, 12, [("L2", "F as a relamp")]) == `["L3"]`
+    expect held(ada, "F") == "L2 N"
+  })
+}
+
+test "the lamps that one swap takes out of several places are in order of id" {
+  with_worn_lamp(ada => {
+    add_part(ada, "L4", "lamp")
+    _ = swap_in_june(ada, 2, [("L2", "G")])
+    expect taken_out(ada, 10, [("L3", "G as a relamp"), ("L4", "F as a relamp")]) == `["L","L2"]`
+  })
+}
+
+test "of two relamps that arrive at once, only one takes the old lamp out" {
+  with_worn_lamp(ada => {
+    people = [ada, hire("wes", "warehouse")]
+    lamps = simulate(only: [], () => tasks.map_index(2, i => {
+      taken_out(people[i], 10, [("L{i + 2}", "F as a relamp")])
+    }))
+
+    expect lamps.sorted() == [`["L"]`, "[]"] and held(ada, "F") == "L2 L3 N"
   })
 }
 

@@ -62,6 +62,17 @@ fn removal_during(state: State, part: Str, host: Place, span: Span) -> Removal? 
   Removal { at, swap: relamp.swap }
 }
 
+// Finds the relamp that takes a part out again, after the move that it has at this time.
+pub fn removal_after(state: State, part: Str, host: Place, at: Instant) -> Removal? {
+  removal_during(state, part, host, until_next_move(state, part, at))
+}
+
+// Returns the lamps that this removal takes out of `host`.
+pub fn removed_from(state: State, host: Place, removal: Removal) -> List<Text> {
+  moves_in = state.moves.all_with_key(it => it.host, host.key()).keys()
+  moves_in.filter(((part, at)) => removal_after(state, part, host, at) == removal).map(key => key.0)
+}
+
 // When a part leaves `host`, where its own moves leave it for this span.
 fn leaves(state: State, part: Str, host: Place, span: Span) -> Instant {
   removal_during(state, part, host, span)?.at else span.to

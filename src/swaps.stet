@@ -1,11 +1,12 @@
 // Part swaps. A swap is some moves that were made at one time, such as an old lamp to the shelf and
 // a new one into its fixture. A move says only where a part went, so swaps can come in any order.
+// That goes for a relamp too: the moves that it adds are worked out from the others on each read.
 import error
 import json { Json }
 import server/http { Created, Reply, Request, Response }
 import server/verbs { Verbs }
 import ./access { Worker }
-import ./nesting
+import ./nesting { Removal }
 import ./paging { Page, Wanted }
 import ./state { database, Move, Place, State, Tag }
 import ./timeline { Instant }
@@ -114,15 +115,22 @@ fn check_no_loop(state: State, part: Str, at: Instant) {
   }
 }
 
+// Returns the lamps that a recorded swap's relamps take out, in order of id.
+pub fn taken_out(state: State, swap: Str, at: Instant, moves: [NewMove]) -> List<Text> {
+  hosts = Set.of(moves.filter(move => move.is_relamp()).map(move => move.to))
+  hosts.keys().flat_map(host => nesting.removed_from(state, host, Removal { at, swap })).sorted()
+}
+
 type Moves = List<NewMove> where 1 <= it.size <= 100, "must have 1 to 100 moves"
 data NewSwap is Json { at: Moment, moves: Moves }
-data SwapJson is Json { id: Text, at: Moment, moves: List<NewMove> }
+data SwapJson is Json { id: Text, at: Moment, moves: List<NewMove>, taken_out: List<Text> }
 
 fn post(caller: Worker, request: Request, new: NewSwap) -> Response {
   database.write(request, caller, (state, tx) => {
     (id, at) = (tx.new_id(), timeline.posted(new.at, tx.now))
     record(edit state, id, at, new.moves)
-    Created(SwapJson { id, at: timeline.moment(at), moves: new.moves }).respond()
+    lamps = taken_out(state, id, at, new.moves)
+    Created(SwapJson { id, at: timeline.moment(at), moves: new.moves, taken_out: lamps }).respond()
   })
 }
 

@@ -104,6 +104,13 @@ fn Model.spot(self, piece: Piece, t: Int) -> Spot {
   spot
 }
 
+// The lamps that were directly in this spot just before t, and have no move of their own then.
+fn Model.old_lamps(self, spot: Spot, t: Int) -> List<Piece> {
+  Piece.all.filter(piece => {
+    kind_of(piece) is :lamp and @spot(piece, t - 1) == spot and not @moves.has((piece, t))
+  })
+}
+
 // Returns a light or the shelf, or none if the piece is lost in a loop.
 fn Model.outermost(self, piece: Piece, t: Int) -> Spot? {
   var inner = piece
@@ -305,10 +312,14 @@ fn place(spot: Spot) -> Place {
   }
 }
 
-fn post_swap(edit state: State, t: Time, shifts: [Shift], is_relamp: Bool = false) {
+fn new_moves(shifts: [Shift], is_relamp: Bool) -> List<NewMove> {
   var moves = shifts.map(((piece, spot)) => NewMove { part: piece.name, to: place(spot) })
   moves[0].relamp = is_relamp
-  swaps.record(edit state, "{shifts[0].0} {t}", t * hour, moves)
+  moves
+}
+
+fn post_swap(edit state: State, t: Time, shifts: [Shift], is_relamp: Bool = false) {
+  swaps.record(edit state, "{shifts[0].0} {t}", t * hour, new_moves(shifts, is_relamp))
 }
 
 fn post(edit state: State, step: Step) {
@@ -417,6 +428,12 @@ test "refusals, ranges and clearances are exactly the model's" (
     expected = next.try_step(step)
     expect outcome(edit state, step) == expected
     if expected is :accepted { model = next }
+    if expected is :accepted and step is :relamp(t, first, other) {
+      moves = new_moves(pair(first, other), is_relamp: true)
+      expect swaps.taken_out(state, "{first.0} {t}", t * hour, moves)
+        == model.old_lamps(first.1, t).map(piece => "{piece}")
+    }
+
     if i % 10 == 9 {
       expect_same_hours(state, model)
       expect_same_clearance(state, model)
