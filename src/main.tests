@@ -1021,6 +1021,8 @@ test "a relamp takes the old lamp out, and leaves the fan" {
     expect part_hours(ada) == exactly(600) and part_hours(ada, "L2") == exactly(40)
     expect part_hours(ada, "N") == exactly(140)
     expect held(ada, "F") == "L2 N" and standing(ada, "F") == "cleared []"
+    expect ada.get("/parts/L/moves").json_at("items.0")
+      == body("<'at':'{june(10)}','to':'shelf','swap':'{reply.text_at("id")}'>")
   })
 }
 
@@ -1136,6 +1138,65 @@ test "a relamp takes out the lamp that was there, whatever order the swaps are p
     expect held(ada, "F") == "L3 N" and held(ada, "G") == "L"
     expect part_hours(ada, "L2") == "4.00 to 100.00, 0.00 unmetered"
     expect ada.get("/reports/tour?hours=300&fixture=G").json_at("items.0.missing") == "[]"
+  })
+}
+
+// A part's moves, read in pages of this size, as in "10 shelf ID" for one on 10 June.
+fn moves_of(by: TestClient, part: Str, limit: Int = 50) -> List<Text> {
+  var moves = List<Text>(), from = ""
+  loop {
+    page = by.get("/parts/{part}/moves?limit={limit}&from={from}")
+    size = page.int_at("items.size")
+    for i in 0..size {
+      to = if page.json_at("items.{i}.to") == `"shelf"` { "shelf" } else { "fitted" }
+      moves.push("{page.text_at("items.{i}.at")[8..10]} {to} {page.text_at("items.{i}.swap")}")
+    }
+
+    expect 1 <= size <= limit and moves.size <= 50
+    if page.json_at("next") == "null" { return moves }
+    expect size == limit
+    from = page.text_at("next")
+  }
+}
+
+test "added moves are paged along with the posted ones" {
+  with_worn_lamp(ada => {
+    var expected = List<Text>()
+    for day in 10..16 by 2 {
+      expected.push("{day} fitted {swap_in_june(ada, day, [("L2", "G as a relamp")])}")
+      expected.push("{day + 1} shelf {swap_in_june(ada, day + 1, [("L3", "G as a relamp")])}")
+    }
+
+    for limit in 1..=7 { expect moves_of(ada, "L2", limit) == expected.reversed() }
+  })
+}
+
+test "an added move follows the swaps that are posted or withdrawn after it" {
+  with_worn_lamp(ada => {
+    [fitted] = moves_of(ada, "L") else panic("L was fitted once")
+    later = swap_in_june(ada, 12, [("L3", "F as a relamp")])
+    expect moves_of(ada, "L") == ["12 shelf {later}", fitted]
+
+    earlier = swap_in_june(ada, 10, [("L2", "F as a relamp")])
+    expect moves_of(ada, "L") == ["10 shelf {earlier}", fitted]
+    expect moves_of(ada, "L2") == ["12 shelf {later}", "10 fitted {earlier}"]
+
+    own = swap_in_june(ada, 10, [("L", "G")])
+    expect moves_of(ada, "L") == ["10 fitted {own}", fitted] and held(ada, "G") == "L"
+
+    for id in [earlier, own] { expect ada.delete("/swaps/{id}").status() == 204 }
+    expect moves_of(ada, "L") == ["12 shelf {later}", fitted]
+  })
+}
+
+test "of two relamps at one instant, the first that's still posted has the added move" {
+  with_worn_lamp(ada => {
+    first = swap_in_june(ada, 10, [("L3", "F as a relamp")])
+    second = swap_at(ada, june(10), [("L2", "F as a relamp")])
+    expect second.json_at("taken_out") == "[]" and moves_of(ada, "L")[0] == "10 shelf {first}"
+
+    expect ada.delete("/swaps/{first}").status() == 204
+    expect moves_of(ada, "L")[0] == "10 shelf {second.text_at("id")}" and held(ada, "F") == "L2 N"
   })
 }
 
@@ -1297,6 +1358,8 @@ fn set_up_team(name: Str) -> Customer {
   add_part(worker, module, "module")
   add_rental(worker, rental)
   _ = swap_parts(worker, 1, [(module, fixture)])
+  add_part(worker, "L-{name}", "lamp")
+  _ = swap_parts(worker, 2, [("L-{name}", "{module} as a relamp")])
   _ = read_meter(worker, fixture, 1, 10)
   _ = replace_meter(worker, fixture, 3, 20, 0)
   _ = depart(worker, rental, 2, [fixture])

@@ -146,12 +146,25 @@ data MoveJson is Json { at: Moment, to: Place, swap: Text }
 fn list_moves(_: Worker, request: Request, id: Str, wanted: Wanted) -> Page<MoveJson> {
   database.read(request, state => {
     _ = state.part(id)
-    page = state.moves.all()
+
+    // An added move comes just above the posted one that it ends, so one page of posted moves
+    // accounts for all the added ones on this page. They go in a copy, which pages both alike.
+    posted = state.moves.all()
       .under(id)
       .reversed()
-      .page(wanted.from, wanted.limit, ((_, at), move) => {
-        some(MoveJson { at: timeline.moment(at), to: move.to, swap: move.swap })
-      })
+      .page(wanted.from, wanted.limit, ((_, at), move) => some((at, move.to)))
+
+    var moves = copy state.moves
+    for (at, host) in posted.items {
+      removal = nesting.removal_after(state, id, host, at) else continue
+
+      // allow(lost-edit): added moves are never stored
+      moves.insert((id, removal.at), Move { to: :shelf, swap: removal.swap })
+    }
+
+    page = moves.all().under(id).reversed().page(wanted.from, wanted.limit, ((_, at), move) => {
+      some(MoveJson { at: timeline.moment(at), to: move.to, swap: move.swap })
+    })
 
     paging.reply(page)
   })
