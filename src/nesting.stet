@@ -78,6 +78,11 @@ fn leaves(state: State, part: Str, host: Place, span: Span) -> Instant {
   removal_during(state, part, host, span)?.at else span.to
 }
 
+// Asking this once saves a search for each move, in records that have no relamp.
+fn has_relamps(state: State) -> Bool {
+  not state.moves.all_by(it => it.relamp).limit(1).keys().is_empty()
+}
+
 // Returns where the part was directly during a span, in order. Time on the shelf may be left out.
 fn places(state: State, part: Str, during: Span) -> List<(Place, Span)> {
   claim every entry in result { is_placed(state, part, during, entry.0, entry.1) }
@@ -89,6 +94,7 @@ fn places(state: State, part: Str, during: Span) -> List<(Place, Span)> {
     if during.has(t) { covers(result, t) or place_of(state, part, t) == :shelf }
   }
 
+  may_be_removed = has_relamps(state)
   var found = List<(Place, Span)>(), to = during.to
   for row in state.moves.all().under(part).before((part, during.to)).reversed() {
     invariant to == during.to or during.from < to < during.to
@@ -108,7 +114,7 @@ fn places(state: State, part: Str, during: Span) -> List<(Place, Span)> {
 
     (at, host) = (row.key().1, row.value().to)
     from = max(at, during.from)
-    left = leaves(state, part, host, Span { from: at, to })
+    left = if may_be_removed { leaves(state, part, host, Span { from: at, to }) } else { to }
     if from < left { found.push((host, Span { from, to: left })) }
     if from == during.from { break }
     to = from
@@ -220,8 +226,10 @@ fn fittings_in(state: State, host: Place) -> List<Fitting> {
   claim are_fittings_in(result, state, host)
 
   moves_in = state.moves.all_with_key(it => it.host, host.key()).keys()
+  may_be_removed = has_relamps(state)
   moves_in.map(((part, at)) => {
-    to = leaves(state, part, host, until_next_move(state, part, at))
+    span = until_next_move(state, part, at)
+    to = if may_be_removed { leaves(state, part, host, span) } else { span.to }
     Fitting { part, host, span: Span { from: at, to } }
   })
 }
