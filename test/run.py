@@ -130,6 +130,38 @@ def check_a_long_routine():
     assert check["parts"][0]["hours"] == {"low": 4_000, "high": 4_000, "unmetered": 0}, check
 
 
+def check_years_of_relamps():
+    """100 fixtures are relamped together 100 times. The last takes 50 lamps out of each."""
+    hosts, lamps = longest_ids("H", 100), longest_ids("L", 5_100)
+    for host in hosts:
+        post("/fixtures", {"id": host, "model": "m"})
+    with ThreadPoolExecutor(16) as pool:
+        list(pool.map(lambda lamp: post("/parts", {"id": lamp, "kind": "lamp", "life_hours": 750}), lamps))
+
+    def fit(n, batch, relamp):
+        moves = [
+            {"part": lamp, "to": {"fixture": host}, "relamp": relamp}
+            for lamp, host in zip(lamps[batch * 100:], hosts)
+        ]
+        return post("/swaps", {"at": time.strftime("%Y-%m-%dT%H:%M:%SZ", time.gmtime(n)), "moves": moves})
+
+    fit(0, 0, True)
+    for n in range(1, 99):
+        assert fit(n, n % 2, True)["taken_out"] == lamps[(n - 1) % 2 * 100:][:100]
+    for batch in range(1, 50):
+        fit(99, batch, False)
+
+    # Only the posted moves count toward the limit of 100.
+    last = fit(100, 50, True)
+    assert len(last["moves"]) == 100 and last["taken_out"] == lamps[:5_000]
+    [latest, *others] = call("GET", f"/parts/{lamps[0]}/moves?limit=200")["items"]
+    assert (latest["to"], latest["swap"], len(others)) == ("shelf", last["id"], 99), latest
+    assert len(call("GET", f"/fixtures/{hosts[0]}")["parts"]) == 1
+
+    call("DELETE", f"/swaps/{last['id']}", status=204)
+    assert len(call("GET", f"/fixtures/{hosts[0]}")["parts"]) == 50
+
+
 server = start()
 try:
     token = call("POST", "/login", {"name": "ada", "password": "a long password"})["token"]
@@ -143,6 +175,7 @@ try:
     check_reports()
     check_a_long_history()
     check_a_long_routine()
+    check_years_of_relamps()
 
     server.terminate()
     assert server.wait(30) == 0, "the server didn't stop cleanly"
