@@ -4,7 +4,10 @@ part proofs/nesting
 
 import ./state { Kind, Place, State }
 import ./timeline { Instant, Span, end_of_time }
-import ./whereabouts { Depth, has_no_loop, is_inside, is_somewhere, last_move, outward, place_of }
+import ./whereabouts {
+  Depth, has_no_loop, is_inside, is_relamp_of, is_somewhere, is_taken_out, last_move, outward,
+  place_of,
+}
 
 // A stretch of time in one fixture.
 pub data Stay { fixture: Text, span: Span }
@@ -43,43 +46,58 @@ fn until_next_move(state: State, part: Str, at: Instant) -> Span {
   Span { from: at, to: next.first()?.1 else end_of_time }
 }
 
-// The move to the shelf that a relamp adds to its swap.
-pub data Removal { at: Instant, swap: Text }
+// When `host` is first relamped after this time.
+fn next_relamp(state: State, host: Place, after: Instant) -> Instant? {
+  claim if result is some(at) {
+    after < at and any part: Text { is_relamp_of(state.moves.row((part, at)), host) }
+  }
 
-// Finds the relamp that takes a part out of `host`, where its own moves leave it for this span. One
-// at either end of the span doesn't count, since the part has a move of its own then.
-fn removal_during(state: State, part: Str, host: Place, span: Span) -> Removal? {
-  if state.parts.get(part)?.kind != :lamp { return none }
-  (sort, id) = host.key()
-  relamps = state.moves
-    .all_by(it => it.relamp)
-    .after((sort, id, span.from))
-    .before((sort, id, span.to))
-    .limit(1)
-    .to_list()
+  claim every key: (Text, Instant) {
+    if after < key.1 and is_relamp_of(state.moves.row(key), host) {
+      result is some(at) and at <= key.1
+    }
+  }
 
-  ((_, at), relamp) = try relamps.first()
-  Removal { at, swap: relamp.swap }
+  label = host.label()
+  next = state.moves.all_by(it => it.relamp).after((label, after)).limit(1).keys()
+  first = try next.first()
+  move = state.moves.get(first) else panic("an index only has stored rows")
+  if move.to.label() == label { first.1 } else { none }
 }
 
-// Finds the relamp that takes a part out again, after the move that it has at this time.
-pub fn removal_after(state: State, part: Str, host: Place, at: Instant) -> Removal? {
-  removal_during(state, part, host, until_next_move(state, part, at))
-}
-
-// Returns the lamps that this removal takes out of `host`.
-pub fn removed_from(state: State, host: Place, removal: Removal) -> List<Text> {
-  moves_in = state.moves.all_with_key(it => it.host, host.key()).keys()
-  moves_in.filter(((part, at)) => removal_after(state, part, host, at) == removal).map(key => key.0)
-}
-
-// When a part leaves `host`, where its own moves leave it for this span.
+// When a part leaves `host`, where its own moves keep it for this span. A relamp at either end of
+// the span doesn't count, since the part has a move of its own then.
 fn leaves(state: State, part: Str, host: Place, span: Span) -> Instant {
-  removal_during(state, part, host, span)?.at else span.to
+  claim span.from <= result <= span.to
+  claim every t: Instant {
+    if span.has(t) {
+      is_taken_out(state, part, host, span.from, t) == (result <= t)
+    }
+  }
+
+  if state.parts.get(part)?.kind != :lamp { return span.to }
+  min(next_relamp(state, host, span.from) else end_of_time, span.to)
+}
+
+// When a relamp takes a part out of `host`, if one does, after its move there at this time.
+pub fn taken_out_at(state: State, part: Str, host: Place, went_in: Instant) -> Instant? {
+  span = until_next_move(state, part, went_in)
+  left = leaves(state, part, host, span)
+  if left < span.to { left } else { none }
+}
+
+// Returns the lamps that a relamp takes out of `host` at this time.
+pub fn taken_out_of(state: State, host: Place, at: Instant) -> List<Text> {
+  moves_in = state.moves.all_with_key(it => it.host, host.key()).keys()
+  moves_in
+    .filter(((part, went_in)) => taken_out_at(state, part, host, went_in) == at)
+    .map(key => key.0)
 }
 
 // Asking this once saves a search for each move, in records that have no relamp.
 fn has_relamps(state: State) -> Bool {
+  claim result or every key: (Text, Instant) { state.moves.row(key)?.is_relamp != true }
+
   not state.moves.all_by(it => it.relamp).limit(1).keys().is_empty()
 }
 
@@ -109,12 +127,19 @@ fn places(state: State, part: Str, during: Span) -> List<(Place, Span)> {
     }
 
     invariant every t: Instant {
-      if to <= t < during.to { covers(found, t) }
+      if to <= t < during.to { covers(found, t) or place_of(state, part, t) == :shelf }
     }
 
     (at, host) = (row.key().1, row.value().to)
     from = max(at, during.from)
     left = if may_be_removed { leaves(state, part, host, Span { from: at, to }) } else { to }
+    prove at <= left <= to
+    prove every t: Instant {
+      if at <= t < to {
+        place_of(state, part, t) == if t < left { host } else { :shelf }
+      }
+    }
+
     if from < left { found.push((host, Span { from, to: left })) }
     if from == during.from { break }
     to = from
@@ -227,11 +252,37 @@ fn fittings_in(state: State, host: Place) -> List<Fitting> {
 
   moves_in = state.moves.all_with_key(it => it.host, host.key()).keys()
   may_be_removed = has_relamps(state)
-  moves_in.map(((part, at)) => {
+  var found = List<Fitting>()
+  for i, (part, at) in moves_in {
+    invariant every fitting in found {
+      every t: Instant {
+        if fitting.span.has(t) { place_of(state, fitting.part, t) == host or host is :shelf }
+      }
+    }
+
+    invariant every key in moves_in[..i] {
+      every t: Instant {
+        if t < end_of_time
+            and last_move(state, key.0, t) == key.1
+            and place_of(state, key.0, t) is not :shelf {
+          lists(found, key.0, t)
+        }
+      }
+    }
+
     span = until_next_move(state, part, at)
     to = if may_be_removed { leaves(state, part, host, span) } else { span.to }
-    Fitting { part, host, span: Span { from: at, to } }
-  })
+    prove state.moves.row((part, at))?.to == host
+    prove every t: Instant {
+      if span.has(t) {
+        place_of(state, part, t) == if t < to { host } else { :shelf }
+      }
+    }
+
+    found.push(Fitting { part, host, span: Span { from: at, to } })
+  }
+
+  found
 }
 
 // Returns what was inside a fixture during a span, at every depth.

@@ -5,8 +5,10 @@ import server/http { Created, Reply, Request, Response }
 import server/verbs { Verbs }
 import ./access { Manager, Worker }
 import ./hours { Hours }
+import ./nesting
 import ./paging { Page, Wanted }
-import ./state { database, Kind, Part, Tag }
+import ./state { database, Kind, Part, State, Tag }
+import ./whereabouts
 
 pub fn add_routes(edit router: http.Router<Text>) {
   router.write("POST /parts", add)
@@ -20,6 +22,18 @@ fn part_json(id: Tag, part: Part) -> PartJson {
   PartJson { id, kind: part.kind, life_hours: part.life_hours, prior_hours: part.prior_hours }
 }
 
+// Where a part is depends on whether it's a lamp, so a change to the parts needs this.
+proof fn keeps_loops_out(before: State, after: State) {
+  require identical(after, State { ..before, parts: after.parts })
+  require every id: Text {
+    before.parts.row(id) is none or after.parts.row(id)?.kind == before.parts.row(id)?.kind
+  }
+
+  claim if nesting.is_possible(before) { nesting.is_possible(after) }
+
+  if nesting.is_possible(before) { whereabouts.checking_moved_parts_is_enough(before, after) }
+}
+
 fn add(caller: Worker, request: Request, new: PartJson) -> Response {
   database.write(request, caller, (state, _) => {
     if state.parts.has(new.id) {
@@ -27,7 +41,9 @@ fn add(caller: Worker, request: Request, new: PartJson) -> Response {
     }
 
     part = Part { kind: new.kind, life_hours: new.life_hours, prior_hours: new.prior_hours }
+    spec before = state
     state.parts.insert(new.id, part)
+    proof keeps_loops_out(before, state)
     Created(new).respond()
   })
 }
@@ -48,7 +64,9 @@ fn correct(caller: Manager, request: Request, id: Tag, correction: Correction) -
     var part = state.part(id)
     part.life_hours = correction.life_hours
     part.prior_hours = correction.prior_hours
+    spec before = state
     state.parts.put(id, part)
+    proof keeps_loops_out(before, state)
     http.json_of(200, part_json(id, part))
   })
 }

@@ -44,6 +44,15 @@ pub fn Place.key(self) -> (Text, Text) {
   }
 }
 
+// Its key as one text, since a proof can't follow a range of index keys that have three parts.
+pub fn Place.label(self) -> Text {
+  match self {
+    :fixture(id) => "fixture {id}"
+    :module(id) => "module {id}"
+    :shelf => "shelf"
+  }
+}
+
 // A swap is the moves that were posted together, and is only stored as the id that they share.
 // The moves that a relamp adds aren't stored, since a late entry can change them.
 pub data Move { to: Place, swap: Text, is_relamp: Bool = false }
@@ -51,15 +60,14 @@ pub data Move { to: Place, swap: Text, is_relamp: Bool = false }
 pub data MoveIndexes {
   host: store.Index<(Text, Text)>,
   swap: store.Index<Text>,
-  relamp: store.Index<(Text, Text, Instant, Text)>,  // by host, time and swap
+  relamp: store.Index<(Text, Int)>,  // by the host's label and the time
 }
 
 MoveIndexes is store.Indexes<(Text, Instant), Move> {
   fn add_keys(edit self, key: (Text, Instant), move: Move) {
-    (sort, host) = move.to.key()
-    @host.add((sort, host))
+    @host.add(move.to.key())
     @swap.add(move.swap)
-    if move.is_relamp { @relamp.add((sort, host, key.1, move.swap)) }
+    if move.is_relamp { @relamp.add((move.to.label(), key.1)) }
   }
 }
 

@@ -6,7 +6,7 @@ import json { Json }
 import server/http { Created, Reply, Request, Response }
 import server/verbs { Verbs }
 import ./access { Worker }
-import ./nesting { Removal }
+import ./nesting
 import ./paging { Page, Wanted }
 import ./state { database, Move, Place, State, Tag }
 import ./timeline { Instant }
@@ -115,10 +115,18 @@ fn check_no_loop(state: State, part: Str, at: Instant) {
   }
 }
 
+// Returns the swap that a relamp's added moves belong to. If several swaps relamp one host at one
+// instant, that's the first that was posted, since later ids sort later.
+fn relamping_swap(state: State, host: Place, at: Instant) -> Text {
+  relamps = state.moves.all_with_key(it => it.relamp, (host.label(), at)).values()
+  relamps.map(move => move.swap).min() else panic("the host was relamped then")
+}
+
 // Returns the lamps that a recorded swap's relamps take out, in order of id.
 pub fn taken_out(state: State, swap: Str, at: Instant, moves: [NewMove]) -> List<Text> {
   hosts = Set.of(moves.filter(move => move.is_relamp()).map(move => move.to))
-  hosts.keys().flat_map(host => nesting.removed_from(state, host, Removal { at, swap })).sorted()
+  own = hosts.keys().filter(host => relamping_swap(state, host, at) == swap)
+  own.flat_map(host => nesting.taken_out_of(state, host, at)).sorted()
 }
 
 type Moves = List<NewMove> where 1 <= it.size <= 100, "must have 1 to 100 moves"
@@ -155,11 +163,11 @@ fn list_moves(_: Worker, request: Request, id: Str, wanted: Wanted) -> Page<Move
       .page(wanted.from, wanted.limit, ((_, at), move) => some((at, move.to)))
 
     var moves = copy state.moves
-    for (at, host) in posted.items {
-      removal = nesting.removal_after(state, id, host, at) else continue
+    for (went_in, host) in posted.items {
+      at = nesting.taken_out_at(state, id, host, went_in) else continue
 
       // allow(lost-edit): added moves are never stored
-      moves.insert((id, removal.at), Move { to: :shelf, swap: removal.swap })
+      moves.insert((id, at), Move { to: :shelf, swap: relamping_swap(state, host, at) })
     }
 
     page = moves.all().under(id).reversed().page(wanted.from, wanted.limit, ((_, at), move) => {

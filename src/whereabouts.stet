@@ -1,6 +1,6 @@
 // Where the stored moves say that a part was at each instant. Only claims use these definitions,
 // which share no code with the searches in nesting.stet.
-import ./state { Kind, Place, State }
+import ./state { Kind, Move, Place, State }
 import ./timeline { Instant, end_of_time }
 
 // When the part last moved, at or before this time.
@@ -18,22 +18,23 @@ pub spec fn last_move(state: State, part: Str, t: Instant) -> Instant? {
   if t == 0 { none } else { last_move(state, part, t - 1) }
 }
 
-// Whether a relamp put a lamp into this place after one time, and no later than another.
-pub spec fn is_relamped(state: State, place: Place, since: Int, until: Int) -> Bool {
-  any key: (Text, Instant) {
-    since < key.1 <= until
-      and state.moves.row(key) is some(move)
-      and move.is_relamp
-      and move.to == place
+// Whether a stored row is a relamp of this place.
+pub spec fn is_relamp_of(row: Move?, place: Place) -> Bool {
+  row is some(move) and move.is_relamp and move.to == place
+}
+
+// Whether the part is a lamp, and its place was relamped after it went in, and no later than `t`.
+pub spec fn is_taken_out(state: State, part: Str, place: Place, went_in: Int, t: Int) -> Bool {
+  state.parts.row(part)?.kind == :lamp and any key: (Text, Instant) {
+    went_in < key.1 <= t and is_relamp_of(state.moves.row(key), place)
   }
 }
 
-// A part is where its last move put it, and is on the shelf until its first. So is a lamp whose
-// place has been relamped since.
+// A part is where its last move put it, and is on the shelf until its first or once it's taken out.
 pub spec fn place_of(state: State, part: Str, t: Instant) -> Place {
   at = last_move(state, part, t) else return :shelf
   to = state.moves.row((part, at))?.to else :shelf
-  if state.parts.row(part)?.kind == :lamp and is_relamped(state, to, at, t) { :shelf } else { to }
+  if is_taken_out(state, part, to, at, t) { :shelf } else { to }
 }
 
 // What's this many levels out from a part. There's nothing beyond a fixture or the shelf.
@@ -173,9 +174,41 @@ proof fn goes_round(state: State, part: Str, t: Instant, first: Int, second: Int
   }
 }
 
-// A part's old way out either still stands, or leads to a part that was moved and checked.
+// Whether all that holds a part is a module, and wasn't a lamp before. So no relamp moves it.
+pub spec fn hosts_are_modules(before: State, after: State) -> Bool {
+  every key: (Text, Instant) {
+    if after.moves.row(key) is some(move) and move.to is :module(id) {
+      is_module(before, after, id)
+    }
+  }
+}
+
+spec fn is_module(before: State, after: State, part: Str) -> Bool {
+  after.parts.row(part)?.kind == :module and before.parts.row(part)?.kind != :lamp
+}
+
+proof fn is_somewhere_with_its_host(state: State, part: Str, t: Instant) {
+  require if place_of(state, part, t) is :module(id) { is_somewhere(state, id, t) }
+  claim is_somewhere(state, part, t)
+
+  if place_of(state, part, t) is :module(id) {
+    prove every depth: Depth {
+      outward(state, id, t, depth.levels) is :module(_) or is_somewhere(state, part, t)
+    } by {
+      if outward(state, id, t, depth.levels) is not :module(_) {
+        follows_its_module(state, part, id, t, depth.levels)
+        ends_there(state, part, t, Depth { levels: depth.levels + 1 })
+      }
+    }
+  } else {
+    ends_there(state, part, t, Depth { levels: 1 })
+  }
+}
+
+// A module's old way out either still stands, or leads to one that was moved and checked.
 proof fn is_still_somewhere(before: State, after: State, part: Text, t: Instant, levels: Int) {
   require moved_parts_are_somewhere(before, after), t < end_of_time
+  require hosts_are_modules(before, after), is_module(before, after, part)
   require outward(before, part, t, levels) is not :module(_)
   claim is_somewhere(after, part, t)
   decreases levels
@@ -184,33 +217,42 @@ proof fn is_still_somewhere(before: State, after: State, part: Text, t: Instant,
     // The later of its two last moves is one that changed, so it was checked.
     at = max(last_move(before, part, t) else 0, last_move(after, part, t) else 0)
     prove after.moves.row((part, at)) != before.moves.row((part, at))
-  } else if place_of(after, part, t) is :module(id) {
-    follows_its_module(before, part, id, t, levels - 1)
-    is_still_somewhere(before, after, id, t, levels - 1)
-    prove every depth: Depth {
-      outward(after, id, t, depth.levels) is :module(_) or is_somewhere(after, part, t)
-    } by {
-      if outward(after, id, t, depth.levels) is not :module(_) {
-        follows_its_module(after, part, id, t, depth.levels)
-      }
+  } else {
+    if place_of(after, part, t) is :module(id) {
+      follows_its_module(before, part, id, t, levels - 1)
+      is_still_somewhere(before, after, id, t, levels - 1)
     }
+
+    is_somewhere_with_its_host(after, part, t)
   }
 }
 
-// So checking just the moves that a change touches rules out every loop, at every time.
+// So checking just the moves that a change touches rules out every loop, at every time. A relamp
+// moves other lamps too, but a lamp is somewhere whenever its module is.
 pub proof fn checking_moved_parts_is_enough(before: State, after: State) {
   require has_no_loop(before), moved_parts_are_somewhere(before, after)
+  require hosts_are_modules(before, after)
   claim has_no_loop(after)
 
   prove every part: Text {
     every t: Instant {
       every depth: Depth {
-        if t < end_of_time and outward(before, part, t, depth.levels) is not :module(_) {
+        if t < end_of_time
+            and is_module(before, after, part)
+            and outward(before, part, t, depth.levels) is not :module(_) {
           is_somewhere(after, part, t)
         }
       }
     }
   } by {
     is_still_somewhere(before, after, part, t, depth.levels)
+  }
+
+  prove every part: Text {
+    every t: Instant {
+      if t < end_of_time { is_somewhere(after, part, t) }
+    }
+  } by {
+    is_somewhere_with_its_host(after, part, t)
   }
 }
