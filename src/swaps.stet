@@ -10,7 +10,7 @@ import ./nesting
 import ./paging { Page, Wanted }
 import ./state { database, Move, Place, State, Tag }
 import ./timeline { Instant }
-import ./whereabouts
+import ./whereabouts { place_of }
 
 pub fn add_routes(edit router: http.Router<Text>) {
   router.write("POST /swaps", post)
@@ -23,9 +23,36 @@ pub data NewMove is Json { part: Tag, to: Place, relamp: Bool? = none }
 
 fn NewMove.is_relamp(self) -> Bool { @relamp == true }
 
+// Whether a move is stored as it was posted, and is only a relamp if it fits a lamp.
+spec fn is_recorded(state: State, at: Instant, move: NewMove) -> Bool {
+  fits_a_lamp = state.parts.row(move.part)?.kind == :lamp and move.to is not :shelf
+  state.moves.row((move.part, at)) is some(stored)
+    and stored.to == move.to
+    and stored.is_relamp == (move.relamp == true)
+    and (fits_a_lamp or not stored.is_relamp)
+}
+
 pub fn record(edit state: State, swap: Str, at: Instant, moves: [NewMove]) {
   claim if succeeds {
-    every move in moves { state.moves.row((move.part, at))?.to == move.to }
+    every move in moves { is_recorded(state, at, move) }
+  }
+
+  // It only adds moves of this swap, so withdrawing the swap leaves the records as they were.
+  claim identical(state, State { ..old state, moves: state.moves })
+  claim if succeeds {
+    every key: (Text, Instant) {
+      (was, now) = ((old state).moves.row(key), state.moves.row(key))
+      now == was or (was is none and now?.swap == swap)
+    }
+  }
+
+  // A part that isn't listed or a lamp stays where it was, at every time.
+  claim if succeeds {
+    every part: Text {
+      if state.parts.row(part)?.kind != :lamp and every move in moves { move.part != part } {
+        every t: Instant { place_of(state, part, t) == place_of(old state, part, t) }
+      }
+    }
   }
 
   claim if succeeds and nesting.is_possible(old state) { nesting.is_possible(state) }
@@ -34,13 +61,15 @@ pub fn record(edit state: State, swap: Str, at: Instant, moves: [NewMove]) {
   spec before = state
   for i, move in moves {
     invariant every made in moves[..i] {
-      state.moves.row((made.part, at))?.to == made.to
-        and nesting.is_real_move(state, made.part, made.to)
+      is_recorded(state, at, made) and nesting.is_real_move(state, made.part, made.to)
     }
 
     invariant every key: (Text, Instant) {
       state.moves.row(key) == before.moves.row(key)
-        or (key.1 == at and any made in moves[..i] { made.part == key.0 })
+        or (key.1 == at
+          and before.moves.row(key) is none
+          and state.moves.row(key)?.swap == swap
+          and any made in moves[..i] { made.part == key.0 })
     }
 
     add_move(edit state, swap, at, move) catch e { fail error.with_field(e, "moves[{i}]") }
@@ -79,7 +108,8 @@ pub fn withdraw(edit state: State, swap: Str) {
   claim if succeeds and nesting.is_possible(old state) { nesting.is_possible(state) }
   claim if succeeds { whereabouts.moved_parts_are_somewhere(old state, state) }
 
-  // It removes all of the swap's moves, and no others.
+  // It removes all of the swap's moves, and nothing else.
+  claim identical(state, State { ..old state, moves: state.moves })
   claim if succeeds {
     every key: (Text, Instant) {
       was = (old state).moves.row(key)
