@@ -5,8 +5,8 @@ part proofs/nesting
 import ./state { Kind, Place, State }
 import ./timeline { Instant, Span, end_of_time }
 import ./whereabouts {
-  Depth, has_no_loop, is_inside, is_relamp_of, is_somewhere, is_taken_out, last_move, outward,
-  place_of,
+  Depth, has_no_loop, is_inside, is_relamp_of, is_shelved_by_relamp, is_somewhere, is_taken_out,
+  last_move, outward, place_of,
 }
 
 // A stretch of time in one fixture.
@@ -81,6 +81,13 @@ fn leaves(state: State, part: Str, host: Place, span: Span) -> Instant {
 
 // When a relamp takes a part out of `host`, if one does, after its move there at this time.
 pub fn taken_out_at(state: State, part: Str, host: Place, went_in: Instant) -> Instant? {
+  claim if state.moves.row((part, went_in))?.to == host and host is not :shelf {
+    every t: Instant {
+      (result == t)
+        == (last_move(state, part, t) == went_in and is_shelved_by_relamp(state, part, host, t))
+    }
+  }
+
   span = until_next_move(state, part, went_in)
   left = leaves(state, part, host, span)
   if left < span.to { left } else { none }
@@ -88,10 +95,25 @@ pub fn taken_out_at(state: State, part: Str, host: Place, went_in: Instant) -> I
 
 // Returns the lamps that a relamp takes out of `host` at this time.
 pub fn taken_out_of(state: State, host: Place, at: Instant) -> List<Text> {
+  claim host is :shelf or every part: Text {
+    result.has(part) == is_shelved_by_relamp(state, part, host, at)
+  }
+
   moves_in = state.moves.all_with_key(it => it.host, host.key()).keys()
-  moves_in
-    .filter(((part, went_in)) => taken_out_at(state, part, host, went_in) == at)
-    .map(key => key.0)
+  var lamps = List<Text>()
+  for i, (part, went_in) in moves_in {
+    invariant host is :shelf or every lamp in lamps { is_shelved_by_relamp(state, lamp, host, at) }
+    invariant host is :shelf or every key in moves_in[..i] {
+      if last_move(state, key.0, at) == key.1 and is_shelved_by_relamp(state, key.0, host, at) {
+        lamps.has(key.0)
+      }
+    }
+
+    prove state.moves.row((part, went_in))?.to == host
+    if taken_out_at(state, part, host, went_in) == at { lamps.push(part) }
+  }
+
+  lamps
 }
 
 // Asking this once saves a search for each move, in records that have no relamp.

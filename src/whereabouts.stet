@@ -37,6 +37,16 @@ pub spec fn place_of(state: State, part: Str, t: Instant) -> Place {
   if is_taken_out(state, part, to, at, t) { :shelf } else { to }
 }
 
+// Whether the part is a lamp that's directly in a place just before that's relamped, and has no
+// move of its own at that instant.
+pub spec fn is_shelved_by_relamp(state: State, part: Str, place: Place, at: Instant) -> Bool {
+  0 < at < end_of_time
+    and state.parts.row(part)?.kind == :lamp
+    and place_of(state, part, at - 1) == place
+    and state.moves.row((part, at)) is none
+    and any new: Text { is_relamp_of(state.moves.row((new, at)), place) }
+}
+
 // What's this many levels out from a part. There's nothing beyond a fixture or the shelf.
 pub spec fn outward(state: State, part: Str, t: Instant, levels: Int) -> Place {
   decreases levels
