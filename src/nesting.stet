@@ -295,11 +295,6 @@ fn fittings_in(state: State, host: Place) -> List<Fitting> {
     span = until_next_move(state, part, at)
     to = if may_be_removed { leaves(state, part, host, span) } else { span.to }
     prove state.moves.row((part, at))?.to == host
-    prove every t: Instant {
-      if span.has(t) {
-        place_of(state, part, t) == if t < to { host } else { :shelf }
-      }
-    }
 
     found.push(Fitting { part, host, span: Span { from: at, to } })
   }

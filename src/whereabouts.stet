@@ -224,8 +224,9 @@ proof fn is_still_somewhere(before: State, after: State, part: Text, t: Instant,
   decreases levels
 
   if place_of(after, part, t) != place_of(before, part, t) {
-    // The later of its two last moves is one that changed, so it was checked.
     at = max(last_move(before, part, t) else 0, last_move(after, part, t) else 0)
+
+    // The later of its two last moves is one that changed, so it was checked.
     prove after.moves.row((part, at)) != before.moves.row((part, at))
   } else {
     if place_of(after, part, t) is :module(id) {
