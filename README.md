@@ -37,12 +37,12 @@ Anyone who is signed in may use these. `at` is when the thing happened, in RFC 3
 | `POST /rentals` | `id`, `customer` |
 | `POST /fixtures/:id/readings` | `at`, `hours` |
 | `POST /fixtures/:id/meter-replacements` | `at`, `old_hours?` if the old meter could be read, `new_hours` |
-| `POST /swaps` | `at`, `moves` as above. List the part that came out as well as the one that went in |
+| `POST /swaps` | `at`, `moves` as above, each with `relamp?`. List the part that came out as well as the one that went in, unless it's a relamp |
 | `POST /rentals/:id/departures`, `/returns` | `at`, `fixtures` (a list of ids) |
 | `POST /storage/put-aways`, `/take-outs` | `at`, `fixtures` |
 | `GET /fixtures`, `/parts`, `/rentals` | What's registered |
 | `GET /fixtures/:id` | What's in it now, the rental that it's `out_on`, and when it's been `stored_since` |
-| `GET /fixtures/:id/readings`, `/fixtures/:id/trips`, `/fixtures/:id/storage`, `/parts/:id/moves` | What was posted, latest first |
+| `GET /fixtures/:id/readings`, `/fixtures/:id/trips`, `/fixtures/:id/storage`, `/parts/:id/moves` | What was posted, latest first, and the moves that relamps added |
 | `DELETE /fixtures/:id/readings/:at`, `/fixtures/:id/trips/:at`, `/fixtures/:id/storage/:at`, `/swaps/:id` | Withdraws a mistaken reading or replacement, departure, put-away or take-out, or swap |
 | `PUT /password`, `POST /logout` | `old_password` and `new_password`, for the first |
 
@@ -57,6 +57,21 @@ These are for managers.
 | `POST /people`, `GET /people`, `DELETE /people/:id` | `name`, `password`, `role` (`warehouse`, `manager` or `admin`), for the first |
 
 A list is `{"items": […], "next": …}`, and takes `?limit=` and `?from=NEXT`. A refusal has an `error` code and a `message`. Send an `idempotency-key` header to make a retry safe.
+
+## Relamping
+
+To change a lamp without looking up the old one, mark the new lamp's move as a relamp:
+
+    api /parts '{"id": "L2", "kind": "lamp", "life_hours": 750}'
+    api /parts '{"id": "L3", "kind": "lamp", "life_hours": 750}'
+    api /swaps '{"at": "2026-06-04T00:00:00Z", "moves": [{"part": "L2", "to": {"module": "M1"}}]}'
+    api /swaps '{"at": "2026-06-05T00:00:00Z", "moves": [{"part": "L3", "to": {"module": "M1"}, "relamp": true}]}'
+
+The swap gains a move to the shelf for each lamp that was directly in that fixture or module just before, unless the lamp has a move of its own at that instant. A lamp that's deeper, inside a module there, stays. The reply lists those lamps, here as `"taken_out": ["L2"]`, and its `moves` has only the posted ones. Withdrawing the swap withdraws the added moves too. A relamp of a part that isn't a lamp, or to the shelf, is refused as `bad_relamp`.
+
+**A relamp takes out every lamp that's there.** To change just one of several, leave `relamp` out and list the old lamp's move to the shelf, as in any other swap.
+
+The added moves follow the records, so that a late entry counts as if it had been on time. If a swap that's posted later shows that another lamp was there, the relamp takes out that one instead. `taken_out` is as of the reply, and `GET /parts/:id/moves` is always up to date.
 
 ## Storage
 
@@ -84,7 +99,7 @@ The records don't say what a model ought to hold, so the rule has limits:
 
 ## What's proved, and what's tested
 
-**Proved of a part's hours,** from the saved readings, moves, departures and storage entries (`usage.lifetime`):
+**Proved of a part's hours,** from the saved readings, moves, relamps, departures and storage entries (`usage.lifetime`):
 - Its true hours are its prior hours, plus the time that it spent in any fixture that was on, directly or inside any number of modules. Whenever the fixtures really ran, if that agrees with the readings and none ran in storage, those hours are within its range. So it gains hours only while it's fitted, and a new meter resets nothing.
 - The range is no wider than that: every figure in it is one that the readings and the storage allow, with no meter below zero. Rounding then moves each end outward by less than a hundredth of an hour.
 - Time in a stored fixture adds nothing: the highest figure is at most its prior hours plus its time in fixtures that weren't stored.
@@ -97,6 +112,12 @@ The records don't say what a model ought to hold, so the rule has limits:
 - The fixture is cleared just when it has parts, isn't missing a lamp, a fan or a module, and the readings and the storage leave no way for the tour to take one of them past its life.
 - Given a part's life and range, `hours_left` is its life less its highest figure, rounded down.
 
+**Proved of a relamp** (`swaps.record`, `swaps.withdraw` and `nesting.taken_out_of`):
+- The lamps that it takes out of a fixture or a module are just those that were directly there the moment before, and have no move of their own at that instant. That depends only on the stored moves' own times, and on the parts' kinds.
+- A swap never moves a fan, a module or a part of kind `other` that it doesn't list, out of whatever directly holds it.
+- Posting a swap only adds moves with its id, and withdrawing it removes just the moves with that id. Ids are taken to be new, so the records are then as they were.
+- Only a lamp's move into a fixture or a module is ever saved as a relamp.
+
 **Proved of `stored_since`** (`storage.stored_since`): it's null just when the fixture isn't stored, and is otherwise when its unbroken storage began.
 
 **Proved of every route** (`State.rules`, and `add_routes` in main.stet):
@@ -106,6 +127,6 @@ The records don't say what a model ought to hold, so the rule has limits:
 
 **Where the proofs stop.** They cover calls that return, so they don't rule out a panic or a timeout, and they take the store's word for what its tables do. They assume that every swap and meter replacement has been posted, and every take-out or departure that ended some storage, and that the server's clock isn't behind: while it is, the hours since a fixture's last reading are undercounted. Reading a request, passing its values and the clock to the functions above, and writing the reply are only tested.
 
-**Only tested:** hours by rental, the lines by fixture, `unmetered` across fixtures, `out_on`, that `ran_in_storage` is the last reason for refusing, and that a fair entry is accepted and counts the same however late it's posted. These and the proved figures are compared with a model that tries every on-and-off history of a small world, with entries posted and withdrawn in any order. An entry that's posted and then withdrawn is tested to leave the records as they were. Roles, limits, the codes and messages of refusals, simultaneous posts, crashes and the largest requests are tested on the server.
+**Only tested:** hours by rental, the lines by fixture, `unmetered` across fixtures, `out_on`, gathering those lamps into `taken_out`, that `ran_in_storage` is the last reason for refusing, and that a fair entry is accepted and counts the same however late it's posted. These and the proved figures are compared with a model that tries every on-and-off history of a small world, with entries posted and withdrawn in any order. An entry that's posted and then withdrawn is tested to leave the records as they were. Roles, limits, the list of a part's moves, which swap an added move belongs to, the codes and messages of refusals, simultaneous posts, crashes and the largest requests are tested on the server.
 
 **Checked at every save,** as well as proved: the rules about stored data, for the rows around each change. Nothing checks the whole store again at startup.
