@@ -99,34 +99,43 @@ The records don't say what a model ought to hold, so the rule has limits:
 
 ## What's proved, and what's tested
 
-**Proved of a part's hours,** from the saved readings, moves, relamps, departures and storage entries (`usage.lifetime`):
-- Its true hours are its prior hours, plus the time that it spent in any fixture that was on, directly or inside any number of modules. Whenever the fixtures really ran, if that agrees with the readings and none ran in storage, those hours are within its range. So it gains hours only while it's fitted, and a new meter resets nothing.
-- The range is no wider than that: every figure in it is one that the readings and the storage allow, with no meter below zero. Rounding then moves each end outward by less than a hundredth of an hour.
-- Time in a stored fixture adds nothing: the highest figure is at most its prior hours plus its time in fixtures that weren't stored.
-- For one fixture's given readings, and the times that a part was fitted and not stored, `unmetered` is as much of those as no pair of readings covers, less any that the first rules out, and the rest of the highest figure is at most what the meters counted (`meter.credit`).
+**Proved of a part's total hours** (`usage.lifetime`):
+- Its true hours are within its range, whenever the fixtures really ran. True hours are its prior hours, plus its time in any fixture that was on, directly or inside modules. So it gains hours only while it's fitted, and a new meter resets nothing.
+- The range is no wider than it has to be: the readings and the storage allow every figure in it. Rounding then moves each end outward by less than a hundredth of an hour.
+- Time in a stored fixture adds nothing, even to the highest figure.
 
 **Proved of a tour** (`tours.assess`):
 - It checks every part that's in the fixture, at any depth, and no other.
-- `missing` has just the kinds that the fixture once held and now doesn't, in the order above. That depends only on the stored moves' own times, and on the parts' kinds.
+- `missing` has just those of `lamp`, `fan` and `module` that the fixture once held and now doesn't, in that order, whatever order the swaps were posted in.
 - The verdict is `no_parts` just when the fixture is empty, and `missing_parts` just when it isn't and something is missing.
-- The fixture is cleared just when it has parts, isn't missing a lamp, a fan or a module, and the readings and the storage leave no way for the tour to take one of them past its life.
-- Given a part's life and range, `hours_left` is its life less its highest figure, rounded down.
+- The fixture is cleared just when it has parts, nothing is missing, and the readings and the storage leave no way for the tour to take a part past its life.
 
-**Proved of a relamp** (`swaps.record`, `swaps.withdraw` and `nesting.taken_out_of`):
-- The lamps that it takes out of a fixture or a module are just those that were directly there the moment before, and have no move of their own at that instant. That depends only on the stored moves' own times, and on the parts' kinds.
-- A swap never moves a fan, a module or a part of kind `other` that it doesn't list, out of whatever directly holds it.
-- Posting a swap only adds moves with its id, and withdrawing it removes just the moves with that id. Ids are taken to be new, so the records are then as they were.
-- Only a lamp's move into a fixture or a module is ever saved as a relamp.
+**Proved of swaps and relamps** (`swaps.record`, `swaps.withdraw` and `nesting.taken_out_of`):
+- A relamp takes out just the lamps that were directly in its fixture or module the moment before, and have no move of their own at that instant, whatever order the swaps were posted in.
+- A swap never takes a fan, a module or a part of kind `other` out of what holds it, unless it lists that part.
+- An accepted swap's moves are saved as they were posted, and each relamp among them puts a lamp in a fixture or a module.
+- Posting a swap and then withdrawing it leaves the records as they were. This relies on the server library to give each swap a new id.
 
 **Proved of `stored_since`** (`storage.stored_since`): it's null just when the fixture isn't stored, and is otherwise when its unbroken storage began.
 
 **Proved of every route** (`State.rules`, and `add_routes` in main.stet):
-- Starting from an empty store, no meter ever runs backward or faster than the clock, or gains more than the time that its fixture wasn't stored, no module is inside itself at any time, no fixture is out on two rentals at once or both out and stored, and every entry names things that are registered. Such records can always be explained by some running history, so the claims above are never empty.
+- No meter ever runs backward or faster than the clock, or gains more than the time that its fixture wasn't stored. So there's always some way that the fixtures could have run to give the readings.
+- No module is ever inside itself, no fixture is out on two rentals at once or both out and stored, and every entry names things that are registered.
 - Fixtures, parts and rentals are never removed. A part keeps its kind, and only a manager changes its figures.
-- Every route but the login and `/healthz` asks for a signed-in caller, and every `GET /reports/…` asks for the server library's staff role. That this role means a manager, and that the library turns others away, is only tested.
+- Every route but the login and `/healthz` asks for a signed-in caller, and every report asks for the server library's staff role. That this role means a manager, and that the library turns others away, is only tested.
 
-**Where the proofs stop.** They cover calls that return, so they don't rule out a panic or a timeout, and they take the store's word for what its tables do. They assume that every swap and meter replacement has been posted, and every take-out or departure that ended some storage, and that the server's clock isn't behind: while it is, the hours since a fixture's last reading are undercounted. Reading a request, passing its values and the clock to the functions above, and writing the reply are only tested.
+The rules about the records are also checked at every save, for the rows around the change. Nothing checks the whole store again at startup.
 
-**Only tested:** hours by rental, the lines by fixture, `unmetered` across fixtures, `out_on`, gathering those lamps into `taken_out`, that `ran_in_storage` is the last reason for refusing, and that a fair entry is accepted and counts the same however late it's posted. These and the proved figures are compared with a model that tries every on-and-off history of a small world, with entries posted and withdrawn in any order. An entry that's posted and then withdrawn is tested to leave the records as they were. Roles, limits, the list of a part's moves, which swap an added move belongs to, the codes and messages of refusals, simultaneous posts, crashes and the largest requests are tested on the server.
+**What the proofs assume.** The hours and verdicts are only as good as the records. Every entry has to be true, and every swap and meter replacement has to have been posted, as has every take-out or departure that ended some storage. The server's clock mustn't be behind, or the hours since a fixture's last reading are undercounted. The proofs also trust the store, and don't rule out a request that panics or times out.
 
-**Checked at every save,** as well as proved: the rules about stored data, for the rows around each change. Nothing checks the whole store again at startup.
+**Only tested:**
+- Reading a request, passing its values and the clock to the functions above, and writing the reply.
+- That a fair entry or withdrawal is accepted, and that an entry counts the same however late it's posted.
+- That a departure, a return, a put-away or a take-out is saved as it was posted, and that withdrawing anything but a swap removes just what it should.
+- That a swap with no relamp moves no lamp that it doesn't list.
+- Hours by rental, a report's lines by fixture, and `out_on`.
+- `unmetered`, and the figures beside each part in a tour. The arithmetic for `unmetered` in one fixture and for `hours_left` is proved, but not that it's given the right values.
+- Gathering a relamp's lamps into `taken_out`, which swap an added move belongs to, and the list of a part's moves.
+- Roles, limits, and the codes, messages and order of refusals.
+
+The figures, the verdicts and which entries are accepted are compared with a model that tries every on-and-off history of a small world, with entries posted and withdrawn in any order. The server's own tests include simultaneous posts, crashes and the largest requests.
