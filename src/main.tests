@@ -1200,6 +1200,96 @@ test "of two relamps at one instant, the first that's still posted has the added
   })
 }
 
+// Registers the fixtures F and G, the rental R and five lamps. X has 350 prior hours, L has 400, W
+// has 600, and L2 and L3 have none. The scene is given a manager and a warehouse worker.
+fn with_used_lamps(scene: fn(TestClient, TestClient)) {
+  with_server(() => {
+    (ada, wes) = (log_in("ada"), hire("wes", "warehouse"))
+    for id in ["F", "G"] { add_fixture(wes, id) }
+    add_rental(wes, "R")
+    for (id, prior) in [("X", 350), ("L", 400), ("W", 600), ("L2", 0), ("L3", 0)] {
+      add_part(wes, id, "lamp", prior: prior)
+    }
+
+    scene(ada, wes)
+  })
+}
+
+fn replacement(at: Str, old_hours: Int?, new_hours: Int) -> Text {
+  known = if old_hours is some(hours) { "'old_hours':{hours}," } else { "" }
+  body("<'at':'{at}',{known}'new_hours':{new_hours}>")
+}
+
+// Corrects F's replacement of this day of June 2026.
+fn correct(by: TestClient, day: Int, corrected: Str) -> Reply {
+  by.put("/fixtures/F/meter-replacements/{june(day)}", corrected)
+}
+
+// X is in F, which reads 500 on 1 June. Its meter is replaced on 10 June, and the old one's 650 is
+// posted as 560. The new one reads 10 on 12 June, when F is put away.
+fn with_mistyped_replacement(scene: fn(TestClient, TestClient)) {
+  with_used_lamps((ada, wes) => {
+    _ = swap_in_june(wes, 1, [("X", "F")])
+    expect read_at(wes, june(1), 500) == "ok"
+    expect wes.post("/fixtures/F/meter-replacements", replacement(june(10), 560, 0)).status() == 201
+    expect read_at(wes, june(12), 10) == "ok" and put_away(wes, june(12)) == "ok"
+    scene(ada, wes)
+  })
+}
+
+test "a mistyped replacement can be corrected after the new meter has been read" {
+  with_mistyped_replacement((ada, wes) => {
+    expect part_hours(ada, "X") == exactly(420) and verdict(ada, "F", "300") == "cleared"
+    for _ in 0..2 {
+      reply = correct(wes, 10, replacement(june(10), 650, 0))
+      expect reply.status() == 200
+      expect reply.body == body("<'at':'{june(10)}','old_hours':650.00,'new_hours':0.00>")
+      expect part_hours(ada, "X") == exactly(510) and verdict(ada, "F", "300") == "too_little_life"
+      expect wes.get("/fixtures/F/readings").int_at("items.size") == 3
+    }
+  })
+}
+
+test "a correction has a posting's refusals, and then changes nothing" {
+  with_mistyped_replacement((ada, wes) => {
+    expect correct(wes, 10, replacement(june(10), 650, 0)).status() == 200
+    entries = wes.get("/fixtures/F/readings").body
+    for (corrected, code) in [
+      (replacement(june(10), 450, 0), "meter_runs_backward"),
+      (replacement(june(10), 650, 11), "meter_runs_backward"),
+      (replacement(june(10), 717, 0), "meter_outruns_clock"),
+      (replacement(june(12), 650, 0), "already_recorded"),
+    ] {
+      expect outcome(correct(wes, 10, corrected)) == code and part_hours(ada, "X") == exactly(510)
+    }
+
+    expect correct(wes, 10, replacement("2027-03-02T00:00:00Z", 650, 0)).status() == 400
+
+    // The first of these is a reading, and the second has no entry.
+    for day in [1, 2] {
+      missing = correct(wes, day, replacement(june(day), 500, 500))
+      expect missing.status() == 404 and missing.text_at("error") == "not_found"
+    }
+
+    expect put_away(wes, june(8)) == "ok" and take_out(wes, june(10)) == "ok"
+    expect outcome(correct(wes, 10, replacement(june(10), 700, 0))) == "ran_in_storage"
+    expect part_hours(ada, "X") == exactly(510) and wes.get("/fixtures/F/readings").body == entries
+  })
+}
+
+test "a correction can change a replacement's time, or say that the old meter was dead" {
+  with_mistyped_replacement((ada, wes) => {
+    expect correct(wes, 10, replacement(june(9), 650, 0)).status() == 200
+    listed = wes.get("/fixtures/F/readings")
+    expect List.filled_by(listed.int_at("items.size"), i => listed.text_at("items.{i}.at"))
+      == [june(12), june(9), june(1)]
+    expect part_hours(ada, "X") == exactly(510)
+
+    expect correct(wes, 9, replacement(june(10), none, 0)).status() == 200
+    expect part_hours(ada, "X") == "360.00 to 576.00, 216.00 unmetered"
+  })
+}
+
 test "every report shows how much of a highest figure no meter covers" {
   with_server(() => {
     ada = log_in("ada")
