@@ -1,6 +1,7 @@
 // Compares the service with a model of a world that's six hours old. The model knows no formula for
 // a range. It tries every way that a fixture could have been on or off in each hour, keeps those
 // that its meter and its storage allow, and takes the least and the most.
+import error
 import server/saved_state
 import ./meter { Mark, Replacement }
 import ./state { Fixture, Handling, Kind, Place, Rental }
@@ -32,6 +33,7 @@ type Step =
   | read_meter(Light, Time, Dial)
   | replace_meter(Light, Time, Dial?, Dial)
   | unread(Light, Time)
+  | correct_meter(Light, Time, Time, Dial?, Dial)  // the replacement at the first time is wrong
   | move(Piece, Time, Spot)
   | move_together(Time, Shift, Shift, Shift?)
   | relamp(Time, Shift, Shift?)  // only the first move is the relamp
@@ -53,6 +55,7 @@ fn pair(first: Shift, second: Shift?) -> List<Shift> {
 type Model {
   ratings: Ratings,
   dials: Map<(Light, Int), (Int?, Int)> = Map(),  // what the meter showed before and after
+  replacements: Set<(Light, Int)> = Set(),        // those of the dials that aren't readings
   moves: Map<(Piece, Int), Spot> = Map(),
   swaps: Map<(Piece, Int), List<Shift>> = Map(),
   relamps: Map<(Piece, Int), Spot> = Map(),  // those of the moves that are relamps
@@ -176,9 +179,11 @@ type Outcome = accepted | ran_in_storage | refused_otherwise
 fn Model.try_step(edit self, step: Step) -> Outcome {
   is_new = match step {
     :read_meter(light, t, dial) => add(edit @dials, (light, t), (some(Int(dial)), Int(dial)))
-    :replace_meter(light, t, was, dial) =>
-      add(edit @dials, (light, t), (was.map(n => Int(n)), Int(dial)))
-    :unread(light, t) => @dials.swap_remove((light, t)) is not none
+    :replace_meter(light, t, was, dial) => @add_replacement(light, t, was, dial)
+    :unread(light, t) => @remove_dial(light, t)
+    :correct_meter(light, wrong, t, was, dial) => @replacements.has((light, wrong))
+      and @remove_dial(light, wrong)
+      and @add_replacement(light, t, was, dial)
     :move(piece, t, spot) => @add_swap(t, [(piece, spot)])
     :move_together(t, first, second, third) => @add_swap(t, together(first, second, third))
     :relamp(t, (piece, spot), other) => kind_of(piece) is :lamp
@@ -195,6 +200,16 @@ fn Model.try_step(edit self, step: Step) -> Outcome {
 
   if not (is_new and @is_possible()) { return :refused_otherwise }
   if @must_run_in_storage() { :ran_in_storage } else { :accepted }
+}
+
+fn Model.add_replacement(edit self, light: Light, t: Int, was: Dial?, dial: Dial) -> Bool {
+  @replacements.add((light, t))
+  add(edit @dials, (light, t), (was.map(n => Int(n)), Int(dial)))
+}
+
+fn Model.remove_dial(edit self, light: Light, t: Int) -> Bool {
+  _ = @replacements.swap_remove((light, t))
+  @dials.swap_remove((light, t)) is not none
 }
 
 fn Model.add_swap(edit self, t: Int, shifts: [Shift]) -> Bool {
@@ -322,13 +337,24 @@ fn post_swap(edit state: State, t: Time, shifts: [Shift], is_relamp: Bool = fals
   swaps.record(edit state, "{shifts[0].0} {t}", t * hour, new_moves(shifts, is_relamp))
 }
 
+fn replacement(t: Time, was: Dial?, dial: Dial) -> Mark {
+  change = Replacement { old_hours: was.map(n => whole(n)), new_hours: whole(dial) }
+  Mark { at: t * hour, entry: :replacement(change) }
+}
+
 fn post(edit state: State, step: Step) {
   match step {
     :read_meter(light, t, dial) =>
       readings.record(edit state, light.name, Mark { at: t * hour, entry: :reading(whole(dial)) })
-    :replace_meter(light, t, was, dial) => {
-      change = Replacement { old_hours: was.map(n => whole(n)), new_hours: whole(dial) }
-      readings.record(edit state, light.name, Mark { at: t * hour, entry: :replacement(change) })
+    :replace_meter(light, t, was, dial) =>
+      readings.record(edit state, light.name, replacement(t, was, dial))
+    :correct_meter(light, wrong, t, was, dial) => {
+      if state.readings.get((light.name, wrong * hour)) is not some(:replacement(_)) {
+        fail error.not_found()
+      }
+
+      readings.withdraw(edit state, light.name, wrong * hour)
+      readings.record(edit state, light.name, replacement(t, was, dial))
     }
     :unread(light, t) => readings.withdraw(edit state, light.name, t * hour)
     :move(piece, t, spot) => post_swap(edit state, t, [(piece, spot)])
@@ -419,7 +445,7 @@ fn expect_same_clearance(state: State, model: Model) {
 // A fixed count of steps, since a generated list is seldom long enough for its steps to meet.
 test "refusals, ranges and clearances are exactly the model's" (
   ratings: Ratings,
-  steps: [Step; 80],
+  steps: [Step; 100],
 ) {
   set_time_limit(120s)
   var state = stocked(ratings), model = Model { ratings }
@@ -449,12 +475,13 @@ fn undo(step: Step) -> Step? {
       :unmove(piece, t)
     :depart(light, t, _) => :undepart(light, t)
     :handle(light, t, _) => :unhandle(light, t)
+    :correct_meter(_, _, _, _, _) => none
     :come_back(_, _, _) | :unread(_, _) | :unmove(_, _) | :undepart(_, _) | :unhandle(_, _) => none
   }
 }
 
 test "an entry that's posted and then withdrawn leaves the records as they were" (
-  steps: [Step; 80],
+  steps: [Step; 100],
 ) {
   set_time_limit(120s)
   var state = stocked([Rating { life: 6, prior: 0 }; 4])
@@ -469,6 +496,42 @@ test "an entry that's posted and then withdrawn leaves the records as they were"
     expect after.moves.all().to_list() == before.moves.all().to_list()
     expect after.trips.all().to_list() == before.trips.all().to_list()
     expect after.storage.all().to_list() == before.storage.all().to_list()
+  }
+}
+
+// Random steps seldom leave a replacement that can't be withdrawn, so this one starts with it. The
+// old meter is read at 1 hour, and the new one at 5.
+test "a replacement can be corrected to just those that the other entries allow" (
+  old_reading: Dial,
+  new_reading: Dial,
+  handlings: [(Time, Handling); 2],
+) {
+  set_time_limit(120s)
+  ratings = [Rating { life: 6, prior: 0 }; 4]
+  var state = stocked(ratings), model = Model { ratings }
+  steps: List<Step> = [
+    :move(:lamp, 0, :in_light(:f)),
+    :replace_meter(:f, 3, old_reading, new_reading),
+    :read_meter(:f, 1, old_reading),
+    :read_meter(:f, 5, new_reading),
+  ]
+
+  for step in steps + handlings.map(((t, handling)) => Step.handle(:f, t, handling)) {
+    if is_accepted(edit state, step) { expect model.try_step(step) is :accepted }
+  }
+
+  for t in 0..=age {
+    for dial in 0..=highest_dial {
+      for was in [none] + List.filled_by(highest_dial + 1, n => Dial.of(n)) {
+        step = Step.correct_meter(:f, 3, t, was, dial)
+        var corrected = copy state, next = copy model
+        expected = next.try_step(step)
+        expect outcome(edit corrected, step) == expected
+        if expected is :accepted {
+          expect lifetime(corrected, "lamp", state.part("lamp"), age * hour) == next.lifetime(:lamp)
+        }
+      }
+    }
   }
 }
 
