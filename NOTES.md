@@ -18,6 +18,8 @@
 12. The records never have a fixture both stored and out on a rental, or a meter that must have run in storage.
 13. A relamp never takes out a fan, a module or a part of kind `other`.
 14. A relamp that's posted and then withdrawn leaves every report as it was.
+15. After a replacement is corrected, every report is as if the mistake had never been posted.
+16. A refused correction changes nothing.
 
 ## Other rules
 - A fixture may have run since its last reading, even in the warehouse, unless it's stored. Every other hour since then is in its parts' highest figures, until a new reading takes it out.
@@ -34,6 +36,7 @@
 - An entry's time is from 1970 up to the server's present, and is kept to the millisecond.
 - An entry that contradicts those posted so far is refused, even if one that's still to come would explain it. So post a replacement before the new meter's readings, a departure before its return, and a take-out or a departure before a reading that shows running after a put-away.
 - A withdrawal is refused if what's left would be impossible. Withdrawing a departure takes its return too, unless the fixture was still out on that rental when it left, and then the return ends that earlier trip. So to correct a return, withdraw each departure that it could belong to, and post them again.
+- A correction of a replacement is `not_found` if the fixture is unknown, as a withdrawal is. So is a repeat of one that changed the time, unless it has the same idempotency key.
 - One instant holds at most one reading or replacement for a fixture, one departure for a fixture, one put-away or take-out for a fixture, and one move for a part. It never holds both a put-away and a departure for a fixture. A replacement counts as a reading of both meters.
 - The time before a fixture's first reading is unmetered, up to the hours that it shows. So is all of the time from a dead meter's last reading to its replacement. Stored time is never unmetered.
 - There are no sockets: fitting a lamp doesn't take out the one that's there, unless the move is a relamp. Only a module holds parts, to any depth.

@@ -37,6 +37,7 @@ Anyone who is signed in may use these. `at` is when the thing happened, in RFC 3
 | `POST /rentals` | `id`, `customer` |
 | `POST /fixtures/:id/readings` | `at`, `hours` |
 | `POST /fixtures/:id/meter-replacements` | `at`, `old_hours?` if the old meter could be read, `new_hours` |
+| `PUT /fixtures/:id/meter-replacements/:at` | The same, to correct the replacement at `:at` |
 | `POST /swaps` | `at`, `moves` as above, each with `relamp?`. List the part that came out as well as the one that went in, unless it's a relamp |
 | `POST /rentals/:id/departures`, `/returns` | `at`, `fixtures` (a list of ids) |
 | `POST /storage/put-aways`, `/take-outs` | `at`, `fixtures` |

@@ -1271,7 +1271,8 @@ test "a correction has a posting's refusals, and then changes nothing" {
       expect missing.status() == 404 and missing.text_at("error") == "not_found"
     }
 
-    expect put_away(wes, june(8)) == "ok" and take_out(wes, june(10)) == "ok"
+    // The take-out goes first, since the new meter has run.
+    expect take_out(wes, june(10)) == "ok" and put_away(wes, june(8)) == "ok"
     expect outcome(correct(wes, 10, replacement(june(10), 700, 0))) == "ran_in_storage"
     expect part_hours(ada, "X") == exactly(510) and wes.get("/fixtures/F/readings").body == entries
   })
@@ -1287,6 +1288,18 @@ test "a correction can change a replacement's time, or say that the old meter wa
 
     expect correct(wes, 9, replacement(june(10), none, 0)).status() == 200
     expect part_hours(ada, "X") == "360.00 to 576.00, 216.00 unmetered"
+  })
+}
+
+test "of two corrections that arrive at once, only one moves the replacement" {
+  with_mistyped_replacement((ada, wes) => {
+    people = [ada, wes]
+    statuses = simulate(only: [], () => tasks.map_index(2, i => {
+      correct(people[i], 10, replacement(june(8 + i), 600 + i, 0)).status()
+    }))
+
+    expect statuses.sorted() == [200, 404]
+    expect part_hours(ada, "X") == exactly(if statuses[0] == 200 { 460 } else { 461 })
   })
 }
 
@@ -1331,6 +1344,8 @@ test "an id that nothing could have is just unknown" {
     for id in ["no.such", "x".repeat(4_000)] {
       expect read_meter(ada, id, 1, 0).status() == 404
       expect depart(ada, id, 1, ["F1"]).status() == 404
+      corrected = ada.put("/fixtures/{id}/meter-replacements/{feb(1)}", replacement(feb(1), 1, 0))
+      expect corrected.status() == 404
       for list in ["fixtures", "reports/parts", "reports/rentals"] {
         expect ada.get("/{list}/{id}").status() == 404
       }
@@ -1452,6 +1467,7 @@ fn set_up_team(name: Str) -> Customer {
   _ = swap_parts(worker, 2, [("L-{name}", "{module} as a relamp")])
   _ = read_meter(worker, fixture, 1, 10)
   _ = replace_meter(worker, fixture, 3, 20, 0)
+  _ = worker.put("/fixtures/{fixture}/meter-replacements/{feb(3)}", replacement(feb(3), 21, 0))
   _ = depart(worker, rental, 2, [fixture])
   _ = bring_back(worker, rental, 4, [fixture])
   _ = post_load(worker, "/storage/put-aways", feb(4), [fixture])

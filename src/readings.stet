@@ -16,6 +16,7 @@ import ./worlds { are_neighbors, is_stored }
 pub fn add_routes(edit router: http.Router<Text>) {
   router.write("POST /fixtures/:id/readings", post_reading)
   router.write("POST /fixtures/:id/meter-replacements", post_replacement)
+  router.write("PUT /fixtures/:id/meter-replacements/:at", put_replacement)
   router.read("GET /fixtures/:id/readings", list)
   router.write("DELETE /fixtures/:id/readings/:at", delete)
 }
@@ -117,8 +118,7 @@ pub fn disagreement(state: State, fixture: Str, at: Instant) -> Disagreement? {
 }
 
 fn check_agreement(state: State, fixture: Str, at: Instant) {
-  found = disagreement(state, fixture, at)
-    else return storage.check_meter(state, fixture, Span { from: at, to: at })
+  found = disagreement(state, fixture, at) else return
   (from, to) = (timeline.moment(found.earlier), timeline.moment(found.later))
   match found.fault {
     :runs_backward => fail error.conflict(
@@ -130,6 +130,18 @@ fn check_agreement(state: State, fixture: Str, at: Instant) {
       code: "meter_outruns_clock",
     )
   }
+}
+
+fn check_storage(state: State, fixture: Str, at: Instant) {
+  storage.check_meter(state, fixture, Span { from: at, to: at })
+}
+
+fn add_mark(edit state: State, fixture: Str, mark: Mark) {
+  if state.readings.has((fixture, mark.at)) {
+    fail error.conflict("the meter already has an entry at that time", code: "already_recorded")
+  }
+
+  state.readings.insert((fixture, mark.at), mark.entry)
 }
 
 pub fn record(edit state: State, fixture: Str, mark: Mark) {
@@ -144,12 +156,9 @@ pub fn record(edit state: State, fixture: Str, mark: Mark) {
   }
 
   _ = state.fixture(fixture)
-  if state.readings.has((fixture, mark.at)) {
-    fail error.conflict("the meter already has an entry at that time", code: "already_recorded")
-  }
-
-  state.readings.insert((fixture, mark.at), mark.entry)
+  add_mark(edit state, fixture, mark)
   check_agreement(state, fixture, mark.at)
+  check_storage(state, fixture, mark.at)
 }
 
 pub fn withdraw(edit state: State, fixture: Str, at: Instant) {
@@ -159,6 +168,51 @@ pub fn withdraw(edit state: State, fixture: Str, at: Instant) {
   if not state.readings.has((fixture, at)) { fail error.not_found() }
   state.readings.remove((fixture, at))
   check_agreement(state, fixture, at)
+  check_storage(state, fixture, at)
+}
+
+// Puts a mark in the place of the replacement at this time. Only the result is checked, since the
+// readings on either side may disagree without one or the other.
+pub fn correct(edit state: State, fixture: Str, at: Instant, mark: Mark) {
+  claim if succeeds and are_possible(old state) { are_possible(state) }
+  claim if succeeds and storage.are_possible(old state) { storage.are_possible(state) }
+
+  // It leaves no trace of the mistake, and changes nothing else.
+  spec was = (old state).readings
+  claim identical(state, State { ..old state, readings: state.readings })
+  claim if succeeds {
+    every key: (Text, Instant) {
+      state.readings.row(key)
+        == if key.0 == fixture and key.1 == mark.at {
+          mark.entry
+        } else if key.0 == fixture and key.1 == at {
+          none
+        } else {
+          was.row(key)
+        }
+    }
+  }
+
+  // Only a replacement goes. If the mark's time is free, it's only refused for an impossible
+  // result.
+  claim if was.row((fixture, at)) is some(:replacement(_))
+      and (mark.at == at or was.row((fixture, mark.at)) is none) {
+    is_stored(state, fixture, mark)
+      and (succeeds or not (worlds.readings_agree(state) and worlds.nothing_ran_in_storage(state)))
+  } else {
+    fails
+  }
+
+  if state.readings.get((fixture, at)) is not some(:replacement(_)) { fail error.not_found() }
+  state.readings.remove((fixture, at))
+  add_mark(edit state, fixture, mark)
+
+  // Running in storage is the last reason for refusing, and a refusal names the earliest readings.
+  (earlier, later) = (min(at, mark.at), max(at, mark.at))
+  check_agreement(state, fixture, earlier)
+  check_agreement(state, fixture, later)
+  check_storage(state, fixture, earlier)
+  check_storage(state, fixture, later)
 }
 
 // A reading has `hours`. A replacement has `new_hours`, and `old_hours` if they're known.
@@ -189,9 +243,26 @@ fn post_reading(caller: Worker, request: Request, id: Str, new: NewReading) -> R
 
 data NewReplacement is Json { at: Moment, old_hours: Hours?, new_hours: Hours }
 
+fn NewReplacement.entry(self) -> Entry {
+  :replacement(Replacement { old_hours: @old_hours, new_hours: @new_hours })
+}
+
 fn post_replacement(caller: Worker, request: Request, id: Str, new: NewReplacement) -> Response {
-  change = Replacement { old_hours: new.old_hours, new_hours: new.new_hours }
-  post(caller, request, id, new.at, :replacement(change))
+  post(caller, request, id, new.at, new.entry())
+}
+
+fn put_replacement(
+  caller: Worker,
+  request: Request,
+  id: Str,
+  at: Moment,
+  new: NewReplacement,
+) -> Response {
+  database.write(request, caller, (state, tx) => {
+    mark = Mark { at: timeline.posted(new.at, tx.now), entry: new.entry() }
+    correct(edit state, id, error.found(timeline.instant(at)), mark)
+    http.json_of(200, mark_json(mark.at, mark.entry))
+  })
 }
 
 fn post(caller: Worker, request: Request, fixture: Str, when: Moment, entry: Entry) -> Response {

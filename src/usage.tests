@@ -1,7 +1,6 @@
 // Compares the service with a model of a world that's six hours old. The model knows no formula for
 // a range. It tries every way that a fixture could have been on or off in each hour, keeps those
 // that its meter and its storage allow, and takes the least and the most.
-import error
 import server/saved_state
 import ./meter { Mark, Replacement }
 import ./state { Fixture, Handling, Kind, Place, Rental }
@@ -348,14 +347,8 @@ fn post(edit state: State, step: Step) {
       readings.record(edit state, light.name, Mark { at: t * hour, entry: :reading(whole(dial)) })
     :replace_meter(light, t, was, dial) =>
       readings.record(edit state, light.name, replacement(t, was, dial))
-    :correct_meter(light, wrong, t, was, dial) => {
-      if state.readings.get((light.name, wrong * hour)) is not some(:replacement(_)) {
-        fail error.not_found()
-      }
-
-      readings.withdraw(edit state, light.name, wrong * hour)
-      readings.record(edit state, light.name, replacement(t, was, dial))
-    }
+    :correct_meter(light, wrong, t, was, dial) =>
+      readings.correct(edit state, light.name, wrong * hour, replacement(t, was, dial))
     :unread(light, t) => readings.withdraw(edit state, light.name, t * hour)
     :move(piece, t, spot) => post_swap(edit state, t, [(piece, spot)])
     :move_together(t, first, second, third) =>
