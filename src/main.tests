@@ -2,9 +2,12 @@
 // 2027-03-01.
 import json
 import tasks
+import time
 import server/access_test { Customer }
 import server/request_search
-import server/scenarios { Reply, TestClient, anonymous, as_user, kill, start, wait }
+import server/scenarios {
+  Reply, TestClient, anonymous, as_user, checkpoint, kill, move_clock, start, wait,
+}
 
 with scenarios
 
@@ -1300,6 +1303,98 @@ test "of two corrections that arrive at once, only one moves the replacement" {
 
     expect statuses.sorted() == [200, 404]
     expect part_hours(ada, "X") == exactly(if statuses[0] == 200 { 460 } else { 461 })
+  })
+}
+
+// Sets the server's clock to the start of this day of June 2026. It logs Ada in again, since a
+// session isn't good before it began.
+fn set_clock(day: Int) -> TestClient {
+  wanted = time.parse(june(day)) else panic("June has that day")
+  move_clock(Duration.from_ms(wanted.ms() - checkpoint().at))
+  log_in("ada")
+}
+
+const report_paths: List<Text> = [
+  "/reports/tour?hours=300",
+  "/reports/tour?hours=300&fixture=F",
+  "/reports/parts",
+  "/reports/parts/L",
+  "/reports/rentals",
+  "/reports/rentals/R",
+]
+
+fn expect_clock_behind(by: TestClient, latest: Str) {
+  for path in report_paths {
+    refused = by.get(path)
+    expect outcome(refused) == "clock_behind" and refused.text_at("message").contains(latest)
+  }
+}
+
+fn expect_reports(by: TestClient) {
+  for path in report_paths { expect by.get(path).status() == 200 }
+}
+
+// L goes into F on 1 June, when F reads 0. The clock is at 10 June.
+fn with_clock_in_june(scene: fn(TestClient)) {
+  with_used_lamps((ada, _) => {
+    _ = swap_in_june(ada, 1, [("L", "F")])
+    expect read_at(ada, june(1), 0) == "ok"
+    scene(set_clock(10))
+  })
+}
+
+test "a clock that's behind a swap can't clear a worn fixture, even after a restart" {
+  with_clock_in_june(ada => {
+    // It's a moment over nine days since the reading.
+    expect range_at(ada.get("/reports/parts/L"), "hours") == "400.00 to 616.01"
+    id = swap_in_june(ada, 6, [("L2", "shelf")])
+    expect verdict(ada, "F", "300") == "too_little_life"
+
+    behind = set_clock(2)
+    expect_clock_behind(behind, june(6))
+    kill()
+    start([])
+    expect_clock_behind(behind, june(6))
+    expect behind.get("/fixtures/F").status() == 200
+
+    if each(false, true) {
+      _ = set_clock(6)
+    } else {
+      expect outcome(behind.delete("/swaps/{id}")) == "ok"
+    }
+
+    expect_reports(behind)
+  })
+}
+
+test "another fixture's entry of any kind shows that the clock is behind" {
+  with_clock_in_june(ada => {
+    (path, rest, list) = each(
+      ("/fixtures/G/readings", "'hours':0", "readings"),
+      ("/fixtures/G/meter-replacements", "'new_hours':0", "readings"),
+      ("/rentals/R/departures", "'fixtures':['G']", "trips"),
+      ("/rentals/R/returns", "'fixtures':['G']", "trips"),
+      ("/storage/put-aways", "'fixtures':['G']", "storage"),
+      ("/storage/take-outs", "'fixtures':['G']", "storage"),
+    )
+
+    is_return = path.ends_with("returns")
+    if is_return {
+      expect outcome(post_load(ada, "/rentals/R/departures", june(1), ["G"])) == "ok"
+    }
+
+    expect outcome(ada.post(path, body("<'at':'{june(6)}',{rest}>"))) == "ok"
+    behind = set_clock(2)
+    expect_clock_behind(behind, june(6))
+
+    if each(false, true) {
+      _ = set_clock(6)
+    } else {
+      expect outcome(behind.delete("/fixtures/G/{list}/{june(if is_return { 1 } else { 6 })}"))
+        == "ok"
+    }
+
+    expect_reports(behind)
   })
 }
 
