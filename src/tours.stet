@@ -13,7 +13,7 @@ import ./timeline { Instant }
 import ./trips
 import ./usage
 import ./whereabouts { is_fitted_now, is_missing }
-import ./worlds { World }
+import ./worlds { World, is_behind }
 
 pub fn add_routes(edit router: http.Router<Text>) { router.read("GET /reports/tour", check_tour) }
 
@@ -39,6 +39,8 @@ fn missing_kinds(state: State, fixture: Str) -> List<Kind> {
 }
 
 pub fn assess(state: State, fixture: Str, tour: Hours, now: Instant) -> Clearance {
+  proved require not is_behind(state, now)
+
   // It checks every part that's in the fixture, at any depth, and no other.
   claim every id: Text {
     (any check in result.parts { check.id == id }) == is_fitted_now(state, id, fixture)
@@ -99,6 +101,8 @@ fn check_fixture(
   tour: Hours,
   now: Instant,
 ) -> FixtureCheck {
+  proved require not is_behind(state, now)
+
   Clearance { verdict, missing, parts } = assess(state, id, tour, now)
   FixtureCheck {
     id,

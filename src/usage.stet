@@ -1,5 +1,6 @@
 // Puts readings, moves, trips and storage together into hours. No total is stored, so there's
-// nothing for a late or a withdrawn entry to put right.
+// nothing for a late or a withdrawn entry to put right. A clock that's behind would undercount
+// them, so every caller has to show that no entry is later than `now`.
 part proofs/usage
 
 import ./history { History, part_time }
@@ -11,7 +12,7 @@ import ./state { Part, State }
 import ./storage
 import ./timeline { Instant, Span, end_of_time }
 import ./trips
-import ./worlds { World, are_neighbors, fits_readings, is_in_storage }
+import ./worlds { World, are_neighbors, fits_readings, is_behind, is_in_storage }
 
 // Whether the fixture's readings and storage allow it to have run for exactly this long during
 // these spans.
@@ -70,6 +71,7 @@ fn in_fixture(state: State, fixture: Str, spans: [Span], now: Instant) -> Range 
 // Returns the running time during these stays, in each of their fixtures. A fixture's stays are
 // credited together, since two that fall between the same readings share the same hours.
 pub fn by_fixture(state: State, stays: [Stay], now: Instant) -> Map<Text, Range> {
+  proved require not is_behind(state, now)
   claim every stay in stays { result.has(stay.fixture) }
   claim every fixture, range in result { is_range_during(range, state, stays, [fixture], now) }
 
@@ -90,6 +92,7 @@ pub fn by_fixture(state: State, stays: [Stay], now: Instant) -> Map<Text, Range>
 // Returns the running time during these stays. One fixture's meter says nothing about another's, so
 // their ranges just add up.
 pub fn during(state: State, stays: [Stay], now: Instant) -> Range {
+  proved require not is_behind(state, now)
   claim if nesting.in_order(stays) {
     is_range_during(result, state, stays, fixtures_of(stays), now)
   }
@@ -125,6 +128,8 @@ pub fn during(state: State, stays: [Stay], now: Instant) -> Range {
 }
 
 fn during_each(state: State, labeled: [(Text, Stay)], now: Instant) -> Map<Text, Range> {
+  proved require not is_behind(state, now)
+
   var ranges = Map<Text, Range>()
   for label, group in labeled.group_by(pair => pair.0) {
     ranges[label] = during(state, group.map(pair => pair.1), now)
@@ -156,6 +161,7 @@ pub spec fn is_lifetime(range: Range, state: State, id: Str, part: Part, now: In
 
 // Returns all the hours that a part has ever run.
 pub fn lifetime(state: State, id: Str, part: Part, now: Instant) -> Range {
+  proved require not is_behind(state, now)
   claim is_lifetime(result, state, id, part, now)
 
   // Time in a stored fixture adds nothing, even to the highest figure.
@@ -180,6 +186,8 @@ pub fn lifetime(state: State, id: Str, part: Part, now: Instant) -> Range {
 
 // Returns what a part gained on each rental that it was out on.
 pub fn rentals_of_part(state: State, part: Str, now: Instant) -> Map<Text, Range> {
+  proved require not is_behind(state, now)
+
   during_each(
     state,
     nesting.stays(state, part).flat_map(stay => trips.split_by_rental(state, stay)),
@@ -189,6 +197,8 @@ pub fn rentals_of_part(state: State, part: Str, now: Instant) -> Map<Text, Range
 
 // Returns what each part gained on a rental.
 pub fn parts_on_rental(state: State, rental: Str, now: Instant) -> Map<Text, Range> {
+  proved require not is_behind(state, now)
+
   var fitted = List<(Text, Stay)>()
   for away in trips.on_rental(state, rental) {
     for fitting in nesting.contents(state, away.fixture, away.span) {

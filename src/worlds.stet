@@ -58,6 +58,24 @@ pub spec fn is_past(state: State, fixture: Str, t: Int, now: Instant) -> Bool {
   }
 }
 
+// Whether the records have an entry of any kind that's dated at this time.
+pub spec fn has_entry_at(state: State, t: Instant) -> Bool {
+  // A new table won't compile until it's listed here.
+  State { fixtures: _, parts: _, rentals: _, readings, moves, trips, storage } = state
+  any key: (Text, Instant) {
+    is_dated = readings.row(key) is not none
+      or moves.row(key) is not none
+      or trips.row(key) is not none
+      or storage.row(key) is not none
+    (is_dated and key.1 == t) or trips.row(key)?.returned == t
+  }
+}
+
+// Whether the records show that a clock with this time is behind.
+pub spec fn is_behind(state: State, now: Instant) -> Bool {
+  any t: Instant { now < t and has_entry_at(state, t) }
+}
+
 // Whether this history would have led to all of the fixture's readings, is all in the past, and
 // has it off whenever it's stored.
 pub spec fn fits_readings(on: History, state: State, fixture: Str, now: Instant) -> Bool {
