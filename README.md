@@ -98,6 +98,12 @@ The records don't say what a model ought to hold, so the rule has limits:
 - It can't miss a part that was never entered.
 - A fixture that's converted to LED needs its new light source registered as a lamp.
 
+## The clock
+
+The hours since a fixture's last reading are counted by the server's clock. While that's earlier than any entry's time, every report is refused as `clock_behind`, and the message gives the latest entry's time. Other routes still work. Put the clock right, or if the entry was posted while the clock was ahead, withdraw it.
+
+**A clock that's behind, but not behind any entry, goes unnoticed.** The highest figures may then be too low, and a tour may be wrongly cleared.
+
 ## What's proved, and what's tested
 
 **Proved of a part's total hours** (`usage.lifetime`):
@@ -127,7 +133,7 @@ The records don't say what a model ought to hold, so the rule has limits:
 
 The rules about the records are also checked at every save, for the rows around the change. Nothing checks the whole store again at startup.
 
-**What the proofs assume.** The hours and verdicts are only as good as the records. Every entry has to be true, and every swap and meter replacement has to have been posted, as has every take-out or departure that ended some storage. The server's clock mustn't be behind, or the hours since a fixture's last reading are undercounted. The proofs also trust the store, and don't rule out a request that panics or times out.
+**What the proofs assume.** The hours and verdicts are only as good as the records. Every entry has to be true, and every swap and meter replacement has to have been posted, as has every take-out or departure that ended some storage. The server's clock mustn't be behind, which is only noticed if it's behind an entry. The proofs also trust the store, and don't rule out a request that panics or times out.
 
 **Only tested:**
 - Reading a request, passing its values and the clock to the functions above, and writing the reply.

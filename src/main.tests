@@ -1398,6 +1398,19 @@ test "another fixture's entry of any kind shows that the clock is behind" {
   })
 }
 
+test "an entry that's dated this very moment doesn't hold up a report that arrives with it" {
+  with_used_lamps((ada, wes) => {
+    statuses = simulate(only: [], () => tasks.map_index(4, i => {
+      if i % 2 == 0 { return ada.get(report_paths[i]).status() }
+      swap_at(wes, time.format(Moment.from_ms(checkpoint().at)), [
+        (if i == 1 { "L" } else { "W" }, "F"),
+      ]).status()
+    }))
+
+    expect statuses == [200, 201, 200, 201]
+  })
+}
+
 test "every report shows how much of a highest figure no meter covers" {
   with_server(() => {
     ada = log_in("ada")

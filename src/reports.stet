@@ -3,11 +3,11 @@ import json { Json }
 import server/http { Request }
 import server/verbs { Verbs }
 import ./access { Manager }
+import ./clock { Present }
 import ./hours { Figures, Hours, Range }
 import ./nesting
 import ./paging { Page, Wanted }
-import ./state { database, Kind, Label }
-import ./timeline
+import ./state { Kind, Label, Part, Rental }
 import ./trips
 import ./usage
 
@@ -27,13 +27,15 @@ fn lines(ranges: Map<Text, Range>) -> List<Line> {
 
 data PartSummary is Json { id: Text, kind: Kind, life_hours: Hours, hours: Figures }
 
+fn part_summary(present: Present, id: Str, part: Part) -> PartSummary {
+  total = usage.lifetime(present.state, id, part, present.now)
+  PartSummary { id, kind: part.kind, life_hours: part.life_hours, hours: total.figures() }
+}
+
 fn list_parts(_: Manager, request: Request, wanted: Wanted) -> Page<PartSummary> {
-  now = timeline.present(Clock.now())
-  database.read(request, state => {
-    page = state.parts.all().page(wanted.from, wanted.limit, (id, part) => {
-      total = usage.lifetime(state, id, part, now)
-      some(PartSummary { id, kind: part.kind, life_hours: part.life_hours, hours: total.figures() })
-    })
+  clock.report(request, present => {
+    page = present.state.parts.all()
+      .page(wanted.from, wanted.limit, (id, part) => some(part_summary(present, id, part)))
 
     paging.reply(page)
   })
@@ -50,8 +52,8 @@ data PartReport is Json {
 }
 
 fn show_part(_: Manager, request: Request, id: Str) -> PartReport {
-  now = timeline.present(Clock.now())
-  database.read(request, state => {
+  clock.report(request, present => {
+    Present { state, now } = present
     part = state.part(id)
     PartReport {
       id,
@@ -68,12 +70,15 @@ fn show_part(_: Manager, request: Request, id: Str) -> PartReport {
 // A rental's hours are those of all its fixtures, added up.
 data RentalSummary is Json { id: Text, customer: Label, hours: Figures }
 
+fn rental_summary(present: Present, id: Str, rental: Rental) -> RentalSummary {
+  total = usage.during(present.state, trips.on_rental(present.state, id), present.now)
+  RentalSummary { id, customer: rental.customer, hours: total.figures() }
+}
+
 fn list_rentals(_: Manager, request: Request, wanted: Wanted) -> Page<RentalSummary> {
-  now = timeline.present(Clock.now())
-  database.read(request, state => {
-    page = state.rentals.all().page(wanted.from, wanted.limit, (id, rental) => {
-      total = usage.during(state, trips.on_rental(state, id), now)
-      some(RentalSummary { id, customer: rental.customer, hours: total.figures() })
+  clock.report(request, present => {
+    page = present.state.rentals.all().page(wanted.from, wanted.limit, (id, rental) => {
+      some(rental_summary(present, id, rental))
     })
 
     paging.reply(page)
@@ -89,8 +94,8 @@ data RentalReport is Json {
 }
 
 fn show_rental(_: Manager, request: Request, id: Str) -> RentalReport {
-  now = timeline.present(Clock.now())
-  database.read(request, state => {
+  clock.report(request, present => {
+    Present { state, now } = present
     customer = state.rental(id).customer
     away = trips.on_rental(state, id)
     RentalReport {

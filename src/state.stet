@@ -53,6 +53,12 @@ pub fn Place.label(self) -> Text {
   }
 }
 
+pub data ReadingIndexes { time: store.Index<Int> }
+
+ReadingIndexes is store.Indexes<(Text, Instant), meter.Entry> {
+  fn add_keys(edit self, key: (Text, Instant), _entry: meter.Entry) { @time.add(key.1) }
+}
+
 // A swap is the moves that were posted together, and is only stored as the id that they share.
 // The moves that a relamp adds aren't stored, since a late entry can change them.
 pub data Move { to: Place, swap: Text, is_relamp: Bool = false }
@@ -61,12 +67,14 @@ pub data MoveIndexes {
   host: store.Index<(Text, Text)>,
   swap: store.Index<Text>,
   relamp: store.Index<(Text, Int)>,  // by the host's label and the time
+  time: store.Index<Int>,
 }
 
 MoveIndexes is store.Indexes<(Text, Instant), Move> {
   fn add_keys(edit self, key: (Text, Instant), move: Move) {
     @host.add(move.to.key())
     @swap.add(move.swap)
+    @time.add(key.1)
     if move.is_relamp { @relamp.add((move.to.label(), key.1)) }
   }
 }
@@ -76,22 +84,37 @@ pub data Rental { customer: Label }
 // One fixture's time away on a rental.
 pub data Trip { rental: Text, returned: Instant? = none }
 
-pub data TripIndexes { rental: store.Index<Text> }
+// The time of its return, or of its departure if it has none.
+pub fn Trip.last_entry(self, departed: Instant) -> Instant { max(departed, @returned else 0) }
+
+pub data TripIndexes { rental: store.Index<Text>, time: store.Index<Int> }
 
 TripIndexes is store.Indexes<(Text, Instant), Trip> {
-  fn add_keys(edit self, _key: (Text, Instant), trip: Trip) { @rental.add(trip.rental) }
+  fn add_keys(edit self, key: (Text, Instant), trip: Trip) {
+    @rental.add(trip.rental)
+    @time.add(trip.last_entry(key.1))
+  }
 }
 
 // A put-away stores a fixture unpowered, and a take-out ends that.
 pub type Handling = put_away | take_out
 pub Handling is Json
 
+pub data StorageIndexes { time: store.Index<Int> }
+
+StorageIndexes is store.Indexes<(Text, Instant), Handling> {
+  fn add_keys(edit self, key: (Text, Instant), _handling: Handling) { @time.add(key.1) }
+}
+
 // Keys are plain text and not Tags, so that looking up a malformed id just finds nothing.
 pub type State {
   pub fixtures: store.Table<Text, Fixture> = store.Table(),
   pub parts: store.Table<Text, Part> = store.Table(),
   pub rentals: store.Table<Text, Rental> = store.Table(),
-  pub readings: store.Table<(Text, Instant), meter.Entry> = store.Table(),  // by fixture and time
+
+  // By fixture and time.
+  pub readings: store.Table<(Text, Instant), meter.Entry, store.InMemory, ReadingIndexes> =
+    store.Table(),
 
   // By part and time, so a part can't be in two places at once.
   pub moves: store.Table<(Text, Instant), Move, store.InMemory, MoveIndexes> = store.Table(),
@@ -99,7 +122,9 @@ pub type State {
   // By fixture and time of departure.
   pub trips: store.Table<(Text, Instant), Trip, store.InMemory, TripIndexes> = store.Table(),
 
-  pub storage: store.Table<(Text, Instant), Handling> = store.Table(),  // by fixture and time
+  // By fixture and time.
+  pub storage: store.Table<(Text, Instant), Handling, store.InMemory, StorageIndexes> =
+    store.Table(),
 }
 
 pub State is store.Tables

@@ -4,10 +4,11 @@ import server/http { Request }
 import server/verbs { Verbs }
 import ./access { Manager }
 import ./clearance { Clearance, PartCheck, Verdict, Wear }
+import ./clock { Present }
 import ./hours { Hours }
 import ./nesting
 import ./paging { Page, Wanted }
-import ./state { database, Fixture, Kind, Label, State, Tag }
+import ./state { Fixture, Kind, Label, State, Tag }
 import ./storage
 import ./timeline { Instant }
 import ./trips
@@ -94,15 +95,8 @@ data FixtureCheck {
 
 FixtureCheck is Json { writes_null = true }
 
-fn check_fixture(
-  state: State,
-  id: Str,
-  fixture: Fixture,
-  tour: Hours,
-  now: Instant,
-) -> FixtureCheck {
-  proved require not is_behind(state, now)
-
+fn check_fixture(present: Present, id: Str, fixture: Fixture, tour: Hours) -> FixtureCheck {
+  Present { state, now } = present
   Clearance { verdict, missing, parts } = assess(state, id, tour, now)
   FixtureCheck {
     id,
@@ -121,15 +115,15 @@ type Named = List<Tag> where it.size <= 200, "can be given 200 times at most"
 data Tour is http.Query { hours: Hours, fixture: Named = [] }
 
 fn check_tour(_: Manager, request: Request, tour: Tour, wanted: Wanted) -> Page<FixtureCheck> {
-  now = timeline.present(Clock.now())
-  database.read(request, state => {
+  clock.report(request, present => {
     if not tour.fixture.is_empty() {
-      items = tour.fixture.map(id => check_fixture(state, id, state.fixture(id), tour.hours, now))
+      items =
+        tour.fixture.map(id => check_fixture(present, id, present.state.fixture(id), tour.hours))
       return Page { items, next: none }
     }
 
-    page = state.fixtures.all().page(wanted.from, wanted.limit, (id, fixture) => {
-      some(check_fixture(state, id, fixture, tour.hours, now))
+    page = present.state.fixtures.all().page(wanted.from, wanted.limit, (id, fixture) => {
+      some(check_fixture(present, id, fixture, tour.hours))
     })
 
     paging.reply(page)

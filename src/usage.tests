@@ -2,6 +2,7 @@
 // a range. It tries every way that a fixture could have been on or off in each hour, keeps those
 // that its meter and its storage allow, and takes the least and the most.
 import server/saved_state
+import ./clock
 import ./meter { Mark, Replacement }
 import ./state { Fixture, Handling, Kind, Place, Rental }
 import ./storage
@@ -435,6 +436,28 @@ fn expect_same_clearance(state: State, model: Model) {
   }
 }
 
+fn Model.has_entry_after(self, t: Int) -> Bool {
+  @dials.any(((_, at), _) => at > t)
+    or @moves.any(((_, at), _) => at > t)
+    or @departures.any(((_, at), _) => at > t)
+    or @returns.any(((_, at), _) => at > t)
+    or @handlings.any(((_, at), _) => at > t)
+}
+
+fn refuses_clock(state: State, now: Instant) -> Bool {
+  _ = clock.checked(state, now) catch _ { return true }
+  false
+}
+
+// Tries a clock that's at each hour, and one that's a millisecond short of the next.
+fn expect_same_clock_check(state: State, model: Model) {
+  for t in 0..=age {
+    for now in [t * hour, (t + 1) * hour - 1] {
+      expect refuses_clock(state, now) == model.has_entry_after(t)
+    }
+  }
+}
+
 // A fixed count of steps, since a generated list is seldom long enough for its steps to meet.
 test "refusals, ranges and clearances are exactly the model's" (
   ratings: Ratings,
@@ -447,6 +470,7 @@ test "refusals, ranges and clearances are exactly the model's" (
     expected = next.try_step(step)
     expect outcome(edit state, step) == expected
     if expected is :accepted { model = next }
+    expect_same_clock_check(state, model)
     if expected is :accepted and step is :relamp(t, first, other) {
       moves = new_moves(pair(first, other), is_relamp: true)
       expect swaps.taken_out(state, "{first.0} {t}", t * hour, moves)
