@@ -1411,6 +1411,52 @@ test "an entry that's dated this very moment doesn't hold up a report that arriv
   })
 }
 
+// When each of F's trips was returned, latest first.
+fn returns(by: TestClient) -> List<Text> {
+  listed = by.get("/fixtures/F/trips")
+  List.filled_by(
+    listed.int_at("items.size"),
+    i => listed.json_at("items.{i}.returned").replace("\"", ""),
+  )
+}
+
+fn expect_already_returned(by: TestClient, at: Str, recorded: Str) {
+  refused = post_load(by, "/rentals/R/returns", at, ["F"])
+  expect outcome(refused) == "already_returned" and refused.text_at("message").contains(recorded)
+}
+
+fn expect_no_return(by: TestClient, at: Str) {
+  refused = by.delete("/fixtures/F/returns/{at}")
+  expect refused.status() == 404 and refused.text_at("error") == "not_found"
+}
+
+test "a wrong return can be withdrawn, and the right one isn't taken for a repeat" {
+  with_used_lamps((ada, wes) => {
+    expect read_at(wes, june(1), 0) == "ok" and put_away(wes, june(1)) == "ok"
+    expect send_out(wes, june(2)) == "ok" and take_back(wes, june(8)) == "ok"
+    expect read_at(wes, june(12), 60) == "ok" and rental_hours(ada) == "0.00 to 60.00"
+    expect take_back(wes, june(8)) == "already_recorded"
+    expect_already_returned(wes, june(12), recorded: june(8))
+
+    expect withdraw(wes, "returns", june(8)) == "ok"
+    expect returns(wes) == ["null"] and wes.get("/fixtures/F").text_at("out_on") == "R"
+    expect_no_return(wes, june(8))
+    expect take_back(wes, june(12)) == "ok" and rental_hours(ada) == "60.00 to 60.00"
+  })
+}
+
+test "withdrawing a return leaves another trip's alone" {
+  with_used_lamps((_, wes) => {
+    expect send_out(wes, june(1)) == "ok" and take_back(wes, june(20)) == "ok"
+    expect_already_returned(wes, june(5), recorded: june(20))
+    expect send_out(wes, june(15)) == "ok" and take_back(wes, june(5)) == "ok"
+
+    expect withdraw(wes, "returns", june(5)) == "ok"
+    expect_no_return(wes, june(15))
+    expect returns(wes) == [june(20), "null"]
+  })
+}
+
 test "every report shows how much of a highest figure no meter covers" {
   with_server(() => {
     ada = log_in("ada")
