@@ -1,6 +1,7 @@
 // Compares the service with a model of a world that's six hours old. The model knows no formula for
 // a range. It tries every way that a fixture could have been on or off in each hour, keeps those
 // that its meter and its storage allow, and takes the least and the most.
+import error
 import server/saved_state
 import ./clock
 import ./meter { Mark, Replacement }
@@ -41,6 +42,7 @@ type Step =
   | depart(Light, Time, Job)
   | come_back(Light, Time, Job)
   | undepart(Light, Time)
+  | unreturn(Light, Time)
   | handle(Light, Time, Handling)
   | unhandle(Light, Time)
 
@@ -194,6 +196,7 @@ fn Model.try_step(edit self, step: Step) -> Outcome {
     :depart(light, t, job) => add(edit @departures, (light, t), job)
     :come_back(light, t, job) => add(edit @returns, (light, t), job)
     :undepart(light, t) => @remove_departure(light, t)
+    :unreturn(light, t) => @returns.swap_remove((light, t)) is not none
     :handle(light, t, handling) => add(edit @handlings, (light, t), handling)
     :unhandle(light, t) => @handlings.swap_remove((light, t)) is not none
   }
@@ -359,6 +362,12 @@ fn post(edit state: State, step: Step) {
     :depart(light, t, job) => trips.depart(edit state, job.name, light.name, t * hour)
     :come_back(light, t, job) => trips.come_back(edit state, job.name, light.name, t * hour)
     :undepart(light, t) => trips.withdraw(edit state, light.name, t * hour)
+    :unreturn(light, t) => {
+      rows = state.trips.all().under(light.name).to_list()
+      ((_, departed), trip) = error.found(rows.first_where(row => row.1.returned == t * hour))
+      trips.withdraw(edit state, light.name, departed)
+      trips.depart(edit state, trip.rental, light.name, departed)
+    }
     :handle(light, t, handling) => storage.record(edit state, ["{light}"], t * hour, handling)
     :unhandle(light, t) => storage.withdraw(edit state, light.name, t * hour)
   }
@@ -484,7 +493,7 @@ test "refusals, ranges and clearances are exactly the model's" (
   }
 }
 
-// Returns the step that withdraws this one, if there's a route for that.
+// Returns the step that withdraws this one, if it posts an entry.
 fn undo(step: Step) -> Step? {
   match step {
     :read_meter(light, t, _) | :replace_meter(light, t, _, _) => :unread(light, t)
@@ -492,8 +501,9 @@ fn undo(step: Step) -> Step? {
       :unmove(piece, t)
     :depart(light, t, _) => :undepart(light, t)
     :handle(light, t, _) => :unhandle(light, t)
+    :come_back(light, t, _) => :unreturn(light, t)
     :correct_meter(_, _, _, _, _) => none
-    :come_back(_, _, _) | :unread(_, _) | :unmove(_, _) | :undepart(_, _) | :unhandle(_, _) => none
+    :unread(_, _) | :unmove(_, _) | :undepart(_, _) | :unreturn(_, _) | :unhandle(_, _) => none
   }
 }
 
@@ -513,6 +523,31 @@ test "an entry that's posted and then withdrawn leaves the records as they were"
     expect after.moves.all().to_list() == before.moves.all().to_list()
     expect after.trips.all().to_list() == before.trips.all().to_list()
     expect after.storage.all().to_list() == before.storage.all().to_list()
+  }
+}
+
+// Returns the code that a step is refused with, or "ok".
+fn answer(state: State, step: Step) -> Text {
+  var draft = copy state
+  post(edit draft, step) catch e { return "{e.code}" }
+  "ok"
+}
+
+// Staff take `already_recorded` to mean that their entry is saved.
+test "a return is called a repeat just when it's in the records" (steps: [Step; 100]) {
+  set_time_limit(120s)
+  ratings = [Rating { life: 6, prior: 0 }; 4]
+  var state = stocked(ratings), model = Model { ratings }
+  for step in steps {
+    if not is_accepted(edit state, step) { continue }
+    expect model.try_step(step) is :accepted
+    :come_back(light, _, _) = step else continue
+    for t in 0..=age {
+      for job in Job.all {
+        expect (answer(state, :come_back(light, t, job)) == "already_recorded")
+          == (model.returns.get((light, t)) == job)
+      }
+    }
   }
 }
 
