@@ -18,7 +18,7 @@
 12. The records never have a fixture both stored and out on a rental, or a meter that must have run in storage.
 13. A relamp never takes out a fan, a module or a part of kind `other`.
 14. A relamp that's posted and then withdrawn leaves every report as it was.
-15. After a replacement is corrected, every report is as if the mistake had never been posted.
+15. After a replacement is corrected or a return is withdrawn, every report is as if the mistake had never been posted.
 16. A refused correction changes nothing.
 17. No fixture is cleared while the service holds an entry that's later than its clock.
 
@@ -29,7 +29,7 @@
 - Every meter replacement is assumed to be posted, so a fixture has run no longer before its first reading than that reading shows. If a part's swap is dated back past an old replacement, post the replacement too, or the part's highest figure will be too low.
 - Readings are exact. A meter that shows whole hours can tick over between two readings that are minutes apart, and the second is then refused for outrunning the clock. No margin is added for a meter's rounding, so put one in the tour's hours.
 - A rental ends for each fixture at its return, if one is posted, and otherwise at its next departure or put-away. A take-out never ends one. A trip that was ended without a return is still listed with `returned` null.
-- A put-away that's strictly between a departure and its return is refused as `already_out`. A return after the put-away that ended its rental is refused as `not_out`, but a second return for one trip is `already_recorded`, even after a put-away.
+- A put-away that's strictly between a departure and its return is refused as `already_out`. A return after the put-away that ended its rental is refused as `not_out`, but a second return for one trip is `already_recorded` at the first one's time and `already_returned` at any other, even after a put-away.
 - A fixture with no parts isn't cleared. One that has only ever had a fan or an empty module recorded can be.
 - A fixture that's still out can be cleared, since a tour is checked as of now. `out_on` shows that it may run more before the tour starts.
 - A new meter's reading is refused as running backward until its replacement is posted, and then has to be posted again.
@@ -37,7 +37,7 @@
 - An entry's time is from 1970 up to the server's present, and is kept to the millisecond.
 - `clock_behind` comes after a report's 400s, and before a 404 for an unknown id.
 - An entry that contradicts those posted so far is refused, even if one that's still to come would explain it. So post a replacement before the new meter's readings, a departure before its return, and a take-out or a departure before a reading that shows running after a put-away.
-- A withdrawal is refused if what's left would be impossible. Withdrawing a departure takes its return too, unless the fixture was still out on that rental when it left, and then the return ends that earlier trip. So to correct a return, withdraw each departure that it could belong to, and post them again.
+- A withdrawal is refused if what's left would be impossible. Withdrawing a departure takes its return too, unless the fixture was still out on that rental when it left, and then the return ends that earlier trip. A return that went with its departure is gone, even if an earlier trip's return is then withdrawn.
 - A correction of a replacement is `not_found` if the fixture is unknown, as a withdrawal is. So is a repeat of one that changed the time, unless it has the same idempotency key.
 - One instant holds at most one reading or replacement for a fixture, one departure for a fixture, one put-away or take-out for a fixture, and one move for a part. It never holds both a put-away and a departure for a fixture. A replacement counts as a reading of both meters.
 - The time before a fixture's first reading is unmetered, up to the hours that it shows. So is all of the time from a dead meter's last reading to its replacement. Stored time is never unmetered.

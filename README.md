@@ -45,6 +45,7 @@ Anyone who is signed in may use these. `at` is when the thing happened, in RFC 3
 | `GET /fixtures/:id` | What's in it now, the rental that it's `out_on`, and when it's been `stored_since` |
 | `GET /fixtures/:id/readings`, `/fixtures/:id/trips`, `/fixtures/:id/storage`, `/parts/:id/moves` | What was posted, latest first, and the moves that relamps added |
 | `DELETE /fixtures/:id/readings/:at`, `/fixtures/:id/trips/:at`, `/fixtures/:id/storage/:at`, `/swaps/:id` | Withdraws a mistaken reading or replacement, departure, put-away or take-out, or swap |
+| `DELETE /fixtures/:id/returns/:at` | Withdraws just the return at `:at`, and leaves its departure |
 | `PUT /password`, `POST /logout` | `old_password` and `new_password`, for the first |
 
 These are for managers.

@@ -326,7 +326,7 @@ test "a fixture is out on one rental at a time, however late that's posted" {
     expect depart(wes, "R2", 1, ["F2"]).text_at("error") == "already_recorded"
     expect bring_back(wes, "R1", 11, ["F1"]).text_at("error") == "not_out"
     expect bring_back(wes, "R1", 10, ["F1", "F2"]).status() == 201
-    expect bring_back(wes, "R1", 9, ["F2"]).text_at("error") == "already_recorded"
+    expect bring_back(wes, "R1", 9, ["F2"]).text_at("error") == "already_returned"
     expect depart(wes, "R2", 5, ["F2"]).text_at("error") == "already_out"
     expect wes.get("/fixtures/F1").text_at("out_on") == "R2"
     expect wes.get("/fixtures/F2").json_at("out_on") == "null"
@@ -696,7 +696,7 @@ fn take_back(by: TestClient, at: Str) -> Text {
   outcome(post_load(by, "/rentals/R/returns", at, ["F"]))
 }
 
-// Withdraws an entry from F's "readings", "trips" or "storage".
+// Withdraws an entry from F's "readings", "trips", "returns" or "storage".
 fn withdraw(by: TestClient, list: Str, at: Str) -> Text {
   outcome(by.delete("/fixtures/F/{list}/{at}"))
 }
@@ -865,7 +865,7 @@ test "a put-away ends a rental that has no return" {
     expect ada.get("/fixtures/F").json_at("out_on") == "null"
     expect rental_hours(ada) == "20.00 to 20.00"
     expect take_back(ada, june(4)) == "not_out" and take_back(ada, june(3)) == "ok"
-    expect take_back(ada, june(4)) == "already_recorded"
+    expect take_back(ada, june(4)) == "already_returned"
 
     refused = post_load(ada, "/storage/put-aways", june(2), ["G", "F"])
     expect outcome(refused) == "already_out" and refused.text_at("field") == "fixtures[1]"
@@ -1373,13 +1373,12 @@ test "another fixture's entry of any kind shows that the clock is behind" {
       ("/fixtures/G/readings", "'hours':0", "readings"),
       ("/fixtures/G/meter-replacements", "'new_hours':0", "readings"),
       ("/rentals/R/departures", "'fixtures':['G']", "trips"),
-      ("/rentals/R/returns", "'fixtures':['G']", "trips"),
+      ("/rentals/R/returns", "'fixtures':['G']", "returns"),
       ("/storage/put-aways", "'fixtures':['G']", "storage"),
       ("/storage/take-outs", "'fixtures':['G']", "storage"),
     )
 
-    is_return = path.ends_with("returns")
-    if is_return {
+    if list == "returns" {
       expect outcome(post_load(ada, "/rentals/R/departures", june(1), ["G"])) == "ok"
     }
 
@@ -1390,8 +1389,7 @@ test "another fixture's entry of any kind shows that the clock is behind" {
     if each(false, true) {
       _ = set_clock(6)
     } else {
-      expect outcome(behind.delete("/fixtures/G/{list}/{june(if is_return { 1 } else { 6 })}"))
-        == "ok"
+      expect outcome(behind.delete("/fixtures/G/{list}/{june(6)}")) == "ok"
     }
 
     expect_reports(behind)
@@ -1457,6 +1455,16 @@ test "withdrawing a return leaves another trip's alone" {
   })
 }
 
+test "of two different returns that arrive at once, the loser is told of the other" {
+  with_used_lamps((ada, wes) => {
+    expect send_out(wes, june(1)) == "ok"
+    people = [ada, wes]
+    outcomes = simulate(only: [], () => tasks.map_index(2, i => take_back(people[i], june(8 + i))))
+    expect outcomes.sorted() == ["already_returned", "ok"]
+    expect returns(wes) == [june(if outcomes[0] == "ok" { 8 } else { 9 })]
+  })
+}
+
 test "every report shows how much of a highest figure no meter covers" {
   with_server(() => {
     ada = log_in("ada")
@@ -1508,6 +1516,7 @@ test "an id that nothing could have is just unknown" {
         "swaps/{id}",
         "fixtures/{id}/readings/{feb(1)}",
         "fixtures/{id}/trips/{feb(1)}",
+        "fixtures/{id}/returns/{feb(1)}",
         "fixtures/{id}/storage/{feb(1)}",
       ] {
         expect ada.delete("/{path}").status() == 404

@@ -17,6 +17,7 @@ pub fn add_routes(edit router: http.Router<Text>) {
   router.write("POST /rentals/:id/returns", post_return)
   router.read("GET /fixtures/:id/trips", list_trips)
   router.write("DELETE /fixtures/:id/trips/:at", delete_trip)
+  router.write("DELETE /fixtures/:id/returns/:at", delete_return)
 }
 
 data RentalJson is Json { id: Tag, customer: Label }
@@ -105,6 +106,13 @@ fn list_trips(_: Worker, request: Request, id: Str, wanted: Wanted) -> Page<Trip
 fn delete_trip(caller: Worker, request: Request, id: Str, at: Moment) -> Response {
   database.write(request, caller, (state, _) => {
     trips.withdraw(edit state, id, error.found(timeline.instant(at)))
+    http.empty(204)
+  })
+}
+
+fn delete_return(caller: Worker, request: Request, id: Str, at: Moment) -> Response {
+  database.write(request, caller, (state, _) => {
+    trips.withdraw_return(edit state, id, error.found(timeline.instant(at)))
     http.empty(204)
   })
 }

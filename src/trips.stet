@@ -166,7 +166,20 @@ pub fn depart(edit state: State, rental: Str, fixture: Str, at: Instant) {
   }
 }
 
+// Whether one state is the other with a return at this time added to one of the fixture's trips.
+spec fn differ_by_return(without: State, added: State, fixture: Str, at: Instant) -> Bool {
+  identical(added, State { ..without, trips: added.trips }) and any departed: Instant {
+    without.trips.row((fixture, departed)) is some(trip)
+      and trip.returned is none
+      and added.trips.row((fixture, departed)) == Trip { ..trip, returned: at }
+      and every key: (Text, Instant) {
+        (key.0 == fixture and key.1 == departed) or added.trips.row(key) == without.trips.row(key)
+      }
+  }
+}
+
 pub fn come_back(edit state: State, rental: Str, fixture: Str, at: Instant) {
+  claim if succeeds { differ_by_return(old state, state, fixture, at) }
   claim if succeeds and are_possible(old state) { are_possible(state) }
   claim if succeeds and storage.are_possible(old state) { storage.are_possible(state) }
 
@@ -175,12 +188,38 @@ pub fn come_back(edit state: State, rental: Str, fixture: Str, at: Instant) {
   not_out = error.conflict("the fixture wasn't out on this rental at that time", code: "not_out")
   (departed, trip) = last_before(state, fixture, at) else fail not_out
   if trip.rental != rental { fail not_out }
-  if trip.returned is not none {
+  if trip.returned == at {
     fail error.conflict("that trip already has a return", code: "already_recorded")
+  }
+
+  if trip.returned is some(back) {
+    fail error.conflict(
+      "that trip's return is recorded at {timeline.moment(back)}, so if that's wrong, withdraw it first",
+      code: "already_returned",
+    )
   }
 
   if latest_end(state, fixture, departed) < at { fail not_out }
   state.trips.put((fixture, departed), Trip { ..trip, returned: at })
+  prove if storage.are_possible(before) { worlds.nothing_ran_in_storage(state) } by {
+    storage.checking_near_the_change_is_enough(before, state, at)
+  }
+}
+
+pub fn withdraw_return(edit state: State, fixture: Str, at: Instant) {
+  claim if succeeds { differ_by_return(state, old state, fixture, at) }
+  claim if succeeds and are_possible(old state) { are_possible(state) }
+  claim if succeeds and storage.are_possible(old state) { storage.are_possible(state) }
+
+  // Any return can be withdrawn.
+  claim if are_possible(old state) {
+    succeeds == any departed: Instant { (old state).trips.row((fixture, departed))?.returned == at }
+  }
+
+  spec before = state
+  (departed, trip) = error.found(last_before(state, fixture, at))
+  if trip.returned != at { fail error.not_found() }
+  state.trips.put((fixture, departed), Trip { ..trip, returned: none })
   prove if storage.are_possible(before) { worlds.nothing_ran_in_storage(state) } by {
     storage.checking_near_the_change_is_enough(before, state, at)
   }

@@ -1,7 +1,6 @@
 // Compares the service with a model of a world that's six hours old. The model knows no formula for
 // a range. It tries every way that a fixture could have been on or off in each hour, keeps those
 // that its meter and its storage allow, and takes the least and the most.
-import error
 import server/saved_state
 import ./clock
 import ./meter { Mark, Replacement }
@@ -362,12 +361,7 @@ fn post(edit state: State, step: Step) {
     :depart(light, t, job) => trips.depart(edit state, job.name, light.name, t * hour)
     :come_back(light, t, job) => trips.come_back(edit state, job.name, light.name, t * hour)
     :undepart(light, t) => trips.withdraw(edit state, light.name, t * hour)
-    :unreturn(light, t) => {
-      rows = state.trips.all().under(light.name).to_list()
-      ((_, departed), trip) = error.found(rows.first_where(row => row.1.returned == t * hour))
-      trips.withdraw(edit state, light.name, departed)
-      trips.depart(edit state, trip.rental, light.name, departed)
-    }
+    :unreturn(light, t) => trips.withdraw_return(edit state, light.name, t * hour)
     :handle(light, t, handling) => storage.record(edit state, ["{light}"], t * hour, handling)
     :unhandle(light, t) => storage.withdraw(edit state, light.name, t * hour)
   }
