@@ -1465,6 +1465,28 @@ test "of two different returns that arrive at once, the loser is told of the oth
   })
 }
 
+test "a swap shows its moves, its relamps and the lamps that it now takes out" {
+  with_used_lamps((ada, wes) => {
+    _ = swap_in_june(ada, 1, [("L3", "G")])
+    relamp = "<'part':'W','to':<'fixture':'G'>,'relamp':true>"
+    plain = "<'part':'L2','to':<'fixture':'F'>,'relamp':false>"
+    id = ada.post("/swaps", body("<'at':'{june(10)}','moves':[{relamp},{plain}]>")).text_at("id")
+
+    moves = "[<'part':'L2','to':<'fixture':'F'>>,{relamp}]"
+    expect wes.get("/swaps/{id}").body
+      == body("<'id':'{id}','at':'{june(10)}','moves':{moves},'taken_out':['L3']>")
+
+    _ = swap_in_june(ada, 2, [("L", "G")])
+    expect wes.get("/swaps/{id}").json_at("taken_out") == `["L","L3"]`
+
+    expect outcome(wes.delete("/swaps/{id}")) == "ok"
+    for gone in [id, "unknown"] {
+      refused = wes.get("/swaps/{gone}")
+      expect refused.status() == 404 and refused.text_at("error") == "not_found"
+    }
+  })
+}
+
 test "every report shows how much of a highest figure no meter covers" {
   with_server(() => {
     ada = log_in("ada")
