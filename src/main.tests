@@ -1487,6 +1487,65 @@ test "a swap shows its moves, its relamps and the lamps that it now takes out" {
   })
 }
 
+// Their ids begin alike, so that a wrong order shows.
+const lamp_ids: List<Text> = ["L", "L-1", "L2", "L_", "l"]
+
+const lamp_places: List<Text> = [
+  "shelf", "F", "G", "M", "F as a relamp", "G as a relamp", "M as a relamp",
+]
+
+// A swap has one of three days, and may move each lamp. They're posted in reverse order of id.
+type Day = Int where 1 <= it <= 3
+type PlaceIndex = Int where 0 <= it < lamp_places.size
+data DrawnSwap { day: Day, places: [PlaceIndex?; 5] }
+
+// Where each lamp went and when, including by the moves that relamps added.
+fn all_moves(by: TestClient) -> List<Text> {
+  lamp_ids.flat_map(lamp => {
+    listed = by.get("/parts/{lamp}/moves")
+    List.filled_by(listed.int_at("items.size"), i => {
+      "{lamp} {listed.text_at("items.{i}.at")} {listed.json_at("items.{i}.to")}"
+    })
+  })
+}
+
+test "what a swap shows is all that withdrawing it undoes, and enough to post it again" (
+  drawn: [DrawnSwap; 5],
+) {
+  set_time_limit(120s)
+  with_server(() => {
+    ada = log_in("ada")
+    for id in ["F", "G"] { add_fixture(ada, id) }
+    add_part(ada, "M", "module")
+    for id in lamp_ids { add_part(ada, id, "lamp") }
+
+    var ids = List<Text>()
+    for DrawnSwap { day, places } in drawn {
+      var moves = List<(Text, Text)>()
+      for i, place in reverse places {
+        if place is some(index) { moves.push((lamp_ids[i], lamp_places[index])) }
+      }
+
+      reply = swap_at(ada, june(day), moves)
+      if reply.status() == 201 { ids.push(reply.text_at("id")) }
+    }
+
+    before = all_moves(ada)
+    for id in ids {
+      shown = ada.get("/swaps/{id}")
+      expect shown.status() == 200
+      moved = List.filled_by(shown.int_at("moves.size"), i => shown.text_at("moves.{i}.part"))
+      added =
+        lamp_ids.filter(lamp => not moved.has(lamp) and ada.get("/parts/{lamp}/moves").contains(id))
+      expect moved.is_sorted() and shown.json_at("taken_out") == json.encode(added)
+
+      expect outcome(ada.delete("/swaps/{id}")) == "ok"
+      again = body("<'at':{shown.json_at("at")},'moves':{shown.json_at("moves")}>")
+      expect outcome(ada.post("/swaps", again)) == "ok" and all_moves(ada) == before
+    }
+  })
+}
+
 test "every report shows how much of a highest figure no meter covers" {
   with_server(() => {
     ada = log_in("ada")
