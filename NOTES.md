@@ -45,7 +45,7 @@
 - A relamp shelves each lamp that's directly in its fixture or module just before its time, and has no move of its own at that instant. Posting or withdrawing another swap can change which lamps those are, so `taken_out` is only as of the reply.
 - A lamp's own move at a relamp's instant is accepted even if it's posted after the relamp, and takes the added move's place.
 - If two swaps relamp one place at one instant, the added moves belong to the one that was posted first, and pass to the other if that's withdrawn.
-- Within one move, `bad_relamp` comes after `unknown_part` and before the other refusals. A swap's reply shows `relamp` only on the moves that were posted with it.
+- Within one move, `bad_relamp` comes after `unknown_part` and before the other refusals. The reply to posting a swap shows `relamp` on just the moves that were posted with it, even as `false`.
 - No swap is refused for leaving a fixture short of a part.
 - A part's prior hours are added to whatever its swaps earn it, however far back they're dated.
 - A part may use exactly the last of its life on a tour.

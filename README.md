@@ -43,6 +43,7 @@ Anyone who is signed in may use these. `at` is when the thing happened, in RFC 3
 | `POST /storage/put-aways`, `/take-outs` | `at`, `fixtures` |
 | `GET /fixtures`, `/parts`, `/rentals` | What's registered |
 | `GET /fixtures/:id` | What's in it now, the rental that it's `out_on`, and when it's been `stored_since` |
+| `GET /swaps/:id` | Its `at`, its posted `moves` in order of part id, with `"relamp": true` on each relamp, and its `taken_out` as the records now stand |
 | `GET /fixtures/:id/readings`, `/fixtures/:id/trips`, `/fixtures/:id/storage`, `/parts/:id/moves` | What was posted, latest first, and the moves that relamps added |
 | `DELETE /fixtures/:id/readings/:at`, `/fixtures/:id/trips/:at`, `/fixtures/:id/storage/:at`, `/swaps/:id` | Withdraws a mistaken reading or replacement, departure, put-away or take-out, or swap |
 | `DELETE /fixtures/:id/returns/:at` | Withdraws just the return at `:at`, and leaves its departure |
@@ -73,7 +74,7 @@ The swap gains a move to the shelf for each lamp that was directly in that fixtu
 
 **A relamp takes out every lamp that's there.** To change just one of several, leave `relamp` out and list the old lamp's move to the shelf, as in any other swap.
 
-The added moves follow the records, so that a late entry counts as if it had been on time. If a swap that's posted later shows that another lamp was there, the relamp takes out that one instead. `taken_out` is as of the reply, and `GET /parts/:id/moves` is always up to date.
+The added moves follow the records, so that a late entry counts as if it had been on time. If a swap that's posted later shows that another lamp was there, the relamp takes out that one instead. `taken_out` is as of the reply, and `GET /swaps/:id` and `GET /parts/:id/moves` are always up to date.
 
 ## Storage
 

@@ -1589,7 +1589,7 @@ test "an id that nothing could have is just unknown" {
       expect depart(ada, id, 1, ["F1"]).status() == 404
       corrected = ada.put("/fixtures/{id}/meter-replacements/{feb(1)}", replacement(feb(1), 1, 0))
       expect corrected.status() == 404
-      for list in ["fixtures", "reports/parts", "reports/rentals"] {
+      for list in ["fixtures", "swaps", "reports/parts", "reports/rentals"] {
         expect ada.get("/{list}/{id}").status() == 404
       }
 

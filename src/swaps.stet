@@ -14,11 +14,12 @@ import ./whereabouts { place_of }
 
 pub fn add_routes(edit router: http.Router<Text>) {
   router.write("POST /swaps", post)
+  router.read("GET /swaps/:id", show)
   router.write("DELETE /swaps/:id", delete)
   router.read("GET /parts/:id/moves", list_moves)
 }
 
-// `relamp` is optional so that a reply shows each move as it was posted.
+// `relamp` is optional so that a posting's reply shows each move as it was posted.
 pub data NewMove is Json { part: Tag, to: Place, relamp: Bool? = none }
 
 fn NewMove.is_relamp(self) -> Bool { @relamp == true }
@@ -169,6 +170,18 @@ fn post(caller: Worker, request: Request, new: NewSwap) -> Response {
     record(edit state, id, at, new.moves)
     lamps = taken_out(state, id, at, new.moves)
     Created(SwapJson { id, at: timeline.moment(at), moves: new.moves, taken_out: lamps }).respond()
+  })
+}
+
+fn show(_: Worker, request: Request, id: Str) -> SwapJson {
+  database.read(request, state => {
+    rows = state.moves.all_with_key(it => it.swap, id).to_list()  // in order of part
+    ((_, at), _) = error.found(rows.first())
+    moves = rows.map((((part, _), move)) => {
+      NewMove { part, to: move.to, relamp: if move.is_relamp { true } else { none } }
+    })
+
+    SwapJson { id, at: timeline.moment(at), moves, taken_out: taken_out(state, id, at, moves) }
   })
 }
 
