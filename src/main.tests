@@ -1546,6 +1546,26 @@ test "what a swap shows is all that withdrawing it undoes, and enough to post it
   })
 }
 
+fn listed_ids(page: Reply) -> List<Text> {
+  List.filled_by(page.int_at("items.size"), i => page.text_at("items.{i}.id"))
+}
+
+test "a tour refuses a misspelled name, and lists each named fixture once" {
+  with_used_lamps((ada, _) => {
+    for (query, name) in [("hours=300&fixtures=F", "fixtures"), ("hour=300", "hour")] {
+      refused = ada.get("/reports/tour?{query}")
+      expect refused.status() == 400 and refused.text_at("error") == "unknown_name"
+      expect refused.text_at("field") == name
+    }
+
+    expect listed_ids(ada.get("/reports/tour?hours=300&fixture=G&fixture=F&fixture=G"))
+      == ["G", "F"]
+    first = ada.get("/reports/tour?hours=300&limit=1")
+    expect listed_ids(first) == ["F"]
+    expect listed_ids(ada.get("/reports/tour?hours=300&from={first.text_at("next")}")) == ["G"]
+  })
+}
+
 test "every report shows how much of a highest figure no meter covers" {
   with_server(() => {
     ada = log_in("ada")
