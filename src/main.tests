@@ -1566,6 +1566,46 @@ test "a tour refuses a misspelled name, and lists each named fixture once" {
   })
 }
 
+// The parts of a tour's query. A stranger has any name at all, which is sent escaped.
+type Light = f | g | h
+type QueryPart = named(Light) | escaped(Light) | gap | near_miss(NearMiss) | stranger(Text)
+type NearMiss = Int where 0 <= it < near_misses.size
+
+const near_misses: List<Text> = [
+  "fixtures=f", "Fixture=f", "fixture[]=f", "fixture+=f", "%ff=f", "=f", "f",
+]
+
+test "a tour lists what was named, in that order and once each, or refuses what it can't follow" (
+  parts: [QueryPart; 12],
+) {
+  set_time_limit(120s)
+  with_server(() => {
+    ada = log_in("ada")
+    for light in Light.all { add_fixture(ada, light.name) }
+
+    var path = "/reports/tour?hours=300", named = List<Text>()
+    for part in parts {
+      match part {
+        :named(light) | :escaped(light) => {
+          path += if part is :named(_) { "&fixture={light}" } else { "&%66ixture={light}" }
+          named.push_unique("{light}")
+        }
+        :gap => path += "&"
+        :near_miss(i) => expect_unknown_name(ada.get("{path}&{near_misses[i]}"))
+        :stranger(name) => if not ["hours", "fixture", "limit", "from"].has(name) {
+          expect_unknown_name(ada.get("{path}&{name.percent_encode()}=1"))
+        }
+      }
+
+      expect listed_ids(ada.get(path)) == if named.is_empty() { ["f", "g", "h"] } else { named }
+    }
+  })
+}
+
+fn expect_unknown_name(reply: Reply) {
+  expect reply.status() == 400 and reply.text_at("error") == "unknown_name"
+}
+
 test "every report shows how much of a highest figure no meter covers" {
   with_server(() => {
     ada = log_in("ada")
