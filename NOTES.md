@@ -35,6 +35,7 @@
 - A new meter's reading is refused as running backward until its replacement is posted, and then has to be posted again.
 - Swaps and nesting have no limit, and a report on extreme records may be slow: a rental's or a tour's if a module and its parts were each moved tens of thousands of times, and a tour's if modules are nested thousands deep. A part's is slow too if its fixture went on thousands of rentals, and was put away after each, between two readings. A relamp reads every move into its fixture or module, so a swap whose places have had about 200,000 between them could reach the store's limit of about a second for a write.
 - An entry's time is from 1970 up to the server's present, and is kept to the millisecond.
+- `unknown_name` comes before a tour's other 400s. Other routes ignore a query name that they don't know. A tour that names fixtures isn't paged, and a repeated one counts toward its 200.
 - `clock_behind` comes after a report's 400s, and before a 404 for an unknown id.
 - An entry that contradicts those posted so far is refused, even if one that's still to come would explain it. So post a replacement before the new meter's readings, a departure before its return, and a take-out or a departure before a reading that shows running after a put-away.
 - A withdrawal is refused if what's left would be impossible. Withdrawing a departure takes its return too, unless the fixture was still out on that rental when it left, and then the return ends that earlier trip. A return that went with its departure is gone, even if an earlier trip's return is then withdrawn.

@@ -55,7 +55,7 @@ These are for managers.
 |-|-|
 | `GET /reports/parts`, `/reports/parts/:id` | Each part's hours, and one part's by fixture and by rental |
 | `GET /reports/rentals`, `/reports/rentals/:id` | Each rental's fixture hours, and one rental's by fixture and by part |
-| `GET /reports/tour?hours=300` | Whether each fixture can run that many more hours: the first that applies of `no_parts`, `missing_parts`, `too_little_life` and `cleared`, with the kinds that it's `missing`, its `out_on` and `stored_since`, and each part's `hours_left`. Add `&fixture=F1&fixture=F2` to check just those |
+| `GET /reports/tour?hours=300` | Whether each fixture can run that many more hours: the first that applies of `no_parts`, `missing_parts`, `too_little_life` and `cleared`, with the kinds that it's `missing`, its `out_on` and `stored_since`, and each part's `hours_left`. Add `&fixture=F1&fixture=F2` to check just those, each listed once. Any name but `hours`, `fixture`, `limit` and `from` is refused as `unknown_name` |
 | `PUT /parts/:id` | `life_hours`, `prior_hours`, to correct them |
 | `POST /people`, `GET /people`, `DELETE /people/:id` | `name`, `password`, `role` (`warehouse`, `manager` or `admin`), for the first |
 

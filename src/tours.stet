@@ -1,6 +1,8 @@
 // The managers' report of which fixtures can last through a proposed tour.
+import error
 import json { Json }
-import server/http { Request }
+import url
+import server/http { Later, Request }
 import server/verbs { Verbs }
 import ./access { Manager }
 import ./clearance { Clearance, PartCheck, Verdict, Wear }
@@ -114,11 +116,31 @@ type Named = List<Tag> where it.size <= 200, "can be given 200 times at most"
 // As in ?hours=300&fixture=F1&fixture=F2. If no fixture is named, they're all checked, in pages.
 data Tour is http.Query { hours: Hours, fixture: Named = [] }
 
-fn check_tour(_: Manager, request: Request, tour: Tour, wanted: Wanted) -> Page<FixtureCheck> {
+// The library ignores a name that it doesn't know, so ?fixtures=F1 would check the whole fleet.
+fn check_query_names(request: Request) {
+  (_, query) = request.target().cut('?')
+  for param in url.parse_query(query else "") {
+    if param.name is not "hours" | "fixture" | "limit" | "from" {
+      unknown =
+        error.bad_request("a tour takes only hours, fixture, limit and from", code: "unknown_name")
+      fail error.with_field(unknown, param.name)
+    }
+  }
+}
+
+// The query is read after its names are checked, so that ?hour=300 is refused for its spelling.
+fn check_tour(
+  _: Manager,
+  request: Request,
+  asked: Later<Tour>,
+  paged: Later<Wanted>,
+) -> Page<FixtureCheck> {
+  check_query_names(request)
+  (tour, wanted) = (asked.read(), paged.read())
   clock.report(request, present => {
     if not tour.fixture.is_empty() {
-      items =
-        tour.fixture.map(id => check_fixture(present, id, present.state.fixture(id), tour.hours))
+      items = Set.of(tour.fixture)
+        .map(id => check_fixture(present, id, present.state.fixture(id), tour.hours))
       return Page { items, next: none }
     }
 
