@@ -61,6 +61,22 @@ These are for managers.
 
 A list is `{"items": […], "next": …}`, and takes `?limit=` and `?from=NEXT`. A refusal has an `error` code and a `message`. Send an `idempotency-key` header to make a retry safe.
 
+## Correcting an entry
+
+Anyone who is signed in can correct an entry. A request that's refused changes nothing.
+
+| Entry | To correct it |
+|-|-|
+| A reading | `DELETE /fixtures/:id/readings/:at`, and post the right one |
+| A meter replacement | `PUT /fixtures/:id/meter-replacements/:at`, with the right time and figures. Only the result is checked, so it works after the new meter has been read. If the meter was never replaced, withdraw it as you would a reading |
+| A swap | `GET /parts/:id/moves` has its id. **Read `GET /swaps/:id` first, since withdrawing a swap undoes all of its moves,** in every fixture, and puts back the lamps in `taken_out`. Then `DELETE /swaps/:id`, and post those `moves` again with the mistake put right |
+| A departure | If its time is wrong, post the right one, and then `DELETE /fixtures/:id/trips/:at`. If its rental is wrong, withdraw it first, and post it and its return again. If that's refused as `ran_in_storage`, post a take-out at the departure's time, and withdraw the take-out at the end |
+| A return | `DELETE /fixtures/:id/returns/:at`, with the return's own time, and post the right one. Until then the right one is refused as `already_returned`, which gives the recorded time, and **isn't saved** |
+| A put-away | `DELETE /fixtures/:id/storage/:at`, and post the right one |
+| A take-out | Post the right one, and then `DELETE /fixtures/:id/storage/:at`, since a reading may depend on there being one |
+
+Departures, returns, put-aways and take-outs are withdrawn one fixture at a time. Withdrawing a departure can take its return too, so look at `GET /fixtures/:id/trips` afterward. An entry that was refused because of the mistake has to be posted again.
+
 ## Relamping
 
 To change a lamp without looking up the old one, mark the new lamp's move as a relamp:

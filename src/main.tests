@@ -1606,6 +1606,33 @@ fn expect_unknown_name(reply: Reply) {
   expect reply.status() == 400 and reply.text_at("error") == "unknown_name"
 }
 
+test "README.md's ways to correct a departure or a take-out work after the meter has been read" {
+  with_used_lamps((ada, wes) => {
+    expect read_at(wes, june(1), 0) == "ok" and put_away(wes, june(1)) == "ok"
+    expect send_out(wes, june(2)) == "ok" and take_back(wes, june(8)) == "ok"
+    expect read_at(wes, june(8), 60) == "ok" and put_away(wes, june(8)) == "ok"
+
+    // The departure's time is wrong, in either direction.
+    for (wrong, right) in [(2, 4), (4, 3)] {
+      expect send_out(wes, june(right)) == "ok" and withdraw(wes, "trips", june(wrong)) == "ok"
+      expect returns(wes) == [june(8)]
+    }
+
+    // So is its rental.
+    add_rental(wes, "R2")
+    expect withdraw(wes, "trips", june(3)) == "ran_in_storage"
+    expect take_out(wes, june(3)) == "ok" and withdraw(wes, "trips", june(3)) == "ok"
+    expect outcome(post_load(wes, "/rentals/R2/departures", june(3), ["F"])) == "ok"
+    expect outcome(post_load(wes, "/rentals/R2/returns", june(8), ["F"])) == "ok"
+    expect withdraw(wes, "storage", june(3)) == "ok" and rental_hours(ada) == "0.00 to 0.00"
+    expect range_at(ada.get("/reports/rentals/R2"), "hours") == "60.00 to 60.00"
+
+    expect take_out(wes, june(10)) == "ok" and read_at(wes, june(12), 70) == "ok"
+    expect withdraw(wes, "storage", june(10)) == "ran_in_storage"
+    expect take_out(wes, june(11)) == "ok" and withdraw(wes, "storage", june(10)) == "ok"
+  })
+}
+
 test "every report shows how much of a highest figure no meter covers" {
   with_server(() => {
     ada = log_in("ada")
