@@ -85,6 +85,26 @@ def check_reports():
         assert {check["stored_since"] for check in checks} == {"2020-01-07T00:00:00.000Z"}
 
 
+def check_corrections():
+    """Every fixture's replacement is corrected, and its return is moved a day earlier."""
+
+    def correct(fixture):
+        replacement = {"at": day(3), "old_hours": 9_999_990, "new_hours": 0}
+        call("PUT", f"/fixtures/{fixture}/meter-replacements/{day(3)}", replacement)
+        call("DELETE", f"/fixtures/{fixture}/returns/{day(5)}", status=204)
+
+    with ThreadPoolExecutor(16) as pool:
+        list(pool.map(correct, fixtures))
+    post(f"/rentals/{rental}/returns", {"at": day(4), "fixtures": fixtures})
+    hours = call("GET", f"/reports/rentals/{rental}")["hours"]
+    assert hours == {"low": 20_000, "high": 30_000, "unmetered": 0}, hours
+
+    repeated = f"&fixture={fixtures[0]}" * 200
+    assert len(call("GET", f"/reports/tour?hours=1{repeated}")["items"]) == 1
+    for names in ["&from" * 3_000 + "&x", "&" + "x" * 15_000]:
+        assert call("GET", f"/reports/tour?hours=1{names}", status=400)["error"] == "unknown_name"
+
+
 def check_a_long_history():
     """A module goes in and out of a fixture 10,000 times, and so does its lamp. They never meet."""
     post("/fixtures", {"id": "busy", "model": "m"})
@@ -129,6 +149,12 @@ def check_a_long_routine():
     assert check["verdict"] == "cleared", check
     assert check["parts"][0]["hours"] == {"low": 4_000, "high": 4_000, "unmetered": 0}, check
 
+    # A replacement that's dated at the start is moved to the end, past every reading.
+    path, replacement = "/fixtures/daily/meter-replacements", {"at": hour(1), "old_hours": 0, "new_hours": 0}
+    post(path, replacement)
+    call("PUT", f"{path}/{hour(1)}", {"at": hour(24_000), "old_hours": 4_000, "new_hours": 10_000_000})
+    assert call("GET", "/reports/tour?hours=300&fixture=daily")["items"] == [check]
+
 
 def check_years_of_relamps():
     """100 fixtures are relamped together 100 times. The last takes 50 lamps out of each."""
@@ -157,6 +183,7 @@ def check_years_of_relamps():
     [latest, *others] = call("GET", f"/parts/{lamps[0]}/moves?limit=200")["items"]
     assert (latest["to"], latest["swap"], len(others)) == ("shelf", last["id"], 99), latest
     assert len(call("GET", f"/fixtures/{hosts[0]}")["parts"]) == 1
+    assert call("GET", f"/swaps/{last['id']}") == last
 
     call("DELETE", f"/swaps/{last['id']}", status=204)
     assert len(call("GET", f"/fixtures/{hosts[0]}")["parts"]) == 50
@@ -173,6 +200,7 @@ try:
     server.wait()
     server = start()
     check_reports()
+    check_corrections()
     check_a_long_history()
     check_a_long_routine()
     check_years_of_relamps()
