@@ -1,7 +1,7 @@
 # Notes
 
 ## Open questions
-- Should a relamp's added moves stay as they were first found? The ticket adds them "as if staff had listed" them, which would fix them when the swap is posted. But that breaks rules 5 and 9: if a lamp's move to another fixture were posted after a later relamp of its old one, the relamp would still shelve it, and the other fixture would be missing its lamp. So those rules are kept, and the added moves follow the records as they stand.
+- Should withdrawing a return bring back one that went with its departure? A fixture leaves on the 1st, is wrongly returned on the 8th, wrongly leaves again on the 10th, and is returned on the 15th. Withdrawing the departure of the 10th takes the return of the 15th with it, since the first trip has one. If the return of the 8th is withdrawn next, the trip is left open, though without that mistake it would have ended on the 15th. Rule 15 is taken to be about the entries that are still recorded, so the return of the 15th has to be posted again, as does any entry that a mistake got refused.
 
 ## Rules that must always hold
 1. A part gains hours only while it's fitted in a fixture, directly or inside modules.
@@ -38,12 +38,12 @@
 - `unknown_name` comes before a tour's other 400s. Other routes ignore a query name that they don't know. A tour that names fixtures isn't paged, and a repeated one counts toward its 200.
 - `clock_behind` comes after a report's 400s, and before a 404 for an unknown id.
 - An entry that contradicts those posted so far is refused, even if one that's still to come would explain it. So post a replacement before the new meter's readings, a departure before its return, and a take-out or a departure before a reading that shows running after a put-away.
-- A withdrawal is refused if what's left would be impossible. Withdrawing a departure takes its return too, unless the fixture was still out on that rental when it left, and then the return ends that earlier trip. A return that went with its departure is gone, even if an earlier trip's return is then withdrawn.
+- A withdrawal is refused if what's left would be impossible. Withdrawing a departure takes its return too, unless the fixture was still out on that rental when it left, and then the return ends that earlier trip.
 - A correction of a replacement is `not_found` if the fixture is unknown, as a withdrawal is. So is a repeat of one that changed the time, unless it has the same idempotency key.
 - One instant holds at most one reading or replacement for a fixture, one departure for a fixture, one put-away or take-out for a fixture, and one move for a part. It never holds both a put-away and a departure for a fixture. A replacement counts as a reading of both meters.
 - The time before a fixture's first reading is unmetered, up to the hours that it shows. So is all of the time from a dead meter's last reading to its replacement. Stored time is never unmetered.
 - There are no sockets: fitting a lamp doesn't take out the one that's there, unless the move is a relamp. Only a module holds parts, to any depth.
-- A relamp shelves each lamp that's directly in its fixture or module just before its time, and has no move of its own at that instant. Posting or withdrawing another swap can change which lamps those are, so `taken_out` is only as of the reply.
+- A relamp shelves each lamp that's directly in its fixture or module just before its time, and has no move of its own at that instant. Posting or withdrawing another swap can change which lamps those are, since the added moves follow the records, so `taken_out` is only as of the reply.
 - A lamp's own move at a relamp's instant is accepted even if it's posted after the relamp, and takes the added move's place.
 - If two swaps relamp one place at one instant, the added moves belong to the one that was posted first, and pass to the other if that's withdrawn.
 - Within one move, `bad_relamp` comes after `unknown_part` and before the other refusals. The reply to posting a swap shows `relamp` on just the moves that were posted with it, even as `false`.

@@ -141,6 +141,12 @@ The hours since a fixture's last reading are counted by the server's clock. Whil
 - An accepted swap's moves are saved as they were posted, and each relamp among them puts a lamp in a fixture or a module.
 - Posting a swap and then withdrawing it leaves the records as they were. This relies on the server library to give each swap a new id.
 
+**Proved of corrections** (`readings.correct`, `trips.come_back` and `trips.withdraw_return`):
+- Correcting a replacement leaves the records with the new entry in place of the old, and nothing else changed. It's refused only if there's no such replacement, another entry has the new time, or the result would be impossible.
+- Posting a return adds it to one of the fixture's trips that had none, and changes nothing else. Any recorded return can be withdrawn, which takes away just that.
+
+**Proved of the clock** (`clock.checked`): its check fails just when some entry is later than the clock, and no route works out any hours or a verdict by a clock that would fail it.
+
 **Proved of `stored_since`** (`storage.stored_since`): it's null just when the fixture isn't stored, and is otherwise when its unbroken storage began.
 
 **Proved of every route** (`State.rules`, and `add_routes` in main.stet):
@@ -156,11 +162,13 @@ The rules about the records are also checked at every save, for the rows around 
 **Only tested:**
 - Reading a request, passing its values and the clock to the functions above, and writing the reply.
 - That a fair entry or withdrawal is accepted, and that an entry counts the same however late it's posted.
-- That a departure, a return, a put-away or a take-out is saved as it was posted, and that withdrawing anything but a swap removes just what it should.
+- That a departure, a put-away or a take-out is saved as it was posted, that a return goes to the right trip, and that withdrawing anything but a swap or a return removes just what it should.
+- That a refused request changes nothing, which is left to the store.
 - That a swap with no relamp moves no lamp that it doesn't list.
 - Hours by rental, a report's lines by fixture, and `out_on`.
 - `unmetered`, and the figures beside each part in a tour. The arithmetic for `unmetered` in one fixture and for `hours_left` is proved, but not that it's given the right values.
-- Gathering a relamp's lamps into `taken_out`, which swap an added move belongs to, and the list of a part's moves.
+- Gathering a relamp's lamps into `taken_out`, which swap an added move belongs to, the list of a part's moves, and what `GET /swaps/:id` shows.
+- Which fixtures a tour lists.
 - Roles, limits, and the codes, messages and order of refusals.
 
-The figures, the verdicts and which entries are accepted are compared with a model that tries every on-and-off history of a small world, with entries posted and withdrawn in any order. The server's own tests include simultaneous posts, crashes and the largest requests.
+The figures, the verdicts and which entries are accepted are compared with a model that tries every on-and-off history of a small world, with entries posted, corrected and withdrawn in any order. The server's own tests include simultaneous posts, crashes and the largest requests.
