@@ -142,7 +142,7 @@ The hours since a fixture's last reading are counted by the server's clock. Whil
 - Posting a swap and then withdrawing it leaves the records as they were. This relies on the server library to give each swap a new id.
 
 **Proved of corrections** (`readings.correct`, `trips.come_back` and `trips.withdraw_return`):
-- Correcting a replacement leaves the records with the new entry in place of the old, and nothing else changed. It's refused only if there's no such replacement, another entry has the new time, or the result would be impossible.
+- Correcting a replacement leaves the records with the new entry in place of the old, and nothing else changed. Once its figures and its time have been read, it's refused only if there's no such replacement, another entry has the new time, or the result would be impossible.
 - Posting a return adds it to one of the fixture's trips that had none, and changes nothing else. Any recorded return can be withdrawn, which takes away just that.
 
 **Proved of the clock** (`clock.checked`): its check fails just when some entry is later than the clock, and no route works out any hours or a verdict by a clock that would fail it.
