@@ -2,7 +2,7 @@
 
 An HTTP service that passes stage lights' hour meter readings down to the lamps, fans and modules that were fitted at the time. The warehouse posts readings, meter replacements, swaps, departures and put-aways, however late. Managers see hours by part and by rental, and which fixtures can last through a tour.
 
-Hours come as `{"low": 16.00, "high": 40.00, "unmetered": 0.00}`. The two ends differ when a swap or a departure fell between readings. `unmetered` is the part of `high` that no pair of readings covers, such as the time since the last one, when the fixture may have been on throughout unless it was stored. **So read the meters and put the fixtures away before checking a tour.** NOTES.md has that decision and the others.
+Hours come as `{"low": 16.00, "high": 40.00, "unmetered": 0.00}`. The two ends differ when a swap or a departure fell between readings. `unmetered` is the part of `high` that no pair of readings covers, such as the time since the last one, when the fixture may have been on throughout unless it was stored. **So read the meters and put the fixtures away before checking a tour.**
 
 ## Running it
 
