@@ -8,7 +8,7 @@ import server/request_search
 import server/scenarios {
   Reply, TestClient, anonymous, as_user, checkpoint, kill, move_clock, start, wait,
 }
-import ./scenes/helpers { add_person, hire, log_in }
+import ./scenes/helpers { add_fixture, add_part, add_person, add_rental, body, hire, june, log_in }
 
 with scenarios
 
@@ -16,29 +16,8 @@ pub fn with_server(scene: fn()) {
   scenarios.run(main, settings: ["ADMIN_NAME=ada", "ADMIN_PASSWORD=ada password"], scene)
 }
 
-test "a fixture survives a crash, and its id can't be used again" {
-  with_server(() => {
-    ada = log_in("ada")
-    fixture = `{"id":"F1","model":"Spot 700"}`
-    expect anonymous().post("/fixtures", fixture).status() == 401
-    expect ada.post("/fixtures", fixture).status() == 201
-    expect ada.post("/fixtures", `{"id":"F/1","model":"Spot 700"}`).status() == 400
-
-    kill()
-    start([])
-    expect ada.post("/fixtures", fixture).text_at("error") == "id_taken"
-  })
-}
-
 // Midnight at the start of this day of February 2027.
 fn feb(day: Int) -> Text { "2027-02-{day.zero_pad(2)}T00:00:00Z" }
-
-// Lets a test write JSON with single quotes, and with < and > for braces.
-fn body(text: Str) -> Text { text.replace("'", "\"").replace("<", "\{").replace(">", "}") }
-
-fn add_fixture(by: TestClient, id: Str) {
-  expect by.post("/fixtures", body("<'id':'{id}','model':'Spot 700'>")).status() == 201
-}
 
 fn read_meter(by: TestClient, fixture: Str, day: Int, hours: Int) -> Reply {
   by.post("/fixtures/{fixture}/readings", body("<'at':'{feb(day)}','hours':{hours}>"))
@@ -47,87 +26,6 @@ fn read_meter(by: TestClient, fixture: Str, day: Int, hours: Int) -> Reply {
 fn replace_meter(by: TestClient, fixture: Str, day: Int, old_hours: Int, new_hours: Int) -> Reply {
   change = body("<'at':'{feb(day)}','old_hours':{old_hours},'new_hours':{new_hours}>")
   by.post("/fixtures/{fixture}/meter-replacements", change)
-}
-
-test "a late reading has to agree with those on both sides of it" {
-  with_server(() => {
-    wes = hire("wes", "warehouse")
-    add_fixture(wes, "F1")
-    expect read_meter(wes, "F1", 1, 100).status() == 201
-    expect read_meter(wes, "F1", 5, 160).status() == 201
-
-    expect read_meter(wes, "F1", 3, 99).text_at("error") == "meter_runs_backward"
-    expect read_meter(wes, "F1", 3, 149).text_at("error") == "meter_outruns_clock"
-    expect read_meter(wes, "F1", 4, 161).text_at("error") == "meter_runs_backward"
-    expect read_meter(wes, "F1", 3, 111).text_at("error") == "meter_outruns_clock"
-    expect read_meter(wes, "F1", 5, 160).text_at("error") == "already_recorded"
-    expect read_meter(wes, "F1", 3, 130).status() == 201
-
-    listed = wes.get("/fixtures/F1/readings")
-    expect listed.int_at("items.size") == 3
-    expect listed.json_at("items.1") == `{"at":"2027-02-03T00:00:00.000Z","hours":130.00}`
-  })
-}
-
-test "a reading needs a known fixture, a past time and hours that a meter could show" {
-  with_server(() => {
-    ada = log_in("ada")
-    add_fixture(ada, "F1")
-    expect read_meter(ada, "F2", 1, 100).text_at("error") == "unknown_fixture"
-    expect ada.get("/fixtures/F2/readings").status() == 404
-    expect read_meter(ada, "F1", 1, -1).status() == 400
-    for at in ["2027-03-02T00:00:00Z", "1969-12-31T23:59:59Z", "yesterday"] {
-      expect ada.post("/fixtures/F1/readings", body("<'at':'{at}','hours':1>")).status() == 400
-    }
-  })
-}
-
-test "an entry can be withdrawn, unless the readings around it depend on it" {
-  with_server(() => {
-    wes = hire("wes", "warehouse")
-    add_fixture(wes, "F1")
-    expect read_meter(wes, "F1", 1, 100).status() == 201
-    expect read_meter(wes, "F1", 5, 10).status() == 409
-    expect replace_meter(wes, "F1", 3, 120, 0).status() == 201
-    expect read_meter(wes, "F1", 5, 10).status() == 201
-
-    expect wes.delete("/fixtures/F1/readings/{feb(3)}").text_at("error") == "meter_runs_backward"
-    expect wes.delete("/fixtures/F1/readings/{feb(5)}").status() == 204
-    expect wes.delete("/fixtures/F1/readings/{feb(3)}").status() == 204
-    expect wes.delete("/fixtures/F1/readings/{feb(3)}").status() == 404
-    expect wes.get("/fixtures/F1/readings").int_at("items.size") == 1
-  })
-}
-
-fn add_part(by: TestClient, id: Str, kind: Str, life: Int = 750, prior: Int = 0) {
-  part = body("<'id':'{id}','kind':'{kind}','life_hours':{life},'prior_hours':{prior}>")
-  expect by.post("/parts", part).status() == 201
-}
-
-test "the warehouse registers a part, and only a manager corrects it" {
-  with_server(() => {
-    (mo, wes) = (hire("mo", "manager"), hire("wes", "warehouse"))
-    add_part(wes, "L1", "lamp", life: 7_500)
-    expect wes.post("/parts", `{"id":"L1","kind":"fan","life_hours":9}`).status() == 409
-    expect wes.post("/parts", `{"id":"L2","kind":"lamp"}`).status() == 400
-
-    correction = `{"life_hours":750,"prior_hours":12.5}`
-    expect wes.put("/parts/L1", correction).status() == 403
-    expect mo.put("/parts/L2", correction).status() == 404
-    expect mo.put("/parts/L1", correction).status() == 200
-    expect wes.get("/parts").json_at("items")
-      == `[{"id":"L1","kind":"lamp","life_hours":750.00,"prior_hours":12.50}]`
-  })
-}
-
-test "fixtures are listed a page at a time" {
-  with_server(() => {
-    ada = log_in("ada")
-    for id in ["F3", "F1", "F2"] { add_fixture(ada, id) }
-    first = ada.get("/fixtures?limit=2")
-    expect first.int_at("items.size") == 2 and first.text_at("items.1.id") == "F2"
-    expect ada.get("/fixtures?from={first.text_at("next")}").text_at("items.0.id") == "F3"
-  })
 }
 
 // Each move is a part and where it goes. That's "shelf", or an id, where a fixture's starts with F
@@ -203,10 +101,6 @@ test "neither a late swap nor a withdrawn one can put a module inside itself" {
     expect ada.delete("/swaps/{taken_out}").text_at("error") == "nesting_loop"
     expect swap_parts(ada, 12, [("M2", "M1"), ("M1", "F1")]).status() == 201
   })
-}
-
-fn add_rental(by: TestClient, id: Str) {
-  expect by.post("/rentals", body("<'id':'{id}','customer':'Opera North'>")).status() == 201
 }
 
 fn depart(by: TestClient, rental: Str, day: Int, fixtures: [Text]) -> Reply {
@@ -555,11 +449,6 @@ test "neither one of two lamps nor a part of another kind is missed" {
     _ = swap_in_june(ada, 10, [("L2", "shelf"), ("clamp", "shelf")])
     expect standing(ada, "F") == "cleared []"
   })
-}
-
-// The start of this hour, on this day of June 2026.
-fn june(day: Int, hour: Int = 0) -> Text {
-  "2026-06-{day.zero_pad(2)}T{hour.zero_pad(2)}:00:00.000Z"
 }
 
 fn post_load(by: TestClient, path: Str, at: Str, fixtures: [Text]) -> Reply {
