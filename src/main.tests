@@ -9,6 +9,7 @@ import server/scenarios {
   Reply, TestClient, anonymous, as_user, checkpoint, kill, move_clock, start, wait,
 }
 import ./scenes/helpers { add_fixture, add_part, add_person, add_rental, body, hire, june, log_in }
+import ./scenes/lookups { range_at }
 
 with scenarios
 
@@ -155,11 +156,6 @@ test "withdrawing a mistaken departure leaves the real trip's return" {
     expect wes.get("/fixtures/F1/trips").json_at("items") == trips
     expect wes.get("/fixtures/F1").json_at("out_on") == "null"
   })
-}
-
-// The hours at this path of a reply, as in "30.00 to 40.00".
-fn range_at(reply: Reply, path: Str) -> Text {
-  "{reply.json_at("{path}.low")} to {reply.json_at("{path}.high")}"
 }
 
 test "a late swap turns a lamp's hours into a range, and a late reading makes them exact" {
@@ -1019,89 +1015,6 @@ fn with_used_lamps(scene: fn(TestClient, TestClient)) {
 fn replacement(at: Str, old_hours: Int?, new_hours: Int) -> Text {
   known = if old_hours is some(hours) { "'old_hours':{hours}," } else { "" }
   body("<'at':'{at}',{known}'new_hours':{new_hours}>")
-}
-
-// Corrects F's replacement of this day of June 2026.
-fn correct(by: TestClient, day: Int, corrected: Str) -> Reply {
-  by.put("/fixtures/F/meter-replacements/{june(day)}", corrected)
-}
-
-// X is in F, which reads 500 on 1 June. Its meter is replaced on 10 June, and the old one's 650 is
-// posted as 560. The new one reads 10 on 12 June, when F is put away.
-fn with_mistyped_replacement(scene: fn(TestClient, TestClient)) {
-  with_used_lamps((ada, wes) => {
-    _ = swap_in_june(wes, 1, [("X", "F")])
-    expect read_at(wes, june(1), 500) == "ok"
-    expect wes.post("/fixtures/F/meter-replacements", replacement(june(10), 560, 0)).status() == 201
-    expect read_at(wes, june(12), 10) == "ok" and put_away(wes, june(12)) == "ok"
-    scene(ada, wes)
-  })
-}
-
-test "a mistyped replacement can be corrected after the new meter has been read" {
-  with_mistyped_replacement((ada, wes) => {
-    expect part_hours(ada, "X") == exactly(420) and verdict(ada, "F", "300") == "cleared"
-    for _ in 0..2 {
-      reply = correct(wes, 10, replacement(june(10), 650, 0))
-      expect reply.status() == 200
-      expect reply.body == body("<'at':'{june(10)}','old_hours':650.00,'new_hours':0.00>")
-      expect part_hours(ada, "X") == exactly(510) and verdict(ada, "F", "300") == "too_little_life"
-      expect wes.get("/fixtures/F/readings").int_at("items.size") == 3
-    }
-  })
-}
-
-test "a correction has a posting's refusals, and then changes nothing" {
-  with_mistyped_replacement((ada, wes) => {
-    expect correct(wes, 10, replacement(june(10), 650, 0)).status() == 200
-    entries = wes.get("/fixtures/F/readings").body
-    for (corrected, code) in [
-      (replacement(june(10), 450, 0), "meter_runs_backward"),
-      (replacement(june(10), 650, 11), "meter_runs_backward"),
-      (replacement(june(10), 717, 0), "meter_outruns_clock"),
-      (replacement(june(12), 650, 0), "already_recorded"),
-    ] {
-      expect outcome(correct(wes, 10, corrected)) == code and part_hours(ada, "X") == exactly(510)
-    }
-
-    expect correct(wes, 10, replacement("2027-03-02T00:00:00Z", 650, 0)).status() == 400
-
-    // The first of these is a reading, and the second has no entry.
-    for day in [1, 2] {
-      missing = correct(wes, day, replacement(june(day), 500, 500))
-      expect missing.status() == 404 and missing.text_at("error") == "not_found"
-    }
-
-    // The take-out goes first, since the new meter has run.
-    expect take_out(wes, june(10)) == "ok" and put_away(wes, june(8)) == "ok"
-    expect outcome(correct(wes, 10, replacement(june(10), 700, 0))) == "ran_in_storage"
-    expect part_hours(ada, "X") == exactly(510) and wes.get("/fixtures/F/readings").body == entries
-  })
-}
-
-test "a correction can change a replacement's time, or say that the old meter was dead" {
-  with_mistyped_replacement((ada, wes) => {
-    expect correct(wes, 10, replacement(june(9), 650, 0)).status() == 200
-    listed = wes.get("/fixtures/F/readings")
-    expect List.filled_by(listed.int_at("items.size"), i => listed.text_at("items.{i}.at"))
-      == [june(12), june(9), june(1)]
-    expect part_hours(ada, "X") == exactly(510)
-
-    expect correct(wes, 9, replacement(june(10), none, 0)).status() == 200
-    expect part_hours(ada, "X") == "360.00 to 576.00, 216.00 unmetered"
-  })
-}
-
-test "of two corrections that arrive at once, only one moves the replacement" {
-  with_mistyped_replacement((ada, wes) => {
-    people = [ada, wes]
-    statuses = simulate(only: [], () => tasks.map_index(2, i => {
-      correct(people[i], 10, replacement(june(8 + i), 600 + i, 0)).status()
-    }))
-
-    expect statuses.sorted() == [200, 404]
-    expect part_hours(ada, "X") == exactly(if statuses[0] == 200 { 460 } else { 461 })
-  })
 }
 
 // Sets the server's clock to the start of this day of June 2026. It logs Ada in again, since a

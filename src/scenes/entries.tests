@@ -1,4 +1,5 @@
 // The one way for a scene to post or withdraw each kind of entry. Each returns the server's reply.
+import json
 import server/scenarios { Reply, TestClient }
 import ./helpers { body }
 
@@ -19,6 +20,48 @@ pub fn replace_meter(
   new_hours: Int,
 ) -> Reply {
   by.post("/fixtures/{fixture}/meter-replacements", replacement(at, old_hours, new_hours))
+}
+
+// Corrects the replacement that's recorded at `wrong_at`.
+pub fn correct_replacement(
+  by: TestClient,
+  wrong_at: Str,
+  fixture: Str,
+  at: Str,
+  old_hours: Int?,
+  new_hours: Int,
+) -> Reply {
+  path = "/fixtures/{fixture}/meter-replacements/{wrong_at}"
+  by.put(path, replacement(at, old_hours, new_hours))
+}
+
+// Each move is a part and where it goes. That's "shelf", or an id, where a fixture's starts with F
+// or G. It may be followed by " as a relamp".
+pub fn swap_parts(by: TestClient, at: Str, moves: [(Text, Text)]) -> Reply {
+  listed = moves.map(((part, words)) => {
+    to = words.trim_suffix(" as a relamp")
+    relamp = if to == words { "" } else { ",'relamp':true" }
+    kind = if to.starts_with("F") or to.starts_with("G") { "fixture" } else { "module" }
+    if to == "shelf" {
+      "<'part':'{part}','to':'shelf'{relamp}>"
+    } else {
+      "<'part':'{part}','to':<'{kind}':'{to}'>{relamp}>"
+    }
+  })
+
+  by.post("/swaps", body("<'at':'{at}','moves':[{listed.join(",")}]>"))
+}
+
+fn load(at: Str, fixtures: [Text]) -> Text {
+  json.object().put("at", at).put("fixtures", fixtures).finish()
+}
+
+pub fn put_away(by: TestClient, at: Str, fixtures: [Text]) -> Reply {
+  by.post("/storage/put-aways", load(at, fixtures))
+}
+
+pub fn take_out(by: TestClient, at: Str, fixtures: [Text]) -> Reply {
+  by.post("/storage/take-outs", load(at, fixtures))
 }
 
 // `list` is "readings", "trips", "returns" or "storage".

@@ -1,0 +1,27 @@
+// What scenes read back from the server, in forms that are short to compare.
+import server/scenarios { Reply, TestClient }
+
+// One field of each item of the list at this path of a reply.
+pub fn column(reply: Reply, list: Str, field: Str) -> List<Text> {
+  List.filled_by(reply.int_at("{list}.size"), i => reply.text_at("{list}.{i}.{field}"))
+}
+
+// The hours at this path of a reply, as in "30.00 to 40.00".
+pub fn range_at(reply: Reply, path: Str) -> Text {
+  "{reply.json_at("{path}.low")} to {reply.json_at("{path}.high")}"
+}
+
+// A part's hours, as in "16.00 to 40.00, 0.00 unmetered".
+pub fn part_hours(by: TestClient, part: Str) -> Text {
+  report = by.get("/reports/parts/{part}")
+  "{range_at(report, "hours")}, {report.json_at("hours.unmetered")} unmetered"
+}
+
+// What `part_hours` gives if the readings leave no doubt.
+pub fn exactly(hours: Int) -> Text { "{hours}.00 to {hours}.00, 0.00 unmetered" }
+
+// A fixture's verdict for a tour, and any kinds that it's missing, as in `no_parts ["lamp"]`.
+pub fn verdict(by: TestClient, fixture: Str, hours: Str = "300") -> Text {
+  tour = by.get("/reports/tour?hours={hours}&fixture={fixture}")
+  "{tour.text_at("items.0.verdict")} {tour.json_at("items.0.missing")}".trim_suffix(" []")
+}
