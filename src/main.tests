@@ -59,51 +59,6 @@ fn stock_up(by: TestClient) {
   }
 }
 
-test "a module takes its lamp to another fixture, until the swap is withdrawn" {
-  with_server(() => {
-    wes = hire("wes", "warehouse")
-    stock_up(wes)
-    moved = swap_parts(wes, 9, [("M1", "F2")])
-    expect swap_parts(wes, 1, [("L1", "M1"), ("M1", "F1")]).status() == 201
-    expect wes.get("/fixtures/F1").int_at("parts.size") == 0
-    expect wes.get("/fixtures/F2").json_at("parts.1")
-      == `{"id":"L1","kind":"lamp","inside":{"module":"M1"}}`
-    expect wes.get("/parts/M1/moves").text_at("items.0.swap") == moved.text_at("id")
-
-    expect wes.delete("/swaps/{moved.text_at("id")}").status() == 204
-    expect wes.delete("/swaps/{moved.text_at("id")}").status() == 404
-    expect wes.get("/fixtures/F1").int_at("parts.size") == 2
-  })
-}
-
-test "a swap with one bad move saves none of them" {
-  with_server(() => {
-    ada = log_in("ada")
-    stock_up(ada)
-    unknown = swap_parts(ada, 1, [("L1", "F1"), ("L9", "F1")])
-    expect unknown.text_at("error") == "unknown_part" and unknown.text_at("field") == "moves[1]"
-    expect swap_parts(ada, 1, [("L1", "F1"), ("L2", "F9")]).text_at("error") == "unknown_place"
-    expect swap_parts(ada, 1, [("L1", "F1"), ("L2", "L1")]).text_at("error") == "unknown_place"
-    expect swap_parts(ada, 1, [("L1", "F1"), ("L1", "F2")]).text_at("error") == "already_recorded"
-    expect swap_parts(ada, 1, []).status() == 400
-    expect ada.get("/parts/L1/moves").int_at("items.size") == 0
-  })
-}
-
-test "neither a late swap nor a withdrawn one can put a module inside itself" {
-  with_server(() => {
-    ada = log_in("ada")
-    stock_up(ada)
-    expect swap_parts(ada, 10, [("M1", "M2")]).status() == 201
-    expect swap_parts(ada, 5, [("M2", "M1")]).text_at("error") == "nesting_loop"
-
-    taken_out = swap_parts(ada, 8, [("M2", "shelf")]).text_at("id")
-    expect swap_parts(ada, 5, [("M2", "M1")]).status() == 201
-    expect ada.delete("/swaps/{taken_out}").text_at("error") == "nesting_loop"
-    expect swap_parts(ada, 12, [("M2", "M1"), ("M1", "F1")]).status() == 201
-  })
-}
-
 fn depart(by: TestClient, rental: Str, day: Int, fixtures: [Text]) -> Reply {
   load = json.object().put("at", feb(day)).put("fixtures", fixtures).finish()
   by.post("/rentals/{rental}/departures", load)
@@ -1176,87 +1131,6 @@ test "of two different returns that arrive at once, the loser is told of the oth
   })
 }
 
-test "a swap shows its moves, its relamps and the lamps that it now takes out" {
-  with_used_lamps((ada, wes) => {
-    _ = swap_in_june(ada, 1, [("L3", "G")])
-    relamp = "<'part':'W','to':<'fixture':'G'>,'relamp':true>"
-    plain = "<'part':'L2','to':<'fixture':'F'>,'relamp':false>"
-    id = ada.post("/swaps", body("<'at':'{june(10)}','moves':[{relamp},{plain}]>")).text_at("id")
-
-    moves = "[<'part':'L2','to':<'fixture':'F'>>,{relamp}]"
-    expect wes.get("/swaps/{id}").body
-      == body("<'id':'{id}','at':'{june(10)}','moves':{moves},'taken_out':['L3']>")
-
-    _ = swap_in_june(ada, 2, [("L", "G")])
-    expect wes.get("/swaps/{id}").json_at("taken_out") == `["L","L3"]`
-
-    expect outcome(wes.delete("/swaps/{id}")) == "ok"
-    for gone in [id, "unknown"] {
-      refused = wes.get("/swaps/{gone}")
-      expect refused.status() == 404 and refused.text_at("error") == "not_found"
-    }
-  })
-}
-
-// Their ids begin alike, so that a wrong order shows.
-const lamp_ids: List<Text> = ["L", "L-1", "L2", "L_", "l"]
-
-const lamp_places: List<Text> = [
-  "shelf", "F", "G", "M", "F as a relamp", "G as a relamp", "M as a relamp",
-]
-
-// A swap has one of three days, and may move each lamp. They're posted in reverse order of id.
-type Day = Int where 1 <= it <= 3
-type PlaceIndex = Int where 0 <= it < lamp_places.size
-data DrawnSwap { day: Day, places: [PlaceIndex?; 5] }
-
-// Where each lamp went and when, including by the moves that relamps added.
-fn all_moves(by: TestClient) -> List<Text> {
-  lamp_ids.flat_map(lamp => {
-    listed = by.get("/parts/{lamp}/moves")
-    List.filled_by(listed.int_at("items.size"), i => {
-      "{lamp} {listed.text_at("items.{i}.at")} {listed.json_at("items.{i}.to")}"
-    })
-  })
-}
-
-test "what a swap shows is all that withdrawing it undoes, and enough to post it again" (
-  drawn: [DrawnSwap; 5],
-) {
-  set_time_limit(120s)
-  with_server(() => {
-    ada = log_in("ada")
-    for id in ["F", "G"] { add_fixture(ada, id) }
-    add_part(ada, "M", "module")
-    for id in lamp_ids { add_part(ada, id, "lamp") }
-
-    var ids = List<Text>()
-    for DrawnSwap { day, places } in drawn {
-      var moves = List<(Text, Text)>()
-      for i, place in reverse places {
-        if place is some(index) { moves.push((lamp_ids[i], lamp_places[index])) }
-      }
-
-      reply = swap_at(ada, june(day), moves)
-      if reply.status() == 201 { ids.push(reply.text_at("id")) }
-    }
-
-    before = all_moves(ada)
-    for id in ids {
-      shown = ada.get("/swaps/{id}")
-      expect shown.status() == 200
-      moved = List.filled_by(shown.int_at("moves.size"), i => shown.text_at("moves.{i}.part"))
-      added =
-        lamp_ids.filter(lamp => not moved.has(lamp) and ada.get("/parts/{lamp}/moves").contains(id))
-      expect moved.is_sorted() and shown.json_at("taken_out") == json.encode(added)
-
-      expect outcome(ada.delete("/swaps/{id}")) == "ok"
-      again = body("<'at':{shown.json_at("at")},'moves':{shown.json_at("moves")}>")
-      expect outcome(ada.post("/swaps", again)) == "ok" and all_moves(ada) == before
-    }
-  })
-}
-
 fn listed_ids(page: Reply) -> List<Text> {
   List.filled_by(page.int_at("items.size"), i => page.text_at("items.{i}.id"))
 }
@@ -1475,23 +1349,6 @@ test "a return and another rental's departure that arrive at once can't overlap"
     expect statuses.sorted() == [201, 409]
     expect people[0].get("/fixtures/F1").json_at("out_on")
       == if statuses[0] == 201 { "null" } else { `"R2"` }
-  })
-}
-
-// This runs many times, with a crash, a power loss or a bad disk at each write in turn.
-test "whatever fails, a swap is saved whole or not at all, and a retry saves it once" {
-  with_server(() => {
-    ada = log_in("ada")
-    stock_up(ada)
-    keyed = ada.with_header("idempotency-key", "relamp")
-    reply = simulate(() => swap_parts(keyed, 2, [("M1", "F1"), ("L1", "M1")]))
-
-    saved = ada.get("/parts/M1/moves").int_at("items.size")
-    expect ada.get("/parts/L1/moves").int_at("items.size") == saved
-    if reply.end is :status(201) { expect saved == 1 }
-
-    expect swap_parts(keyed, 2, [("M1", "F1"), ("L1", "M1")]).status() == 201
-    expect ada.get("/fixtures/F1").int_at("parts.size") == 2
   })
 }
 

@@ -68,3 +68,8 @@ pub fn take_out(by: TestClient, at: Str, fixtures: [Text]) -> Reply {
 pub fn withdraw(by: TestClient, at: Str, fixture: Str, list: Str) -> Reply {
   by.delete("/fixtures/{fixture}/{list}/{at}")
 }
+
+// `swap` is a reply that shows it.
+pub fn withdraw_swap(by: TestClient, swap: Reply) -> Reply {
+  by.delete("/swaps/{swap.text_at("id")}")
+}
