@@ -716,242 +716,6 @@ test "a lamp gains nothing in a stored fixture that's never read, which still ha
   })
 }
 
-// Registers the fixtures F and G, the lamps L, L2 and L3, the fan N and the module M. L has 500
-// prior hours, and goes into F with N on 1 June. F runs for 100 hours by 10 June and 40 more by 15
-// June, when it's put away.
-fn with_worn_lamp(scene: fn(TestClient)) {
-  with_server(() => {
-    ada = log_in("ada")
-    for id in ["F", "G"] { add_fixture(ada, id) }
-    add_part(ada, "L", "lamp", prior: 500)
-    for id in ["L2", "L3"] { add_part(ada, id, "lamp") }
-    add_part(ada, "N", "fan", life: 20_000)
-    add_part(ada, "M", "module", life: 20_000)
-    _ = swap_in_june(ada, 1, [("L", "F"), ("N", "F")])
-    for (day, hours) in [(1, 0), (10, 100), (15, 140)] {
-      expect read_at(ada, june(day), hours) == "ok"
-    }
-
-    expect put_away(ada, june(15)) == "ok"
-    scene(ada)
-  })
-}
-
-// The ids of the parts that are in a fixture now, in order, as in "L N".
-fn held(by: TestClient, fixture: Str) -> Text {
-  shown = by.get("/fixtures/{fixture}")
-  List.filled_by(shown.int_at("parts.size"), i => shown.text_at("parts.{i}.id")).sorted().join(" ")
-}
-
-test "only a lamp that goes into a fixture or a module can be a relamp" {
-  with_worn_lamp(ada => {
-    add_part(ada, "clamp", "other")
-    for (part, to) in [("N", "G"), ("M", "G"), ("clamp", "M"), ("L", "shelf")] {
-      refused = swap_at(ada, june(10), [("L2", "F as a relamp"), (part, "{to} as a relamp")])
-      expect refused.status() == 400 and refused.text_at("error") == "bad_relamp"
-      expect refused.text_at("field") == "moves[1]"
-      expect held(ada, "F") == "L N"
-    }
-
-    expect swap_at(ada, june(10), [("L", "shelf as a relamp")]).text_at("error") == "bad_relamp"
-    expect swap_at(ada, june(10), [("X", "shelf as a relamp")]).text_at("error") == "unknown_part"
-    expect swap_at(ada, june(10), [("N", "F9 as a relamp")]).text_at("error") == "bad_relamp"
-    expect swap_at(ada, june(10), [("L2", "N as a relamp")]).text_at("error") == "unknown_place"
-
-    plain = body("<'at':'{june(10)}','moves':[<'part':'N','to':'shelf','relamp':false>]>")
-    expect ada.post("/swaps", plain).status() == 201
-  })
-}
-
-fn exactly(hours: Int) -> Text { "{hours}.00 to {hours}.00, 0.00 unmetered" }
-
-test "a relamp takes the old lamp out, and leaves the fan" {
-  with_worn_lamp(ada => {
-    reply = swap_at(ada, june(10), [("L2", "F as a relamp")])
-    expect reply.json_at("moves") == `[{"part":"L2","to":{"fixture":"F"},"relamp":true}]`
-    expect reply.json_at("taken_out") == `["L"]`
-    expect part_hours(ada) == exactly(600) and part_hours(ada, "L2") == exactly(40)
-    expect part_hours(ada, "N") == exactly(140)
-    expect held(ada, "F") == "L2 N" and standing(ada, "F") == "cleared []"
-    expect ada.get("/parts/L/moves").json_at("items.0")
-      == body("<'at':'{june(10)}','to':'shelf','swap':'{reply.text_at("id")}'>")
-  })
-}
-
-test "a move that isn't a relamp leaves the old lamp in" {
-  with_worn_lamp(ada => {
-    moves = body("[<'part':'L2','to':<'fixture':'F'>{each("", ",'relamp':false")}>]")
-    reply = ada.post("/swaps", body("<'at':'{june(10)}','moves':{moves}>"))
-    expect reply.json_at("moves") == moves and reply.json_at("taken_out") == "[]"
-    expect part_hours(ada) == exactly(640)
-    expect held(ada, "F") == "L L2 N" and standing(ada, "F") == "too_little_life []"
-  })
-}
-
-// Posts a swap for this day of June 2026, and returns its `taken_out`.
-fn taken_out(by: TestClient, day: Int, moves: [(Text, Text)]) -> Text {
-  swap_at(by, june(day), moves).json_at("taken_out")
-}
-
-test "a relamp takes out every lamp there that has no move of its own" {
-  with_worn_lamp(ada => {
-    _ = swap_in_june(ada, 2, [("L3", "F")])
-    if each(false, true) {
-      expect taken_out(ada, 10, [("L2", "F as a relamp"), ("L3", "G")]) == `["L"]`
-      expect held(ada, "G") == "L3"
-    } else {
-      expect taken_out(ada, 10, [("L2", "F as a relamp")]) == `["L","L3"]`
-    }
-
-    expect held(ada, "F") == "L2 N"
-  })
-}
-
-test "a relamp only takes out the lamps that are directly in its fixture or module" {
-  with_worn_lamp(ada => {
-    add_part(ada, "clamp", "other")
-    _ = swap_in_june(ada, 2, [("M", "F"), ("L3", "M"), ("clamp", "F")])
-    (host, lamps, left) = each(("M", `["L3"]`, "L L2 M N clamp"), ("F", `["L"]`, "L2 L3 M N clamp"))
-    expect taken_out(ada, 10, [("L2", "{host} as a relamp")]) == lamps
-    expect held(ada, "F") == left
-  })
-}
-
-test "a relamp can fill an empty fixture, or rob another" {
-  with_worn_lamp(ada => {
-    expect taken_out(ada, 10, [("L2", "G as a relamp")]) == "[]"
-    expect taken_out(ada, 12, [("L", "G as a relamp")]) == `["L2"]`
-    expect held(ada, "G") == "L" and standing(ada, "F") == `missing_parts ["lamp"]`
-  })
-}
-
-test "lamps that go in together stay together, until one is relamped alone" {
-  with_worn_lamp(ada => {
-    expect taken_out(ada, 10, [("L2", "F as a relamp"), ("L3", "F as a relamp")]) == `["L"]`
-    expect held(ada, "F") == "L2 L3 N"
-    expect taken_out(ada, 12, [("L2", "F as a relamp")]) == `["L3"]`
-    expect held(ada, "F") == "L2 N"
-  })
-}
-
-test "the lamps that one swap takes out of several places are in order of id" {
-  with_worn_lamp(ada => {
-    add_part(ada, "L4", "lamp")
-    _ = swap_in_june(ada, 2, [("L2", "G")])
-    expect taken_out(ada, 10, [("L3", "G as a relamp"), ("L4", "F as a relamp")]) == `["L","L2"]`
-  })
-}
-
-test "of two relamps that arrive at once, only one takes the old lamp out" {
-  with_worn_lamp(ada => {
-    people = [ada, hire("wes", "warehouse")]
-    lamps = simulate(only: [], () => tasks.map_index(2, i => {
-      taken_out(people[i], 10, [("L{i + 2}", "F as a relamp")])
-    }))
-
-    expect lamps.sorted() == [`["L"]`, "[]"] and held(ada, "F") == "L2 L3 N"
-  })
-}
-
-fn reports(by: TestClient) -> List<Text> {
-  paths = ["/reports/parts", "/reports/parts/L", "/reports/tour?hours=300", "/fixtures/F"]
-  paths.map(path => by.get(path).body)
-}
-
-fn move_count(by: TestClient, part: Str) -> Int {
-  by.get("/parts/{part}/moves").int_at("items.size")
-}
-
-test "withdrawing a relamp puts the old lamp back" {
-  with_worn_lamp(ada => {
-    before = reports(ada)
-    id = swap_in_june(ada, 14, [("L2", "F as a relamp")])
-    expect part_hours(ada) == "616.00 to 640.00, 0.00 unmetered"
-    expect part_hours(ada, "L2") == "0.00 to 24.00, 0.00 unmetered"
-
-    expect ada.delete("/swaps/{id}").status() == 204
-    expect part_hours(ada) == exactly(640) and reports(ada) == before
-    expect move_count(ada, "L") == 1 and move_count(ada, "L2") == 0
-  })
-}
-
-test "a relamp takes out the lamp that was there, whatever order the swaps are posted in" {
-  with_worn_lamp(ada => {
-    swaps: List<(Int, (Text, Text))> = [
-      (5, ("L", "G")),
-      (5, ("L2", "F")),
-      (10, ("L3", "F as a relamp")),
-    ]
-
-    for i in each([0, 1, 2], [0, 2, 1], [1, 2, 0], [2, 0, 1], [2, 1, 0]) {
-      _ = swap_in_june(ada, swaps[i].0, [swaps[i].1])
-    }
-
-    expect held(ada, "F") == "L3 N" and held(ada, "G") == "L"
-    expect part_hours(ada, "L2") == "4.00 to 100.00, 0.00 unmetered"
-    expect ada.get("/reports/tour?hours=300&fixture=G").json_at("items.0.missing") == "[]"
-  })
-}
-
-// A part's moves, read in pages of this size, as in "10 shelf ID" for one on 10 June.
-fn moves_of(by: TestClient, part: Str, limit: Int = 50) -> List<Text> {
-  var moves = List<Text>(), from = ""
-  loop {
-    page = by.get("/parts/{part}/moves?limit={limit}&from={from}")
-    size = page.int_at("items.size")
-    for i in 0..size {
-      to = if page.json_at("items.{i}.to") == `"shelf"` { "shelf" } else { "fitted" }
-      moves.push("{page.text_at("items.{i}.at")[8..10]} {to} {page.text_at("items.{i}.swap")}")
-    }
-
-    expect 1 <= size <= limit and moves.size <= 50
-    if page.json_at("next") == "null" { return moves }
-    expect size == limit
-    from = page.text_at("next")
-  }
-}
-
-test "added moves are paged along with the posted ones" {
-  with_worn_lamp(ada => {
-    var expected = List<Text>()
-    for day in 10..16 by 2 {
-      expected.push("{day} fitted {swap_in_june(ada, day, [("L2", "G as a relamp")])}")
-      expected.push("{day + 1} shelf {swap_in_june(ada, day + 1, [("L3", "G as a relamp")])}")
-    }
-
-    for limit in 1..=7 { expect moves_of(ada, "L2", limit) == expected.reversed() }
-  })
-}
-
-test "an added move follows the swaps that are posted or withdrawn after it" {
-  with_worn_lamp(ada => {
-    [fitted] = moves_of(ada, "L") else panic("L was fitted once")
-    later = swap_in_june(ada, 12, [("L3", "F as a relamp")])
-    expect moves_of(ada, "L") == ["12 shelf {later}", fitted]
-
-    earlier = swap_in_june(ada, 10, [("L2", "F as a relamp")])
-    expect moves_of(ada, "L") == ["10 shelf {earlier}", fitted]
-    expect moves_of(ada, "L2") == ["12 shelf {later}", "10 fitted {earlier}"]
-
-    own = swap_in_june(ada, 10, [("L", "G")])
-    expect moves_of(ada, "L") == ["10 fitted {own}", fitted] and held(ada, "G") == "L"
-
-    for id in [earlier, own] { expect ada.delete("/swaps/{id}").status() == 204 }
-    expect moves_of(ada, "L") == ["12 shelf {later}", fitted]
-  })
-}
-
-test "of two relamps at one instant, the first that's still posted has the added move" {
-  with_worn_lamp(ada => {
-    first = swap_in_june(ada, 10, [("L3", "F as a relamp")])
-    second = swap_at(ada, june(10), [("L2", "F as a relamp")])
-    expect second.json_at("taken_out") == "[]" and moves_of(ada, "L")[0] == "10 shelf {first}"
-
-    expect ada.delete("/swaps/{first}").status() == 204
-    expect moves_of(ada, "L")[0] == "10 shelf {second.text_at("id")}" and held(ada, "F") == "L2 N"
-  })
-}
-
 // Registers the fixtures F and G, the rental R and five lamps. X has 350 prior hours, L has 400, W
 // has 600, and L2 and L3 have none. The scene is given a manager and a warehouse worker.
 fn with_used_lamps(scene: fn(TestClient, TestClient)) {

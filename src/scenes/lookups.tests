@@ -25,3 +25,8 @@ pub fn verdict(by: TestClient, fixture: Str, hours: Str = "300") -> Text {
   tour = by.get("/reports/tour?hours={hours}&fixture={fixture}")
   "{tour.text_at("items.0.verdict")} {tour.json_at("items.0.missing")}".trim_suffix(" []")
 }
+
+// The ids of the parts that are in a fixture now, in order, as in "L N".
+pub fn held(by: TestClient, fixture: Str) -> Text {
+  column(by.get("/fixtures/{fixture}"), "parts", "id").sorted().join(" ")
+}
