@@ -69,50 +69,6 @@ fn bring_back(by: TestClient, rental: Str, day: Int, fixtures: [Text]) -> Reply 
   by.post("/rentals/{rental}/returns", load)
 }
 
-test "a fixture is out on one rental at a time, however late that's posted" {
-  with_server(() => {
-    wes = hire("wes", "warehouse")
-    stock_up(wes)
-    for id in ["R1", "R2"] { add_rental(wes, id) }
-    expect wes.post("/rentals", `{"id":"R1","customer":"Ballet"}`).text_at("error") == "id_taken"
-    expect wes.get("/rentals").int_at("items.size") == 2
-    expect depart(wes, "R3", 1, ["F1"]).text_at("error") == "unknown_rental"
-    expect depart(wes, "R1", 1, ["F1", "F9"]).text_at("field") == "fixtures[1]"
-    expect bring_back(wes, "R1", 8, ["F1"]).text_at("error") == "not_out"
-
-    expect depart(wes, "R2", 10, ["F1"]).status() == 201
-    expect depart(wes, "R1", 1, ["F1", "F2"]).status() == 201
-    expect depart(wes, "R2", 1, ["F2"]).text_at("error") == "already_recorded"
-    expect bring_back(wes, "R1", 11, ["F1"]).text_at("error") == "not_out"
-    expect bring_back(wes, "R1", 10, ["F1", "F2"]).status() == 201
-    expect bring_back(wes, "R1", 9, ["F2"]).text_at("error") == "already_returned"
-    expect depart(wes, "R2", 5, ["F2"]).text_at("error") == "already_out"
-    expect wes.get("/fixtures/F1").text_at("out_on") == "R2"
-    expect wes.get("/fixtures/F2").json_at("out_on") == "null"
-
-    expect wes.delete("/fixtures/F1/trips/{feb(10)}").status() == 204
-    expect wes.delete("/fixtures/F1/trips/{feb(10)}").status() == 404
-    expect wes.get("/fixtures/F1/trips").json_at("items")
-      == `[{"rental":"R1","departed":"2027-02-01T00:00:00.000Z","returned":"2027-02-10T00:00:00.000Z"}]`
-  })
-}
-
-test "withdrawing a mistaken departure leaves the real trip's return" {
-  with_server(() => {
-    wes = hire("wes", "warehouse")
-    add_fixture(wes, "F1")
-    add_rental(wes, "R1")
-    _ = depart(wes, "R1", 1, ["F1"])
-    _ = bring_back(wes, "R1", 10, ["F1"])
-    trips = wes.get("/fixtures/F1/trips").json_at("items")
-
-    expect depart(wes, "R1", 2, ["F1"]).status() == 201
-    expect wes.delete("/fixtures/F1/trips/{feb(2)}").status() == 204
-    expect wes.get("/fixtures/F1/trips").json_at("items") == trips
-    expect wes.get("/fixtures/F1").json_at("out_on") == "null"
-  })
-}
-
 test "a late swap turns a lamp's hours into a range, and a late reading makes them exact" {
   with_server(() => {
     (mo, wes) = (hire("mo", "manager"), hire("wes", "warehouse"))
@@ -521,35 +477,6 @@ test "storage lasts from the first of some put-aways until a take-out or a depar
 
 fn rental_hours(by: TestClient) -> Text { range_at(by.get("/reports/rentals/R"), "hours") }
 
-test "a return goes with its departure if a put-away had ended the trip before" {
-  with_lamp_in_f(ada => {
-    expect send_out(ada, june(1)) == "ok" and put_away(ada, june(5)) == "ok"
-    expect send_out(ada, june(10)) == "ok" and take_back(ada, june(15)) == "ok"
-    expect rental_hours(ada) == "0.00 to 216.00"
-
-    expect withdraw(ada, "trips", june(10)) == "ok"
-    expect ada.get("/fixtures/F/trips").json_at("items")
-      == `[{"rental":"R","departed":"2026-06-01T00:00:00.000Z","returned":null}]`
-    expect rental_hours(ada) == "0.00 to 96.00" and stored_since(ada) == june(5)
-
-    expect withdraw(ada, "storage", june(5)) == "ok"
-    expect ada.get("/fixtures/F").text_at("out_on") == "R"
-  })
-}
-
-test "a return and an earlier put-away that arrive at once can't both be saved" {
-  with_lamp_in_f(ada => {
-    wes = hire("wes", "warehouse")
-    expect send_out(ada, june(1)) == "ok"
-    outcomes = simulate(only: [], () => tasks.map_index(2, i => match i {
-      0 => take_back(ada, june(10))
-      else => put_away(wes, june(5))
-    }))
-
-    expect outcomes == ["ok", "already_out"] or outcomes == ["not_out", "ok"]
-  })
-}
-
 test "a reading can't show running in storage, until a departure explains it" {
   with_lamp_in_f(ada => {
     expect read_at(ada, june(1), 0) == "ok" and put_away(ada, june(1)) == "ok"
@@ -604,22 +531,6 @@ test "a put-away and a reading that contradict each other and arrive at once can
     }))
 
     expect outcomes.sorted() == ["ok", "ran_in_storage"]
-  })
-}
-
-test "a put-away ends a rental that has no return" {
-  with_lamp_in_f(ada => {
-    expect read_at(ada, june(1), 0) == "ok" and send_out(ada, june(1)) == "ok"
-    expect put_away(ada, june(3)) == "ok" and read_at(ada, june(10), 20) == "ok"
-    expect ada.get("/fixtures/F").json_at("out_on") == "null"
-    expect rental_hours(ada) == "20.00 to 20.00"
-    expect take_back(ada, june(4)) == "not_out" and take_back(ada, june(3)) == "ok"
-    expect take_back(ada, june(4)) == "already_returned"
-
-    refused = post_load(ada, "/storage/put-aways", june(2), ["G", "F"])
-    expect outcome(refused) == "already_out" and refused.text_at("field") == "fixtures[1]"
-    expect ada.get("/fixtures/G/storage").int_at("items.size") == 0
-    expect put_away(ada, june(1)) == "already_recorded"
   })
 }
 
@@ -839,62 +750,6 @@ test "an entry that's dated this very moment doesn't hold up a report that arriv
   })
 }
 
-// When each of F's trips was returned, latest first.
-fn returns(by: TestClient) -> List<Text> {
-  listed = by.get("/fixtures/F/trips")
-  List.filled_by(
-    listed.int_at("items.size"),
-    i => listed.json_at("items.{i}.returned").replace("\"", ""),
-  )
-}
-
-fn expect_already_returned(by: TestClient, at: Str, recorded: Str) {
-  refused = post_load(by, "/rentals/R/returns", at, ["F"])
-  expect outcome(refused) == "already_returned" and refused.text_at("message").contains(recorded)
-}
-
-fn expect_no_return(by: TestClient, at: Str) {
-  refused = by.delete("/fixtures/F/returns/{at}")
-  expect refused.status() == 404 and refused.text_at("error") == "not_found"
-}
-
-test "a wrong return can be withdrawn, and the right one isn't taken for a repeat" {
-  with_used_lamps((ada, wes) => {
-    expect read_at(wes, june(1), 0) == "ok" and put_away(wes, june(1)) == "ok"
-    expect send_out(wes, june(2)) == "ok" and take_back(wes, june(8)) == "ok"
-    expect read_at(wes, june(12), 60) == "ok" and rental_hours(ada) == "0.00 to 60.00"
-    expect take_back(wes, june(8)) == "already_recorded"
-    expect_already_returned(wes, june(12), recorded: june(8))
-
-    expect withdraw(wes, "returns", june(8)) == "ok"
-    expect returns(wes) == ["null"] and wes.get("/fixtures/F").text_at("out_on") == "R"
-    expect_no_return(wes, june(8))
-    expect take_back(wes, june(12)) == "ok" and rental_hours(ada) == "60.00 to 60.00"
-  })
-}
-
-test "withdrawing a return leaves another trip's alone" {
-  with_used_lamps((_, wes) => {
-    expect send_out(wes, june(1)) == "ok" and take_back(wes, june(20)) == "ok"
-    expect_already_returned(wes, june(5), recorded: june(20))
-    expect send_out(wes, june(15)) == "ok" and take_back(wes, june(5)) == "ok"
-
-    expect withdraw(wes, "returns", june(5)) == "ok"
-    expect_no_return(wes, june(15))
-    expect returns(wes) == [june(20), "null"]
-  })
-}
-
-test "of two different returns that arrive at once, the loser is told of the other" {
-  with_used_lamps((ada, wes) => {
-    expect send_out(wes, june(1)) == "ok"
-    people = [ada, wes]
-    outcomes = simulate(only: [], () => tasks.map_index(2, i => take_back(people[i], june(8 + i))))
-    expect outcomes.sorted() == ["already_returned", "ok"]
-    expect returns(wes) == [june(if outcomes[0] == "ok" { 8 } else { 9 })]
-  })
-}
-
 fn listed_ids(page: Reply) -> List<Text> {
   List.filled_by(page.int_at("items.size"), i => page.text_at("items.{i}.id"))
 }
@@ -953,33 +808,6 @@ test "a tour lists what was named, in that order and once each, or refuses what 
 
 fn expect_unknown_name(reply: Reply) {
   expect reply.status() == 400 and reply.text_at("error") == "unknown_name"
-}
-
-test "README.md's ways to correct a departure or a take-out work after the meter has been read" {
-  with_used_lamps((ada, wes) => {
-    expect read_at(wes, june(1), 0) == "ok" and put_away(wes, june(1)) == "ok"
-    expect send_out(wes, june(2)) == "ok" and take_back(wes, june(8)) == "ok"
-    expect read_at(wes, june(8), 60) == "ok" and put_away(wes, june(8)) == "ok"
-
-    // The departure's time is wrong, in either direction.
-    for (wrong, right) in [(2, 4), (4, 3)] {
-      expect send_out(wes, june(right)) == "ok" and withdraw(wes, "trips", june(wrong)) == "ok"
-      expect returns(wes) == [june(8)]
-    }
-
-    // So is its rental.
-    add_rental(wes, "R2")
-    expect withdraw(wes, "trips", june(3)) == "ran_in_storage"
-    expect take_out(wes, june(3)) == "ok" and withdraw(wes, "trips", june(3)) == "ok"
-    expect outcome(post_load(wes, "/rentals/R2/departures", june(3), ["F"])) == "ok"
-    expect outcome(post_load(wes, "/rentals/R2/returns", june(8), ["F"])) == "ok"
-    expect withdraw(wes, "storage", june(3)) == "ok" and rental_hours(ada) == "0.00 to 0.00"
-    expect range_at(ada.get("/reports/rentals/R2"), "hours") == "60.00 to 60.00"
-
-    expect take_out(wes, june(10)) == "ok" and read_at(wes, june(12), 70) == "ok"
-    expect withdraw(wes, "storage", june(10)) == "ran_in_storage"
-    expect take_out(wes, june(11)) == "ok" and withdraw(wes, "storage", june(10)) == "ok"
-  })
 }
 
 test "every report shows how much of a highest figure no meter covers" {
@@ -1096,23 +924,6 @@ test "of two entries that contradict each other and arrive at once, only one is 
     }))
 
     expect statuses[..2].sorted() == [201, 409] and statuses[2..].sorted() == [201, 409]
-  })
-}
-
-test "a return and another rental's departure that arrive at once can't overlap" {
-  with_server(() => {
-    people = [hire("wes", "warehouse"), hire("wil", "warehouse")]
-    add_fixture(people[0], "F1")
-    for id in ["R1", "R2"] { add_rental(people[0], id) }
-    _ = depart(people[0], "R1", 1, ["F1"])
-    statuses = simulate(only: [], () => tasks.map_index(2, i => match i {
-      0 => bring_back(people[0], "R1", 10, ["F1"]).status()
-      else => depart(people[1], "R2", 5, ["F1"]).status()
-    }))
-
-    expect statuses.sorted() == [201, 409]
-    expect people[0].get("/fixtures/F1").json_at("out_on")
-      == if statuses[0] == 201 { "null" } else { `"R2"` }
   })
 }
 

@@ -56,6 +56,14 @@ fn load(at: Str, fixtures: [Text]) -> Text {
   json.object().put("at", at).put("fixtures", fixtures).finish()
 }
 
+pub fn depart(by: TestClient, at: Str, rental: Str, fixtures: [Text]) -> Reply {
+  by.post("/rentals/{rental}/departures", load(at, fixtures))
+}
+
+pub fn come_back(by: TestClient, at: Str, rental: Str, fixtures: [Text]) -> Reply {
+  by.post("/rentals/{rental}/returns", load(at, fixtures))
+}
+
 pub fn put_away(by: TestClient, at: Str, fixtures: [Text]) -> Reply {
   by.post("/storage/put-aways", load(at, fixtures))
 }

@@ -30,3 +30,28 @@ pub fn verdict(by: TestClient, fixture: Str, hours: Str = "300") -> Text {
 pub fn held(by: TestClient, fixture: Str) -> Text {
   column(by.get("/fixtures/{fixture}"), "parts", "id").sorted().join(" ")
 }
+
+pub fn rental_hours(by: TestClient, rental: Str) -> Text {
+  range_at(by.get("/reports/rentals/{rental}"), "hours")
+}
+
+// The text at this path of a reply, or "null".
+pub fn text_or_null(reply: Reply, path: Str) -> Text {
+  if reply.json_at(path) == "null" { "null" } else { reply.text_at(path) }
+}
+
+pub fn out_on(by: TestClient, fixture: Str) -> Text {
+  text_or_null(by.get("/fixtures/{fixture}"), "out_on")
+}
+
+// A fixture's `stored_since`, which has to be the same in a tour, whether or not that names it.
+pub fn stored_since(by: TestClient, fixture: Str) -> Text {
+  since = text_or_null(by.get("/fixtures/{fixture}"), "stored_since")
+  for query in ["", "&fixture={fixture}"] {
+    tour = by.get("/reports/tour?hours=300{query}")
+    i = column(tour, "items", "id").find(fixture) else panic("the tour lists it")
+    expect text_or_null(tour, "items.{i}.stored_since") == since
+  }
+
+  since
+}
