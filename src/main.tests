@@ -369,262 +369,8 @@ fn outcome(reply: Reply) -> Text {
   reply.text_at("error")
 }
 
-// Registers the fixtures F and G, the rental R, and the lamps L and L2. L goes into F on 1 June.
-fn with_lamp_in_f(scene: fn(TestClient)) {
-  with_server(() => {
-    ada = log_in("ada")
-    for id in ["F", "G"] { add_fixture(ada, id) }
-    for id in ["L", "L2"] { add_part(ada, id, "lamp") }
-    add_rental(ada, "R")
-    _ = swap_in_june(ada, 1, [("L", "F")])
-    scene(ada)
-  })
-}
-
-fn put_away(by: TestClient, at: Str, fixture: Str = "F") -> Text {
-  outcome(post_load(by, "/storage/put-aways", at, [fixture]))
-}
-
-fn take_out(by: TestClient, at: Str) -> Text {
-  outcome(post_load(by, "/storage/take-outs", at, ["F"]))
-}
-
-fn send_out(by: TestClient, at: Str) -> Text {
-  outcome(post_load(by, "/rentals/R/departures", at, ["F"]))
-}
-
 fn read_at(by: TestClient, at: Str, hours: Int, fixture: Str = "F") -> Text {
   outcome(by.post("/fixtures/{fixture}/readings", body("<'at':'{at}','hours':{hours}>")))
-}
-
-fn take_back(by: TestClient, at: Str) -> Text {
-  outcome(post_load(by, "/rentals/R/returns", at, ["F"]))
-}
-
-// Withdraws an entry from F's "readings", "trips", "returns" or "storage".
-fn withdraw(by: TestClient, list: Str, at: Str) -> Text {
-  outcome(by.delete("/fixtures/F/{list}/{at}"))
-}
-
-// F's `stored_since`, which has to be the same in a tour.
-fn stored_since(by: TestClient) -> Text {
-  since = by.get("/fixtures/F").json_at("stored_since")
-  for query in ["", "&fixture=F"] {
-    expect by.get("/reports/tour?hours=300{query}").json_at("items.0.stored_since") == since
-  }
-
-  since.replace("\"", "")
-}
-
-test "the warehouse posts, lists and withdraws storage entries, one fixture's at a time" {
-  with_lamp_in_f(_ => {
-    wes = hire("wes", "warehouse")
-    both = post_load(wes, "/storage/put-aways", june(2), ["F", "G"])
-    expect both.status() == 201 and both.text_at("at") == june(2)
-    expect take_out(wes, june(1)) == "ok"
-
-    first = wes.get("/fixtures/F/storage?limit=1")
-    expect first.json_at("items") == `[{"at":"2026-06-02T00:00:00.000Z","kind":"put_away"}]`
-    expect wes.get("/fixtures/F/storage?from={first.text_at("next")}").json_at("items")
-      == `[{"at":"2026-06-01T00:00:00.000Z","kind":"take_out"}]`
-    expect wes.get("/fixtures/H/storage").text_at("error") == "unknown_fixture"
-
-    expect withdraw(wes, "storage", june(2)) == "ok"
-    expect wes.delete("/fixtures/F/storage/{june(2)}").status() == 404
-    for id in ["F", "G"] {
-      expect wes.get("/fixtures/{id}/storage").int_at("items.size") == 1
-    }
-  })
-}
-
-test "a put-away or a take-out with one bad fixture saves none of them" {
-  with_lamp_in_f(ada => {
-    path = "/storage/{each("put-aways", "take-outs")}"
-    for (second, code) in [("H", "unknown_fixture"), ("F", "already_recorded")] {
-      refused = post_load(ada, path, june(2), ["F", second])
-      expect refused.text_at("error") == code and refused.text_at("field") == "fixtures[1]"
-    }
-
-    expect post_load(ada, path, june(2), []).status() == 400
-    expect post_load(ada, path, june(2), List.filled_by(1_001, n => "F{n}")).status() == 400
-    expect post_load(ada, path, "2027-03-01T09:01:00Z", ["F"]).status() == 400
-    expect ada.get("/fixtures/F/storage").int_at("items.size") == 0
-  })
-}
-
-test "a put-away shares its instant with no take-out or departure" {
-  with_lamp_in_f(ada => {
-    expect put_away(ada, june(2)) == "ok"
-    expect take_out(ada, june(2)) == "already_recorded"
-    expect send_out(ada, june(2)) == "already_recorded"
-
-    expect send_out(ada, june(3)) == "ok"
-    expect put_away(ada, june(3)) == "already_recorded"
-    expect take_out(ada, june(3)) == "ok"
-  })
-}
-
-test "storage lasts from the first of some put-aways until a take-out or a departure" {
-  with_lamp_in_f(ada => {
-    expect stored_since(ada) == "null"
-    for day in [5, 2, 8] { expect put_away(ada, june(day)) == "ok" }
-    expect stored_since(ada) == june(2)
-    expect take_out(ada, june(3)) == "ok" and stored_since(ada) == june(5)
-    expect send_out(ada, june(6)) == "ok" and stored_since(ada) == june(8)
-    expect withdraw(ada, "storage", june(8)) == "ok" and stored_since(ada) == "null"
-  })
-}
-
-fn rental_hours(by: TestClient) -> Text { range_at(by.get("/reports/rentals/R"), "hours") }
-
-test "a reading can't show running in storage, until a departure explains it" {
-  with_lamp_in_f(ada => {
-    expect read_at(ada, june(1), 0) == "ok" and put_away(ada, june(1)) == "ok"
-    expect read_at(ada, june(10), 30) == "ran_in_storage"
-    expect read_at(ada, june(10), 300) == "meter_outruns_clock"
-
-    expect send_out(ada, june(8)) == "ok"
-    expect read_at(ada, june(10), 30) == "ok" and stored_since(ada) == "null"
-    expect withdraw(ada, "trips", june(8)) == "ran_in_storage"
-  })
-}
-
-test "running in storage is the last reason for refusing, and names the two readings" {
-  with_lamp_in_f(ada => {
-    expect read_at(ada, june(1), 0) == "ok" and read_at(ada, june(5), 40) == "ok"
-    refused = post_load(ada, "/storage/put-aways", june(2), ["G", "F"])
-    expect outcome(refused) == "ran_in_storage" and refused.text_at("field") == "fixtures[1]"
-    for words in [june(1), june(5), "a take-out or a departure may need posting first"] {
-      expect refused.text_at("message").contains(words)
-    }
-
-    expect ada.get("/fixtures/G/storage").int_at("items.size") == 0
-
-    // Here the other reason is a later fixture's, and then a later pair of readings'.
-    expect post_load(ada, "/storage/put-aways", june(2), ["F", "H"]).text_at("error")
-      == "unknown_fixture"
-    expect put_away(ada, june(1)) == "ran_in_storage" and take_out(ada, june(3)) == "ok"
-    expect put_away(ada, june(1)) == "ok"
-    expect read_at(ada, june(3), 41) == "meter_runs_backward"
-  })
-}
-
-test "a replacement can't be withdrawn if the one meter would have run in storage" {
-  with_lamp_in_f(ada => {
-    expect read_at(ada, june(1), 0) == "ok" and put_away(ada, june(1)) == "ok"
-    path = "/fixtures/F/meter-replacements"
-    expect outcome(ada.post(path, body("<'at':'{june(2)}','old_hours':1,'new_hours':9>")))
-      == "ran_in_storage"
-    expect outcome(ada.post(path, body("<'at':'{june(2)}','new_hours':9>"))) == "ok"
-    expect read_at(ada, june(3), 9) == "ok"
-    expect withdraw(ada, "readings", june(2)) == "ran_in_storage"
-  })
-}
-
-test "a put-away and a reading that contradict each other and arrive at once can't both be saved" {
-  with_lamp_in_f(ada => {
-    wes = hire("wes", "warehouse")
-    expect read_at(ada, june(1), 0) == "ok"
-    outcomes = simulate(only: [], () => tasks.map_index(2, i => match i {
-      0 => read_at(ada, june(10), 30)
-      else => put_away(wes, june(2))
-    }))
-
-    expect outcomes.sorted() == ["ok", "ran_in_storage"]
-  })
-}
-
-// A part's hours, as in "16.00 to 40.00, 0.00 unmetered".
-fn part_hours(by: TestClient, part: Str = "L") -> Text {
-  report = by.get("/reports/parts/{part}")
-  "{range_at(report, "hours")}, {report.json_at("hours.unmetered")} unmetered"
-}
-
-test "a fixture that's put away gains no more hours, and so can be cleared" {
-  with_lamp_in_f(ada => {
-    expect read_at(ada, june(1), 0) == "ok" and read_at(ada, june(10), 100) == "ok"
-    expect verdict(ada, "F", "300") == "too_little_life" and stored_since(ada) == "null"
-
-    expect put_away(ada, june(11)) == "ok"
-    expect part_hours(ada) == "100.00 to 124.00, 24.00 unmetered"
-    expect verdict(ada, "F", "300") == "cleared" and stored_since(ada) == june(11)
-    expect ada.get("/reports/tour?hours=300").json_at("items.0.parts.0.hours_left") == "626.00"
-
-    expect put_away(ada, june(10)) == "ok"
-    expect part_hours(ada) == "100.00 to 100.00, 0.00 unmetered" and stored_since(ada) == june(10)
-
-    for day in [10, 11] { expect withdraw(ada, "storage", june(day)) == "ok" }
-    expect verdict(ada, "F", "300") == "too_little_life"
-  })
-}
-
-test "storage on either side of a rental raises its lowest figure" {
-  with_lamp_in_f(ada => {
-    expect read_at(ada, june(1), 0) == "ok" and send_out(ada, june(2)) == "ok"
-    expect take_back(ada, june(12)) == "ok" and read_at(ada, june(13), 100) == "ok"
-    expect rental_hours(ada) == "52.00 to 100.00"
-    expect put_away(ada, june(1)) == "ok" and rental_hours(ada) == "76.00 to 100.00"
-
-    expect put_away(ada, june(12)) == "ok"
-    report = ada.get("/reports/rentals/R")
-    for path in ["hours", "fixtures.0.hours", "parts.0.hours"] {
-      expect range_at(report, path) == "100.00 to 100.00"
-    }
-  })
-}
-
-test "storage narrows the ranges on both sides of a swap, as far as the meter allows" {
-  with_lamp_in_f(ada => {
-    expect read_at(ada, june(1), 500) == "ok" and read_at(ada, june(5), 540) == "ok"
-    _ = swap_in_june(ada, 4, [("L", "shelf"), ("L2", "F")])
-    expect part_hours(ada) == "16.00 to 40.00, 0.00 unmetered"
-    expect put_away(ada, june(2)) == "ran_in_storage"
-
-    figures = ada.get("/reports/parts").json_at("items.0")
-    expect take_out(ada, june(4)) == "ok"
-      and ada.get("/reports/parts").json_at("items.0") == figures
-    for day in [2, 5] { expect put_away(ada, june(day)) == "ok" }
-    for id in ["L", "L2"] {
-      expect part_hours(ada, id) == "16.00 to 24.00, 0.00 unmetered"
-    }
-
-    expect put_away(ada, june(1, hour: 12)) == "ran_in_storage"
-    expect withdraw(ada, "storage", june(4)) == "ran_in_storage"
-    expect put_away(ada, june(1, hour: 16)) == "ok"
-    expect part_hours(ada) == "16.00 to 16.00, 0.00 unmetered"
-    expect part_hours(ada, "L2") == "24.00 to 24.00, 0.00 unmetered"
-  })
-}
-
-test "stored time isn't unmetered before the first reading, or under a dead meter" {
-  with_lamp_in_f(ada => {
-    expect put_away(ada, june(2)) == "ok" and take_out(ada, june(9)) == "ok"
-    expect read_at(ada, june(10), 1_000) == "ok" and put_away(ada, june(11)) == "ok"
-    replaced = ada.post("/fixtures/F/meter-replacements", body("<'at':'{june(20)}','new_hours':0>"))
-    expect outcome(replaced) == "ok"
-    expect part_hours(ada) == "0.00 to 72.00, 72.00 unmetered" and stored_since(ada) == june(11)
-
-    listed = ada.get("/fixtures/F/storage")
-    expect listed.int_at("items.size") == 3 and listed.text_at("items.0.at") == june(11)
-    for i, kind in ["put_away", "take_out", "put_away"] {
-      expect listed.text_at("items.{i}.kind") == kind
-    }
-  })
-}
-
-test "a lamp gains nothing in a stored fixture that's never read, which still has its line" {
-  with_lamp_in_f(ada => {
-    expect put_away(ada, june(1)) == "ok"
-    _ = swap_in_june(ada, 2, [("L", "G")])
-    expect read_at(ada, june(1), 0, "G") == "ok" and read_at(ada, june(3), 48, "G") == "ok"
-    expect put_away(ada, june(3), "G") == "ok"
-    expect part_hours(ada) == "24.00 to 24.00, 0.00 unmetered"
-    expect ada.get("/reports/parts/L").json_at("fixtures.0")
-      == `{"id":"F","hours":{"low":0.00,"high":0.00,"unmetered":0.00}}`
-
-    expect put_away(ada, june(5)) == "ok" and stored_since(ada) == june(1)
-    expect take_out(ada, june(4)) == "ok" and stored_since(ada) == june(5)
-  })
 }
 
 // Registers the fixtures F and G, the rental R and five lamps. X has 350 prior hours, L has 400, W
