@@ -2,14 +2,12 @@
 // 2027-03-01.
 import json
 import tasks
-import time
 import server/access_test { Customer }
 import server/request_search
 import server/scenarios {
   Reply, TestClient, anonymous, as_user, checkpoint, kill, move_clock, start, wait,
 }
 import ./scenes/helpers { add_fixture, add_part, add_person, add_rental, body, hire, june, log_in }
-import ./scenes/lookups { range_at }
 
 with scenarios
 
@@ -69,69 +67,6 @@ fn bring_back(by: TestClient, rental: Str, day: Int, fixtures: [Text]) -> Reply 
   by.post("/rentals/{rental}/returns", load)
 }
 
-test "a late swap turns a lamp's hours into a range, and a late reading makes them exact" {
-  with_server(() => {
-    (mo, wes) = (hire("mo", "manager"), hire("wes", "warehouse"))
-    stock_up(wes)
-    _ = swap_parts(wes, 1, [("L1", "M1"), ("M1", "F1")])
-    _ = read_meter(wes, "F1", 1, 500)
-    _ = read_meter(wes, "F1", 5, 540)
-    _ = swap_parts(wes, 5, [("M1", "shelf")])
-    expect range_at(mo.get("/reports/parts/L1"), "hours") == "40.00 to 40.00"
-
-    _ = swap_parts(wes, 4, [("L1", "shelf"), ("L2", "M1")])
-    listed = mo.get("/reports/parts")
-    expect range_at(listed, "items.0.hours") == "16.00 to 40.00"
-    expect range_at(listed, "items.1.hours") == "0.00 to 24.00"
-    expect range_at(listed, "items.2.hours") == "40.00 to 40.00"
-    expect range_at(listed, "items.3.hours") == "0.00 to 0.00"
-
-    _ = read_meter(wes, "F1", 4, 530)
-    expect range_at(mo.get("/reports/parts/L1"), "hours") == "30.00 to 30.00"
-    expect range_at(mo.get("/reports/parts/L2"), "hours") == "10.00 to 10.00"
-    expect mo.get("/reports/parts/L9").status() == 404
-  })
-}
-
-test "a used lamp's hours follow it across a new meter, two fixtures and two rentals" {
-  with_server(() => {
-    ada = log_in("ada")
-    stock_up(ada)
-    add_part(ada, "used", "lamp", prior: 100)
-    for id in ["R1", "R2"] { add_rental(ada, id) }
-    _ = swap_parts(ada, 1, [("used", "M1"), ("M1", "F1")])
-    _ = depart(ada, "R1", 1, ["F1", "F2"])
-    _ = read_meter(ada, "F1", 1, 500)
-    _ = replace_meter(ada, "F1", 5, 530, 0)
-    _ = read_meter(ada, "F1", 10, 20)
-    _ = read_meter(ada, "F2", 1, 70)
-    _ = read_meter(ada, "F2", 10, 77)
-    _ = bring_back(ada, "R1", 10, ["F1"])
-
-    // F2 goes straight on to the next rental, which ends a day before its meter is read.
-    _ = swap_parts(ada, 10, [("M1", "F2")])
-    _ = depart(ada, "R2", 10, ["F2"])
-    _ = bring_back(ada, "R2", 19, ["F2"])
-    _ = read_meter(ada, "F2", 20, 137)
-    _ = swap_parts(ada, 20, [("used", "shelf")])
-
-    lamp = ada.get("/reports/parts/used")
-    expect range_at(lamp, "hours") == "210.00 to 210.00"
-    expect range_at(lamp, "fixtures.0.hours") == "50.00 to 50.00"
-    expect range_at(lamp, "fixtures.1.hours") == "60.00 to 60.00"
-    expect range_at(lamp, "rentals.0.hours") == "50.00 to 50.00"
-    expect range_at(lamp, "rentals.1.hours") == "36.00 to 60.00"
-
-    first = ada.get("/reports/rentals/R1")
-    expect range_at(first, "hours") == "57.00 to 57.00"
-    expect range_at(first, "fixtures.1.hours") == "7.00 to 7.00"
-    expect first.text_at("parts.1.id") == "used"
-      and range_at(first, "parts.1.hours") == "50.00 to 50.00"
-    expect range_at(ada.get("/reports/rentals"), "items.1.hours") == "36.00 to 60.00"
-    expect ada.get("/reports/rentals/R9").status() == 404
-  })
-}
-
 fn verdict(by: TestClient, fixture: Str, tour: Str) -> Text {
   by.get("/reports/tour?hours={tour}&fixture={fixture}").text_at("items.0.verdict")
 }
@@ -174,24 +109,6 @@ test "an old reading can't clear a fixture that may have run since" {
     expect verdict(ada, "F1", "700") == "too_little_life"
     _ = ada.post("/fixtures/F1/readings", `{"at":"2027-03-02T09:00:00Z","hours":2}`)
     expect verdict(ada, "F1", "700") == "cleared"
-  })
-}
-
-test "a lamp that was fitted before the first reading has run no more than that reading" {
-  with_server(() => {
-    ada = log_in("ada")
-    stock_up(ada)
-    _ = swap_parts(ada, 1, [("L1", "F1")])
-    _ = read_meter(ada, "F1", 28, 10)
-
-    // It's a moment over 33 hours since that reading.
-    expect range_at(ada.get("/reports/parts/L1"), "hours") == "0.00 to 43.01"
-    expect verdict(ada, "F1", "700") == "cleared"
-
-    // That meter turns out to be a new one, and the old one may have run for 19 days.
-    _ = ada.post("/fixtures/F1/meter-replacements", body("<'at':'{feb(20)}','new_hours':0>"))
-    expect range_at(ada.get("/reports/parts/L1"), "hours") == "10.00 to 499.01"
-    expect verdict(ada, "F1", "700") == "too_little_life"
   })
 }
 
@@ -362,17 +279,6 @@ fn post_load(by: TestClient, path: Str, at: Str, fixtures: [Text]) -> Reply {
   by.post(path, json.object().put("at", at).put("fixtures", fixtures).finish())
 }
 
-// Returns "ok", or the code of a conflict.
-fn outcome(reply: Reply) -> Text {
-  if reply.status() is 201 | 204 { return "ok" }
-  expect reply.status() == 409
-  reply.text_at("error")
-}
-
-fn read_at(by: TestClient, at: Str, hours: Int, fixture: Str = "F") -> Text {
-  outcome(by.post("/fixtures/{fixture}/readings", body("<'at':'{at}','hours':{hours}>")))
-}
-
 // Registers the fixtures F and G, the rental R and five lamps. X has 350 prior hours, L has 400, W
 // has 600, and L2 and L3 have none. The scene is given a manager and a warehouse worker.
 fn with_used_lamps(scene: fn(TestClient, TestClient)) {
@@ -391,109 +297,6 @@ fn with_used_lamps(scene: fn(TestClient, TestClient)) {
 fn replacement(at: Str, old_hours: Int?, new_hours: Int) -> Text {
   known = if old_hours is some(hours) { "'old_hours':{hours}," } else { "" }
   body("<'at':'{at}',{known}'new_hours':{new_hours}>")
-}
-
-// Sets the server's clock to the start of this day of June 2026. It logs Ada in again, since a
-// session isn't good before it began.
-fn set_clock(day: Int) -> TestClient {
-  wanted = time.parse(june(day)) else panic("June has that day")
-  move_clock(Duration.from_ms(wanted.ms() - checkpoint().at))
-  log_in("ada")
-}
-
-const report_paths: List<Text> = [
-  "/reports/tour?hours=300",
-  "/reports/tour?hours=300&fixture=F",
-  "/reports/parts",
-  "/reports/parts/L",
-  "/reports/rentals",
-  "/reports/rentals/R",
-]
-
-fn expect_clock_behind(by: TestClient, latest: Str) {
-  for path in report_paths {
-    refused = by.get(path)
-    expect outcome(refused) == "clock_behind" and refused.text_at("message").contains(latest)
-  }
-}
-
-fn expect_reports(by: TestClient) {
-  for path in report_paths { expect by.get(path).status() == 200 }
-}
-
-// L goes into F on 1 June, when F reads 0. The clock is at 10 June.
-fn with_clock_in_june(scene: fn(TestClient)) {
-  with_used_lamps((ada, _) => {
-    _ = swap_in_june(ada, 1, [("L", "F")])
-    expect read_at(ada, june(1), 0) == "ok"
-    scene(set_clock(10))
-  })
-}
-
-test "a clock that's behind a swap can't clear a worn fixture, even after a restart" {
-  with_clock_in_june(ada => {
-    // It's a moment over nine days since the reading.
-    expect range_at(ada.get("/reports/parts/L"), "hours") == "400.00 to 616.01"
-    id = swap_in_june(ada, 6, [("L2", "shelf")])
-    expect verdict(ada, "F", "300") == "too_little_life"
-
-    behind = set_clock(2)
-    expect_clock_behind(behind, june(6))
-    kill()
-    start([])
-    expect_clock_behind(behind, june(6))
-    expect behind.get("/fixtures/F").status() == 200
-
-    if each(false, true) {
-      _ = set_clock(6)
-    } else {
-      expect outcome(behind.delete("/swaps/{id}")) == "ok"
-    }
-
-    expect_reports(behind)
-  })
-}
-
-test "another fixture's entry of any kind shows that the clock is behind" {
-  with_clock_in_june(ada => {
-    (path, rest, list) = each(
-      ("/fixtures/G/readings", "'hours':0", "readings"),
-      ("/fixtures/G/meter-replacements", "'new_hours':0", "readings"),
-      ("/rentals/R/departures", "'fixtures':['G']", "trips"),
-      ("/rentals/R/returns", "'fixtures':['G']", "returns"),
-      ("/storage/put-aways", "'fixtures':['G']", "storage"),
-      ("/storage/take-outs", "'fixtures':['G']", "storage"),
-    )
-
-    if list == "returns" {
-      expect outcome(post_load(ada, "/rentals/R/departures", june(1), ["G"])) == "ok"
-    }
-
-    expect outcome(ada.post(path, body("<'at':'{june(6)}',{rest}>"))) == "ok"
-    behind = set_clock(2)
-    expect_clock_behind(behind, june(6))
-
-    if each(false, true) {
-      _ = set_clock(6)
-    } else {
-      expect outcome(behind.delete("/fixtures/G/{list}/{june(6)}")) == "ok"
-    }
-
-    expect_reports(behind)
-  })
-}
-
-test "an entry that's dated this very moment doesn't hold up a report that arrives with it" {
-  with_used_lamps((ada, wes) => {
-    statuses = simulate(only: [], () => tasks.map_index(4, i => {
-      if i % 2 == 0 { return ada.get(report_paths[i]).status() }
-      swap_at(wes, time.format(Moment.from_ms(checkpoint().at)), [
-        (if i == 1 { "L" } else { "W" }, "F"),
-      ]).status()
-    }))
-
-    expect statuses == [200, 201, 200, 201]
-  })
 }
 
 fn listed_ids(page: Reply) -> List<Text> {
@@ -554,35 +357,6 @@ test "a tour lists what was named, in that order and once each, or refuses what 
 
 fn expect_unknown_name(reply: Reply) {
   expect reply.status() == 400 and reply.text_at("error") == "unknown_name"
-}
-
-test "every report shows how much of a highest figure no meter covers" {
-  with_server(() => {
-    ada = log_in("ada")
-    stock_up(ada)
-    add_rental(ada, "R1")
-    _ = swap_parts(ada, 1, [("L1", "F1")])
-    _ = read_meter(ada, "F1", 2, 500)
-    _ = depart(ada, "R1", 2, ["F1"])
-    _ = read_meter(ada, "F1", 3, 510)
-    _ = ada.post("/fixtures/F1/meter-replacements", body("<'at':'{feb(5)}','new_hours':0>"))
-    _ = read_meter(ada, "F1", 6, 5)
-    _ = bring_back(ada, "R1", 6, ["F1"])
-    _ = swap_parts(ada, 10, [("L1", "shelf")])
-
-    // That's a day before the first reading, two with a dead meter and four after the last reading.
-    whole = `{"low":15.00,"high":183.00,"unmetered":168.00}`
-    away = `{"low":15.00,"high":63.00,"unmetered":48.00}`
-    (lamp, rental) = (ada.get("/reports/parts/L1"), ada.get("/reports/rentals/R1"))
-    for path in ["hours", "fixtures.0.hours"] { expect lamp.json_at(path) == whole }
-    expect lamp.json_at("rentals.0.hours") == away
-    for path in ["hours", "fixtures.0.hours", "parts.0.hours"] {
-      expect rental.json_at(path) == away
-    }
-
-    expect ada.get("/reports/parts").json_at("items.0.hours") == whole
-    expect ada.get("/reports/rentals").json_at("items.0.hours") == away
-  })
 }
 
 test "an id that nothing could have is just unknown" {

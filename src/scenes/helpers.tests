@@ -1,7 +1,8 @@
 // What the scenes in this folder share. A scene runs the real server on a simulated network, disk
 // and clock, which starts at 09:00 on 2027-03-01.
 import json
-import server/scenarios { Reply, TestClient, anonymous, as_user }
+import time
+import server/scenarios { Reply, TestClient, anonymous, as_user, checkpoint, move_clock }
 import ../main { with_server }
 
 pub fn log_in(name: Str) -> TestClient {
@@ -26,6 +27,14 @@ pub fn body(text: Str) -> Text { text.replace("'", "\"").replace("<", "\{").repl
 // The start of this hour, on this day of June 2026.
 pub fn june(day: Int, hour: Int = 0) -> Text {
   "2026-06-{day.zero_pad(2)}T{hour.zero_pad(2)}:00:00.000Z"
+}
+
+// Sets the server's clock, which is then a moment past this time. It logs Ada in again, since a
+// session isn't good before it began.
+pub fn set_clock(at: Str) -> TestClient {
+  wanted = time.parse(at) else panic("a test gives a real time")
+  move_clock(Duration.from_ms(wanted.ms() - checkpoint().at))
+  log_in("ada")
 }
 
 // A reply's status, and its code if it's a refusal, as in "201" or "409 not_out".
@@ -68,4 +77,9 @@ pub fn with_stock(scene: fn(TestClient, TestClient)) {
     add_part(wes, "N", "fan", life: 20_000)
     scene(ada, wes)
   })
+}
+
+// The same stock, with the clock set to this time. The scene is given Ada.
+pub fn with_stock_at(now: Str, scene: fn(TestClient)) {
+  with_stock((_, _) => scene(set_clock(now)))
 }
