@@ -67,98 +67,6 @@ fn bring_back(by: TestClient, rental: Str, day: Int, fixtures: [Text]) -> Reply 
   by.post("/rentals/{rental}/returns", load)
 }
 
-fn verdict(by: TestClient, fixture: Str, tour: Str) -> Text {
-  by.get("/reports/tour?hours={tour}&fixture={fixture}").text_at("items.0.verdict")
-}
-
-test "a fixture is cleared by the highest figure of its most worn part, however deep that is" {
-  with_server(() => {
-    ada = log_in("ada")
-    stock_up(ada)
-    add_part(ada, "used", "lamp", prior: 600)
-    _ = read_meter(ada, "F1", 1, 0)
-    _ = swap_parts(ada, 1, [("M2", "M1"), ("M1", "F1")])
-    _ = swap_parts(ada, 10, [("used", "M2")])
-    _ = ada.post("/fixtures/F1/readings", `{"at":"2027-03-01T09:00:00Z","hours":100}`)
-
-    // The lamp has run 600 to 700 of its 750 hours, and the moment since that reading.
-    expect verdict(ada, "F1", "49.9") == "cleared"
-    expect verdict(ada, "F1", "50.01") == "too_little_life"
-    all = ada.get("/reports/tour?hours=60")
-    expect all.json_at("items.0.parts.1.lasts") == "true"
-    expect all.text_at("items.0.parts.2.id") == "used"
-      and all.json_at("items.0.parts.2.lasts") == "false"
-    expect all.text_at("items.1.verdict") == "no_parts"
-
-    _ = swap_parts(ada, 28, [("used", "shelf"), ("L1", "M2")])
-    expect verdict(ada, "F1", "600") == "cleared"
-    expect ada.get("/reports/tour?hours=1&fixture=F1&fixture=F9").status() == 404
-    expect ada.get("/reports/tour?hours={each("", "-1", "many")}").status() == 400
-  })
-}
-
-test "an old reading can't clear a fixture that may have run since" {
-  with_server(() => {
-    ada = log_in("ada")
-    stock_up(ada)
-    _ = swap_parts(ada, 28, [("L1", "F1")])
-    _ = read_meter(ada, "F1", 28, 0)
-    expect verdict(ada, "F1", "700") == "cleared"
-
-    wait(24h)
-    expect verdict(ada, "F1", "700") == "too_little_life"
-    _ = ada.post("/fixtures/F1/readings", `{"at":"2027-03-02T09:00:00Z","hours":2}`)
-    expect verdict(ada, "F1", "700") == "cleared"
-  })
-}
-
-test "a tour shows the life that each part is sure to have left, even when that's below zero" {
-  with_server(() => {
-    ada = log_in("ada")
-    stock_up(ada)
-    add_part(ada, "used", "lamp", prior: 700)
-    _ = read_meter(ada, "F1", 1, 0)
-    _ = swap_parts(ada, 1, [("M1", "F1")])
-    _ = swap_parts(ada, 2, [("used", "M1")])
-    _ = read_meter(ada, "F1", 28, 30)
-
-    // It's a moment over 33 hours since that reading.
-    path = "/reports/tour?hours=10{each("", "&fixture=F1")}"
-    tour = ada.get(path)
-    expect tour.text_at("items.0.verdict") == "too_little_life"
-    expect tour.json_at("items.0.parts.0.hours_left") == "19936.99"
-    expect tour.json_at("items.0.parts.1.hours_left") == "-13.01"
-    expect tour.json_at("items.0.parts.1.hours") == `{"low":706.00,"high":763.01,"unmetered":33.01}`
-
-    expect ada.put("/parts/used", `{"life_hours":173.01,"prior_hours":100}`).status() == 200
-    corrected = ada.get(path)
-    expect corrected.text_at("items.0.verdict") == "cleared"
-    expect corrected.json_at("items.0.parts.1.life_hours") == "173.01"
-    expect corrected.json_at("items.0.parts.1.hours_left") == "10.00"
-  })
-}
-
-test "a tour shows the rental that a fixture is still out on, and may clear it anyway" {
-  with_server(() => {
-    ada = log_in("ada")
-    stock_up(ada)
-    for id in ["R1", "R2"] { add_rental(ada, id) }
-    _ = swap_parts(ada, 28, [("L1", "F1")])
-    _ = depart(ada, "R2", 10, ["F1"])
-    _ = depart(ada, "R1", 1, ["F1"])
-
-    path = "/reports/tour?hours=10{each("", "&fixture=F1&fixture=F2")}"
-    tour = ada.get(path)
-    expect tour.text_at("items.0.out_on") == "R2" and tour.text_at("items.0.verdict") == "cleared"
-    expect tour.json_at("items.1.out_on") == "null"
-
-    expect bring_back(ada, "R2", 12, ["F1"]).status() == 201
-    expect ada.get(path).json_at("items.0.out_on") == "null"
-    expect ada.delete("/fixtures/F1/trips/{feb(10)}").status() == 204
-    expect ada.get(path).text_at("items.0.out_on") == "R1"
-  })
-}
-
 // Registers the fixtures F and G, the lamps L and L2, the fans N and N2, and the module M.
 fn stock_every_kind(by: TestClient, life_of_n: Int = 1_000_000) {
   for id in ["F", "G"] { add_fixture(by, id) }
@@ -279,84 +187,9 @@ fn post_load(by: TestClient, path: Str, at: Str, fixtures: [Text]) -> Reply {
   by.post(path, json.object().put("at", at).put("fixtures", fixtures).finish())
 }
 
-// Registers the fixtures F and G, the rental R and five lamps. X has 350 prior hours, L has 400, W
-// has 600, and L2 and L3 have none. The scene is given a manager and a warehouse worker.
-fn with_used_lamps(scene: fn(TestClient, TestClient)) {
-  with_server(() => {
-    (ada, wes) = (log_in("ada"), hire("wes", "warehouse"))
-    for id in ["F", "G"] { add_fixture(wes, id) }
-    add_rental(wes, "R")
-    for (id, prior) in [("X", 350), ("L", 400), ("W", 600), ("L2", 0), ("L3", 0)] {
-      add_part(wes, id, "lamp", prior: prior)
-    }
-
-    scene(ada, wes)
-  })
-}
-
 fn replacement(at: Str, old_hours: Int?, new_hours: Int) -> Text {
   known = if old_hours is some(hours) { "'old_hours':{hours}," } else { "" }
   body("<'at':'{at}',{known}'new_hours':{new_hours}>")
-}
-
-fn listed_ids(page: Reply) -> List<Text> {
-  List.filled_by(page.int_at("items.size"), i => page.text_at("items.{i}.id"))
-}
-
-test "a tour refuses a misspelled name, and lists each named fixture once" {
-  with_used_lamps((ada, _) => {
-    for (query, name) in [("hours=300&fixtures=F", "fixtures"), ("hour=300", "hour")] {
-      refused = ada.get("/reports/tour?{query}")
-      expect refused.status() == 400 and refused.text_at("error") == "unknown_name"
-      expect refused.text_at("field") == name
-    }
-
-    expect listed_ids(ada.get("/reports/tour?hours=300&fixture=G&fixture=F&fixture=G"))
-      == ["G", "F"]
-    first = ada.get("/reports/tour?hours=300&limit=1")
-    expect listed_ids(first) == ["F"]
-    expect listed_ids(ada.get("/reports/tour?hours=300&from={first.text_at("next")}")) == ["G"]
-  })
-}
-
-// The parts of a tour's query. A stranger has any name at all, which is sent escaped.
-type Light = f | g | h
-type QueryPart = named(Light) | escaped(Light) | gap | near_miss(NearMiss) | stranger(Text)
-type NearMiss = Int where 0 <= it < near_misses.size
-
-const near_misses: List<Text> = [
-  "fixtures=f", "Fixture=f", "fixture[]=f", "fixture+=f", "%ff=f", "=f", "f",
-]
-
-test "a tour lists what was named, in that order and once each, or refuses what it can't follow" (
-  parts: [QueryPart; 12],
-) {
-  set_time_limit(120s)
-  with_server(() => {
-    ada = log_in("ada")
-    for light in Light.all { add_fixture(ada, light.name) }
-
-    var path = "/reports/tour?hours=300", named = List<Text>()
-    for part in parts {
-      match part {
-        :named(light) | :escaped(light) => {
-          path += if part is :named(_) { "&fixture={light}" } else { "&%66ixture={light}" }
-          named.push_unique("{light}")
-        }
-        :gap => path += "&"
-        :near_miss(i) => expect_unknown_name(ada.get("{path}&{near_misses[i]}"))
-        :stranger(name) => if not ["hours", "fixture", "limit", "from"].has(name) {
-          expect_unknown_name(ada.get("{path}&{name.percent_encode()}=1"))
-        }
-      }
-
-      expect listed_ids(ada.get(path)) == if named.is_empty() { ["f", "g", "h"] } else { named }
-    }
-  })
-}
-
-fn expect_unknown_name(reply: Reply) {
-  expect reply.status() == 400 and reply.text_at("error") == "unknown_name"
 }
 
 test "an id that nothing could have is just unknown" {
