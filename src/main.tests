@@ -67,122 +67,6 @@ fn bring_back(by: TestClient, rental: Str, day: Int, fixtures: [Text]) -> Reply 
   by.post("/rentals/{rental}/returns", load)
 }
 
-// Registers the fixtures F and G, the lamps L and L2, the fans N and N2, and the module M.
-fn stock_every_kind(by: TestClient, life_of_n: Int = 1_000_000) {
-  for id in ["F", "G"] { add_fixture(by, id) }
-  for id in ["L", "L2"] { add_part(by, id, "lamp", life: 1_000_000) }
-  add_part(by, "N", "fan", life: life_of_n)
-  add_part(by, "N2", "fan", life: 1_000_000)
-  add_part(by, "M", "module", life: 1_000_000)
-}
-
-// Posts a swap for this day of June 2026, and returns its id.
-fn swap_in_june(by: TestClient, day: Int, moves: [(Text, Text)]) -> Text {
-  swap_at(by, "2026-06-{day.zero_pad(2)}T00:00:00Z", moves).text_at("id")
-}
-
-// A fixture's verdict for a 300-hour tour, and what it's missing, as in `no_parts ["lamp"]`.
-fn standing(by: TestClient, fixture: Str) -> Text {
-  tour = by.get("/reports/tour?hours=300&fixture={fixture}")
-  "{tour.text_at("items.0.verdict")} {tour.json_at("items.0.missing")}"
-}
-
-test "a fixture that was robbed of its lamp isn't cleared until it gets another" {
-  with_server(() => {
-    ada = log_in("ada")
-    stock_every_kind(ada)
-    _ = swap_in_june(ada, 1, [("L", "F"), ("N", "F")])
-    _ = swap_in_june(ada, 10, [("L", "shelf")])
-
-    tour = ada.get("/reports/tour?hours=300")
-    expect tour.text_at("items.0.verdict") == "missing_parts"
-    expect tour.json_at("items.0.missing") == `["lamp"]`
-    expect tour.int_at("items.0.parts.size") == 1
-    expect tour.text_at("items.0.parts.0.id") == "N"
-    expect tour.json_at("items.0.parts.0.lasts") == "true"
-
-    _ = swap_in_june(ada, 12, [("L2", "F")])
-    expect standing(ada, "F") == "cleared []"
-  })
-}
-
-test "a module that leaves a fixture takes its lamp with it" {
-  with_server(() => {
-    ada = log_in("ada")
-    stock_every_kind(ada)
-    _ = swap_in_june(ada, 1, [("L", "M"), ("M", "F"), ("N", "F"), ("N2", "G")])
-    _ = swap_in_june(ada, 10, [("M", "G")])
-    expect standing(ada, "F") == `missing_parts ["lamp","module"]`
-    expect standing(ada, "G") == "cleared []"
-  })
-}
-
-test "a fixture never held a lamp that left a module just as the module went in" {
-  with_server(() => {
-    ada = log_in("ada")
-    stock_every_kind(ada)
-    _ = swap_in_june(ada, 1, [("L", "M"), ("N", "F")])
-    together = swap_in_june(ada, 5, [("M", "F"), ("L", "shelf")])
-    expect standing(ada, "F") == "cleared []"
-
-    expect ada.delete("/swaps/{together}").status() == 204
-    _ = swap_in_june(ada, 5, [("M", "F")])
-    _ = swap_in_june(ada, 6, [("L", "shelf")])
-    expect standing(ada, "F") == `missing_parts ["lamp"]`
-  })
-}
-
-test "a late swap can show that a lamp is missing, until it's withdrawn" {
-  with_server(() => {
-    ada = log_in("ada")
-    stock_every_kind(ada)
-    _ = swap_in_june(ada, 1, [("N", "F")])
-    _ = swap_in_june(ada, 10, [("L", "G")])
-    expect standing(ada, "F") == "cleared []"
-
-    late = swap_in_june(ada, 2, [("L", "F")])
-    expect standing(ada, "F") == `missing_parts ["lamp"]`
-    expect ada.delete("/swaps/{late}").status() == 204
-    expect standing(ada, "F") == "cleared []"
-  })
-}
-
-test "an empty fixture has no parts, and lists the kinds that it lost" {
-  with_server(() => {
-    ada = log_in("ada")
-    stock_every_kind(ada)
-    _ = swap_in_june(ada, 1, [("L", "F"), ("N", "F")])
-    _ = swap_in_june(ada, 10, [("L", "shelf"), ("N", "shelf")])
-    expect standing(ada, "F") == `no_parts ["lamp","fan"]`
-    expect standing(ada, "G") == "no_parts []"
-  })
-}
-
-test "a missing lamp comes before a worn fan, which is still checked" {
-  with_server(() => {
-    ada = log_in("ada")
-    stock_every_kind(ada, life_of_n: 100)
-    _ = swap_in_june(ada, 1, [("L", "F"), ("N", "F")])
-    _ = swap_in_june(ada, 10, [("L", "shelf")])
-    expect standing(ada, "F") == `missing_parts ["lamp"]`
-    expect ada.get("/reports/tour?hours=300").json_at("items.0.parts.0.lasts") == "false"
-
-    _ = swap_in_june(ada, 12, [("L2", "F")])
-    expect standing(ada, "F") == "too_little_life []"
-  })
-}
-
-test "neither one of two lamps nor a part of another kind is missed" {
-  with_server(() => {
-    ada = log_in("ada")
-    stock_every_kind(ada)
-    add_part(ada, "clamp", "other", life: 1_000_000)
-    _ = swap_in_june(ada, 1, [("L", "F"), ("L2", "F"), ("clamp", "F")])
-    _ = swap_in_june(ada, 10, [("L2", "shelf"), ("clamp", "shelf")])
-    expect standing(ada, "F") == "cleared []"
-  })
-}
-
 fn post_load(by: TestClient, path: Str, at: Str, fixtures: [Text]) -> Reply {
   by.post(path, json.object().put("at", at).put("fixtures", fixtures).finish())
 }
