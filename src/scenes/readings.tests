@@ -1,4 +1,5 @@
 // Posting and withdrawing meter readings and replacements.
+import tasks
 import server/scenarios
 import ./entries { read_meter, replace_meter, withdraw }
 import ./helpers { expect_saved, expect_withdrawn, june, outcome, with_stock }
@@ -46,5 +47,16 @@ test "an entry can be withdrawn, unless the readings around it depend on it" {
     expect_withdrawn(withdraw(wes, june(3), "F", "readings"))
     expect outcome(withdraw(wes, june(3), "F", "readings")) == "404 not_found"
     expect wes.get("/fixtures/F/readings").int_at("items.size") == 1
+  })
+}
+
+test "of two readings that contradict each other and arrive at once, only one is saved" {
+  with_stock((ada, wes) => {
+    outcomes = simulate(only: [], () => tasks.map_index(2, i => match i {
+      0 => outcome(read_meter(wes, june(1), "F", 50))
+      else => outcome(read_meter(ada, june(2), "F", 40))
+    }))
+
+    expect outcomes.sorted() == ["201", "409 meter_runs_backward"]
   })
 }

@@ -1,5 +1,6 @@
 // Posting, reading and withdrawing swaps. relamps.tests has the moves that a relamp adds.
 import json
+import tasks
 import server/scenarios { TestClient }
 import ./entries { swap_parts, withdraw_swap }
 import ./helpers { add_part, body, expect_saved, expect_withdrawn, june, outcome, with_stock }
@@ -48,6 +49,17 @@ test "neither a late swap nor a withdrawn one can put a module inside itself" {
     expect_saved(swap_parts(ada, june(5), [("M2", "M")]))
     expect outcome(withdraw_swap(ada, shelved)) == "409 nesting_loop"
     expect_saved(swap_parts(ada, june(12), [("M2", "M"), ("M", "F")]))
+  })
+}
+
+test "of two swaps that make a loop and arrive at once, only one is saved" {
+  with_stock((ada, wes) => {
+    outcomes = simulate(only: [], () => tasks.map_index(2, i => match i {
+      0 => outcome(swap_parts(wes, june(1), [("M", "M2")]))
+      else => outcome(swap_parts(ada, june(2), [("M2", "M")]))
+    }))
+
+    expect outcomes.sorted() == ["201", "409 nesting_loop"]
   })
 }
 
