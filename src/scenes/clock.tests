@@ -67,6 +67,24 @@ test "a clock that's behind a swap can't clear a worn fixture, even after a rest
   })
 }
 
+test "a clock that's behind comes after a report's 400s and before its 404s, and stops no posting" {
+  with_stock((_, wes) => {
+    expect_saved(swap_parts(wes, june(6), [("L2", "shelf")]))
+    behind = set_clock(june(2))
+    expect outcome(behind.get("/reports/tour?hour=300")) == "400 unknown_name"
+    for path in ["/reports/tour?hours=-1", "/reports/parts?limit=201"] {
+      expect behind.get(path).status() == 400
+    }
+
+    for path in ["/reports/parts/H", "/reports/tour?hours=300&fixture=H"] {
+      expect outcome(behind.get(path)) == "409 clock_behind"
+    }
+
+    expect_saved(read_meter(behind, june(2), "F", 0))
+    expect outcome(set_clock(june(6)).get("/reports/parts/H")) == "404 unknown_part"
+  })
+}
+
 type FixtureEntry = reading | replacement | departure | rental_return | put_away | take_out
 
 test "another fixture's entry of any kind shows that the clock is behind" {

@@ -1,7 +1,7 @@
 // The reports of hours, by part and by rental.
 import server/scenarios
-import ./entries { come_back, depart, read_meter, replace_meter, swap_parts }
-import ./helpers { add_part, expect_saved, hire, june, with_stock, with_stock_at }
+import ./entries { come_back, depart, put_away, read_meter, replace_meter, swap_parts }
+import ./helpers { add_part, expect_saved, hire, june, outcome, with_stock, with_stock_at }
 import ./lookups { column, range_at, verdict }
 
 with scenarios
@@ -63,6 +63,36 @@ test "a used lamp's hours follow it across a new meter, two fixtures and two ren
     expect range_at(first, "parts.0.hours") == "50.00 to 50.00"
     expect range_at(ada.get("/reports/rentals"), "items.1.hours") == "36.00 to 60.00"
     expect ada.get("/reports/rentals/T").status() == 404
+  })
+}
+
+test "two rentals between the same readings each get a range of the lamp's exact hours" {
+  with_stock((ada, wes) => {
+    expect_saved(swap_parts(wes, june(1), [("L2", "F")]))
+    expect_saved(read_meter(wes, june(1), "F", 0))
+    expect_saved(depart(wes, june(1), "R", ["F"]))
+    expect_saved(depart(wes, june(3), "S", ["F"]))
+    expect_saved(read_meter(wes, june(4), "F", 30))
+    expect_saved(put_away(wes, june(4), ["F"]))
+
+    lamp = ada.get("/reports/parts/L2")
+    expect range_at(lamp, "hours") == "30.00 to 30.00"
+    expect column(lamp, "rentals", "id") == ["R", "S"]
+    expect range_at(lamp, "rentals.0.hours") == "6.00 to 30.00"
+    expect range_at(lamp, "rentals.1.hours") == "0.00 to 24.00"
+  })
+}
+
+test "times count to the minute and in any zone, and a range is rounded outward" {
+  with_stock((ada, wes) => {
+    expect_saved(swap_parts(wes, june(1), [("L2", "F")]))
+    expect_saved(read_meter(wes, june(1), "F", 0))
+    expect outcome(read_meter(wes, "2026-06-01T00:10:00Z", "F", 1)) == "409 meter_outruns_clock"
+    reply = read_meter(wes, "2026-06-01T03:00:00+02:00", "F", 1)
+    expect reply.status() == 201 and reply.text_at("at") == "2026-06-01T01:00:00.000Z"
+
+    expect_saved(swap_parts(wes, "2026-06-01T00:20:00Z", [("L2", "shelf")]))
+    expect range_at(ada.get("/reports/parts/L2"), "hours") == "0.33 to 0.34"
   })
 }
 

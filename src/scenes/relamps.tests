@@ -3,7 +3,7 @@ import tasks
 import server/scenarios { Reply, TestClient }
 import ./entries { put_away, read_meter, swap_parts, withdraw_swap }
 import ./helpers { add_part, body, expect_saved, expect_withdrawn, june, outcome, with_stock }
-import ./lookups { exactly, held, part_hours, verdict }
+import ./lookups { column, exactly, held, part_hours, verdict }
 
 with scenarios
 
@@ -203,6 +203,27 @@ test "added moves are paged along with the posted ones" {
     }
 
     for limit in 1..=7 { expect moves_of(ada, "L2", limit) == expected.reversed() }
+  })
+}
+
+test "a cursor keeps its place among a lamp's moves when the relamp is withdrawn" {
+  with_stock((_, wes) => {
+    expect_saved(swap_parts(wes, june(1), [("L2", "F")]))
+    relamp = swap_parts(wes, june(5), [("L3", "F as a relamp")])
+    expect_saved(swap_parts(wes, june(8), [("L2", "G")]))
+
+    first = wes.get("/parts/L2/moves?limit=1")
+    expect column(first, "items", "at") == [june(8)]
+    after_posted = "/parts/L2/moves?from={first.text_at("next")}"
+    after_added = "/parts/L2/moves?from={wes.get("/parts/L2/moves?limit=2").text_at("next")}"
+    expect column(wes.get(after_posted), "items", "at") == [june(5), june(1)]
+    expect column(wes.get(after_added), "items", "at") == [june(1)]
+
+    expect_withdrawn(withdraw_swap(wes, relamp))
+    for path in [after_posted, after_added] {
+      rest = wes.get(path)
+      expect column(rest, "items", "at") == [june(1)] and rest.json_at("next") == "null"
+    }
   })
 }
 

@@ -86,6 +86,33 @@ test "a return goes with its departure if a put-away had ended the trip before" 
   })
 }
 
+test "a return that went with its departure has to be posted again" {
+  with_stock((_, wes) => {
+    for (departed, returned) in [(1, 8), (10, 15)] {
+      expect_saved(depart(wes, june(departed), "R", ["F"]))
+      expect_saved(come_back(wes, june(returned), "R", ["F"]))
+    }
+
+    expect_withdrawn(withdraw(wes, june(10), "F", "trips"))
+    expect returns(wes, "F") == [june(8)]
+    expect_withdrawn(withdraw(wes, june(8), "F", "returns"))
+    expect returns(wes, "F") == ["null"] and out_on(wes, "F") == "R"
+    expect_saved(come_back(wes, june(15), "R", ["F"]))
+  })
+}
+
+test "a return of several fixtures saves none of them if one is a repeat" {
+  with_stock((_, wes) => {
+    expect_saved(depart(wes, june(1), "R", ["F", "G"]))
+    expect_saved(come_back(wes, june(8), "R", ["F"]))
+
+    refused = come_back(wes, june(8), "R", ["G", "F"])
+    expect outcome(refused) == "409 already_recorded" and refused.text_at("field") == "fixtures[1]"
+    expect out_on(wes, "G") == "R"
+    expect_saved(come_back(wes, june(8), "R", ["G"]))
+  })
+}
+
 test "a wrong return can be withdrawn, and the right one isn't taken for a repeat" {
   with_stock((ada, wes) => {
     expect_saved(read_meter(wes, june(1), "F", 0))

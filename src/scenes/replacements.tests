@@ -76,6 +76,24 @@ test "a correction can change a replacement's time, or say that the old meter wa
   })
 }
 
+test "a correction of the time can only be repeated with its idempotency key" {
+  with_stock((_, wes) => {
+    expect_saved(replace_meter(wes, june(10), "F", 560, 0))
+    keyed = wes.with_header("idempotency-key", "correction")
+    first = correct_replacement(keyed, june(10), "F", june(9), 650, 0)
+    again = correct_replacement(keyed, june(10), "F", june(9), 650, 0)
+    expect first.status() == 200 and again.status() == 200 and again.body == first.body
+    expect outcome(correct_replacement(wes, june(10), "F", june(9), 650, 0)) == "404 not_found"
+  })
+}
+
+test "an unknown fixture has no replacement to correct, and can't be given one" {
+  with_stock((_, wes) => {
+    expect outcome(correct_replacement(wes, june(10), "H", june(9), 650, 0)) == "404 not_found"
+    expect outcome(replace_meter(wes, june(9), "H", 650, 0)) == "404 unknown_fixture"
+  })
+}
+
 test "of two corrections that arrive at once, only one moves the replacement" {
   with_mistyped_replacement((ada, wes) => {
     people = [ada, wes]

@@ -78,6 +78,19 @@ test "whatever fails, a swap is saved whole or not at all, and a retry saves it 
   })
 }
 
+test "a cursor that isn't from this part's moves leads to their first page" {
+  with_stock((_, wes) => {
+    for day in [1, 2] {
+      expect_saved(swap_parts(wes, june(day), [("L", "F"), ("L2", "G")]))
+    }
+
+    others = ["/parts/L2/moves", "/fixtures"].map(path => wes.get("{path}?limit=1").text_at("next"))
+    for from in others + ["junk", "0", "L", "L.", "L.-1", "L.99999999999999999999"] {
+      expect column(wes.get("/parts/L/moves?from={from}"), "items", "at") == [june(2), june(1)]
+    }
+  })
+}
+
 test "a swap shows its moves, its relamps and the lamps that it now displaces" {
   with_stock((ada, wes) => {
     add_part(wes, "L4", "lamp")

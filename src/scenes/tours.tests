@@ -106,6 +106,14 @@ test "a tour refuses a misspelled name, and lists each named fixture once" {
   })
 }
 
+test "a tour that names fixtures isn't paged, and only a tour refuses a misspelled name" {
+  with_stock((ada, _) => {
+    tour = ada.get("/reports/tour?hours=300&fixture=G&fixture=F&limit=1")
+    expect listed_ids(tour) == ["G", "F"] and tour.json_at("next") == "null"
+    expect listed_ids(ada.get("/fixtures?limt=1")) == ["F", "G"]
+  })
+}
+
 // The parts of a tour's query. A stranger has any name at all, which is sent escaped.
 type Light = f | g | h
 type QueryPart = named(Light) | escaped(Light) | gap | near_miss(NearMiss) | stranger(Text)
