@@ -4,17 +4,16 @@ import ./timeline { Instant, Span }
 // The milliseconds in which a fixture was running. A plain Set only has room for 1,193 hours.
 pub type History = SpecSet<Int>
 
-// This and `fitted_time` serve for any spans, such as those in which a fixture wasn't stored.
-pub spec fn is_fitted(spans: [Span], t: Int) -> Bool {
+pub spec fn in_spans(spans: [Span], t: Int) -> Bool {
   any span in spans { span.from <= t < span.to }
 }
 
 pub spec fn lie_within(spans: [Span], others: [Span]) -> Bool {
-  every t: Int { not is_fitted(spans, t) or is_fitted(others, t) }
+  every t: Int { not in_spans(spans, t) or in_spans(others, t) }
 }
 
 pub spec fn runs_only_in(on: History, spans: [Span], from: Int, to: Int) -> Bool {
-  every t in from..to { not on.has(t) or is_fitted(spans, t) }
+  every t in from..to { not on.has(t) or in_spans(spans, t) }
 }
 
 // How long the fixture ran between two times.
@@ -35,18 +34,18 @@ pub spec fn part_time(on: History, spans: [Span], from: Int, to: Int) -> Int {
 
   if to <= from { return 0 }
   part_time(on, spans, from, to - 1)
-    + if on.has(to - 1) and is_fitted(spans, to - 1) { 1 } else { 0 }
+    + if on.has(to - 1) and in_spans(spans, to - 1) { 1 } else { 0 }
 }
 
-// How long a part was fitted between two times.
-pub spec fn fitted_time(spans: [Span], from: Int, to: Int) -> Int {
+// How much of the time from `from` to `to` is in the spans.
+pub spec fn time_in_spans(spans: [Span], from: Int, to: Int) -> Int {
   claim 0 <= result <= max(to - from, 0)
   decreases to - from
 
   if to <= from {
     0
   } else {
-    fitted_time(spans, from, to - 1) + if is_fitted(spans, to - 1) { 1 } else { 0 }
+    time_in_spans(spans, from, to - 1) + if in_spans(spans, to - 1) { 1 } else { 0 }
   }
 }
 
@@ -54,8 +53,8 @@ pub proof fn times_add_up(on: History, spans: [Span], from: Int, middle: Int, to
   require from <= middle <= to
   claim part_time(on, spans, from, to)
     == part_time(on, spans, from, middle) + part_time(on, spans, middle, to)
-  claim fitted_time(spans, from, to)
-    == fitted_time(spans, from, middle) + fitted_time(spans, middle, to)
+  claim time_in_spans(spans, from, to)
+    == time_in_spans(spans, from, middle) + time_in_spans(spans, middle, to)
   decreases to - middle
 
   if middle < to { times_add_up(on, spans, from, middle, to - 1) }
@@ -71,11 +70,11 @@ pub proof fn part_time_is_bounded(
   to: Int,
 ) {
   require from <= to, lie_within(spans, unstored)
-  claim 0 <= part_time(on, spans, from, to) <= fitted_time(spans, from, to)
+  claim 0 <= part_time(on, spans, from, to) <= time_in_spans(spans, from, to)
   claim if runs_only_in(on, unstored, from, to) {
     0
       <= fixture_time(on, from, to) - part_time(on, spans, from, to)
-      <= fitted_time(unstored, from, to) - fitted_time(spans, from, to)
+      <= time_in_spans(unstored, from, to) - time_in_spans(spans, from, to)
   }
 
   decreases to - from
@@ -84,8 +83,8 @@ pub proof fn part_time_is_bounded(
 }
 
 pub proof fn fewer_spans_take_less_time(spans: [Span], others: [Span], from: Int, to: Int) {
-  require every t in from..to { not is_fitted(spans, t) or is_fitted(others, t) }
-  claim fitted_time(spans, from, to) <= fitted_time(others, from, to)
+  require every t in from..to { not in_spans(spans, t) or in_spans(others, t) }
+  claim time_in_spans(spans, from, to) <= time_in_spans(others, from, to)
   decreases to - from
 
   if from < to { fewer_spans_take_less_time(spans, others, from, to - 1) }
@@ -98,8 +97,8 @@ pub spec fn in_order(spans: [Span]) -> Bool {
 // Spans that are in order don't overlap, so the last adds all of its own time.
 pub proof fn last_span_adds_its_time(spans: [Span], from: Int, to: Int) {
   require in_order(spans), spans.size > 0
-  claim fitted_time(spans, from, to)
-    == fitted_time(spans[..spans.size - 1], from, to)
+  claim time_in_spans(spans, from, to)
+    == time_in_spans(spans[..spans.size - 1], from, to)
       + max(min(spans[spans.size - 1].to, to) - max(spans[spans.size - 1].from, from), 0)
   decreases to - from
 
@@ -131,13 +130,13 @@ pub spec fn rewritten(
 
   if to <= from { return on }
   t = to - 1
-  if is_fitted(spans, t) {
+  if in_spans(spans, t) {
     earlier = rewritten(on, spans, unstored, from, t, max(inside - 1, 0), outside)
     return if inside > 0 { earlier.with_key(t) } else { earlier.without(t) }
   }
 
   left = outside else return rewritten(on, spans, unstored, from, t, inside, none)
-  if not is_fitted(unstored, t) {
+  if not in_spans(unstored, t) {
     return rewritten(on, spans, unstored, from, t, inside, left).without(t)
   }
 
@@ -154,10 +153,10 @@ pub proof fn rewriting_works(
   inside: Int,
   outside: Int?,
 ) {
-  require from <= to, 0 <= inside <= fitted_time(spans, from, to)
+  require from <= to, 0 <= inside <= time_in_spans(spans, from, to)
   require lie_within(spans, unstored)
   require if outside is some(left) {
-    0 <= left <= fitted_time(unstored, from, to) - fitted_time(spans, from, to)
+    0 <= left <= time_in_spans(unstored, from, to) - time_in_spans(spans, from, to)
   }
 
   spec new = rewritten(on, spans, unstored, from, to, inside, outside)
@@ -165,16 +164,16 @@ pub proof fn rewriting_works(
   claim if outside is some(left) { fixture_time(new, from, to) == inside + left }
   claim outside is none or runs_only_in(new, unstored, from, to)
   claim every t: Int {
-    new.has(t) == on.has(t) or (from <= t < to and (is_fitted(spans, t) or outside is not none))
+    new.has(t) == on.has(t) or (from <= t < to and (in_spans(spans, t) or outside is not none))
   }
 
   decreases to - from
 
   if from < to {
     t = to - 1
-    earlier_inside = if is_fitted(spans, t) { max(inside - 1, 0) } else { inside }
-    earlier_outside = if not is_fitted(spans, t)
-        and is_fitted(unstored, t)
+    earlier_inside = if in_spans(spans, t) { max(inside - 1, 0) } else { inside }
+    earlier_outside = if not in_spans(spans, t)
+        and in_spans(unstored, t)
         and outside is some(left) {
       some(max(left - 1, 0))
     } else {

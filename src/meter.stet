@@ -2,28 +2,29 @@
 part proofs/meter
 
 import ./history {
-  History, fitted_time, fixture_time, in_order, is_fitted, lie_within, part_time, runs_only_in,
+  History, time_in_spans, fixture_time, in_order, in_spans, lie_within, part_time, runs_only_in,
 }
 import ./hours { Hours, Range, in_ms }
 import ./timeline { Instant, Span }
 
-pub type Entry = reading(Hours) | replacement(Replacement)
+// What was seen of a meter, or done to it. A Mark adds the time.
+pub type Event = reading(Hours) | replacement(Replacement)
 
 // `old_hours` is none if the old meter couldn't be read.
 pub data Replacement { old_hours: Hours?, new_hours: Hours }
 
-pub data Mark { at: Instant, entry: Entry }
+pub data Mark { at: Instant, event: Event }
 
-// What the meter showed just before this entry.
-fn Entry.hours_before(self) -> Hours? {
+// What the meter showed just before this event.
+fn Event.hours_before(self) -> Hours? {
   match self {
     :reading(hours) => hours
     :replacement(change) => change.old_hours
   }
 }
 
-// What the meter showed just after this entry.
-fn Entry.hours_after(self) -> Hours {
+// What the meter showed just after this event.
+fn Event.hours_after(self) -> Hours {
   match self {
     :reading(hours) => hours
     :replacement(change) => change.new_hours
@@ -32,7 +33,7 @@ fn Entry.hours_after(self) -> Hours {
 
 // How long the fixture ran between two neighboring marks, if the meter says.
 fn metered(earlier: Mark, later: Mark) -> Int? {
-  in_ms(try later.entry.hours_before()) - in_ms(earlier.entry.hours_after())
+  in_ms(try later.event.hours_before()) - in_ms(earlier.event.hours_after())
 }
 
 pub type Fault = runs_backward | outruns_clock
@@ -49,7 +50,7 @@ pub fn fault(earlier: Mark, later: Mark) -> Fault? {
 // stored.
 pub fn ran_in_storage(earlier: Mark, later: Mark, unstored: [Span]) -> Bool {
   proved require in_order(unstored)
-  claim result == ((advance(earlier, later) else 0) > fitted_time(unstored, earlier.at, later.at))
+  claim result == ((advance(earlier, later) else 0) > time_in_spans(unstored, earlier.at, later.at))
 
   metered(earlier, later) is some(ran) and ran > time_within(unstored, earlier.at, later.at)
 }
@@ -72,12 +73,12 @@ fn share(window: Int, fitted: Int, ran: Int?) -> Range {
 
 fn time_within(spans: [Span], from: Instant, to: Instant) -> Int {
   proved require in_order(spans)
-  claim result == fitted_time(spans, from, to)
+  claim result == time_in_spans(spans, from, to)
 
   var total = 0
   near = timeline.reaching(spans, from, to)
   for i, span in near {
-    invariant total == fitted_time(near[..i], from, to)
+    invariant total == time_in_spans(near[..i], from, to)
 
     proof history.last_span_adds_its_time(near[..i + 1], from, to)
     total += span.time_between(from, to)
@@ -91,12 +92,12 @@ fn time_within(spans: [Span], from: Instant, to: Instant) -> Int {
 fn until_first(first: Mark, spans: [Span]) -> Range {
   proved require in_order(spans)
 
-  spec fitted = fitted_time(spans, 0, first.at)
+  spec fitted = time_in_spans(spans, 0, first.at)
   claim result.low == 0 and result.unmetered == result.high
   claim result.high == min(fitted, shown_at(first) else fitted)
 
   whole = time_within(spans, 0, first.at)
-  most = if first.entry.hours_before() is some(shown) { min(whole, in_ms(shown)) } else { whole }
+  most = if first.event.hours_before() is some(shown) { min(whole, in_ms(shown)) } else { whole }
   Range { high: most, unmetered: most }
 }
 
@@ -112,14 +113,15 @@ fn extend(
   proved require in_order(spans) and in_order(unstored) and from <= to
   proved require lie_within(spans, unstored)
   claim result.low >= total.low
-    and result.high - total.high <= fitted_time(spans, 0, to) - fitted_time(spans, 0, from)
-  claim if ran is some(known) and fitted_time(spans, from, to) == fitted_time(unstored, from, to) {
+    and result.high - total.high <= time_in_spans(spans, 0, to) - time_in_spans(spans, 0, from)
+  claim if ran is some(known)
+      and time_in_spans(spans, from, to) == time_in_spans(unstored, from, to) {
     result.low >= total.low + known
   }
 
   // What's added is no more than this window allows.
-  spec fitted = fitted_time(spans, from, to)
-  spec window = fitted_time(unstored, from, to)
+  spec fitted = time_in_spans(spans, from, to)
+  spec window = time_in_spans(unstored, from, to)
   claim result.high - total.high <= fitted
   claim if ran is some(known) {
     result.high - total.high <= known and known - (result.low - total.low) <= window - fitted
@@ -148,12 +150,12 @@ fn extend(
 // How far one meter moved between two neighboring marks. Hours are in hundredths, of 36,000 ms
 // each.
 pub spec fn advance(earlier: Mark, later: Mark) -> Int? {
-  start = match earlier.entry {
+  start = match earlier.event {
     :reading(hours) => hours.units
     :replacement(change) => change.new_hours.units
   }
 
-  match later.entry {
+  match later.event {
     :reading(hours) => (hours.units - start) * 36_000
     :replacement(change) => if change.old_hours is some(hours) {
       (hours.units - start) * 36_000
@@ -165,7 +167,7 @@ pub spec fn advance(earlier: Mark, later: Mark) -> Int? {
 
 // All that a meter had counted when it reached this mark, if it could be read.
 pub spec fn shown_at(mark: Mark) -> Int? {
-  match mark.entry {
+  match mark.event {
     :reading(hours) => hours.units * 36_000
     :replacement(change) => if change.old_hours is some(hours) {
       hours.units * 36_000
@@ -202,7 +204,7 @@ pub spec fn explains(on: History, marks: [Mark], spans: [Span], unstored: [Span]
 spec fn too_long_for_first(marks: [Mark], spans: [Span]) -> Int {
   first = marks.first() else return 0
   shown = shown_at(first) else return 0
-  max(fitted_time(spans, 0, first.at) - shown, 0)
+  max(time_in_spans(spans, 0, first.at) - shown, 0)
 }
 
 // What the fixture's meters, old and new, counted up to its first `count` marks, in the gaps that
@@ -210,7 +212,8 @@ spec fn too_long_for_first(marks: [Mark], spans: [Span]) -> Int {
 spec fn counted_while_fitted(marks: [Mark], spans: [Span], unstored: [Span], count: Int) -> Int {
   if count < 2 or count > marks.size { return 0 }
   (earlier, later) = (marks[count - 2], marks[count - 1])
-  stayed = fitted_time(spans, earlier.at, later.at) == fitted_time(unstored, earlier.at, later.at)
+  stayed =
+    time_in_spans(spans, earlier.at, later.at) == time_in_spans(unstored, earlier.at, later.at)
   counted_while_fitted(marks, spans, unstored, count - 1)
     + if stayed { advance(earlier, later) else 0 } else { 0 }
 }
@@ -220,7 +223,7 @@ spec fn counted_while_fitted(marks: [Mark], spans: [Span], unstored: [Span], cou
 spec fn counted_near_part(marks: [Mark], spans: [Span], count: Int) -> Int {
   if count < 2 or count > marks.size { return 0 }
   (earlier, later) = (marks[count - 2], marks[count - 1])
-  was_there = fitted_time(spans, earlier.at, later.at) > 0
+  was_there = time_in_spans(spans, earlier.at, later.at) > 0
   counted_near_part(marks, spans, count - 1)
     + if was_there { advance(earlier, later) else 0 } else { 0 }
 }
@@ -230,7 +233,7 @@ spec fn fitted_while_metered(marks: [Mark], spans: [Span], count: Int) -> Int {
   if count < 2 or count > marks.size { return 0 }
   (earlier, later) = (marks[count - 2], marks[count - 1])
   fitted_while_metered(marks, spans, count - 1)
-    + if advance(earlier, later) is none { 0 } else { fitted_time(spans, earlier.at, later.at) }
+    + if advance(earlier, later) is none { 0 } else { time_in_spans(spans, earlier.at, later.at) }
 }
 
 // Whether the meter neither ran backward nor outran the clock between two neighboring marks.
@@ -243,7 +246,7 @@ pub spec fn all_agree(marks: [Mark], unstored: [Span]) -> Bool {
   every i in 1..marks.size {
     0
       <= (advance(marks[i - 1], marks[i]) else 0)
-      <= fitted_time(unstored, marks[i - 1].at, marks[i].at)
+      <= time_in_spans(unstored, marks[i - 1].at, marks[i].at)
   }
 }
 
@@ -261,8 +264,8 @@ pub spec fn same_elsewhere(
   every t: Int {
     if a.has(t) != b.has(t) {
       t < to
-        and (b.has(t) or is_fitted(unstored, t))
-        and (is_fitted(spans, t)
+        and (b.has(t) or in_spans(unstored, t))
+        and (in_spans(spans, t)
           or (predates(spans, marks) and t < marks[0].at)
           or (marks.size > 0 and marks[0].at <= t < marks[marks.size - 1].at))
     }
@@ -325,11 +328,11 @@ pub fn credit(marks: [Mark], spans: [Span], unstored: [Span], now: Instant) -> R
   // `unmetered` is the fitted time that no pair of readings covers, less any that the first reading
   // rules out. The meters counted the rest of `high`.
   claim result.unmetered + too_long_for_first(marks, spans)
-    == fitted_time(spans, 0, horizon(marks, now)) - fitted_while_metered(marks, spans, marks.size)
+    == time_in_spans(spans, 0, horizon(marks, now)) - fitted_while_metered(marks, spans, marks.size)
   claim result.high - result.unmetered <= counted_near_part(marks, spans, marks.size)
 
   // A part gains hours only while it's fitted.
-  claim 0 <= result.low and result.high <= fitted_time(spans, 0, horizon(marks, now))
+  claim 0 <= result.low and result.high <= time_in_spans(spans, 0, horizon(marks, now))
 
   // No replacement takes away the hours that an earlier meter counted.
   claim result.low >= counted_while_fitted(marks, spans, unstored, marks.size)
@@ -337,10 +340,10 @@ pub fn credit(marks: [Mark], spans: [Span], unstored: [Span], now: Instant) -> R
   var total = Range {}, from: Instant = 0
   for i, mark in marks {
     invariant from == if i == 0 { 0 } else { marks[i - 1].at }
-    invariant 0 <= total.low and total.high <= fitted_time(spans, 0, from)
+    invariant 0 <= total.low and total.high <= time_in_spans(spans, 0, from)
     invariant total.low >= counted_while_fitted(marks, spans, unstored, i)
     invariant total.unmetered + too_long_for_first(marks[..i], spans)
-      == fitted_time(spans, 0, from) - fitted_while_metered(marks, spans, i)
+      == time_in_spans(spans, 0, from) - fitted_while_metered(marks, spans, i)
     invariant total.high - total.unmetered <= counted_near_part(marks, spans, i)
     invariant if all_agree(marks, unstored) {
       is_all_possible(total, marks[..i], spans, unstored, from)

@@ -1,9 +1,9 @@
 const hour = 3_600_000
 
-fn reading(at: Int, hours: Hours) -> Mark { Mark { at: at * hour, entry: :reading(hours) } }
+fn reading(at: Int, hours: Hours) -> Mark { Mark { at: at * hour, event: :reading(hours) } }
 
 fn replacement(at: Int, old_hours: Hours?, new_hours: Hours) -> Mark {
-  Mark { at: at * hour, entry: :replacement(Replacement { old_hours, new_hours }) }
+  Mark { at: at * hour, event: :replacement(Replacement { old_hours, new_hours }) }
 }
 
 // Returns the lowest, highest and unmetered hours. All times are in hours.

@@ -1,11 +1,11 @@
 // Works out what was inside what, and when. A part stays where a move put it until its next move,
-// or until a relamp takes it out, and goes wherever the module that holds it goes.
+// or until a relamp displaces it, and goes wherever the module that holds it goes.
 part proofs/nesting
 
 import ./state { Kind, Place, State }
 import ./timeline { Instant, Span, end_of_time }
 import ./whereabouts {
-  Depth, has_no_loop, is_inside, is_relamp_of, is_shelved_by_relamp, is_somewhere, is_taken_out,
+  Depth, has_no_loop, is_inside, is_relamp_of, is_displaced_at, is_somewhere, has_been_displaced,
   last_move, outward, place_of,
 }
 
@@ -61,7 +61,7 @@ fn next_relamp(state: State, host: Place, after: Instant) -> Instant? {
   label = host.label()
   next = state.moves.all_by(it => it.relamp).after((label, after)).limit(1).keys()
   first = try next.first()
-  move = state.moves.get(first) else panic("an index only has stored rows")
+  move = state.moves.get(first) else panic("an index only has saved rows")
   if move.to.label() == label { first.1 } else { none }
 }
 
@@ -71,7 +71,7 @@ fn leaves(state: State, part: Str, host: Place, span: Span) -> Instant {
   claim span.from <= result <= span.to
   claim every t: Instant {
     if span.has(t) {
-      is_taken_out(state, part, host, span.from, t) == (result <= t)
+      has_been_displaced(state, part, host, span.from, t) == (result <= t)
     }
   }
 
@@ -79,12 +79,12 @@ fn leaves(state: State, part: Str, host: Place, span: Span) -> Instant {
   min(next_relamp(state, host, span.from) else end_of_time, span.to)
 }
 
-// When a relamp takes a part out of `host`, if one does, after its move there at this time.
-pub fn taken_out_at(state: State, part: Str, host: Place, went_in: Instant) -> Instant? {
+// When a relamp displaces a part from `host`, if one does, after its move there at this time.
+pub fn displaced_at(state: State, part: Str, host: Place, went_in: Instant) -> Instant? {
   claim if state.moves.row((part, went_in))?.to == host and host is not :shelf {
     every t: Instant {
       (result == t)
-        == (last_move(state, part, t) == went_in and is_shelved_by_relamp(state, part, host, t))
+        == (last_move(state, part, t) == went_in and is_displaced_at(state, part, host, t))
     }
   }
 
@@ -93,24 +93,23 @@ pub fn taken_out_at(state: State, part: Str, host: Place, went_in: Instant) -> I
   if left < span.to { left } else { none }
 }
 
-// Returns the lamps that a relamp takes out of `host` at this time.
-pub fn taken_out_of(state: State, host: Place, at: Instant) -> List<Text> {
-  claim host is :shelf or every part: Text {
-    result.has(part) == is_shelved_by_relamp(state, part, host, at)
-  }
+// Returns the lamps that a relamp displaces from `host` at this time.
+pub fn displaced_from(state: State, host: Place, at: Instant) -> List<Text> {
+  claim host is :shelf
+    or every part: Text { result.has(part) == is_displaced_at(state, part, host, at) }
 
   moves_in = state.moves.all_with_key(it => it.host, host.key()).keys()
   var lamps = List<Text>()
   for i, (part, went_in) in moves_in {
-    invariant host is :shelf or every lamp in lamps { is_shelved_by_relamp(state, lamp, host, at) }
+    invariant host is :shelf or every lamp in lamps { is_displaced_at(state, lamp, host, at) }
     invariant host is :shelf or every key in moves_in[..i] {
-      if last_move(state, key.0, at) == key.1 and is_shelved_by_relamp(state, key.0, host, at) {
+      if last_move(state, key.0, at) == key.1 and is_displaced_at(state, key.0, host, at) {
         lamps.has(key.0)
       }
     }
 
     prove state.moves.row((part, went_in))?.to == host
-    if taken_out_at(state, part, host, went_in) == at { lamps.push(part) }
+    if displaced_at(state, part, host, went_in) == at { lamps.push(part) }
   }
 
   lamps

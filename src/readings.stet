@@ -6,12 +6,12 @@ import server/http { Created, Reply, Request, Response }
 import server/verbs { Verbs }
 import ./access { Worker }
 import ./hours { Hours }
-import ./meter { Entry, Mark, Replacement }
+import ./meter { Event, Mark, Replacement }
 import ./paging { Page, Wanted }
 import ./state { database, State }
 import ./storage
 import ./timeline { Instant, Span }
-import ./worlds { are_neighbors, is_stored }
+import ./worlds { are_neighbors, has_mark }
 
 pub fn add_routes(edit router: http.Router<Text>) {
   router.write("POST /fixtures/:id/readings", post_reading)
@@ -24,8 +24,7 @@ pub fn add_routes(edit router: http.Router<Text>) {
 // Whether these are some of the fixture's marks, in order and with none skipped.
 spec fn are_in_a_row(marks: [Mark], state: State, fixture: Str) -> Bool {
   every i, mark in marks {
-    is_stored(state, fixture, mark)
-      and (i == 0 or are_neighbors(state, fixture, marks[i - 1], mark))
+    has_mark(state, fixture, mark) and (i == 0 or are_neighbors(state, fixture, marks[i - 1], mark))
   }
 }
 
@@ -55,7 +54,7 @@ pub fn marks_around(state: State, fixture: Str, from: Instant, to: Instant) -> L
 
   var marks = List<Mark>()
   if state.readings.all().under(fixture).before((fixture, from)).reversed().first() is some(row) {
-    marks.push(Mark { at: row.key().1, entry: row.value() })
+    marks.push(Mark { at: row.key().1, event: row.value() })
   }
 
   for row in state.readings.all().under(fixture).from((fixture, from)) {
@@ -77,7 +76,7 @@ pub fn marks_around(state: State, fixture: Str, from: Instant, to: Instant) -> L
     }
 
     (_, at) = row.key()
-    marks.push(Mark { at, entry: row.value() })
+    marks.push(Mark { at, event: row.value() })
     if at > to { break }
   }
 
@@ -141,7 +140,7 @@ fn add_mark(edit state: State, fixture: Str, mark: Mark) {
     fail error.conflict("the meter already has an entry at that time", code: "already_recorded")
   }
 
-  state.readings.insert((fixture, mark.at), mark.entry)
+  state.readings.insert((fixture, mark.at), mark.event)
 }
 
 pub fn record(edit state: State, fixture: Str, mark: Mark) {
@@ -151,7 +150,7 @@ pub fn record(edit state: State, fixture: Str, mark: Mark) {
   // A new mark for a registered fixture is only refused if it disagrees with the others, or with
   // the fixture's storage.
   claim if (old state).fixtures.has(fixture) and not (old state).readings.has((fixture, mark.at)) {
-    is_stored(state, fixture, mark)
+    has_mark(state, fixture, mark)
       and (succeeds or not (worlds.readings_agree(state) and worlds.nothing_ran_in_storage(state)))
   }
 
@@ -184,7 +183,7 @@ pub fn correct(edit state: State, fixture: Str, at: Instant, mark: Mark) {
     every key: (Text, Instant) {
       state.readings.row(key)
         == if key.0 == fixture and key.1 == mark.at {
-          mark.entry
+          mark.event
         } else if key.0 == fixture and key.1 == at {
           none
         } else {
@@ -197,7 +196,7 @@ pub fn correct(edit state: State, fixture: Str, at: Instant, mark: Mark) {
   // result.
   claim if was.row((fixture, at)) is some(:replacement(_))
       and (mark.at == at or was.row((fixture, mark.at)) is none) {
-    is_stored(state, fixture, mark)
+    has_mark(state, fixture, mark)
       and (succeeds or not (worlds.readings_agree(state) and worlds.nothing_ran_in_storage(state)))
   } else {
     fails
@@ -223,9 +222,9 @@ data MarkJson is Json {
   new_hours: Hours? = none,
 }
 
-fn mark_json(when: Instant, entry: Entry) -> MarkJson {
+fn mark_json(when: Instant, event: Event) -> MarkJson {
   at = timeline.moment(when)
-  match entry {
+  match event {
     :reading(hours) => MarkJson { at, hours }
     :replacement(change) => MarkJson {
       at,
@@ -243,12 +242,12 @@ fn post_reading(caller: Worker, request: Request, id: Str, new: NewReading) -> R
 
 data NewReplacement is Json { at: Moment, old_hours: Hours?, new_hours: Hours }
 
-fn NewReplacement.entry(self) -> Entry {
+fn NewReplacement.event(self) -> Event {
   :replacement(Replacement { old_hours: @old_hours, new_hours: @new_hours })
 }
 
 fn post_replacement(caller: Worker, request: Request, id: Str, new: NewReplacement) -> Response {
-  post(caller, request, id, new.at, new.entry())
+  post(caller, request, id, new.at, new.event())
 }
 
 fn put_replacement(
@@ -259,17 +258,17 @@ fn put_replacement(
   new: NewReplacement,
 ) -> Response {
   database.write(request, caller, (state, tx) => {
-    mark = Mark { at: timeline.posted(new.at, tx.now), entry: new.entry() }
+    mark = Mark { at: timeline.posted(new.at, tx.now), event: new.event() }
     correct(edit state, id, error.found(timeline.instant(at)), mark)
-    http.json_of(200, mark_json(mark.at, mark.entry))
+    http.json_of(200, mark_json(mark.at, mark.event))
   })
 }
 
-fn post(caller: Worker, request: Request, fixture: Str, when: Moment, entry: Entry) -> Response {
+fn post(caller: Worker, request: Request, fixture: Str, when: Moment, event: Event) -> Response {
   database.write(request, caller, (state, tx) => {
     at = timeline.posted(when, tx.now)
-    record(edit state, fixture, Mark { at, entry })
-    Created(mark_json(at, entry)).respond()
+    record(edit state, fixture, Mark { at, event })
+    Created(mark_json(at, event)).respond()
   })
 }
 
@@ -278,7 +277,7 @@ fn list(_: Worker, request: Request, id: Str, wanted: Wanted) -> Page<MarkJson> 
     _ = state.fixture(id)
     rows = state.readings.all().under(id).reversed()
     paging.reply(
-      rows.page(wanted.from, wanted.limit, ((_, at), entry) => some(mark_json(at, entry)))
+      rows.page(wanted.from, wanted.limit, ((_, at), event) => some(mark_json(at, event)))
     )
   })
 }

@@ -1,4 +1,4 @@
-// The stored data, and the rules that every change to it has to pass.
+// The saved data, and the rules that every change to it has to pass.
 import error
 import json { Json }
 import server/saved_state { Tx }
@@ -55,12 +55,12 @@ pub fn Place.label(self) -> Text {
 
 pub data ReadingIndexes { time: store.Index<Int> }
 
-ReadingIndexes is store.Indexes<(Text, Instant), meter.Entry> {
-  fn add_keys(edit self, key: (Text, Instant), _entry: meter.Entry) { @time.add(key.1) }
+ReadingIndexes is store.Indexes<(Text, Instant), meter.Event> {
+  fn add_keys(edit self, key: (Text, Instant), _event: meter.Event) { @time.add(key.1) }
 }
 
-// A swap is the moves that were posted together, and is only stored as the id that they share.
-// The moves that a relamp adds aren't stored, since a late entry can change them.
+// A swap is the moves that were posted together, and is only saved as the id that they share.
+// The moves that a relamp adds aren't saved, since a late entry can change them.
 pub data Move { to: Place, swap: Text, is_relamp: Bool = false }
 
 pub data MoveIndexes {
@@ -113,7 +113,7 @@ pub type State {
   pub rentals: store.Table<Text, Rental> = store.Table(),
 
   // By fixture and time.
-  pub readings: store.Table<(Text, Instant), meter.Entry, store.InMemory, ReadingIndexes> =
+  pub readings: store.Table<(Text, Instant), meter.Event, store.InMemory, ReadingIndexes> =
     store.Table(),
 
   // By part and time, so a part can't be in two places at once.
@@ -143,7 +143,7 @@ pub fn State.rental(self, id: Str) -> Rental {
   @rentals.get(id) else fail error.new(404, "no rental has that id", code: "unknown_rental")
 }
 
-// Looks up a part whose id came from a stored move.
+// Looks up a part whose id came from a saved move.
 pub fn State.moved_part(self, id: Str) -> Part {
   @parts.get(id) else panic("only a registered part is moved, and none is removed")
 }

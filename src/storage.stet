@@ -7,7 +7,7 @@ import json { Json }
 import server/http { Created, Reply, Request, Response }
 import server/verbs { Verbs }
 import ./access { Worker }
-import ./history { in_order, is_fitted }
+import ./history { in_order, in_spans }
 import ./meter { Mark }
 import ./paging { Page, Wanted }
 import ./readings
@@ -69,7 +69,7 @@ pub fn stored_since(state: State, fixture: Str) -> Instant? {
 pub fn unstored(state: State, fixture: Str, during: Span) -> List<Span> {
   claim in_order(result)
   claim every t: Int {
-    is_fitted(result, t) == (during.has(t) and not is_in_storage(state, fixture, t))
+    in_spans(result, t) == (during.has(t) and not is_in_storage(state, fixture, t))
   }
 
   var found = List<Span>(), to = during.to
@@ -83,7 +83,7 @@ pub fn unstored(state: State, fixture: Str, during: Span) -> List<Span> {
     invariant every i in 1..found.size { found[i].to <= found[i - 1].from }
     invariant every span in found { to <= span.from }
     invariant every t: Int {
-      is_fitted(found, t) == (to <= t and during.has(t) and not is_in_storage(state, fixture, t))
+      in_spans(found, t) == (to <= t and during.has(t) and not is_in_storage(state, fixture, t))
     }
 
     (_, at) = row.key()

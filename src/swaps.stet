@@ -24,13 +24,13 @@ pub data NewMove is Json { part: Tag, to: Place, relamp: Bool? = none }
 
 fn NewMove.is_relamp(self) -> Bool { @relamp == true }
 
-// Whether a move is stored as it was posted, and is only a relamp if it fits a lamp.
+// Whether a move is saved as it was posted, and is only a relamp if it fits a lamp.
 spec fn is_recorded(state: State, at: Instant, move: NewMove) -> Bool {
   fits_a_lamp = state.parts.row(move.part)?.kind == :lamp and move.to is not :shelf
-  state.moves.row((move.part, at)) is some(stored)
-    and stored.to == move.to
-    and stored.is_relamp == (move.relamp == true)
-    and (fits_a_lamp or not stored.is_relamp)
+  state.moves.row((move.part, at)) is some(saved)
+    and saved.to == move.to
+    and saved.is_relamp == (move.relamp == true)
+    and (fits_a_lamp or not saved.is_relamp)
 }
 
 pub fn record(edit state: State, swap: Str, at: Instant, moves: [NewMove]) {
@@ -153,11 +153,11 @@ fn relamping_swap(state: State, host: Place, at: Instant) -> Text {
   relamps.map(move => move.swap).min() else panic("the host was relamped then")
 }
 
-// Returns the lamps that a recorded swap's relamps take out, in order of id.
-pub fn taken_out(state: State, swap: Str, at: Instant, moves: [NewMove]) -> List<Text> {
+// Returns the lamps that a recorded swap's relamps displace, in order of id.
+pub fn displaced_lamps(state: State, swap: Str, at: Instant, moves: [NewMove]) -> List<Text> {
   hosts = Set.of(moves.filter(move => move.is_relamp()).map(move => move.to))
   own = hosts.keys().filter(host => relamping_swap(state, host, at) == swap)
-  own.flat_map(host => nesting.taken_out_of(state, host, at)).sorted()
+  own.flat_map(host => nesting.displaced_from(state, host, at)).sorted()
 }
 
 type Moves = List<NewMove> where 1 <= it.size <= 100, "must have 1 to 100 moves"
@@ -168,7 +168,7 @@ fn post(caller: Worker, request: Request, new: NewSwap) -> Response {
   database.write(request, caller, (state, tx) => {
     (id, at) = (tx.new_id(), timeline.posted(new.at, tx.now))
     record(edit state, id, at, new.moves)
-    lamps = taken_out(state, id, at, new.moves)
+    lamps = displaced_lamps(state, id, at, new.moves)
     Created(SwapJson { id, at: timeline.moment(at), moves: new.moves, taken_out: lamps }).respond()
   })
 }
@@ -181,7 +181,12 @@ fn show(_: Worker, request: Request, id: Str) -> SwapJson {
       NewMove { part, to: move.to, relamp: if move.is_relamp { true } else { none } }
     })
 
-    SwapJson { id, at: timeline.moment(at), moves, taken_out: taken_out(state, id, at, moves) }
+    SwapJson {
+      id,
+      at: timeline.moment(at),
+      moves,
+      taken_out: displaced_lamps(state, id, at, moves),
+    }
   })
 }
 
@@ -207,9 +212,9 @@ fn list_moves(_: Worker, request: Request, id: Str, wanted: Wanted) -> Page<Move
 
     var moves = copy state.moves
     for (went_in, host) in posted.items {
-      at = nesting.taken_out_at(state, id, host, went_in) else continue
+      at = nesting.displaced_at(state, id, host, went_in) else continue
 
-      // allow(lost-edit): added moves are never stored
+      // allow(lost-edit): added moves are never saved
       moves.insert((id, at), Move { to: :shelf, swap: relamping_swap(state, host, at) })
     }
 

@@ -1,6 +1,6 @@
 // Times and stretches of time. They're kept as whole milliseconds, so that sums of them are exact.
 import error
-import ./history { in_order, is_fitted }
+import ./history { in_order, in_spans }
 
 // Later than any time that can be posted. Whatever hasn't ended yet lasts until then.
 pub const end_of_time = 1 << 48
@@ -30,7 +30,7 @@ pub fn Span.time_between(self, from: Instant, to: Instant) -> Int {
 // Returns those of some spans, which are in order, that reach into the time from `from` to `to`.
 pub fn reaching(spans: [Span], from: Instant, to: Instant) -> [Span] {
   claim if in_order(spans) {
-    in_order(result) and every t in from..to { is_fitted(result, t) == is_fitted(spans, t) }
+    in_order(result) and every t in from..to { in_spans(result, t) == in_spans(spans, t) }
   }
 
   later = spans[spans.partition_point(span => span.to <= from)..]
@@ -40,7 +40,7 @@ pub fn reaching(spans: [Span], from: Instant, to: Instant) -> [Span] {
 // Returns the pieces of this span that are in some others, which are in order.
 fn Span.overlaps(self, others: [Span]) -> List<Span> {
   proved require in_order(others)
-  claim every t: Int { is_fitted(result, t) == (@has(t) and is_fitted(others, t)) }
+  claim every t: Int { in_spans(result, t) == (@has(t) and in_spans(others, t)) }
   claim every piece in result { @from <= piece.from and piece.to <= @to }
 
   reaching(others, @from, @to).filter_map(other => @overlap(other))
@@ -51,7 +51,7 @@ pub fn common(spans: [Span], others: [Span]) -> List<Span> {
   require every i in 1..spans.size { spans[i - 1].to <= spans[i].from }
   proved require in_order(others)
   claim every t: Int {
-    is_fitted(result, t) == (is_fitted(spans, t) and is_fitted(others, t))
+    in_spans(result, t) == (in_spans(spans, t) and in_spans(others, t))
   }
 
   claim every span in result {

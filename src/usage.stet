@@ -1,4 +1,4 @@
-// Puts readings, moves, trips and storage together into hours. No total is stored, so there's
+// Puts readings, moves, trips and storage together into hours. No total is saved, so there's
 // nothing for a late or a withdrawn entry to put right. A clock that's behind would undercount
 // them, so every caller has to show that no entry is later than `now`.
 part proofs/usage

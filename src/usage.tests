@@ -341,13 +341,13 @@ fn post_swap(edit state: State, t: Time, shifts: [Shift], is_relamp: Bool = fals
 
 fn replacement(t: Time, was: Dial?, dial: Dial) -> Mark {
   change = Replacement { old_hours: was.map(n => whole(n)), new_hours: whole(dial) }
-  Mark { at: t * hour, entry: :replacement(change) }
+  Mark { at: t * hour, event: :replacement(change) }
 }
 
 fn post(edit state: State, step: Step) {
   match step {
     :read_meter(light, t, dial) =>
-      readings.record(edit state, light.name, Mark { at: t * hour, entry: :reading(whole(dial)) })
+      readings.record(edit state, light.name, Mark { at: t * hour, event: :reading(whole(dial)) })
     :replace_meter(light, t, was, dial) =>
       readings.record(edit state, light.name, replacement(t, was, dial))
     :correct_meter(light, wrong, t, was, dial) =>
@@ -476,7 +476,7 @@ test "refusals, ranges and clearances are exactly the model's" (
     expect_same_clock_check(state, model)
     if expected is :accepted and step is :relamp(t, first, other) {
       moves = new_moves(pair(first, other), is_relamp: true)
-      expect swaps.taken_out(state, "{first.0} {t}", t * hour, moves)
+      expect swaps.displaced_lamps(state, "{first.0} {t}", t * hour, moves)
         == model.old_lamps(first.1, t).map(piece => "{piece}")
     }
 

@@ -1,4 +1,4 @@
-// Where the stored moves say that a part was at each instant. Only claims use these definitions,
+// Where the saved moves say that a part was at each instant. Only claims use these definitions,
 // which share no code with the searches in nesting.stet.
 import ./state { Kind, Move, Place, State }
 import ./timeline { Instant, end_of_time }
@@ -18,28 +18,34 @@ pub spec fn last_move(state: State, part: Str, t: Instant) -> Instant? {
   if t == 0 { none } else { last_move(state, part, t - 1) }
 }
 
-// Whether a stored row is a relamp of this place.
+// Whether a saved row is a relamp of this place.
 pub spec fn is_relamp_of(row: Move?, place: Place) -> Bool {
   row is some(move) and move.is_relamp and move.to == place
 }
 
 // Whether the part is a lamp, and its place was relamped after it went in, and no later than `t`.
-pub spec fn is_taken_out(state: State, part: Str, place: Place, went_in: Int, t: Int) -> Bool {
+pub spec fn has_been_displaced(
+  state: State,
+  part: Str,
+  place: Place,
+  went_in: Int,
+  t: Int,
+) -> Bool {
   state.parts.row(part)?.kind == :lamp and any key: (Text, Instant) {
     went_in < key.1 <= t and is_relamp_of(state.moves.row(key), place)
   }
 }
 
-// A part is where its last move put it, and is on the shelf until its first or once it's taken out.
+// A part is where its last move put it, and is on the shelf until its first or once it's displaced.
 pub spec fn place_of(state: State, part: Str, t: Instant) -> Place {
   at = last_move(state, part, t) else return :shelf
   to = state.moves.row((part, at))?.to else :shelf
-  if is_taken_out(state, part, to, at, t) { :shelf } else { to }
+  if has_been_displaced(state, part, to, at, t) { :shelf } else { to }
 }
 
 // Whether the part is a lamp that's directly in a place just before that's relamped, and has no
 // move of its own at that instant.
-pub spec fn is_shelved_by_relamp(state: State, part: Str, place: Place, at: Instant) -> Bool {
+pub spec fn is_displaced_at(state: State, part: Str, place: Place, at: Instant) -> Bool {
   0 < at < end_of_time
     and state.parts.row(part)?.kind == :lamp
     and place_of(state, part, at - 1) == place

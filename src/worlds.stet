@@ -2,20 +2,20 @@
 // definitions.
 part proofs/worlds
 
-import ./history { History, fixture_time, is_fitted }
+import ./history { History, fixture_time, in_spans }
 import ./meter { Mark }
 import ./state { State }
 import ./timeline { Instant, Span, end_of_time }
 import ./whereabouts { is_inside }
 
-pub spec fn is_stored(state: State, fixture: Str, mark: Mark) -> Bool {
-  state.readings.row((fixture, mark.at)) == mark.entry
+pub spec fn has_mark(state: State, fixture: Str, mark: Mark) -> Bool {
+  state.readings.row((fixture, mark.at)) == mark.event
 }
 
 // Whether these are two of the fixture's marks, with no other between them.
 pub spec fn are_neighbors(state: State, fixture: Str, earlier: Mark, later: Mark) -> Bool {
-  is_stored(state, fixture, earlier)
-    and is_stored(state, fixture, later)
+  has_mark(state, fixture, earlier)
+    and has_mark(state, fixture, later)
     and earlier.at < later.at
     and every t: Instant {
       if earlier.at < t < later.at { state.readings.row((fixture, t)) is none }
@@ -24,7 +24,7 @@ pub spec fn are_neighbors(state: State, fixture: Str, earlier: Mark, later: Mark
 
 // Whether this is the fixture's earliest mark.
 pub spec fn is_first(state: State, fixture: Str, mark: Mark) -> Bool {
-  is_stored(state, fixture, mark) and every t: Instant {
+  has_mark(state, fixture, mark) and every t: Instant {
     if t < mark.at { state.readings.row((fixture, t)) is none }
   }
 }

@@ -6,7 +6,7 @@ proof fn first_window_is_exact(range: Range, marks: [Mark], spans: [Span], unsto
   require marks.size == 1, lie_within(spans, unstored)
 
   spec to = marks[0].at
-  spec fitted = fitted_time(spans, 0, to)
+  spec fitted = time_in_spans(spans, 0, to)
 
   require range.low == 0, range.high == min(fitted, shown_at(marks[0]) else fitted)
 
@@ -48,10 +48,10 @@ spec fn is_possible_share(
   inside: Int,
 ) -> Bool {
   lie_within(spans, unstored)
-    and 0 <= inside <= fitted_time(spans, from, to)
+    and 0 <= inside <= time_in_spans(spans, from, to)
     and 0
       <= (ran else inside) - inside
-      <= fitted_time(unstored, from, to) - fitted_time(spans, from, to)
+      <= time_in_spans(unstored, from, to) - time_in_spans(spans, from, to)
 }
 
 proof fn one_more_window(

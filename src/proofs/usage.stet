@@ -1,4 +1,4 @@
-// Carries the claims of `meter.credit` over to all of the stored readings, and then to every
+// Carries the claims of `meter.credit` over to all of the saved readings, and then to every
 // fixture.
 part of usage
 
@@ -16,9 +16,9 @@ spec fn surround(
     and every span in spans { whole.from <= span.from and span.to <= whole.to }
     and every t: Int {
       if is_in_storage(state, fixture, t) {
-        not history.is_fitted(unstored, t)
+        not history.in_spans(unstored, t)
       } else {
-        history.is_fitted(unstored, t)
+        history.in_spans(unstored, t)
           or marks.size == 0
           or not (marks[0].at <= t < marks[marks.size - 1].at)
       }
@@ -26,7 +26,7 @@ spec fn surround(
 }
 
 proof fn nothing_runs_later(on: History, spans: [Span], from: Int, to: Int) {
-  require from <= to, every t in from..to { not (on.has(t) and history.is_fitted(spans, t)) }
+  require from <= to, every t in from..to { not (on.has(t) and history.in_spans(spans, t)) }
   claim part_time(on, spans, 0, to) == part_time(on, spans, 0, from)
   decreases to - from
 
@@ -53,7 +53,7 @@ proof fn fits_nearby(
     history.runs_only_in(on, unstored, marks[i - 1].at, marks[i].at)
       and 0
         <= history.fixture_time(on, marks[i - 1].at, marks[i].at)
-        <= history.fitted_time(unstored, marks[i - 1].at, marks[i].at)
+        <= history.time_in_spans(unstored, marks[i - 1].at, marks[i].at)
   }
 
   if meter.predates(spans, marks) { prove worlds.is_first(state, fixture, marks[0]) }
@@ -173,7 +173,7 @@ proof fn stored_time_adds_nothing(
 ) {
   require is_range_in_fixture(range, state, fixture, live, now)
   require every t: Int {
-    is_in_storage(state, fixture, t) or history.is_fitted(live, t) == history.is_fitted(spans, t)
+    is_in_storage(state, fixture, t) or history.in_spans(live, t) == history.in_spans(spans, t)
   }
 
   claim is_range_in_fixture(range, state, fixture, spans, now)
@@ -240,7 +240,7 @@ proof fn only_the_stays_matter(
 }
 
 proof fn time_in_one(world: World, stays: [Stay], fixture: Text, spans: [Span], to: Instant) {
-  require every t: Instant { history.is_fitted(spans, t) == has_stay(stays, fixture, t) }
+  require every t: Instant { history.in_spans(spans, t) == has_stay(stays, fixture, t) }
   claim time_in(world, stays, [fixture], to) == part_time(world.history(fixture), spans, 0, to)
   decreases to
 
@@ -255,7 +255,7 @@ proof fn one_fixture_is_a_start(
   spans: [Span],
   now: Instant,
 ) {
-  require every t: Instant { history.is_fitted(spans, t) == has_stay(stays, fixture, t) }
+  require every t: Instant { history.in_spans(spans, t) == has_stay(stays, fixture, t) }
   require is_range_in_fixture(range, state, fixture, spans, now)
   claim is_range_during(range, state, stays, [fixture], now)
 

@@ -3,7 +3,7 @@ part of worlds
 
 // The fixture's last mark before this time.
 spec fn mark_before(state: State, fixture: Str, to: Instant) -> Mark? {
-  claim if result is some(mark) { mark.at < to and is_stored(state, fixture, mark) }
+  claim if result is some(mark) { mark.at < to and has_mark(state, fixture, mark) }
   claim every t: Instant {
     if t < to and state.readings.row((fixture, t)) is not none {
       result is some(mark) and t <= mark.at
@@ -13,14 +13,14 @@ spec fn mark_before(state: State, fixture: Str, to: Instant) -> Mark? {
   decreases to
 
   if to == 0 { return none }
-  entry = state.readings.row((fixture, to - 1)) else return mark_before(state, fixture, to - 1)
-  Mark { at: to - 1, entry }
+  event = state.readings.row((fixture, to - 1)) else return mark_before(state, fixture, to - 1)
+  Mark { at: to - 1, event }
 }
 
 // A span for each millisecond before this time in which the fixture wasn't stored.
 spec fn unstored_spans(state: State, fixture: Str, to: Instant) -> [Span] {
   claim every t: Int {
-    is_fitted(result, t) == (0 <= t < to and not is_in_storage(state, fixture, t))
+    in_spans(result, t) == (0 <= t < to and not is_in_storage(state, fixture, t))
   }
 
   decreases to
@@ -41,8 +41,8 @@ pub proof fn spans_give_unstored_time(
   from: Int,
   to: Int,
 ) {
-  require every t in from..to { is_fitted(spans, t) == not is_in_storage(state, fixture, t) }
-  claim history.fitted_time(spans, from, to) == unstored_time(state, fixture, from, to)
+  require every t in from..to { in_spans(spans, t) == not is_in_storage(state, fixture, t) }
+  claim history.time_in_spans(spans, from, to) == unstored_time(state, fixture, from, to)
   decreases to - from
 
   if from < to {
@@ -56,11 +56,11 @@ spec fn sample_history(state: State, fixture: Str, to: Instant) -> History {
 
   earlier = mark_before(state, fixture, to) else return SpecSet<Int>()
   on = sample_history(state, fixture, earlier.at)
-  entry = state.readings.row((fixture, to)) else return on
+  event = state.readings.row((fixture, to)) else return on
   unstored = unstored_spans(state, fixture, to)
   history.rewritten(on, [], unstored, earlier.at, to, 0, meter.advance(earlier, Mark {
     at: to,
-    entry,
+    event,
   }))
 }
 
@@ -97,8 +97,8 @@ proof fn sample_history_fits(state: State, fixture: Text, to: Instant, now: Inst
 
   if mark_before(state, fixture, to) is some(earlier) {
     sample_history_fits(state, fixture, earlier.at, now)
-    if state.readings.row((fixture, to)) is some(entry) {
-      later = Mark { at: to, entry }
+    if state.readings.row((fixture, to)) is some(event) {
+      later = Mark { at: to, event }
       so_far = sample_history(state, fixture, earlier.at)
       unstored = unstored_spans(state, fixture, to)
       spans_give_unstored_time(unstored, state, fixture, earlier.at, to)
