@@ -58,11 +58,11 @@ fn next_relamp(state: State, host: Place, after: Instant) -> Instant? {
     }
   }
 
-  label = host.label()
-  next = state.moves.all_by(it => it.relamp).after((label, after)).limit(1).keys()
+  host_key = host.key()
+  next = state.moves.all_by(it => it.relamp).after((host_key, after)).limit(1).keys()
   first = try next.first()
   move = state.moves.get(first) else panic("an index only has saved rows")
-  if move.to.label() == label { first.1 } else { none }
+  if move.to.key() == host_key { first.1 } else { none }
 }
 
 // When a part leaves `host`, where its own moves keep it for this span. A relamp at either end of

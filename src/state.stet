@@ -36,16 +36,9 @@ pub data Part { kind: Kind, life_hours: Hours, prior_hours: Hours }
 pub type Place = fixture(Text) | module(Text) | shelf
 pub Place is Json
 
-pub fn Place.key(self) -> (Text, Text) {
-  match self {
-    :fixture(id) => ("fixture", id)
-    :module(id) => ("module", id)
-    :shelf => ("shelf", "")
-  }
-}
-
-// Its key as one text, since a proof can't follow a range of index keys that have three parts.
-pub fn Place.label(self) -> Text {
+// How an index names a place. It's one text and not a pair, since the index of relamps adds a time,
+// and a proof can't follow a range of keys that have three parts.
+pub fn Place.key(self) -> Text {
   match self {
     :fixture(id) => "fixture {id}"
     :module(id) => "module {id}"
@@ -64,9 +57,9 @@ ReadingIndexes is store.Indexes<(Text, Instant), meter.Event> {
 pub data Move { to: Place, swap: Text, is_relamp: Bool = false }
 
 pub data MoveIndexes {
-  host: store.Index<(Text, Text)>,
+  host: store.Index<Text>,
   swap: store.Index<Text>,
-  relamp: store.Index<(Text, Int)>,  // by the host's label and the time
+  relamp: store.Index<(Text, Int)>,  // by the host and the time
   time: store.Index<Int>,
 }
 
@@ -75,7 +68,7 @@ MoveIndexes is store.Indexes<(Text, Instant), Move> {
     @host.add(move.to.key())
     @swap.add(move.swap)
     @time.add(key.1)
-    if move.is_relamp { @relamp.add((move.to.label(), key.1)) }
+    if move.is_relamp { @relamp.add((move.to.key(), key.1)) }
   }
 }
 

@@ -149,7 +149,7 @@ fn check_no_loop(state: State, part: Str, at: Instant) {
 // Returns the swap that a relamp's added moves belong to. If several swaps relamp one host at one
 // instant, that's the first that was posted, since later ids sort later.
 fn relamping_swap(state: State, host: Place, at: Instant) -> Text {
-  relamps = state.moves.all_with_key(it => it.relamp, (host.label(), at)).values()
+  relamps = state.moves.all_with_key(it => it.relamp, (host.key(), at)).values()
   relamps.map(move => move.swap).min() else panic("the host was relamped then")
 }
 
