@@ -135,7 +135,7 @@ The hours since a fixture's last reading are counted by the server's clock. Whil
 - The verdict is `no_parts` just when the fixture is empty, and `missing_parts` just when it isn't and something is missing.
 - The fixture is cleared just when it has parts, nothing is missing, and the readings and the storage leave no way for the tour to take a part past its life.
 
-**Proved of swaps and relamps** (`swaps.record`, `swaps.withdraw` and `nesting.displaced_from`):
+**Proved of swaps and relamps** (`swaps.record`, `swaps.withdraw` and `placements.displaced_from`):
 - A relamp takes out just the lamps that were directly in its fixture or module the moment before, and have no move of their own at that instant, whatever order the swaps were posted in.
 - A swap never takes a fan, a module or a part of kind `other` out of what holds it, unless it lists that part.
 - An accepted swap's moves are saved as they were posted, and each relamp among them puts a lamp in a fixture or a module.

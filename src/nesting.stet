@@ -1,13 +1,11 @@
-// Works out what was inside what, and when. A part stays where a move put it until its next move,
-// or until a relamp displaces it, and goes wherever the module that holds it goes.
+// Works out what was inside what, and when, at every depth. A part goes wherever the module that
+// holds it goes.
 part proofs/nesting
 
+import ./placements { Fitting, are_fittings_in, covers, is_piece_of, lists }
 import ./state { Kind, Place, State }
 import ./timeline { Instant, Span, end_of_time }
-import ./whereabouts {
-  Depth, has_no_loop, is_inside, is_relamp_of, is_displaced_at, is_somewhere, has_been_displaced,
-  last_move, outward, place_of,
-}
+import ./whereabouts { Depth, has_no_loop, is_inside, is_somewhere, outward, place_of }
 
 // A stretch of time in one fixture.
 pub data Stay { fixture: Text, span: Span }
@@ -31,142 +29,6 @@ pub spec fn are_stays_of(stays: [Stay], state: State, part: Str, during: Span) -
 
 pub spec fn has_stay(stays: [Stay], fixture: Str, t: Int) -> Bool {
   any stay in stays { stay.fixture == fixture and stay.span.has(t) }
-}
-
-// The time from `at` until the part's next move.
-fn until_next_move(state: State, part: Str, at: Instant) -> Span {
-  claim result.from == at
-  claim result.to == end_of_time
-    or (result.to > at and state.moves.row((part, result.to)) is not none)
-  claim every t: Instant {
-    if at < t < result.to { state.moves.row((part, t)) is none }
-  }
-
-  next = state.moves.all().under(part).after((part, at)).limit(1).keys()
-  Span { from: at, to: next.first()?.1 else end_of_time }
-}
-
-// When `host` is first relamped after this time.
-fn next_relamp(state: State, host: Place, after: Instant) -> Instant? {
-  claim if result is some(at) {
-    after < at and any part: Text { is_relamp_of(state.moves.row((part, at)), host) }
-  }
-
-  claim every key: (Text, Instant) {
-    if after < key.1 and is_relamp_of(state.moves.row(key), host) {
-      result is some(at) and at <= key.1
-    }
-  }
-
-  host_key = host.key()
-  next = state.moves.all_by(it => it.relamp).after((host_key, after)).limit(1).keys()
-  first = try next.first()
-  move = state.moves.get(first) else panic("an index only has saved rows")
-  if move.to.key() == host_key { first.1 } else { none }
-}
-
-// When a part leaves `host`, where its own moves keep it for this span. A relamp at either end of
-// the span doesn't count, since the part has a move of its own then.
-fn leaves(state: State, part: Str, host: Place, span: Span) -> Instant {
-  claim span.from <= result <= span.to
-  claim every t: Instant {
-    if span.has(t) {
-      has_been_displaced(state, part, host, span.from, t) == (result <= t)
-    }
-  }
-
-  if state.parts.get(part)?.kind != :lamp { return span.to }
-  min(next_relamp(state, host, span.from) else end_of_time, span.to)
-}
-
-// When a relamp displaces a part from `host`, if one does, after its move there at this time.
-pub fn displaced_at(state: State, part: Str, host: Place, went_in: Instant) -> Instant? {
-  claim if state.moves.row((part, went_in))?.to == host and host is not :shelf {
-    every t: Instant {
-      (result == t)
-        == (last_move(state, part, t) == went_in and is_displaced_at(state, part, host, t))
-    }
-  }
-
-  span = until_next_move(state, part, went_in)
-  left = leaves(state, part, host, span)
-  if left < span.to { left } else { none }
-}
-
-// Returns the lamps that a relamp displaces from `host` at this time.
-pub fn displaced_from(state: State, host: Place, at: Instant) -> List<Text> {
-  claim host is :shelf
-    or every part: Text { result.has(part) == is_displaced_at(state, part, host, at) }
-
-  moves_in = state.moves.all_with_key(it => it.host, host.key()).keys()
-  var lamps = List<Text>()
-  for i, (part, went_in) in moves_in {
-    invariant host is :shelf or every lamp in lamps { is_displaced_at(state, lamp, host, at) }
-    invariant host is :shelf or every key in moves_in[..i] {
-      if last_move(state, key.0, at) == key.1 and is_displaced_at(state, key.0, host, at) {
-        lamps.has(key.0)
-      }
-    }
-
-    prove state.moves.row((part, went_in))?.to == host
-    if displaced_at(state, part, host, went_in) == at { lamps.push(part) }
-  }
-
-  lamps
-}
-
-// Asking this once saves a search for each move, in records that have no relamp.
-fn has_relamps(state: State) -> Bool {
-  claim result or every key: (Text, Instant) { state.moves.row(key)?.is_relamp != true }
-
-  not state.moves.all_by(it => it.relamp).limit(1).keys().is_empty()
-}
-
-// Returns where the part was directly during a span, in order. Time on the shelf may be left out.
-fn places(state: State, part: Str, during: Span) -> List<(Place, Span)> {
-  claim every entry in result { is_placed(state, part, during, entry.0, entry.1) }
-  claim every j in 0..result.size {
-    every i in 0..j { result[i].1.to <= result[j].1.from }
-  }
-
-  claim every t: Instant {
-    if during.has(t) { covers(result, t) or place_of(state, part, t) == :shelf }
-  }
-
-  may_be_removed = has_relamps(state)
-  var found = List<(Place, Span)>(), to = during.to
-  for row in state.moves.all().under(part).before((part, during.to)).reversed() {
-    invariant to == during.to or during.from < to < during.to
-    invariant every key: (Text, Instant) {
-      _rest.rows_left().has(key)
-        == (key.0 == part and key.1 < to and state.moves.row(key) is not none)
-    }
-
-    invariant latest_first(found)
-    invariant every entry in found {
-      to <= entry.1.from and is_placed(state, part, during, entry.0, entry.1)
-    }
-
-    invariant every t: Instant {
-      if to <= t < during.to { covers(found, t) or place_of(state, part, t) == :shelf }
-    }
-
-    (at, host) = (row.key().1, row.value().to)
-    from = max(at, during.from)
-    left = if may_be_removed { leaves(state, part, host, Span { from: at, to }) } else { to }
-    prove at <= left <= to
-    prove every t: Instant {
-      if at <= t < to {
-        place_of(state, part, t) == if t < left { host } else { :shelf }
-      }
-    }
-
-    if from < left { found.push((host, Span { from, to: left })) }
-    if from == during.from { break }
-    to = from
-  }
-
-  found.reversed()
 }
 
 // Follows a part outward through the modules that held it. Returns none if that goes in a circle.
@@ -202,7 +64,7 @@ fn follow(state: State, part: Str, during: Span) -> List<Stay>? {
 
         if chain.has(id) { return none }
         chain.push(id)
-        hosts = places(state, id, span)
+        hosts = placements.places(state, id, span)
         for i, (host, time) in reverse hosts {
           invariant is_lined_up(state, part, stays, waiting)
           invariant is_chained(state, part, during, chain, waiting)
@@ -249,7 +111,7 @@ pub spec fn is_real_move(state: State, part: Str, to: Place) -> Bool {
 pub fn makes_a_loop(state: State, part: Str, at: Instant) -> Bool {
   claim result == not whereabouts.is_somewhere_from(state, part, at)
 
-  span = until_next_move(state, part, at)
+  span = placements.until_next_move(state, part, at)
   span.from < span.to and follow(state, part, span) is none
 }
 
@@ -258,47 +120,6 @@ pub fn stays(state: State, part: Str) -> List<Stay> {
   claim are_stays_of(result, state, part, timeline.all_time)
 
   follow(state, part, timeline.all_time) else panic("State.rules refuses a loop")
-}
-
-// A stretch of time in which a part was directly inside `host`.
-pub data Fitting { part: Text, host: Place, span: Span }
-
-spec fn lists(fittings: [Fitting], part: Str, t: Instant) -> Bool {
-  any fitting in fittings { fitting.part == part and fitting.span.has(t) }
-}
-
-// Returns each time that a part was directly inside this host.
-fn fittings_in(state: State, host: Place) -> List<Fitting> {
-  claim are_fittings_in(result, state, host)
-
-  moves_in = state.moves.all_with_key(it => it.host, host.key()).keys()
-  may_be_removed = has_relamps(state)
-  var found = List<Fitting>()
-  for i, (part, at) in moves_in {
-    invariant every fitting in found {
-      every t: Instant {
-        if fitting.span.has(t) { place_of(state, fitting.part, t) == host or host is :shelf }
-      }
-    }
-
-    invariant every key in moves_in[..i] {
-      every t: Instant {
-        if t < end_of_time
-            and last_move(state, key.0, t) == key.1
-            and place_of(state, key.0, t) is not :shelf {
-          lists(found, key.0, t)
-        }
-      }
-    }
-
-    span = until_next_move(state, part, at)
-    to = if may_be_removed { leaves(state, part, host, span) } else { span.to }
-    prove state.moves.row((part, at))?.to == host
-
-    found.push(Fitting { part, host, span: Span { from: at, to } })
-  }
-
-  found
 }
 
 // Returns what was inside a fixture during a span, at every depth.
@@ -329,7 +150,7 @@ pub fn contents(state: State, fixture: Str, during: Span) -> List<Fitting> {
       }
     }
 
-    direct = known.get_or_insert_by(host, () => fittings_in(state, host))
+    direct = known.get_or_insert_by(host, () => placements.fittings_in(state, host))
     for i, fitting in direct {
       invariant every inner: Text {
         every t: Instant {

@@ -8,6 +8,7 @@ import server/verbs { Verbs }
 import ./access { Worker }
 import ./nesting
 import ./paging { Page, Wanted }
+import ./placements
 import ./state { database, Move, Place, State, Tag }
 import ./timeline { Instant }
 import ./whereabouts { place_of }
@@ -146,18 +147,11 @@ fn check_no_loop(state: State, part: Str, at: Instant) {
   }
 }
 
-// Returns the swap that a relamp's added moves belong to. If several swaps relamp one host at one
-// instant, that's the first that was posted, since later ids sort later.
-fn relamping_swap(state: State, host: Place, at: Instant) -> Text {
-  relamps = state.moves.all_with_key(it => it.relamp, (host.key(), at)).values()
-  relamps.map(move => move.swap).min() else panic("the host was relamped then")
-}
-
 // Returns the lamps that a recorded swap's relamps displace, in order of id.
 pub fn displaced_lamps(state: State, swap: Str, at: Instant, moves: [NewMove]) -> List<Text> {
   hosts = Set.of(moves.filter(move => move.is_relamp()).map(move => move.to))
-  own = hosts.keys().filter(host => relamping_swap(state, host, at) == swap)
-  own.flat_map(host => nesting.displaced_from(state, host, at)).sorted()
+  own = hosts.keys().filter(host => placements.relamping_swap(state, host, at) == swap)
+  own.flat_map(host => placements.displaced_from(state, host, at)).sorted()
 }
 
 type Moves = List<NewMove> where 1 <= it.size <= 100, "must have 1 to 100 moves"
@@ -210,12 +204,13 @@ fn list_moves(_: Worker, request: Request, id: Str, wanted: Wanted) -> Page<Move
       .reversed()
       .page(wanted.from, wanted.limit, ((_, at), move) => some((at, move.to)))
 
+    exits = placements.Exits(state)
     var moves = copy state.moves
     for (went_in, host) in posted.items {
-      at = nesting.displaced_at(state, id, host, went_in) else continue
+      at = exits.after(id, host, went_in).displaced_at() else continue
 
       // allow(lost-edit): added moves are never saved
-      moves.insert((id, at), Move { to: :shelf, swap: relamping_swap(state, host, at) })
+      moves.insert((id, at), Move { to: :shelf, swap: placements.relamping_swap(state, host, at) })
     }
 
     page = moves.all().under(id).reversed().page(wanted.from, wanted.limit, ((_, at), move) => {

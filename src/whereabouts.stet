@@ -1,5 +1,5 @@
 // Where the saved moves say that a part was at each instant. Only claims use these definitions,
-// which share no code with the searches in nesting.stet.
+// which share no code with the searches in placements.stet and nesting.stet.
 import ./state { Kind, Move, Place, State }
 import ./timeline { Instant, end_of_time }
 

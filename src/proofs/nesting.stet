@@ -1,30 +1,6 @@
 // The invariants of the searches through modules, and why they're enough.
 part of nesting
 
-// Whether a span is within another, and is only empty if that one is.
-spec fn is_piece_of(span: Span, whole: Span) -> Bool {
-  whole.from <= span.from
-    and span.to <= whole.to
-    and (span.from < span.to or whole.from == whole.to)
-}
-
-// Whether the part was directly in this place all through a span that's within `during`.
-spec fn is_placed(state: State, part: Str, during: Span, place: Place, span: Span) -> Bool {
-  is_piece_of(span, during) and every t: Instant {
-    if span.has(t) { place_of(state, part, t) == place }
-  }
-}
-
-spec fn covers(found: [(Place, Span)], t: Instant) -> Bool {
-  any entry in found { entry.1.has(t) }
-}
-
-spec fn latest_first(found: [(Place, Span)]) -> Bool {
-  every j in 0..found.size {
-    every i in 0..j { found[j].1.to <= found[i].1.from }
-  }
-}
-
 // Whether what `follow` has found and what it has yet to look at are true, and in order of time.
 spec fn is_lined_up(state: State, part: Str, stays: [Stay], waiting: [(Place, Span, Int)]) -> Bool {
   stays_are_true = every stay in stays {
@@ -91,15 +67,6 @@ spec fn is_following(
 ) -> Bool {
   is_lined_up(state, part, stays, waiting) and every t: Instant {
     if during.has(t) { is_pending(waiting, t) or is_settled(state, part, stays, t) }
-  }
-}
-
-// Whether these are just the times that any part was directly in this place.
-spec fn are_fittings_in(fittings: [Fitting], state: State, host: Place) -> Bool {
-  host is :shelf or every part: Text {
-    every t: Instant {
-      lists(fittings, part, t) == (t < end_of_time and place_of(state, part, t) == host)
-    }
   }
 }
 
