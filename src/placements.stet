@@ -37,18 +37,18 @@ fn next_relamp(state: State, host: Place, after: Instant) -> Instant? {
 }
 
 // When a part leaves its host, and whether that's because a relamp displaces it.
-pub data Exit { at: Instant, is_displaced: Bool }
+data Exit { at: Instant, is_displaced: Bool }
 
-pub fn Exit.displaced_at(self) -> Instant? {
+fn Exit.displaced_at(self) -> Instant? {
   if @is_displaced { @at } else { none }
 }
 
 // Finds when parts leave their hosts. It asks once whether the records have any relamp, which saves
 // a search for each move if they don't.
-pub type Exits { state: read State, has_relamps: Bool }
+type Exits { state: read State, has_relamps: Bool }
   claim @has_relamps or every key: (Text, Instant) { @state.moves.row(key)?.is_relamp != true }
 
-pub fn Exits.new(state: State) -> Exits {
+fn Exits.new(state: State) -> Exits {
   has_relamps = not state.moves.all_by(it => it.relamp).limit(1).keys().is_empty()
   Exits { state, has_relamps }
 }
@@ -74,7 +74,7 @@ fn Exits.within(self, part: Str, host: Place, span: Span) -> Exit {
 }
 
 // The same, for a caller that only knows when the part went in.
-pub fn Exits.after(self, part: Str, host: Place, went_in: Instant) -> Exit {
+fn Exits.after(self, part: Str, host: Place, went_in: Instant) -> Exit {
   claim if @state.moves.row((part, went_in))?.to == host and host is not :shelf {
     every t: Instant {
       (result.is_displaced and result.at == t)
@@ -233,4 +233,25 @@ pub fn displaced_from(state: State, host: Place, at: Instant) -> List<Text> {
 pub fn relamping_swap(state: State, host: Place, at: Instant) -> Text {
   relamps = state.moves.all_with_key(it => it.relamp, (host.key(), at)).values()
   relamps.map(move => move.swap).min() else panic("the host was relamped then")
+}
+
+// A move that was posted, or one to the shelf that a relamp added.
+pub data ListedMove { at: Instant, to: Place, swap: Text }
+
+// Returns a part's last `count` moves before this time, or as many as it has, latest first.
+pub fn last_moves(state: State, part: Str, before: Instant, count: Int) -> List<ListedMove> {
+  exits = Exits(state)
+  var moves = List<ListedMove>()
+  for row in state.moves.all().under(part).before((part, before)).reversed() {
+    (went_in, posted) = (row.key().1, row.value())
+    if exits.after(part, posted.to, went_in).displaced_at() is some(at) and at < before {
+      moves.push(ListedMove { at, to: :shelf, swap: relamping_swap(state, posted.to, at) })
+    }
+
+    moves.push(ListedMove { at: went_in, to: posted.to, swap: posted.swap })
+    if moves.size >= count { break }
+  }
+
+  moves.truncate(count)
+  moves
 }

@@ -193,30 +193,32 @@ fn delete(caller: Worker, request: Request, id: Str) -> Response {
 
 data MoveJson is Json { at: Moment, to: Place, swap: Text }
 
+// The store's cursors can only name a saved row, and a page may end at an added move. So this list
+// has its own, which is the part and the time of the page's last move.
+fn cursor(part: Str, at: Instant) -> Text { "{part}.{at}" }
+
+// Returns none for any other text, which then gets the first page, as it does in every list.
+fn cursor_time(part: Str, text: Str) -> Instant? {
+  Instant.of(try (try text.strip_prefix("{part}.")).to_int())
+}
+
 fn list_moves(_: Worker, request: Request, id: Str, wanted: Wanted) -> Page<MoveJson> {
   database.read(request, state => {
     _ = state.part(id)
+    before = cursor_time(id, wanted.from) else timeline.end_of_time
 
-    // An added move comes just above the posted one that it ends, so one page of posted moves
-    // accounts for all the added ones on this page. They go in a copy, which pages both alike.
-    posted = state.moves.all()
-      .under(id)
-      .reversed()
-      .page(wanted.from, wanted.limit, ((_, at), move) => some((at, move.to)))
-
-    exits = placements.Exits(state)
-    var moves = copy state.moves
-    for (went_in, host) in posted.items {
-      at = exits.after(id, host, went_in).displaced_at() else continue
-
-      // allow(lost-edit): added moves are never saved
-      moves.insert((id, at), Move { to: :shelf, swap: placements.relamping_swap(state, host, at) })
+    // One more than a page shows whether there's another.
+    moves = placements.last_moves(state, id, before, wanted.limit + 1)
+    next = if moves.size > wanted.limit {
+      some(cursor(id, moves[wanted.limit - 1].at))
+    } else {
+      none
     }
 
-    page = moves.all().under(id).reversed().page(wanted.from, wanted.limit, ((_, at), move) => {
-      some(MoveJson { at: timeline.moment(at), to: move.to, swap: move.swap })
+    items = moves.first_items(wanted.limit).map(move => {
+      MoveJson { at: timeline.moment(move.at), to: move.to, swap: move.swap }
     })
 
-    paging.reply(page)
+    Page { items, next }
   })
 }
