@@ -12,13 +12,13 @@ import server/saved_state
 import ./access { Role }
 import ./accounts
 import ./fixtures
+import ./handlings
 import ./readings
 import ./parts
 import ./swaps
 import ./rentals
 import ./reports
 import ./state { database }
-import ./storage
 import ./tours
 
 fn add_routes(edit router: http.Router<Text>) {
@@ -39,7 +39,7 @@ fn add_routes(edit router: http.Router<Text>) {
   parts.add_routes(edit router)
   swaps.add_routes(edit router)
   rentals.add_routes(edit router)
-  storage.add_routes(edit router)
+  handlings.add_routes(edit router)
   reports.add_routes(edit router)
   tours.add_routes(edit router)
   router.health("/healthz", () => true)

@@ -1,14 +1,15 @@
-// The routes for rentals, and for the fixtures that leave on them and come back.
+// The routes for rentals, and for the fixtures that leave on them and come back. trips.stet has
+// their rules.
 import error
 import json { Json }
 import server/http { Created, Reply, Request, Response }
 import server/verbs { Verbs }
 import ./access { Worker }
+import ./loads { Load }
 import ./paging { Page, Wanted }
 import ./state { database, Label, Rental, Tag }
-import ./storage
 import ./timeline
-import ./trips
+import ./trips { Direction }
 
 pub fn add_routes(edit router: http.Router<Text>) {
   router.write("POST /rentals", add)
@@ -43,11 +44,6 @@ fn list(_: Worker, request: Request, wanted: Wanted) -> Page<RentalJson> {
   })
 }
 
-pub type Fixtures = List<Tag> where 1 <= it.size <= 1_000, "must have 1 to 1000 fixtures"
-
-// The fixtures that left, came back, or went into or out of storage together.
-pub data Load is Json { at: Moment, fixtures: Fixtures }
-
 fn post_departure(caller: Worker, request: Request, id: Str, load: Load) -> Response {
   post(caller, request, id, load, :out)
 }
@@ -55,8 +51,6 @@ fn post_departure(caller: Worker, request: Request, id: Str, load: Load) -> Resp
 fn post_return(caller: Worker, request: Request, id: Str, load: Load) -> Response {
   post(caller, request, id, load, :back)
 }
-
-type Direction = out | back
 
 fn post(
   caller: Worker,
@@ -68,22 +62,8 @@ fn post(
   database.write(request, caller, (state, tx) => {
     _ = state.rental(rental)
     at = timeline.posted(load.at, tx.now)
-    spec was_possible = trips.are_possible(state) and storage.are_possible(state)
-    for i, fixture in load.fixtures {
-      // Each fixture's entry keeps the records possible, so the whole load does.
-      invariant if was_possible { trips.are_possible(state) and storage.are_possible(state) }
-
-      {
-        match direction {
-          :out => trips.depart(edit state, rental, fixture, at)
-          :back => trips.come_back(edit state, rental, fixture, at)
-        }
-      } catch e {
-        fail error.with_field(e, "fixtures[{i}]")
-      }
-    }
-
-    Created(Load { ..load, at: timeline.moment(at) }).respond()
+    trips.record(edit state, rental, load.fixtures, at, direction)
+    load.created(at)
   })
 }
 

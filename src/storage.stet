@@ -3,26 +3,13 @@
 part proofs/storage
 
 import error
-import json { Json }
-import server/http { Created, Reply, Request, Response }
-import server/verbs { Verbs }
-import ./access { Worker }
 import ./history { in_order, in_spans }
 import ./meter { Mark }
-import ./paging { Page, Wanted }
 import ./readings
-import ./rentals { Load }
-import ./state { database, Handling, State }
+import ./state { Handling, State }
 import ./timeline { Instant, Span, end_of_time }
 import ./trips
 import ./worlds { is_in_storage }
-
-pub fn add_routes(edit router: http.Router<Text>) {
-  router.write("POST /storage/put-aways", post_put_away)
-  router.write("POST /storage/take-outs", post_take_out)
-  router.read("GET /fixtures/:id/storage", list)
-  router.write("DELETE /fixtures/:id/storage/:at", delete)
-}
 
 // Whether every entry is of a registered fixture, and no meter must have run in storage.
 pub spec fn are_possible(state: State) -> Bool {
@@ -158,6 +145,7 @@ pub fn check_meter(state: State, fixture: Str, around: Span) {
   )
 }
 
+// Records a put-away or a take-out of each fixture.
 pub fn record(edit state: State, fixtures: [Text], at: Instant, handling: Handling) {
   claim if succeeds and are_possible(old state) { are_possible(state) }
   claim if succeeds and trips.are_possible(old state) { trips.are_possible(state) }
@@ -227,41 +215,4 @@ pub fn withdraw(edit state: State, fixture: Str, at: Instant) {
   prove if are_possible(before) { worlds.nothing_ran_in_storage(state) } by {
     checking_near_the_change_is_enough(before, state, at)
   }
-}
-
-fn post_put_away(caller: Worker, request: Request, load: Load) -> Response {
-  post(caller, request, load, :put_away)
-}
-
-fn post_take_out(caller: Worker, request: Request, load: Load) -> Response {
-  post(caller, request, load, :take_out)
-}
-
-fn post(caller: Worker, request: Request, load: Load, handling: Handling) -> Response {
-  database.write(request, caller, (state, tx) => {
-    at = timeline.posted(load.at, tx.now)
-    record(edit state, load.fixtures, at, handling)
-    Created(Load { ..load, at: timeline.moment(at) }).respond()
-  })
-}
-
-data EntryJson is Json { at: Moment, kind: Handling }
-
-fn list(_: Worker, request: Request, id: Str, wanted: Wanted) -> Page<EntryJson> {
-  database.read(request, state => {
-    _ = state.fixture(id)
-    rows = state.storage.all().under(id).reversed()
-    page = rows.page(wanted.from, wanted.limit, ((_, at), kind) => {
-      some(EntryJson { at: timeline.moment(at), kind })
-    })
-
-    paging.reply(page)
-  })
-}
-
-fn delete(caller: Worker, request: Request, id: Str, at: Moment) -> Response {
-  database.write(request, caller, (state, _) => {
-    withdraw(edit state, id, error.found(timeline.instant(at)))
-    http.empty(204)
-  })
 }

@@ -126,7 +126,33 @@ pub fn fits(state: State, fixture: Str, departed: Instant, trip: Trip) -> Bool {
   not is_before_a_return(state, fixture, departed)
 }
 
-pub fn depart(edit state: State, rental: Str, fixture: Str, at: Instant) {
+pub type Direction = out | back
+
+// Records a departure or a return of each fixture.
+pub fn record(edit state: State, rental: Str, fixtures: [Text], at: Instant, direction: Direction) {
+  spec was_possible = are_possible(old state) and storage.are_possible(old state)
+  claim if succeeds and was_possible and state.rentals.has(rental) {
+    are_possible(state) and storage.are_possible(state)
+  }
+
+  for i, fixture in fixtures {
+    // Each fixture's entry keeps the records possible, so the whole load does.
+    invariant if was_possible and state.rentals.has(rental) {
+      are_possible(state) and storage.are_possible(state)
+    }
+
+    {
+      match direction {
+        :out => depart(edit state, rental, fixture, at)
+        :back => come_back(edit state, rental, fixture, at)
+      }
+    } catch e {
+      fail error.with_field(e, "fixtures[{i}]")
+    }
+  }
+}
+
+fn depart(edit state: State, rental: Str, fixture: Str, at: Instant) {
   claim if succeeds { state.trips.row((fixture, at))?.rental == rental }
   claim if succeeds and are_possible(old state) and state.rentals.has(rental) {
     are_possible(state)
@@ -178,7 +204,7 @@ spec fn differ_by_return(without: State, added: State, fixture: Str, at: Instant
   }
 }
 
-pub fn come_back(edit state: State, rental: Str, fixture: Str, at: Instant) {
+fn come_back(edit state: State, rental: Str, fixture: Str, at: Instant) {
   claim if succeeds { differ_by_return(old state, state, fixture, at) }
   claim if succeeds and are_possible(old state) { are_possible(state) }
   claim if succeeds and storage.are_possible(old state) { storage.are_possible(state) }

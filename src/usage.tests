@@ -358,8 +358,8 @@ fn post(edit state: State, step: Step) {
       post_swap(edit state, t, together(first, second, third))
     :relamp(t, first, other) => post_swap(edit state, t, pair(first, other), is_relamp: true)
     :unmove(piece, t) => swaps.withdraw(edit state, "{piece} {t}")
-    :depart(light, t, job) => trips.depart(edit state, job.name, light.name, t * hour)
-    :come_back(light, t, job) => trips.come_back(edit state, job.name, light.name, t * hour)
+    :depart(light, t, job) => trips.record(edit state, job.name, ["{light}"], t * hour, :out)
+    :come_back(light, t, job) => trips.record(edit state, job.name, ["{light}"], t * hour, :back)
     :undepart(light, t) => trips.withdraw(edit state, light.name, t * hour)
     :unreturn(light, t) => trips.withdraw_return(edit state, light.name, t * hour)
     :handle(light, t, handling) => storage.record(edit state, ["{light}"], t * hour, handling)
