@@ -145,6 +145,11 @@ pub fn check_meter(state: State, fixture: Str, around: Span) {
   )
 }
 
+// Checks the meter after a change at this time that may have lengthened some storage.
+pub fn check_meter_from(state: State, fixture: Str, at: Instant) {
+  check_meter(state, fixture, until_next_entry(state, fixture, at))
+}
+
 // Records a put-away or a take-out of each fixture.
 pub fn record(edit state: State, fixtures: [Text], at: Instant, handling: Handling) {
   claim if succeeds and are_possible(old state) { are_possible(state) }
@@ -170,15 +175,11 @@ pub fn record(edit state: State, fixtures: [Text], at: Instant, handling: Handli
   // since any other reason for refusing comes first.
   if handling is :put_away {
     for i, fixture in fixtures {
-      check_meter(state, fixture, until_next_entry(state, fixture, at)) catch e {
-        fail error.with_field(e, "fixtures[{i}]")
-      }
+      check_meter_from(state, fixture, at) catch e { fail error.with_field(e, "fixtures[{i}]") }
     }
   }
 
-  prove if are_possible(before) { worlds.nothing_ran_in_storage(state) } by {
-    checking_near_the_change_is_enough(before, state, at)
-  }
+  proof checking_near_the_change_is_enough(before, state, at)
 }
 
 fn add_entry(edit state: State, fixture: Str, at: Instant, handling: Handling) {
@@ -211,8 +212,6 @@ pub fn withdraw(edit state: State, fixture: Str, at: Instant) {
   spec before = state
   if not state.storage.has((fixture, at)) { fail error.not_found() }
   state.storage.remove((fixture, at))
-  check_meter(state, fixture, until_next_entry(state, fixture, at))
-  prove if are_possible(before) { worlds.nothing_ran_in_storage(state) } by {
-    checking_near_the_change_is_enough(before, state, at)
-  }
+  check_meter_from(state, fixture, at)
+  proof checking_near_the_change_is_enough(before, state, at)
 }

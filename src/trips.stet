@@ -107,10 +107,14 @@ fn last_before(state: State, fixture: Str, at: Instant) -> (Instant, Trip)? {
   (departed, trip)
 }
 
-// Returns whether this time is strictly between one of the fixture's departures and its return.
+// Returns the trip, if any, that has this time strictly between its departure and its return.
+fn trip_across(state: State, fixture: Str, at: Instant) -> (Instant, Trip)? {
+  (departed, trip) = try last_before(state, fixture, at)
+  if trip.returned is some(back) and back > at { (departed, trip) } else { none }
+}
+
 pub fn is_before_a_return(state: State, fixture: Str, at: Instant) -> Bool {
-  (_, trip) = last_before(state, fixture, at) else return false
-  trip.returned is some(back) and back > at
+  trip_across(state, fixture, at) is not none
 }
 
 // Returns whether this trip is over by the next departure or put-away, and starts once the one
@@ -124,6 +128,17 @@ pub fn fits(state: State, fixture: Str, departed: Instant, trip: Trip) -> Bool {
   }
 
   not is_before_a_return(state, fixture, departed)
+}
+
+// Adds a trip, or changes its return. No meter needs checking, since a departure can only shorten
+// some storage, and a return neither begins nor ends any. But storage is defined by the table of
+// trips, so even for a return, the prover has to be shown that no meter has lost time.
+fn save(edit state: State, fixture: Str, departed: Instant, take trip: Trip) {
+  claim if storage.are_possible(old state) { storage.are_possible(state) }
+
+  spec before = state
+  state.trips.put((fixture, departed), trip)
+  proof storage.checking_near_the_change_is_enough(before, state, departed)
 }
 
 pub type Direction = out | back
@@ -160,7 +175,6 @@ fn depart(edit state: State, rental: Str, fixture: Str, at: Instant) {
 
   claim if succeeds and storage.are_possible(old state) { storage.are_possible(state) }
 
-  spec before = state
   _ = state.fixture(fixture)
   if state.trips.has((fixture, at)) {
     fail error.conflict(
@@ -174,22 +188,17 @@ fn depart(edit state: State, rental: Str, fixture: Str, at: Instant) {
   }
 
   var trip = Trip { rental }
-  if last_before(state, fixture, at) is some((departed, earlier))
-      and earlier.returned is some(back)
-      and back > at {
+  if trip_across(state, fixture, at) is some((departed, earlier)) {
     if earlier.rental != rental {
       fail error.conflict("the fixture was out on another rental at that time", code: "already_out")
     }
 
     // Had this departure been posted on time, that return would have been its own.
-    trip.returned = back
-    state.trips.put((fixture, departed), Trip { rental })
+    trip.returned = earlier.returned
+    save(edit state, fixture, departed, Trip { rental })
   }
 
-  state.trips.insert((fixture, at), trip)
-  prove if storage.are_possible(before) { worlds.nothing_ran_in_storage(state) } by {
-    storage.checking_near_the_change_is_enough(before, state, at)
-  }
+  save(edit state, fixture, at, trip)
 }
 
 // Whether one state is the other with a return at this time added to one of the fixture's trips.
@@ -209,7 +218,6 @@ fn come_back(edit state: State, rental: Str, fixture: Str, at: Instant) {
   claim if succeeds and are_possible(old state) { are_possible(state) }
   claim if succeeds and storage.are_possible(old state) { storage.are_possible(state) }
 
-  spec before = state
   _ = state.fixture(fixture)
   not_out = error.conflict("the fixture wasn't out on this rental at that time", code: "not_out")
   (departed, trip) = last_before(state, fixture, at) else fail not_out
@@ -226,10 +234,7 @@ fn come_back(edit state: State, rental: Str, fixture: Str, at: Instant) {
   }
 
   if latest_end(state, fixture, departed) < at { fail not_out }
-  state.trips.put((fixture, departed), Trip { ..trip, returned: at })
-  prove if storage.are_possible(before) { worlds.nothing_ran_in_storage(state) } by {
-    storage.checking_near_the_change_is_enough(before, state, at)
-  }
+  save(edit state, fixture, departed, Trip { ..trip, returned: at })
 }
 
 pub fn withdraw_return(edit state: State, fixture: Str, at: Instant) {
@@ -242,13 +247,9 @@ pub fn withdraw_return(edit state: State, fixture: Str, at: Instant) {
     succeeds == any departed: Instant { (old state).trips.row((fixture, departed))?.returned == at }
   }
 
-  spec before = state
   (departed, trip) = error.found(last_before(state, fixture, at))
   if trip.returned != at { fail error.not_found() }
-  state.trips.put((fixture, departed), Trip { ..trip, returned: none })
-  prove if storage.are_possible(before) { worlds.nothing_ran_in_storage(state) } by {
-    storage.checking_near_the_change_is_enough(before, state, at)
-  }
+  save(edit state, fixture, departed, Trip { ..trip, returned: none })
 }
 
 // Withdraws the departure at this time. Its return goes too, unless the fixture was still out on
@@ -270,10 +271,8 @@ pub fn withdraw(edit state: State, fixture: Str, at: Instant) {
   }
 
   // It may have been all that ended some storage.
-  storage.check_meter(state, fixture, storage.until_next_entry(state, fixture, at))
-  prove if storage.are_possible(before) { worlds.nothing_ran_in_storage(state) } by {
-    storage.checking_near_the_change_is_enough(before, state, at)
-  }
+  storage.check_meter_from(state, fixture, at)
+  proof storage.checking_near_the_change_is_enough(before, state, at)
 }
 
 // Returns the rental that the fixture is still out on.

@@ -36,14 +36,17 @@ spec fn may_lengthen_storage(before: State, after: State, fixture: Str, at: Inst
     or (before.trips.row((fixture, at)) is not none and after.trips.row((fixture, at)) is none)
 }
 
+// A change at one time leaves every meter enough time, if each fixture whose storage may have grown
+// was checked from then until its next entry.
 pub proof fn checking_near_the_change_is_enough(before: State, after: State, at: Instant) {
-  require worlds.nothing_ran_in_storage(before), differ_only_at(before, after, at)
+  require differ_only_at(before, after, at)
   require every fixture: Text {
     not may_lengthen_storage(before, after, fixture, at) or had_time_from(after, fixture, at)
   }
 
-  claim worlds.nothing_ran_in_storage(after)
+  claim if worlds.nothing_ran_in_storage(before) { worlds.nothing_ran_in_storage(after) }
 
+  if not worlds.nothing_ran_in_storage(before) { return }
   prove every fixture: Text {
     every earlier: Mark {
       every later: Mark {
