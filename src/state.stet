@@ -46,6 +46,8 @@ pub fn Place.key(self) -> Text {
   }
 }
 
+// Each of the four tables of entries has a `time` index. Their keys begin with a fixture or a part,
+// so without it, clock.stet would read every row to find the latest entry, before every report.
 pub data ReadingIndexes { time: store.Index<Int> }
 
 ReadingIndexes is store.Indexes<(Text, Instant), meter.Event> {
@@ -77,7 +79,7 @@ pub data Rental { customer: Label }
 // One fixture's time away on a rental.
 pub data Trip { rental: Text, returned: Instant? = none }
 
-// The time of its return, or of its departure if it has none.
+// The time of its return, or of its departure if it has none, which is its key in the `time` index.
 pub fn Trip.last_entry(self, departed: Instant) -> Instant { max(departed, @returned else 0) }
 
 pub data TripIndexes { rental: store.Index<Text>, time: store.Index<Int> }
@@ -149,98 +151,117 @@ pub fn State.can_hold_parts(self, place: Place) -> Bool {
   }
 }
 
-// Whether the meter had time for its readings, after an entry that may have lengthened some
-// storage.
-fn State.had_time_from(self, fixture: Str, at: Instant) -> Bool {
-  storage.overrun(self, fixture, storage.until_next_entry(self, fixture, at)) is none
-}
-
 pub State is saved_state.Stored {
   keeps_members = true
 
   // The routes refuse these cases themselves, with a reason. This is for the day that one forgets.
   fn rules(before: State, after: State, edit tx: Tx) {
-    // A new table won't compile until it's listed here.
-    State {
-      fixtures,
-      parts,
-      rentals,
-      readings: entries,
-      moves,
-      trips: journeys,
-      storage: handled,
-    } = after
+    // A new table won't compile until it's listed here, so that it isn't left without a rule.
+    State { fixtures: _, parts: _, rentals: _, readings: _, moves: _, trips: _, storage: _ } = after
 
-    fixtures_stay = fixtures.all_changes(before.fixtures, (_, _, fixture) => fixture is not none)
-    kept_fixtures_stay = tx.keeps_rule("a fixture is never removed", fixtures_stay)
-    proved require kept_fixtures_stay
+    kept_fixtures = tx.keeps_rule("a fixture is never removed", fixtures_stay(before, after))
+    proved require kept_fixtures
 
-    rentals_stay = rentals.all_changes(before.rentals, (_, _, rental) => rental is not none)
-    kept_rentals_stay = tx.keeps_rule("a rental is never removed", rentals_stay)
-    proved require kept_rentals_stay
+    kept_rentals = tx.keeps_rule("a rental is never removed", rentals_stay(before, after))
+    proved require kept_rentals
 
-    parts_stay = parts.all_changes(before.parts, (_, old_part, new_part) => {
-      old_part is none or (new_part?.kind == old_part?.kind and tx.role >= Role.manager.rank)
-    })
+    kept_parts = tx.keeps_rule(
+      "a part keeps its kind, and only a manager corrects its figures",
+      parts_stay(before, after, tx.role),
+    )
+    proved require kept_parts
 
-    kept_parts_stay =
-      tx.keeps_rule("a part keeps its kind, and only a manager corrects its figures", parts_stay)
-    proved require kept_parts_stay
+    readings_ok = readings_agree(before, after)
+    tx.guard_rule("a fixture's readings agree with each other", readings_ok)
 
-    readings_agree = entries.all_changes(before.readings, ((fixture, at), _, _) => {
-      fixtures.has(fixture) and readings.disagreement(after, fixture, at) is none
-    })
+    moves_ok = moves_are_possible(before, after)
+    tx.guard_rule("a part moves to a real place that isn't inside itself", moves_ok)
 
-    tx.guard_rule("a fixture's readings agree with each other", readings_agree)
+    trips_ok = trips_fit(before, after)
+    tx.guard_rule("a fixture is out on one rental at a time", trips_ok)
 
-    moves_are_possible = moves.all_changes(before.moves, ((part, at), _, move) => {
-      if move is some(made) and not (parts.has(part) and after.can_hold_parts(made.to)) {
-        return false
-      }
+    storage_ok = storage_fits(before, after)
+    tx.guard_rule("a fixture isn't put away while it's out on a rental", storage_ok)
 
-      not nesting.makes_a_loop(after, part, at)
-    })
-
-    tx.guard_rule("a part moves to a real place that isn't inside itself", moves_are_possible)
-
-    trips_fit = journeys.all_changes(before.trips, ((fixture, departed), _, new_trip) => {
-      trip = new_trip else return true
-      fixtures.has(fixture)
-        and rentals.has(trip.rental)
-        and trips.fits(after, fixture, departed, trip)
-    })
-
-    tx.guard_rule("a fixture is out on one rental at a time", trips_fit)
-
-    storage_fits = handled.all_changes(before.storage, ((fixture, at), _, handling) => {
-      if handling != :put_away { return fixtures.has(fixture) }
-      fixtures.has(fixture)
-        and not journeys.has((fixture, at))
-        and not trips.is_before_a_return(after, fixture, at)
-    })
-
-    tx.guard_rule("a fixture isn't put away while it's out on a rental", storage_fits)
-
-    // Only these changes can leave a meter short of time.
-    meters_had_time = entries.all_changes(before.readings, ((fixture, at), _, _) => {
-      storage.overrun(after, fixture, Span { from: at, to: at }) is none
-    })
-      and handled.all_changes(before.storage, ((fixture, at), _, handling) => {
-        handling == :take_out or after.had_time_from(fixture, at)
-      })
-      and journeys.all_changes(before.trips, ((fixture, at), _, trip) => {
-        trip is not none or after.had_time_from(fixture, at)
-      })
-
-    tx.guard_rule("no meter runs in storage", meters_had_time)
+    meters_ok = meters_had_time(before, after)
+    tx.guard_rule("no meter runs in storage", meters_ok)
 
     // No route can take possible records to impossible ones, or set off a guard on the way.
     if not tx.skips_proof {
       proved require if before.is_possible() { after.is_possible() }
-      proved require if before.is_possible() { readings_agree and moves_are_possible and trips_fit }
-      proved require if before.is_possible() { storage_fits and meters_had_time }
+      proved require if before.is_possible() { readings_ok and moves_ok and trips_ok }
+      proved require if before.is_possible() { storage_ok and meters_ok }
     }
   }
+}
+
+fn fixtures_stay(before: State, after: State) -> Bool {
+  after.fixtures.all_changes(before.fixtures, (_, _, fixture) => fixture is not none)
+}
+
+fn rentals_stay(before: State, after: State) -> Bool {
+  after.rentals.all_changes(before.rentals, (_, _, rental) => rental is not none)
+}
+
+// `rank` is that of the role of whoever made the change.
+fn parts_stay(before: State, after: State, rank: Int) -> Bool {
+  after.parts.all_changes(before.parts, (_, old_part, new_part) => {
+    old_part is none or (new_part?.kind == old_part?.kind and rank >= Role.manager.rank)
+  })
+}
+
+fn readings_agree(before: State, after: State) -> Bool {
+  after.readings.all_changes(before.readings, ((fixture, at), _, _) => {
+    after.fixtures.has(fixture) and readings.disagreement(after, fixture, at) is none
+  })
+}
+
+fn moves_are_possible(before: State, after: State) -> Bool {
+  after.moves.all_changes(before.moves, ((part, at), _, move) => {
+    if move is some(made) and not (after.parts.has(part) and after.can_hold_parts(made.to)) {
+      return false
+    }
+
+    not nesting.makes_a_loop(after, part, at)
+  })
+}
+
+fn trips_fit(before: State, after: State) -> Bool {
+  after.trips.all_changes(before.trips, ((fixture, departed), _, new_trip) => {
+    trip = new_trip else return true
+    after.fixtures.has(fixture)
+      and after.rentals.has(trip.rental)
+      and trips.fits(after, fixture, departed, trip)
+  })
+}
+
+fn storage_fits(before: State, after: State) -> Bool {
+  after.storage.all_changes(before.storage, ((fixture, at), _, handling) => {
+    if handling != :put_away { return after.fixtures.has(fixture) }
+    after.fixtures.has(fixture)
+      and not after.trips.has((fixture, at))
+      and not trips.is_before_a_return(after, fixture, at)
+  })
+}
+
+// A meter can only be left short of time by a change to its readings, or by one that may lengthen
+// some storage, which a take-out or a departure never does.
+fn meters_had_time(before: State, after: State) -> Bool {
+  after.readings.all_changes(before.readings, ((fixture, at), _, _) => {
+    storage.overrun(after, fixture, Span { from: at, to: at }) is none
+  })
+    and after.storage.all_changes(before.storage, ((fixture, at), _, handling) => {
+      handling == :take_out or after.had_time_from(fixture, at)
+    })
+    and after.trips.all_changes(before.trips, ((fixture, at), _, trip) => {
+      trip is not none or after.had_time_from(fixture, at)
+    })
+}
+
+// Whether the meter had time for its readings, after an entry that may have lengthened some
+// storage.
+fn State.had_time_from(self, fixture: Str, at: Instant) -> Bool {
+  storage.overrun(self, fixture, storage.until_next_entry(self, fixture, at)) is none
 }
 
 // Whether all that the records say could be true. The rules only look at the rows around a change,
