@@ -301,38 +301,34 @@ pub spec fn is_all_possible(
   }
 }
 
-// This is `now`, unless the clock has been set back to before the last mark.
-pub spec fn horizon(marks: [Mark], now: Int) -> Int { max(now, marks.last()?.at else 0) }
-
 // Returns how long a part ran in a fixture that has these marks, if it was fitted during `spans`.
 // The fixture could only run during `unstored`, which has to include all of `spans`. From the last
 // mark until `now`, it may have been on or off. Earlier marks may be left out, so long as one
 // that's listed is from before the part was fitted.
 pub fn credit(marks: [Mark], spans: [Span], unstored: [Span], now: Instant) -> Range {
   proved require in_order(unstored) and lie_within(spans, unstored)
+  proved require every mark in marks { mark.at <= now }
   require every i in 1..marks.size { marks[i - 1].at < marks[i].at }
   require every i in 1..spans.size { spans[i - 1].to <= spans[i].from }
 
   // Whenever the fixture really ran, the part's true hours are in the range.
   claim every on: History {
     if explains(on, marks, spans, unstored) {
-      result.low <= part_time(on, spans, 0, horizon(marks, now)) <= result.high
+      result.low <= part_time(on, spans, 0, now) <= result.high
     }
   }
 
   // The range is no wider than that, since every figure in it is one that the readings allow.
-  claim if all_agree(marks, unstored) {
-    is_all_possible(result, marks, spans, unstored, horizon(marks, now))
-  }
+  claim if all_agree(marks, unstored) { is_all_possible(result, marks, spans, unstored, now) }
 
   // `unmetered` is the fitted time that no pair of readings covers, less any that the first reading
   // rules out. The meters counted the rest of `high`.
   claim result.unmetered + too_long_for_first(marks, spans)
-    == time_in_spans(spans, 0, horizon(marks, now)) - fitted_while_metered(marks, spans, marks.size)
+    == time_in_spans(spans, 0, now) - fitted_while_metered(marks, spans, marks.size)
   claim result.high - result.unmetered <= counted_near_part(marks, spans, marks.size)
 
   // A part gains hours only while it's fitted.
-  claim 0 <= result.low and result.high <= time_in_spans(spans, 0, horizon(marks, now))
+  claim 0 <= result.low and result.high <= time_in_spans(spans, 0, now)
 
   // No replacement takes away the hours that an earlier meter counted.
   claim result.low >= counted_while_fitted(marks, spans, unstored, marks.size)
@@ -383,11 +379,9 @@ pub fn credit(marks: [Mark], spans: [Span], unstored: [Span], now: Instant) -> R
     from = mark.at
   }
 
-  whole = extend(total, spans, unstored, from, max(now, from), none)
-  prove if all_agree(marks, unstored) {
-    is_all_possible(whole, marks, spans, unstored, max(now, from))
-  } by {
-    stays_possible(total, whole, marks, marks, spans, unstored, from, max(now, from), none)
+  whole = extend(total, spans, unstored, from, now, none)
+  prove if all_agree(marks, unstored) { is_all_possible(whole, marks, spans, unstored, now) } by {
+    stays_possible(total, whole, marks, marks, spans, unstored, from, now, none)
   }
 
   whole

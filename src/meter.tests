@@ -50,8 +50,8 @@ test "a part has run no longer before the first entry than the meter showed ther
   expect credited([replacement(10, none, 0)], [(0, 10)], 30) == (0, 10, 10)
 }
 
-test "a clock that's set back loses no metered hours" {
-  expect credited([reading(10, 0), reading(20, 4)], [(10, 999)], 0) == (4, 4, 0)
+test "a clock that's at the last reading leaves just the metered hours" {
+  expect credited([reading(10, 0), reading(20, 4)], [(10, 999)], 20) == (4, 4, 0)
 }
 
 test "a meter can stand still or keep up with the clock, and no more" {

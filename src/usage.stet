@@ -5,7 +5,7 @@ part proofs/usage
 
 import ./history { History, part_time }
 import ./hours { Range, in_ms }
-import ./meter { Mark, horizon }
+import ./meter { Mark }
 import ./nesting { Stay, has_stay }
 import ./readings
 import ./state { Part, State }
@@ -49,6 +49,7 @@ spec fn is_range_in_fixture(
 
 // Returns one fixture's running time during these spans, which are in order.
 fn in_fixture(state: State, fixture: Str, spans: [Span], now: Instant) -> Range {
+  proved require not is_behind(state, now)
   claim is_range_in_fixture(result, state, fixture, spans, now)
 
   whole = Span { from: spans[0].from, to: spans[spans.size - 1].to }

@@ -51,13 +51,6 @@ pub spec fn unstored_time(state: State, fixture: Str, from: Int, to: Int) -> Int
     + if is_in_storage(state, fixture, to - 1) { 0 } else { 1 }
 }
 
-// Whether this time has gone by. A later reading shows that it has, even if the clock is set back.
-pub spec fn is_past(state: State, fixture: Str, t: Int, now: Instant) -> Bool {
-  t < now or any later: Instant {
-    t < later and state.readings.row((fixture, later)) is not none
-  }
-}
-
 // Whether the records have an entry of any kind that's dated at this time.
 pub spec fn has_entry_at(state: State, t: Instant) -> Bool {
   // A new table won't compile until it's listed here.
@@ -96,9 +89,7 @@ pub spec fn fits_readings(on: History, state: State, fixture: Str, now: Instant)
   }
 
   meter_agrees and meter_has_room and every t: Int {
-    if on.has(t) {
-      is_past(state, fixture, t, now) and not is_in_storage(state, fixture, t)
-    }
+    if on.has(t) { t < now and not is_in_storage(state, fixture, t) }
   }
 }
 
@@ -180,7 +171,7 @@ pub spec fn nothing_ran_in_storage(state: State) -> Bool {
 
 // Readings that agree could really have happened, so a claim about the worlds that fit isn't empty.
 pub proof fn some_world_fits(state: State, now: Instant) {
-  require readings_agree(state), nothing_ran_in_storage(state)
+  require readings_agree(state), nothing_ran_in_storage(state), not is_behind(state, now)
   claim any world: World { world.fits(state, now) }
 
   fixtures = state.readings.entries().map(row => row.0.0)

@@ -47,7 +47,7 @@ proof fn fits_nearby(
   require surround(marks, spans, unstored, state, fixture, whole),
     fits_readings(on, state, fixture, now)
   claim meter.explains(on, marks, spans, unstored) and meter.all_agree(marks, unstored)
-  claim part_time(on, spans, 0, end_of_time) == part_time(on, spans, 0, horizon(marks, now))
+  claim part_time(on, spans, 0, end_of_time) == part_time(on, spans, 0, now)
 
   prove every i in 1..marks.size {
     history.runs_only_in(on, unstored, marks[i - 1].at, marks[i].at)
@@ -57,7 +57,7 @@ proof fn fits_nearby(
   }
 
   if meter.predates(spans, marks) { prove worlds.is_first(state, fixture, marks[0]) }
-  nothing_runs_later(on, spans, horizon(marks, now), end_of_time)
+  nothing_runs_later(on, spans, now, end_of_time)
 }
 
 // It still fits all of them after a change that the nearby ones allow.
@@ -75,7 +75,7 @@ proof fn still_fits(
   require surround(marks, spans, unstored, state, fixture, whole),
     fits_readings(rest, state, fixture, now)
   require meter.explains(on, marks, spans, unstored),
-    meter.same_elsewhere(on, rest, marks, spans, unstored, horizon(marks, now))
+    meter.same_elsewhere(on, rest, marks, spans, unstored, now)
   claim fits_readings(on, state, fixture, now)
 
   prove every first: Mark {
@@ -119,17 +119,15 @@ proof fn nearby_marks_are_enough(
   whole: Span,
   now: Instant,
 ) {
-  spec to = horizon(marks, now)
-
   require surround(marks, spans, unstored, state, fixture, whole)
   require every on: History {
     if meter.explains(on, marks, spans, unstored) {
-      range.low <= part_time(on, spans, 0, to) <= range.high
+      range.low <= part_time(on, spans, 0, now) <= range.high
     }
   }
 
   require if meter.all_agree(marks, unstored) {
-    meter.is_all_possible(range, marks, spans, unstored, to)
+    meter.is_all_possible(range, marks, spans, unstored, now)
   }
 
   claim is_range_in_fixture(range, state, fixture, spans, now)
@@ -138,7 +136,7 @@ proof fn nearby_marks_are_enough(
     if fits_readings(on, state, fixture, now) {
       meter.explains(on, marks, spans, unstored)
         and meter.all_agree(marks, unstored)
-        and part_time(on, spans, 0, end_of_time) == part_time(on, spans, 0, to)
+        and part_time(on, spans, 0, end_of_time) == part_time(on, spans, 0, now)
     }
   } by {
     fits_nearby(on, marks, spans, unstored, state, fixture, whole, now)
@@ -153,7 +151,7 @@ proof fn nearby_marks_are_enough(
   } by {
     prove every on: History {
       if meter.explains(on, marks, spans, unstored)
-          and meter.same_elsewhere(on, rest, marks, spans, unstored, to) {
+          and meter.same_elsewhere(on, rest, marks, spans, unstored, now) {
         fits_readings(on, state, fixture, now)
       }
     } by {

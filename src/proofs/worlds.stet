@@ -75,12 +75,10 @@ spec fn fits_pair(on: History, state: State, fixture: Str, earlier: Mark, later:
 proof fn sample_history_fits(state: State, fixture: Text, to: Instant, now: Instant) {
   spec on = sample_history(state, fixture, to)
 
-  require readings_agree(state), nothing_ran_in_storage(state)
+  require readings_agree(state), nothing_ran_in_storage(state), not is_behind(state, now)
 
   claim every t: Int {
-    if on.has(t) {
-      is_past(state, fixture, t, now) and not is_in_storage(state, fixture, t)
-    }
+    if on.has(t) { t < now and not is_in_storage(state, fixture, t) }
   }
 
   claim every first: Mark {
