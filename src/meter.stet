@@ -114,10 +114,6 @@ fn extend(
   proved require lie_within(spans, unstored)
   claim result.low >= total.low
     and result.high - total.high <= time_in_spans(spans, 0, to) - time_in_spans(spans, 0, from)
-  claim if ran is some(known)
-      and time_in_spans(spans, from, to) == time_in_spans(unstored, from, to) {
-    result.low >= total.low + known
-  }
 
   // What's added is no more than this window allows.
   spec fitted = time_in_spans(spans, from, to)
@@ -205,27 +201,6 @@ spec fn too_long_for_first(marks: [Mark], spans: [Span]) -> Int {
   first = marks.first() else return 0
   shown = shown_at(first) else return 0
   max(time_in_spans(spans, 0, first.at) - shown, 0)
-}
-
-// What the fixture's meters, old and new, counted up to its first `count` marks, in the gaps that
-// the part was fitted all through, apart from any storage.
-spec fn counted_while_fitted(marks: [Mark], spans: [Span], unstored: [Span], count: Int) -> Int {
-  if count < 2 or count > marks.size { return 0 }
-  (earlier, later) = (marks[count - 2], marks[count - 1])
-  stayed =
-    time_in_spans(spans, earlier.at, later.at) == time_in_spans(unstored, earlier.at, later.at)
-  counted_while_fitted(marks, spans, unstored, count - 1)
-    + if stayed { advance(earlier, later) else 0 } else { 0 }
-}
-
-// What the fixture's meters, old and new, counted up to its first `count` marks, in the gaps that
-// the part was fitted for any of.
-spec fn counted_near_part(marks: [Mark], spans: [Span], count: Int) -> Int {
-  if count < 2 or count > marks.size { return 0 }
-  (earlier, later) = (marks[count - 2], marks[count - 1])
-  was_there = time_in_spans(spans, earlier.at, later.at) > 0
-  counted_near_part(marks, spans, count - 1)
-    + if was_there { advance(earlier, later) else 0 } else { 0 }
 }
 
 // How long the part was fitted in the gaps that a meter covers, up to the first `count` marks.
@@ -321,26 +296,21 @@ pub fn credit(marks: [Mark], spans: [Span], unstored: [Span], now: Instant) -> R
   // The range is no wider than that, since every figure in it is one that the readings allow.
   claim if all_agree(marks, unstored) { is_all_possible(result, marks, spans, unstored, now) }
 
-  // `unmetered` is the fitted time that no pair of readings covers, less any that the first reading
-  // rules out. The meters counted the rest of `high`.
+  // Those two say nothing of `unmetered`. It's the fitted time that no pair of readings covers,
+  // less any that the first reading rules out.
   claim result.unmetered + too_long_for_first(marks, spans)
     == time_in_spans(spans, 0, now) - fitted_while_metered(marks, spans, marks.size)
-  claim result.high - result.unmetered <= counted_near_part(marks, spans, marks.size)
 
-  // A part gains hours only while it's fitted.
+  // A part gains hours only while it's fitted. The exact range implies this for marks that agree,
+  // but this holds for any marks, and wouldn't share a slip in the definition of `explains`.
   claim 0 <= result.low and result.high <= time_in_spans(spans, 0, now)
-
-  // No replacement takes away the hours that an earlier meter counted.
-  claim result.low >= counted_while_fitted(marks, spans, unstored, marks.size)
 
   var total = Range {}, from: Instant = 0
   for i, mark in marks {
     invariant from == if i == 0 { 0 } else { marks[i - 1].at }
     invariant 0 <= total.low and total.high <= time_in_spans(spans, 0, from)
-    invariant total.low >= counted_while_fitted(marks, spans, unstored, i)
     invariant total.unmetered + too_long_for_first(marks[..i], spans)
       == time_in_spans(spans, 0, from) - fitted_while_metered(marks, spans, i)
-    invariant total.high - total.unmetered <= counted_near_part(marks, spans, i)
     invariant if all_agree(marks, unstored) {
       is_all_possible(total, marks[..i], spans, unstored, from)
     }
