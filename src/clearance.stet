@@ -1,5 +1,6 @@
 // Decides whether a fixture's parts can last through a tour.
 import json { Json }
+import ./history { exact_ms }
 import ./hours { Figure, Figures, Hours, Range }
 import ./state { Kind }
 
@@ -21,15 +22,15 @@ pub data Clearance { verdict: Verdict, missing: List<Kind>, parts: List<PartChec
 
 // Whether a part that has run this many milliseconds would still be within its life after the tour.
 spec fn survives(life: Hours, used: Int, tour: Hours) -> Bool {
-  used + tour.units * 36_000 <= life.units * 36_000
+  used + exact_ms(tour) <= exact_ms(life)
 }
 
 // Whether a line of the answer is about this part, and says just what life it's sure to have left.
 spec fn describes(check: PartCheck, wear: Wear, tour: Hours) -> Bool {
-  left = wear.life.units * 36_000 - wear.used.high
+  left = exact_ms(wear.life) - wear.used.high
   check.id == wear.part
     and check.lasts == survives(wear.life, wear.used.high, tour)
-    and check.hours_left.units * 36_000 <= left < (check.hours_left.units + 1) * 36_000
+    and 0 <= left - exact_ms(check.hours_left) < exact_ms(0.01)
 }
 
 fn check_part(wear: Wear, tour: Hours) -> PartCheck {

@@ -1,8 +1,13 @@
 // What really happened, which the service never knows and only claims speak of.
+import ./hours { Figure }
 import ./timeline { Instant, Span }
 
 // The milliseconds in which a fixture was running. A plain Set only has room for 1,193 hours.
 pub type History = SpecSet<Int>
+
+// Hours in milliseconds. A Figure's units are hundredths of an hour, of 36,000 ms each. Claims use
+// this and not the code's `ms_per_hundredth`, so that a slip in that can't change both.
+pub spec fn exact_ms(hours: Figure) -> Int { hours.units * 36_000 }
 
 pub spec fn in_spans(spans: [Span], t: Int) -> Bool {
   any span in spans { span.from <= t < span.to }

@@ -1,5 +1,6 @@
 // Amounts of running time.
 import json { Json }
+import ./history { exact_ms }
 
 // Hours that were worked out, which have no limit and may be negative.
 pub type Figure = Decimal(2)
@@ -7,6 +8,7 @@ pub type Figure = Decimal(2)
 // Hours that were posted, such as what a meter shows or a part's rated life.
 pub type Hours = Figure where 0 <= it <= 10_000_000
 
+// Claims have their own copy of this, in `history.exact_ms`.
 const ms_per_hundredth = 36_000
 
 pub fn in_ms(hours: Hours) -> Int {
@@ -27,8 +29,8 @@ pub data Figures is Json { low: Figure, high: Figure, unmetered: Figure }
 
 // Rounds outward, so that whatever was in the range still is.
 pub fn Range.figures(self) -> Figures {
-  claim result.low.units * 36_000 <= @low < (result.low.units + 1) * 36_000
-  claim (result.high.units - 1) * 36_000 < @high <= result.high.units * 36_000
+  claim 0 <= @low - exact_ms(result.low) < exact_ms(0.01)
+  claim 0 <= exact_ms(result.high) - @high < exact_ms(0.01)
 
   Figures {
     low: Figure.units(@low.floor_div(ms_per_hundredth)),

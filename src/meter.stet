@@ -2,7 +2,8 @@
 part proofs/meter
 
 import ./history {
-  History, time_in_spans, fixture_time, in_order, in_spans, lie_within, part_time, runs_only_in,
+  History, exact_ms, fixture_time, in_order, in_spans, lie_within, part_time, runs_only_in,
+  time_in_spans,
 }
 import ./hours { Hours, Range, in_ms }
 import ./timeline { Instant, Span }
@@ -143,18 +144,17 @@ fn extend(
   total.plus(share(time_within(unstored, from, to), time_within(spans, from, to), ran))
 }
 
-// How far one meter moved between two neighboring marks. Hours are in hundredths, of 36,000 ms
-// each.
+// How far one meter moved between two neighboring marks.
 pub spec fn advance(earlier: Mark, later: Mark) -> Int? {
   start = match earlier.event {
-    :reading(hours) => hours.units
-    :replacement(change) => change.new_hours.units
+    :reading(hours) => exact_ms(hours)
+    :replacement(change) => exact_ms(change.new_hours)
   }
 
   match later.event {
-    :reading(hours) => (hours.units - start) * 36_000
+    :reading(hours) => exact_ms(hours) - start
     :replacement(change) => if change.old_hours is some(hours) {
-      (hours.units - start) * 36_000
+      exact_ms(hours) - start
     } else {
       none
     }
@@ -164,12 +164,8 @@ pub spec fn advance(earlier: Mark, later: Mark) -> Int? {
 // All that a meter had counted when it reached this mark, if it could be read.
 pub spec fn shown_at(mark: Mark) -> Int? {
   match mark.event {
-    :reading(hours) => hours.units * 36_000
-    :replacement(change) => if change.old_hours is some(hours) {
-      hours.units * 36_000
-    } else {
-      none
-    }
+    :reading(hours) => exact_ms(hours)
+    :replacement(change) => if change.old_hours is some(hours) { exact_ms(hours) } else { none }
   }
 }
 

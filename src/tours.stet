@@ -7,6 +7,7 @@ import server/verbs { Verbs }
 import ./access { Manager }
 import ./clearance { Clearance, PartCheck, Verdict, Wear }
 import ./clock { Present }
+import ./history { exact_ms }
 import ./hours { Hours }
 import ./nesting
 import ./paging { Page, Wanted }
@@ -23,7 +24,7 @@ pub fn add_routes(edit router: http.Router<Text>) { router.read("GET /reports/to
 // Whether the tour would really take this part past its life. An unregistered part has none.
 spec fn wears_out(world: World, state: State, id: Str, tour: Hours) -> Bool {
   part = state.parts.row(id) else return true
-  usage.true_time(world, state, id, part) + tour.units * 36_000 > part.life_hours.units * 36_000
+  usage.true_time(world, state, id, part) + exact_ms(tour) > exact_ms(part.life_hours)
 }
 
 // Whether that happens in some world that fits the readings.

@@ -3,7 +3,7 @@
 // them, so every caller has to show that no entry is later than `now`.
 part proofs/usage
 
-import ./history { History, part_time }
+import ./history { History, exact_ms, part_time }
 import ./hours { Range, in_ms }
 import ./meter { Mark }
 import ./nesting { Stay, has_stay }
@@ -141,7 +141,7 @@ fn during_each(state: State, labeled: [(Text, Stay)], now: Instant) -> Map<Text,
 
 // All that a part has really run in this world, in milliseconds.
 pub spec fn true_time(world: World, state: State, id: Str, part: Part) -> Int {
-  part.prior_hours.units * 36_000 + world.running_time(state, id, end_of_time)
+  exact_ms(part.prior_hours) + world.running_time(state, id, end_of_time)
 }
 
 spec fn could_be_true_time(ran: Int, state: State, id: Str, part: Part, now: Instant) -> Bool {
@@ -167,7 +167,7 @@ pub fn lifetime(state: State, id: Str, part: Part, now: Instant) -> Range {
 
   // Time in a stored fixture adds nothing, even to the highest figure.
   claim if any world: World { world.fits(state, now) } {
-    result.high <= part.prior_hours.units * 36_000 + worlds.time_in_service(state, id, end_of_time)
+    result.high <= exact_ms(part.prior_hours) + worlds.time_in_service(state, id, end_of_time)
   }
 
   (prior, stays) = (in_ms(part.prior_hours), nesting.stays(state, id))

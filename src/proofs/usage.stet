@@ -369,7 +369,7 @@ proof fn prior_hours_are_added(
   part: Part,
   now: Instant,
 ) {
-  spec prior = part.prior_hours.units * 36_000
+  spec prior = exact_ms(part.prior_hours)
 
   require nesting.are_stays_of(stays, state, id, timeline.all_time)
   require is_range_during(gained, state, stays, fixtures_of(stays), now)
