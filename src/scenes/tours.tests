@@ -1,14 +1,39 @@
 // A tour's verdict by the life that's left, and which fixtures it lists.
 import server/scenarios { Reply, wait }
 import ../main { with_server }
-import ./entries { come_back, depart, read_meter, swap_parts, withdraw }
+import ./entries { come_back, depart, put_away, read_meter, swap_parts, withdraw }
 import ./helpers {
-  add_fixture, add_part, expect_saved, expect_withdrawn, june, log_in, outcome, with_stock,
-  with_stock_at,
+  add_fixture, add_part, add_rental, body, expect_saved, expect_withdrawn, june, log_in, outcome,
+  set_clock, with_stock, with_stock_at,
 }
 import ./lookups { column, verdict }
 
 with scenarios
+
+test "README.md's example has the reply that it shows, on any later day" {
+  with_server(() => {
+    ada = log_in("ada")
+    add_fixture(ada, "F1")
+    for id in ["L1", "L2"] { add_part(ada, id, "lamp") }
+    add_rental(ada, "R1")
+    expect_saved(swap_parts(ada, june(1), [("L1", "F1")]))
+    expect_saved(read_meter(ada, june(1), "F1", 500))
+    expect_saved(depart(ada, june(1), "R1", ["F1"]))
+    expect_saved(swap_parts(ada, june(4), [("L1", "shelf"), ("L2", "F1")]))
+    expect_saved(come_back(ada, june(5), "R1", ["F1"]))
+    expect_saved(read_meter(ada, june(5), "F1", 540))
+    expect_saved(put_away(ada, june(5), ["F1"]))
+
+    lamp = "'id':'L2','lasts':true,'hours_left':726.00,'life_hours':750.00"
+    hours = "'hours':<'low':0.00,'high':24.00,'unmetered':0.00>"
+    fixture = "'id':'F1','model':'Spot 700','verdict':'cleared','missing':[],'out_on':null"
+    item = "<{fixture},'stored_since':'{june(5)}','parts':[<{lamp},{hours}>]>"
+    for now in [june(6), "2046-06-06T00:00:00Z"] {
+      expect set_clock(now).get("/reports/tour?hours=300").body
+        == body("<'items':[{item}],'next':null>")
+    }
+  })
+}
 
 test "a fixture is cleared by the highest figure of its most worn part, however deep that is" {
   with_stock_at(june(29, hour: 9), ada => {
