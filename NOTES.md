@@ -50,7 +50,8 @@
 ### The order of refusals
 - Within one move, `bad_relamp` comes after `unknown_part` and before the other refusals.
 - `ran_in_storage` is the last reason for refusing, across all the fixtures of one request. If several pairs of readings are at fault, it names the first such fixture's earliest pair.
-- A report's 400s come before `clock_behind`, and that comes before a 404 for an unknown id. A tour's first 400 is `unknown_name`, which no other route has.
+- A report's 400s come before `clock_behind`, and that comes before a 404 for an unknown id.
+- Only a tour refuses a query name that it doesn't know, and `unknown_name` comes before its other 400s.
 
 ### People
 - A manager can give roles up to their own, and remove only people below them. An admin can remove anyone but themselves, so one is always left. To replace a forgotten password, remove the person and add them again.

@@ -178,7 +178,7 @@ The service makes no backups by itself. To take one, stop the server, copy the w
 **Proved of `stored_since`** (`storage.stored_since`): it's null just when the fixture isn't stored, and is otherwise when its unbroken storage began.
 
 **Proved of every route** (`State.rules`, and `add_routes` in main.stet):
-- No meter ever runs backward or faster than the clock, or gains more than the time that its fixture wasn't stored. So there's always some way that the fixtures could have run to give the readings.
+- No meter ever runs backward or faster than the clock, or gains more than the time that its fixture wasn't stored. So unless the clock is behind an entry, there's some way that the fixtures could have run by now to give the readings.
 - No module is ever inside itself, no fixture is out on two rentals at once or both out and stored, and every entry names things that are registered.
 - Fixtures, parts and rentals are never removed. A part keeps its kind, and only a manager changes its figures.
 - Every route but the login and `/healthz` asks for a signed-in caller, and every report asks for the server library's staff role. That this role means a manager, and that the library turns others away, is only tested.
