@@ -25,14 +25,6 @@ spec fn surround(
     }
 }
 
-proof fn nothing_runs_later(on: History, spans: [Span], from: Int, to: Int) {
-  require from <= to, every t in from..to { not (on.has(t) and history.in_spans(spans, t)) }
-  claim part_time(on, spans, 0, to) == part_time(on, spans, 0, from)
-  decreases to - from
-
-  if from < to { nothing_runs_later(on, spans, from, to - 1) }
-}
-
 // A history that fits all of the readings fits the nearby ones.
 proof fn fits_nearby(
   on: History,
@@ -57,7 +49,6 @@ proof fn fits_nearby(
   }
 
   if meter.predates(spans, marks) { prove worlds.is_first(state, fixture, marks[0]) }
-  nothing_runs_later(on, spans, now, end_of_time)
 }
 
 // It still fits all of them after a change that the nearby ones allow.
