@@ -69,7 +69,9 @@ pub fn add_rental(by: TestClient, id: Str) {
 // the warehouse.
 pub fn with_stock(scene: fn(TestClient, TestClient)) {
   with_server(() => {
-    (ada, wes) = (log_in("ada"), hire("wes", "warehouse"))
+    ada = log_in("ada")
+    expect_saved(add_person(ada, "wes", "warehouse"))
+    wes = log_in("wes")
     for id in ["F", "G"] { add_fixture(wes, id) }
     for id in ["R", "S"] { add_rental(wes, id) }
     for id in ["L", "L2", "L3"] { add_part(wes, id, "lamp", life: 750) }

@@ -9,8 +9,8 @@ with scenarios
 
 // L500 goes into F with N on 1 June. F runs for 100 hours by 10 June and 40 more by 15 June, when
 // it's put away.
-fn with_worn_lamp(scene: fn(TestClient, TestClient)) {
-  with_stock((ada, wes) => {
+fn with_worn_lamp(scene: fn(TestClient)) {
+  with_stock((ada, _) => {
     add_part(ada, "L500", "lamp", prior: 500)
     expect_saved(swap_parts(ada, june(1), [("L500", "F"), ("N", "F")]))
     for (day, hours) in [(1, 0), (10, 100), (15, 140)] {
@@ -18,14 +18,14 @@ fn with_worn_lamp(scene: fn(TestClient, TestClient)) {
     }
 
     expect_saved(put_away(ada, june(15), ["F"]))
-    scene(ada, wes)
+    scene(ada)
   })
 }
 
 fn displaced(swap: Reply) -> Text { swap.json_at("taken_out") }
 
 test "only a lamp that goes into a fixture or a module can be a relamp" {
-  with_worn_lamp((ada, _) => {
+  with_worn_lamp(ada => {
     add_part(ada, "clamp", "other")
     for (part, to) in [("N", "G"), ("M", "G"), ("clamp", "M"), ("L500", "shelf")] {
       refused = swap_parts(ada, june(10), [("L2", "F as a relamp"), (part, "{to} as a relamp")])
@@ -48,7 +48,7 @@ test "only a lamp that goes into a fixture or a module can be a relamp" {
 }
 
 test "a relamp displaces the old lamp, and leaves the fan" {
-  with_worn_lamp((ada, _) => {
+  with_worn_lamp(ada => {
     reply = swap_parts(ada, june(10), [("L2", "F as a relamp")])
     expect reply.json_at("moves") == `[{"part":"L2","to":{"fixture":"F"},"relamp":true}]`
     expect displaced(reply) == `["L500"]`
@@ -61,7 +61,7 @@ test "a relamp displaces the old lamp, and leaves the fan" {
 }
 
 test "a move that isn't a relamp leaves the old lamp in" {
-  with_worn_lamp((ada, _) => {
+  with_worn_lamp(ada => {
     moves = body("[<'part':'L2','to':<'fixture':'F'>{each("", ",'relamp':false")}>]")
     reply = ada.post("/swaps", body("<'at':'{june(10)}','moves':{moves}>"))
     expect reply.json_at("moves") == moves and displaced(reply) == "[]"
@@ -71,7 +71,7 @@ test "a move that isn't a relamp leaves the old lamp in" {
 }
 
 test "a relamp displaces every lamp there that has no move of its own" {
-  with_worn_lamp((ada, _) => {
+  with_worn_lamp(ada => {
     expect_saved(swap_parts(ada, june(2), [("L3", "F")]))
     if each(false, true) {
       expect displaced(swap_parts(ada, june(10), [("L2", "F as a relamp"), ("L3", "G")]))
@@ -86,7 +86,7 @@ test "a relamp displaces every lamp there that has no move of its own" {
 }
 
 test "a relamp only displaces the lamps that are directly in its fixture or module" {
-  with_worn_lamp((ada, _) => {
+  with_worn_lamp(ada => {
     add_part(ada, "clamp", "other")
     expect_saved(swap_parts(ada, june(2), [("M", "F"), ("L3", "M"), ("clamp", "F")]))
     (host, lamps, left) =
@@ -98,7 +98,7 @@ test "a relamp only displaces the lamps that are directly in its fixture or modu
 }
 
 test "a relamp can fill an empty fixture, or rob another" {
-  with_worn_lamp((ada, _) => {
+  with_worn_lamp(ada => {
     expect displaced(swap_parts(ada, june(10), [("L2", "G as a relamp")])) == "[]"
     expect displaced(swap_parts(ada, june(12), [("L500", "G as a relamp")])) == `["L2"]`
     expect held(ada, "G") == "L500" and verdict(ada, "F") == `missing_parts ["lamp"]`
@@ -106,7 +106,7 @@ test "a relamp can fill an empty fixture, or rob another" {
 }
 
 test "lamps that go in together stay together, until one is relamped alone" {
-  with_worn_lamp((ada, _) => {
+  with_worn_lamp(ada => {
     both = swap_parts(ada, june(10), [("L2", "F as a relamp"), ("L3", "F as a relamp")])
     expect displaced(both) == `["L500"]` and held(ada, "F") == "L2 L3 N"
     alone = swap_parts(ada, june(12), [("L2", "F as a relamp")])
@@ -115,21 +115,23 @@ test "lamps that go in together stay together, until one is relamped alone" {
 }
 
 test "the lamps that one swap displaces from several places are in order of id" {
-  with_worn_lamp((ada, _) => {
+  with_worn_lamp(ada => {
     expect_saved(swap_parts(ada, june(2), [("L2", "G")]))
     reply = swap_parts(ada, june(10), [("L", "F as a relamp"), ("L3", "G as a relamp")])
     expect displaced(reply) == `["L2","L500"]`
   })
 }
 
+// This needs no readings, and a shorter scene is run in more orders.
 test "of two relamps that arrive at once, only one displaces the old lamp" {
-  with_worn_lamp((ada, wes) => {
+  with_stock((ada, wes) => {
+    expect_saved(swap_parts(ada, june(1), [("L", "F"), ("N", "F")]))
     people = [ada, wes]
     lamps = simulate(only: [], () => tasks.map_index(2, i => {
       displaced(swap_parts(people[i], june(10), [("L{i + 2}", "F as a relamp")]))
     }))
 
-    expect lamps.sorted() == [`["L500"]`, "[]"] and held(ada, "F") == "L2 L3 N"
+    expect lamps.sorted() == [`["L"]`, "[]"] and held(ada, "F") == "L2 L3 N"
   })
 }
 
@@ -139,7 +141,7 @@ fn reports(by: TestClient) -> List<Text> {
 }
 
 test "withdrawing a relamp puts the old lamp back" {
-  with_worn_lamp((ada, _) => {
+  with_worn_lamp(ada => {
     before = reports(ada)
     relamp = swap_parts(ada, june(14), [("L2", "F as a relamp")])
     expect part_hours(ada, "L500") == "616.00 to 640.00, 0.00 unmetered"
@@ -153,7 +155,7 @@ test "withdrawing a relamp puts the old lamp back" {
 }
 
 test "a relamp displaces the lamp that was there, whatever order the swaps are posted in" {
-  with_worn_lamp((ada, _) => {
+  with_worn_lamp(ada => {
     swaps: List<(Int, (Text, Text))> = [
       (5, ("L500", "G")),
       (5, ("L2", "F")),
@@ -195,7 +197,7 @@ fn fitted_by(swap: Reply) -> Text { "{swap.text_at("at")[8..10]} fitted {swap.te
 fn displaced_by(swap: Reply) -> Text { "{swap.text_at("at")[8..10]} shelf {swap.text_at("id")}" }
 
 test "added moves are paged along with the posted ones" {
-  with_worn_lamp((ada, _) => {
+  with_worn_lamp(ada => {
     var expected = List<Text>()
     for day in 10..16 by 2 {
       expected.push(fitted_by(swap_parts(ada, june(day), [("L2", "G as a relamp")])))
@@ -228,7 +230,7 @@ test "a cursor keeps its place among a lamp's moves when the relamp is withdrawn
 }
 
 test "an added move follows the swaps that are posted or withdrawn after it" {
-  with_worn_lamp((ada, _) => {
+  with_worn_lamp(ada => {
     [fitted] = moves_of(ada, "L500") else panic("it was fitted once")
     later = swap_parts(ada, june(12), [("L3", "F as a relamp")])
     expect moves_of(ada, "L500") == [displaced_by(later), fitted]
@@ -246,7 +248,7 @@ test "an added move follows the swaps that are posted or withdrawn after it" {
 }
 
 test "of two relamps at one instant, the first that's still posted has the added move" {
-  with_worn_lamp((ada, _) => {
+  with_worn_lamp(ada => {
     first = swap_parts(ada, june(10), [("L3", "F as a relamp")])
     second = swap_parts(ada, june(10), [("L2", "F as a relamp")])
     expect displaced(second) == "[]" and moves_of(ada, "L500")[0] == displaced_by(first)
